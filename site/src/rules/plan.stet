@@ -1,0 +1,48 @@
+// An arrangement of the units, and where it has each of them at any minute.
+import ./night { Night }
+import ./shed { Lane }
+import ./timetable { Flight, Unit }
+
+// The supervisor only chooses a unit's lane. It rolls in as far as it can, so its depth follows
+// from when it was built. A unit with no lane waits on the build-up floor.
+pub data Plan { night: Night = Night {}, lanes: Map<Unit, Lane> = Map() }
+
+pub type Place = unbuilt | floor | lane(Lane) | aboard(Flight)
+
+pub fn Plan.with_lane(self, unit: Unit, lane: Lane) -> Plan {
+  var changed = self
+  changed.lanes[unit] = lane
+  changed
+}
+
+pub fn Plan.is_in_lane(self, unit: Unit, lane: Lane, minute: Int) -> Bool {
+  @lanes.get(unit) == lane and @night.stay(unit).has(minute)
+}
+
+pub fn Plan.place_of(self, unit: Unit, minute: Int) -> Place {
+  claim (result == :unbuilt) == (minute < unit.built_at)
+  claim (result == :aboard(unit.flight)) == (minute >= @night.leaves_at(unit))
+  claim every lane: Lane { (result == :lane(lane)) == @is_in_lane(unit, lane, minute) }
+
+  if minute < unit.built_at { return :unbuilt }
+  if minute >= @night.leaves_at(unit) { return :aboard(unit.flight) }
+  if @lanes.get(unit) is some(lane) { :lane(lane) } else { :floor }
+}
+
+// What's in a lane, from its closed end to its mouth.
+pub fn Plan.units_in(self, lane: Lane, minute: Int) -> List<Unit> {
+  // A lane lists just the units whose one place it is, so no unit is in two lanes or is lost.
+  claim every unit: Unit { result.has(unit) == (@place_of(unit, minute) == :lane(lane)) }
+
+  Unit.all.filter(unit => @is_in_lane(unit, lane, minute))
+}
+
+pub fn Plan.feet_taken_by(self, unit: Unit, lane: Lane, minute: Int) -> Int {
+  if @is_in_lane(unit, lane, minute) { unit.kind.feet } else { 0 }
+}
+
+pub fn Plan.feet_used(self, lane: Lane, minute: Int) -> Int {
+  Unit.all.sum(unit => @feet_taken_by(unit, lane, minute))
+}
+
+pub fn Plan.unparked(self) -> List<Unit> { Unit.all.filter(unit => not @lanes.has(unit)) }

@@ -1,0 +1,29 @@
+// Ways for tests to write a plan by hand, or to have one generated.
+import random
+import ./night { Night }
+import ./plan { Plan }
+import ./shed { Lane }
+import ./shift { Span }
+import ./timetable { Flight, Unit }
+
+pub fn plan_of(lanes: [(Unit, Lane)]) -> Plan { Plan { lanes: Map.of(lanes, pair => pair) } }
+
+// A busy plan that pays no heed to the rules, on a night with delays and closed lanes. Its times
+// are multiples of five minutes, as the timetable's are, so that ties are common.
+pub fn any_plan(seed: u32) -> Plan {
+  var dice = random.new(seed), plan = Plan { night: Night {} }
+  for unit in Unit.all {
+    if dice.below(4) > 0 { plan.lanes[unit] = Lane.all[dice.below(Lane.all.size)] }
+  }
+
+  for flight in Flight.all {
+    if dice.below(2) == 0 { plan.night.delays[flight] = dice.below(37) * 5 }
+  }
+
+  for lane in Lane.all {
+    from = dice.below(120) * 5
+    if dice.below(4) == 0 { plan.night.closures[lane] = Span { from, until: from + 60 } }
+  }
+
+  plan
+}
