@@ -7,7 +7,8 @@ import ./timetable { Flight, Unit }
 // from when it was built. A unit with no lane waits on the build-up floor.
 pub data Plan { night: Night = Night {}, lanes: Map<Unit, Lane> = Map() }
 
-pub type Place = unbuilt | floor | lane(Lane) | aboard(Flight)
+// A unit is only in the aisle, outside its lane, in the middle of a dig.
+pub type Place = unbuilt | floor | lane(Lane) | aisle(Lane) | aboard(Flight)
 
 pub fn Plan.with_lane(self, unit: Unit, lane: Lane) -> Plan {
   var changed = self
