@@ -1,0 +1,132 @@
+// The supervisor's work: two arrangements for the same night. Other files can only change it by the
+// methods here, so what these claim holds whatever the page does.
+import ./fit
+import ./night { Delay }
+import ./plan { Plan }
+import ./shed { Lane }
+import ./shift { Span }
+import ./timetable { Flight, Unit }
+
+pub table Draft | title: Str {
+  first         | "Plan I"
+  second        | "Plan II"
+}
+
+pub fn Draft.other(self) -> Draft {
+  if self == :first { :second } else { :first }
+}
+
+// `plan` is the draft that's open, and `other_lanes` is the arrangement of the one that isn't.
+pub type Desk {
+  pub readonly draft: Draft = :first,
+  pub readonly plan: Plan = Plan {},
+  pub readonly other_lanes: Map<Unit, Lane> = Map(),
+}
+  claim are_suited(@plan.lanes) and are_suited(@other_lanes)
+
+// Chilled freight is never given a warm lane, nor a pallet a narrow one.
+spec fn are_suited(lanes: Map<Unit, Lane>) -> Bool {
+  every unit, lane in lanes {
+    (lane.is_cool or not unit.is_chilled) and not (lane.is_narrow and unit.kind.is_pallet)
+  }
+}
+
+pub fn Desk.new() -> Desk { Desk {} }
+
+pub fn Desk.plan_for(self, draft: Draft) -> Plan {
+  if draft == @draft { @plan } else { Plan { night: @plan.night, lanes: @other_lanes } }
+}
+
+pub fn Desk.park(edit self, unit: Unit, lane: Lane) {
+  claim succeeds == fit.fits(old @plan, unit, lane)
+  claim if fails { identical(self, old self) } else { @plan.lanes.get(unit) == lane }
+  claim changes_only(unit, old self, self)
+
+  // Parking never overfills a lane, or adds to one that a delay has overfilled.
+  claim every any_lane: Lane {
+    every minute: Int {
+      @plan.feet_used(any_lane, minute) <= max(any_lane.feet, old @plan.feet_used(any_lane, minute))
+    }
+  }
+
+  if fit.refusal(@plan, unit, lane) is some(misfit) { fail misfit }
+  spec before = @plan
+  @plan.lanes[unit] = lane
+  prove every any_lane: Lane {
+    every minute: Int {
+      @plan.feet_used(any_lane, minute) <= max(any_lane.feet, before.feet_used(any_lane, minute))
+    }
+  } by {
+    one_unit_differs(before, @plan, unit, any_lane, minute)
+  }
+}
+
+proof fn one_unit_differs(before: Plan, after: Plan, unit: Unit, lane: Lane, minute: Int) {
+  require identical(after.night, before.night)
+  require every other: Unit {
+    other == unit or after.lanes.get(other) == before.lanes.get(other)
+  }
+
+  claim after.feet_used(lane, minute) - after.feet_taken_by(unit, lane, minute)
+    == before.feet_used(lane, minute) - before.feet_taken_by(unit, lane, minute)
+
+  prove every i, each in Unit.all { Int(each) == i }
+  sum_differs_at(
+    Unit.all,
+    Int(unit),
+    each => before.feet_taken_by(each, lane, minute),
+    each => after.feet_taken_by(each, lane, minute),
+  )
+}
+
+pub fn Desk.unpark(edit self, unit: Unit) {
+  claim not @plan.lanes.has(unit) and changes_only(unit, old self, self)
+
+  _ = @plan.lanes.swap_remove(unit)
+}
+
+pub spec fn changes_only(unit: Unit, before: Desk, after: Desk) -> Bool {
+  identical(after.plan.night, before.plan.night)
+    and identical(after.other_lanes, before.other_lanes)
+    and after.draft == before.draft
+    and every other: Unit {
+      other == unit or after.plan.lanes.get(other) == before.plan.lanes.get(other)
+    }
+}
+
+pub fn Desk.delay(edit self, flight: Flight, minutes: Delay) {
+  claim @plan.night.delay(flight) == minutes and keeps_arrangements(old self, self)
+
+  @plan.night.delays[flight] = minutes
+}
+
+// A lane has one closure at a time, so this takes the place of any other.
+pub fn Desk.close(edit self, lane: Lane, span: Span) {
+  claim @plan.night.closures.get(lane) == span and keeps_arrangements(old self, self)
+
+  @plan.night.closures[lane] = span
+}
+
+pub fn Desk.reopen(edit self, lane: Lane) {
+  claim not @plan.night.closures.has(lane) and keeps_arrangements(old self, self)
+
+  _ = @plan.night.closures.swap_remove(lane)
+}
+
+pub spec fn keeps_arrangements(before: Desk, after: Desk) -> Bool {
+  after.draft == before.draft
+    and identical(after.plan.lanes, before.plan.lanes)
+    and identical(after.other_lanes, before.other_lanes)
+}
+
+pub fn Desk.open(edit self, draft: Draft) {
+  claim @draft == draft
+  claim every either: Draft { identical(@plan_for(either), old @plan_for(either)) }
+
+  if draft == @draft { return }
+  self = Desk { draft, plan: @plan_for(draft), other_lanes: @plan.lanes }
+}
+
+pub fn Desk.copy_other(edit self) { @plan.lanes = @other_lanes }
+
+pub fn Desk.clear(edit self) { @plan.lanes.clear() }
