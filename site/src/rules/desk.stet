@@ -71,6 +71,7 @@ proof fn one_unit_differs(before: Plan, after: Plan, unit: Unit, lane: Lane, min
     == before.feet_used(lane, minute) - before.feet_taken_by(unit, lane, minute)
 
   prove every i, each in Unit.all { Int(each) == i }
+
   sum_differs_at(
     Unit.all,
     Int(unit),

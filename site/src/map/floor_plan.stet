@@ -1,0 +1,75 @@
+// The shed and its apron, as they are at the time on the clock.
+import ../rules/shed { Lane }
+import ../rules/shift { time_text }
+import ../rules/timetable { Flight, Unit }
+import ../state/clock
+import ../state/work
+import ./layout { Piece, foot, mouth_y }
+import ./piece { UnitPiece }
+import ./scenery { Scenery }
+
+pub view FloorPlan() {
+  live pieces = Unit.all.map(unit => Piece { unit, place: work.plan.place_of(unit, clock.minute) })
+
+  <svg
+    id="floor-plan"
+    viewBox="0 0 920 670"
+    role="group"
+    aria-label="The shed at {time_text(clock.minute)}"
+  >
+    <Scenery/>
+    for lane in Lane.all { <RollerLane lane={lane} pieces={@pieces}/> }
+    for flight in Flight.all { <Stand flight={flight}/> }
+
+    // One loop draws all the units, so each is drawn once, and glides when its place changes.
+    for piece in @pieces {
+      <UnitPiece piece={piece} spot={layout.spot_for(piece, @pieces)}/>
+    }
+  </svg>
+}
+
+view RollerLane(lane: Lane, pieces: [Piece]) {
+  (top, half) = (layout.lane_top(lane), layout.lane_width(lane) / 2)
+  used = pieces.filter(piece => piece.place == :lane(lane)).sum(piece => piece.unit.kind.feet)
+
+  <g id="lane-{lane.name}" class="lane" transform="translate({layout.lane_x(lane)} 0)">
+    <text class="letter" x={9 - half} y={top - 8}>{lane.letter}</text>
+    <text class="used" class.over={used > lane.feet} x={half} y={top - 8}>
+      "{used}/{lane.feet}′"
+    </text>
+    <rect class="bed" x={-half} y={top} width={2 * half} height={lane.feet * foot}/>
+    <path class="rails" d="M{-half} {mouth_y}V{top}H{half}V{mouth_y}"/>
+  </g>
+}
+
+const half_aircraft = "M0-64C7-62 11-52 11-42V-20L62 12V20L11 6V30L7 46L26 60V65L3 60L0 66"
+
+view Stand(flight: Flight) {
+  night = work.plan.night
+  has_flown = clock.minute >= night.takes_off_at(flight)
+
+  <g
+    class="stand tint-{flight.name}"
+    class.flown={has_flown}
+    transform="translate({layout.stand_x(flight)} {layout.stand_y})"
+  >
+    for side in [1, -1] {
+      <g class="aircraft" transform="scale({side} 1)">
+        <rect x="24" y="-19" width="7" height="16" rx="2"/>
+        <rect x="41" y="-8" width="7" height="16" rx="2"/>
+        <path d={half_aircraft}/>
+        <path class="wing" d="M11-20L62 12V20L11 6Z"/>
+      </g>
+    }
+    <text class="city" y="88">{flight.city}</text>
+    <text class="stage" y="106">
+      if has_flown {
+        "flew at {time_text(night.takes_off_at(flight))}"
+      } else if clock.minute >= night.loads_at(flight) {
+        "flies at {time_text(night.takes_off_at(flight))}"
+      } else {
+        "loads at {time_text(night.loads_at(flight))}"
+      }
+    </text>
+  </g>
+}

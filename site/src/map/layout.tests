@@ -1,0 +1,15 @@
+test "units are drawn to scale from the closed end of their lane" {
+  pieces = [Unit.osl_2, :del_2].map(unit => Piece { unit, place: :lane(:c) })
+  expect spot_for(pieces[0], pieces) == Spot { x: 456, y: 116, width: 64, height: 96 }
+  expect spot_for(pieces[1], pieces) == Spot { x: 456, y: 206, width: 64, height: 76 }
+}
+
+test "however many units share a place, they stay inside the shed" (lane: Lane) {
+  place = each(Place.lane(lane), Place.aisle(lane), Place.floor)
+  pieces = Unit.all.map(unit => Piece { unit, place })
+  for piece in pieces {
+    spot = spot_for(piece, pieces)
+    expect spot.height > 0 and spot.y + spot.height / 2 < wall_y
+    expect spot.x - spot.width / 2 > 30 and spot.x + spot.width / 2 < east_wall_x
+  }
+}

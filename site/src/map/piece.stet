@@ -1,0 +1,58 @@
+// A unit on the floor plan.
+import ../rules/shift { time_text }
+import ../rules/words
+import ../state/work
+import ./layout { Piece, Spot }
+
+// A piece that's any shorter has no room for a second line.
+const two_lines = 40
+
+pub view UnitPiece(piece: Piece, spot: Spot) {
+  unit = piece.unit
+  (left, top) = (-spot.width / 2, -spot.height / 2)
+  is_tall = spot.height >= two_lines
+
+  <g
+    id="piece-{unit.name}"
+    class="piece tint-{unit.flight.name}"
+    class.unbuilt={piece.place == :unbuilt}
+    class.buried={work.buried.has(unit)}
+    class.conflict={work.in_conflict.has(unit)}
+    style.transform="translate({spot.x}px, {spot.y}px)"
+    role="img"
+    aria-label="{unit.label()}: {words.place_name(piece.place)}"
+  >
+    <rect
+      class="body"
+      x={left}
+      y={top}
+      width={spot.width}
+      height={spot.height}
+      rx={if unit.kind.is_pallet { 0 } else { spot.width / 7 }}
+    />
+    if unit.kind.is_pallet {
+      <rect class="net" x={left} y={top} width={spot.width} height={spot.height}/>
+    }
+    if piece.place is :aboard(_) {
+      <text class="turn" y="3.5">"{unit.turn}"</text>
+    } else {
+      <text class="name" y={if is_tall { -2 } else { 5 }}>
+        {unit.label()}
+      </text>
+      if is_tall {
+        <text class="due" y="14">
+          if work.buried.has(unit) { "† " }
+          {time_text(work.plan.night.leaves_at(unit))}
+        </text>
+      }
+      if unit.is_chilled { <Snowflake x={-left - 3} y={top + 3}/> }
+    }
+  </g>
+}
+
+view Snowflake(x: Int, y: Int) {
+  <g class="snowflake" transform="translate({x} {y})">
+    <circle r="7"/>
+    <path d="M0-5V5M-4.3-2.5L4.3 2.5M-4.3 2.5L4.3-2.5"/>
+  </g>
+}

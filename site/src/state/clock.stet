@@ -1,0 +1,7 @@
+// The moment that the floor plan shows.
+import ../rules/shift { Minute, at }
+
+// The page opens just before the first flight loads, when the shed is at its fullest.
+pub var minute: Minute = at(21, 15)
+
+pub fn set(time: Minute) { @minute = time }

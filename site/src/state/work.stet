@@ -1,0 +1,11 @@
+// The supervisor's work, and what follows from it.
+import ../rules/digs
+import ../rules/fit
+import ../rules/handover { first_desk }
+
+pub var desk = first_desk()
+
+pub live plan = @desk.plan
+pub live ledger = digs.ledger(@plan)
+pub live buried = @ledger.map(dig => dig.unit)
+pub live in_conflict = fit.in_conflict(@plan)
