@@ -66,3 +66,9 @@ p { margin: 0; }
     background: radial-gradient(ellipse at center, transparent 55%, #a67c3a38) fixed, var(--paper);
   }
 }
+
+/* The data tables are ruled like the pages of an account book. */
+.ruled { border: 0; background: none; --row-background: transparent; }
+.ruled table { font-size: 0.95rem; }
+.ruled th, .ruled td { height: auto; padding: 0.25rem 0.35rem; }
+.ruled th { background: none; color: var(--faded-ink); font-style: italic; font-weight: normal; }

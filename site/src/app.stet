@@ -1,19 +1,30 @@
 import ./map/floor_plan { FloorPlan }
 import ./rules/shift { shift_minutes }
 import ./state/clock
+import ./views/ledger { Ledger }
+import ./views/margin { Margin }
 
 view Page() {
-  <main class="light">
-    <h1>"Cargo Shed Staging Plan"</h1>
-    <FloorPlan/>
-    <input
-      type="range"
-      aria-label="Clock"
-      min="0"
-      max={shift_minutes}
-      step="5"
-      value={clock.minute}
-      on.input={clock.set(value)}
-    />
-  </main>
+  <div class="atlas light">
+    <header>
+      <hgroup>
+        <h1>"Cargo Shed Staging Plan"</h1>
+        <p class="aside">"A new & accurate chart of the export shed, for the night shift"</p>
+      </hgroup>
+    </header>
+    <aside class="west" aria-label="Flights"><Margin/></aside>
+    <main>
+      <div class="plate"><FloorPlan/></div>
+      <input
+        type="range"
+        aria-label="Clock"
+        min="0"
+        max={shift_minutes}
+        step="5"
+        value={clock.minute}
+        on.input={clock.set(value)}
+      />
+    </main>
+    <aside class="east" aria-label="Ledger"><Ledger/></aside>
+  </div>
 }

@@ -13,3 +13,15 @@ pub fn piece(unit: Unit) -> Text { css("#piece-{unit.name}") }
 pub fn place_of(tab: BrowserTab, unit: Unit) -> Text {
   tab.name_of(piece(unit)).replace("{unit.label()}: ", "")
 }
+
+// The rows of a table, with a bar between cells.
+pub fn rows(tab: BrowserTab, id: Str) -> List<Text> {
+  width = tab.count(css("#{id} thead th"))
+  if width == 0 { return [] }
+  tab.texts(css("#{id} tbody td")).chunks(width).map(cells => cells.join(" | "))
+}
+
+pub fn text_of(tab: BrowserTab, selector: Str) -> Text { tab.texts(css(selector)).join(" / ") }
+
+// The lane that the margin gives for a unit, with its mark if it has one.
+pub fn lane_of(tab: BrowserTab, unit: Unit) -> Text { text_of(tab, "#lane-of-{unit.name}") }

@@ -1,4 +1,5 @@
 // The ledger: which units have to be dug out, what blocks them, and what that costs.
+import fields
 import ./plan { Plan }
 import ./shed { Lane }
 import ./shift { Minute }
@@ -9,6 +10,7 @@ const moves_a_blocker = 2
 
 // The blockers are in the order that they come out, starting at the lane's mouth.
 pub data Dig { key unit: Unit, lane: Lane, minute: Minute, blockers: List<Unit> }
+pub Dig is fields.Fields
 
 pub fn Dig.extra_moves(self) -> Int { @blockers.size * moves_a_blocker }
 

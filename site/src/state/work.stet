@@ -2,6 +2,8 @@
 import ../rules/digs
 import ../rules/fit
 import ../rules/handover { first_desk }
+import ../rules/night { Delay }
+import ../rules/timetable { Flight }
 
 pub var desk = first_desk()
 
@@ -9,3 +11,5 @@ pub live plan = @desk.plan
 pub live ledger = digs.ledger(@plan)
 pub live buried = @ledger.map(dig => dig.unit)
 pub live in_conflict = fit.in_conflict(@plan)
+
+pub fn delay(flight: Flight, minutes: Delay) { @desk.delay(flight, minutes) }

@@ -1,0 +1,42 @@
+header {
+  display: flex;
+  flex-wrap: wrap;
+  align-items: center;
+  justify-content: space-between;
+  gap: 0.5rem 1rem;
+  padding-bottom: 0.4rem;
+  border-bottom: 1px solid var(--ink);
+}
+
+hgroup { display: block; }
+hgroup p { margin: 0; font-size: 0.95rem; }
+
+@media screen {
+  .atlas {
+    display: grid;
+    grid-template: "header" "main" "west" "east" / minmax(0, 1fr);
+    gap: 0.6rem 1.2rem;
+    padding: 0.6rem 1rem;
+  }
+
+  header { grid-area: header; }
+  main { grid-area: main; display: flex; flex-direction: column; gap: 0.4rem; min-height: 0; }
+  .west { grid-area: west; }
+  .east { grid-area: east; display: flex; flex-direction: column; gap: 0.9rem; }
+}
+
+/* A desk's screen holds the whole page, and each column scrolls by itself. */
+@media screen and (min-width: 1100px) {
+  .atlas {
+    grid-template:
+      "header header header" auto
+      "west main east" minmax(0, 1fr) / 16.5rem minmax(0, 1fr) 20.5rem;
+    max-width: 115rem;
+    height: 100dvh;
+    min-height: 38rem;
+    margin-inline: auto;
+  }
+
+  .west, .east { overflow: hidden auto; padding: 3px; scrollbar-width: thin; }
+  .plate { flex: 1; min-height: 0; overflow: auto; }
+}

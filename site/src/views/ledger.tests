@@ -1,0 +1,34 @@
+import test_tabs { open_tab }
+import ../steps { lane_of, rows, text_of }
+
+with test_tabs
+
+test "the ledger names each buried unit, what blocks it and what that costs" {
+  tab = open_tab("/")
+  expect rows(tab, "digs") == [
+    "21:35 | OSL 2 in C | DEL 2 ZNZ 5 | +4",
+    "21:45 | OSL 4 in G | DEL 3 | +2",
+    "22:50 | CAI 5 in G | DEL 3 | +2",
+    "23:40 | DEL 3 in G | ZNZ 4 | +2",
+    "00:35 | LIM 2 in H | HAN 3 | +2",
+    "00:50 | LIM 5 in F | HAN 5 | +2",
+  ]
+  expect text_of(tab, "#total") == "14 extra moves"
+  expect text_of(tab, "#unparked") == "Still without a lane: OSL 3 CAI 1 ZNZ 3 LIM 1 ZNZ 1"
+  expect text_of(tab, "#flight-osl .where") == "in B / in C † / no lane / in G † / in B"
+}
+
+test "a delay reveals a conflict and moves nothing, and taking it back clears that" {
+  tab = open_tab("/")
+  tab.type("Delay Cairo", "+15 min")
+  expect text_of(tab, "#flight-cai .when") == "CAI 22:45"
+  expect text_of(tab, "#conflicts p")
+    == "HAN 4 needs 16 ft, but at 22:45 lane E has only 8 ft left by CAI 4, CAI 2."
+  expect lane_of(tab, :han_4) == "in E !"
+
+  // HAN 4 now goes in ahead of both of Cairo's pallets.
+  expect text_of(tab, "#total") == "18 extra moves"
+
+  tab.type("Delay Cairo", "On time")
+  expect text_of(tab, "#conflicts p") == "" and lane_of(tab, :han_4) == "in E"
+}
