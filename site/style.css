@@ -16,6 +16,8 @@
   --foreground: var(--ink);
   --card: var(--plate);
   --popover: var(--plate);
+  --primary: #5a3718;
+  --primary-text: #5a3718;
   --muted: #eadcb8;
   --accent: #eadcb8;
   --muted-foreground: var(--faded-ink);
@@ -59,7 +61,9 @@ p { margin: 0; }
   font-style: italic;
 }
 
-.trouble { color: var(--red-ink); }
+.trouble, .costly { color: var(--red-ink); }
+.free { color: var(--green-ink); }
+.barred { color: var(--faded-ink); }
 
 @media screen {
   body {
@@ -72,3 +76,8 @@ p { margin: 0; }
 .ruled table { font-size: 0.95rem; }
 .ruled th, .ruled td { height: auto; padding: 0.25rem 0.35rem; }
 .ruled th { background: none; color: var(--faded-ink); font-style: italic; font-weight: normal; }
+
+/* Toasts go above the map, where they cover no unit that she may want to drag next. */
+.toasts { --toasts-inset: 0.5rem 0 auto 0; width: min(30rem, 94vw); margin-inline: auto; }
+.toast { border: 1px solid var(--ink); }
+.toast[data-kind=error] { border: 2px solid var(--red-ink); color: var(--red-ink); }

@@ -1,11 +1,18 @@
+import widgets/toasts
 import ./map/floor_plan { FloorPlan }
 import ./rules/shift { shift_minutes }
 import ./state/clock
+import ./state/hand
 import ./views/ledger { Ledger }
 import ./views/margin { Margin }
+import ./views/unit_name { DraggedName }
 
 view Page() {
-  <div class="atlas light">
+  <div
+    class="atlas light"
+    on.keydown.escape={hand.let_go()}
+    on.touchmove={if hand.drag.is_lifted { event.prevent_default() }}
+  >
     <header>
       <hgroup>
         <h1>"Cargo Shed Staging Plan"</h1>
@@ -26,5 +33,7 @@ view Page() {
       />
     </main>
     <aside class="east" aria-label="Ledger"><Ledger/></aside>
+    <DraggedName/>
+    <toasts.ToastList/>
   </div>
 }

@@ -1,5 +1,7 @@
 // Steps and questions that the page's tests share.
 import test_tabs { BrowserTab, css }
+import ./map/layout
+import ./rules/shed { Lane }
 import ./rules/shift { at }
 import ./rules/timetable { Unit }
 
@@ -25,3 +27,22 @@ pub fn text_of(tab: BrowserTab, selector: Str) -> Text { tab.texts(css(selector)
 
 // The lane that the margin gives for a unit, with its mark if it has one.
 pub fn lane_of(tab: BrowserTab, unit: Unit) -> Text { text_of(tab, "#lane-of-{unit.name}") }
+
+// Picks a unit up from the margin, and holds it over a lane.
+pub fn hold_over(tab: BrowserTab, unit: Unit, lane: Lane) {
+  tab.point_at(ticket(unit), 15.0, 20.0)
+  tab.pointer_down()
+  tab.point_at(css("#floor-plan"), 240.0, 440.0)
+  tab.point_at(css("#floor-plan"), F64(layout.lane_x(lane)), 350.0)
+}
+
+pub fn drag_to(tab: BrowserTab, unit: Unit, lane: Lane) {
+  hold_over(tab, unit, lane)
+  tab.pointer_up()
+}
+
+pub fn ticket(unit: Unit) -> Text { css("#ticket-{unit.name}") }
+
+pub fn newest_toast(tab: BrowserTab) -> Text {
+  (tab.texts(css(".toast")).first() else "").replace(" ×", "")
+}

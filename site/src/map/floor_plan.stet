@@ -3,7 +3,9 @@ import ../rules/shed { Lane }
 import ../rules/shift { time_text }
 import ../rules/timetable { Flight, Unit }
 import ../state/clock
+import ../state/hand
 import ../state/work
+import ./berths { Berths }
 import ./layout { Piece, foot, mouth_y }
 import ./piece { UnitPiece }
 import ./scenery { Scenery }
@@ -20,6 +22,7 @@ pub view FloorPlan() {
     <Scenery/>
     for lane in Lane.all { <RollerLane lane={lane} pieces={@pieces}/> }
     for flight in Flight.all { <Stand flight={flight}/> }
+    if hand.held is some(unit) { <Berths unit={unit}/> }
 
     // One loop draws all the units, so each is drawn once, and glides when its place changes.
     for piece in @pieces {

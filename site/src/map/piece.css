@@ -1,3 +1,4 @@
+.piece { cursor: grab; }
 .body { fill: var(--tint); stroke: var(--ink); }
 .net { fill: url(#net); }
 .name { font-size: 15px; font-weight: bold; }
@@ -14,6 +15,8 @@
 .unbuilt .body { fill: var(--tint); fill-opacity: 0.22; stroke-width: 0.8; stroke-dasharray: 2 3; }
 .unbuilt .net { opacity: 0; }
 .unbuilt .name { fill: var(--faded-ink); stroke: none; font-weight: normal; font-style: italic; }
+
+.held .body { stroke-width: 3; filter: drop-shadow(0 0 5px var(--ink)); }
 
 @media (prefers-reduced-motion: no-preference) {
   .piece { transition: transform 0.45s ease-in-out; }

@@ -1,6 +1,7 @@
 // A unit on the floor plan.
 import ../rules/shift { time_text }
 import ../rules/words
+import ../state/hand
 import ../state/work
 import ./layout { Piece, Spot }
 
@@ -18,9 +19,12 @@ pub view UnitPiece(piece: Piece, spot: Spot) {
     class.unbuilt={piece.place == :unbuilt}
     class.buried={work.buried.has(unit)}
     class.conflict={work.in_conflict.has(unit)}
+    class.held={hand.held == unit}
     style.transform="translate({spot.x}px, {spot.y}px)"
     role="img"
     aria-label="{unit.label()}: {words.place_name(piece.place)}"
+    on.pointerdown={hand.press(unit, event)}
+    on.click={hand.toggle(unit)}
   >
     <rect
       class="body"

@@ -1,4 +1,5 @@
 // The sentences in which the page explains the rules' answers.
+import ./advice { Outcome }
 import ./fit { Misfit }
 import ./plan { Place, Plan }
 import ./shed { Lane }
@@ -32,4 +33,27 @@ fn room_left(plan: Plan, unit: Unit, lane: Lane, minute: Int) -> Text {
   feet = lane.feet - others.sum(other => other.kind.feet)
   room = if feet > 0 { "only {feet} ft" } else { "none" }
   "{room} left by {labels(others)}"
+}
+
+pub fn refusal(plan: Plan, unit: Unit, lane: Lane, reason: Misfit) -> Text {
+  "{unit.label()} {misfit(plan, unit, lane, reason)} Nothing was moved."
+}
+
+// An outcome in a word or two, to fit across a lane's mouth.
+pub fn tag(outcome: Outcome) -> Text {
+  match outcome {
+    :already_there => "here"
+    :refused(:needs_cold) => "too warm"
+    :refused(:too_wide) => "too narrow"
+    :refused(:closed(_)) => "closed"
+    :refused(:no_room(_)) => "no room"
+    :allowed(change) if change.extra_moves > 0 => "+{change.extra_moves} moves"
+    :allowed(change) if change.extra_moves < 0 => "saves {-change.extra_moves}"
+    :allowed(_) => "fits"
+  }
+}
+
+pub fn cost(extra_moves: Int) -> Text {
+  if extra_moves < 0 { return "saves {-extra_moves} moves" }
+  if extra_moves == 0 { "adds no moves" } else { "adds {extra_moves} moves" }
 }

@@ -1,6 +1,5 @@
 // What's wrong with the plan that's open: its conflicts, its units with no lane, and its digs.
 import extra/data_table { Query, column }
-import ../rules/digs
 import ../rules/fit
 import ../rules/shift { time_text }
 import ../rules/timetable { Unit }
@@ -9,13 +8,14 @@ import ../state/work
 import ./unit_name { UnitName }
 
 pub view Ledger() {
-  live extra = digs.extra_moves(work.plan)
   live unparked = work.plan.unparked()
 
   <section class="ledger" aria-labelledby="ledger-heading">
     <header>
       <h2 id="ledger-heading">"The ledger"</h2>
-      <p id="total" class.trouble={@extra > 0}>{@extra.with_noun("extra move", "extra moves")}</p>
+      <p id="total" class.trouble={work.extra_moves > 0}>
+        {work.extra_moves.with_noun("extra move", "extra moves")}
+      </p>
     </header>
     if not work.in_conflict.is_empty() { <Conflicts/> }
     if not @unparked.is_empty() {

@@ -45,8 +45,11 @@ li { margin: 0; }
   line-height: 1.1;
   text-align: center;
   white-space: nowrap;
+  cursor: grab;
+  user-select: none;
 }
 
+.ticket[aria-pressed=true] { box-shadow: 0 0 0 1px var(--paper), 0 0 0 3px var(--ink); }
 .container { border-radius: 8px; }
 .turn { font-size: 1.1rem; font-weight: bold; }
 .turn small { margin-left: 0.35rem; color: inherit; font-size: 0.75rem; font-weight: normal; }

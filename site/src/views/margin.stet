@@ -3,6 +3,7 @@ import icons { Icon }
 import ../rules/night { max_delay }
 import ../rules/shift { duration_text, time_text }
 import ../rules/timetable { Flight, Unit }
+import ../state/hand
 import ../state/work
 
 const delay_step = 15
@@ -54,6 +55,9 @@ view UnitTicket(unit: Unit) {
     class.container={not unit.kind.is_pallet}
     aria-label={unit.label()}
     aria-describedby="lane-of-{unit.name}"
+    aria-pressed={hand.chosen == unit}
+    on.pointerdown={hand.press(unit, event)}
+    on.click={hand.toggle(unit)}
   >
     <span class="turn">"{unit.turn}" <small>"{unit.kind.feet}′"</small></span>
     <span id="lane-of-{unit.name}" class="where">

@@ -1,6 +1,30 @@
 import ../rules/timetable { Unit }
+import ../state/hand
+import ../state/work
 
-// A unit's label, on its flight's tint.
+// A unit's label, on its flight's tint. It can be chosen or dragged, as the unit itself can.
 pub view UnitName(unit: Unit) {
-  <span class="unit-name tint-{unit.flight.name}">{unit.label()}</span>
+  <button
+    class="plain unit-name tint-{unit.flight.name}"
+    on.pointerdown={hand.press(unit, event)}
+    on.click={hand.toggle(unit)}
+  >
+    {unit.label()}
+  </button>
+}
+
+// The label that follows the pointer during a drag.
+pub view DraggedName() {
+  unit = hand.dragged else return
+  pointer = hand.drag.pointer
+
+  <div
+    id="dragged"
+    class="unit-name tint-{unit.flight.name}"
+    style.left="{pointer.x}px"
+    style.top="{pointer.y}px"
+  >
+    {unit.label()}
+    <small>{work.plan.night.stay(unit).text()}</small>
+  </div>
 }

@@ -1,0 +1,88 @@
+// The unit that the supervisor has in hand, by choosing it or by dragging it.
+import page
+import extra/sortable/dragging { Point }
+import widgets/toasts
+import ../rules/shed { Lane }
+import ../rules/timetable { Unit }
+import ../rules/words
+import ./clock
+import ./work
+
+pub type Target = lane(Lane) | floor
+
+pub var chosen: Unit? = none
+pub var dragged: Unit? = none
+pub var target: Target? = none
+
+pub live held = if @dragged is not none { @dragged } else { @chosen }
+
+pub live drag = dragging.drag<Unit>(
+  on.lift: lift(value),
+  on.follow: aim(),
+  on.drop: put_down(),
+  on.cancel: end_drag(),
+)
+
+pub fn toggle(unit: Unit) {
+  @chosen = if @chosen == unit { none } else { unit }
+}
+
+pub fn let_go() {
+  @chosen = none
+  @drag.stop()
+  end_drag()
+}
+
+pub fn press(unit: Unit, event: PointerEvent) { @drag.begin(unit, event.handle) }
+
+fn lift(unit: Unit) {
+  if @chosen != unit { @chosen = none }
+  @dragged = unit
+  aim()
+}
+
+fn aim() { @target = target_at(@drag.pointer) }
+
+fn put_down() {
+  unit = @dragged else return
+  end_drag()
+  match target_at(@drag.pointer) else return {
+    :lane(lane) => park(unit, lane)
+    :floor => unpark(unit)
+  }
+}
+
+fn end_drag() {
+  @dragged = none
+  @target = none
+}
+
+fn target_at(point: Point) -> Target? {
+  if is_inside(point, "#build-up-floor") { return :floor }
+  :lane(try Lane.all.first_where(lane => is_inside(point, "#berth-{lane.name}")))
+}
+
+fn is_inside(point: Point, selector: Str) -> Bool {
+  box = page.rect(selector) else return false
+  box.x <= point.x < box.x + box.width and box.y <= point.y < box.y + box.height
+}
+
+pub fn park(unit: Unit, lane: Lane) {
+  if work.plan.lanes.get(unit) == lane { return }
+  before = work.extra_moves
+  work.park(unit, lane) catch misfit {
+    toasts.show(words.refusal(work.plan, unit, lane, misfit), kind: :error, duration: 9s)
+    return
+  }
+
+  // The unit would seem to have vanished if the clock were outside its stay.
+  clock.show_part_of(work.plan.night.stay(unit))
+  cost = words.cost(work.extra_moves - before)
+  toasts.show("{unit.label()} waits in lane {lane.letter}, which {cost}.", duration: 3s)
+}
+
+pub fn unpark(unit: Unit) {
+  if not work.plan.lanes.has(unit) { return }
+  work.unpark(unit)
+  toasts.show("{unit.label()} now has no lane.", duration: 3s)
+}

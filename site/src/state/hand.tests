@@ -1,0 +1,72 @@
+import test_tabs { css, open_tab }
+import ../steps { drag_to, hold_over, lane_of, newest_toast, place_of, text_of, ticket }
+
+with test_tabs
+
+test "a unit that's dragged to a lane waits there, and the clock turns to show it" {
+  tab = open_tab("/")
+  drag_to(tab, :lim_1, :e)
+  expect lane_of(tab, :lim_1) == "in E" and place_of(tab, :lim_1) == "lane E"
+  expect tab.name_of(css("#floor-plan")) == "The shed at 22:55"
+  expect newest_toast(tab) == "LIM 1 waits in lane E, which adds no moves."
+}
+
+test "each lane says beforehand what a drop would do, and is right" {
+  tab = open_tab("/")
+  hold_over(tab, :znz_3, :d)
+  expect text_of(tab, ".berth")
+    == "no room / +4 moves / +2 moves / +4 moves / +6 moves / no room / +6 moves / +4 moves"
+
+  // In lane D it buries DEL 5, and is itself buried by HAN 1.
+  tab.pointer_up()
+  expect text_of(tab, "#total") == "18 extra moves"
+  expect newest_toast(tab) == "ZNZ 3 waits in lane D, which adds 4 moves."
+}
+
+test "a refusal says why, and disturbs nothing" {
+  tab = open_tab("/")
+  before = text_of(tab, ".where")
+  drag_to(tab, :han_2, :h)
+  expect newest_toast(tab)
+    == "HAN 2 is chilled, and lane H is outside the cool room. Nothing was moved."
+  drag_to(tab, :osl_3, :h)
+  expect newest_toast(tab).starts_with("OSL 3 is a pallet, and lane H is only wide enough")
+  drag_to(tab, :del_5, :f)
+  expect newest_toast(tab)
+    .starts_with("DEL 5 needs 10 ft, but at 21:45 lane F has none left by LIM 5, HAN 5.")
+  expect text_of(tab, ".where") == before
+  expect tab.name_of(css("#floor-plan")) == "The shed at 21:15"
+}
+
+test "a piece can be dragged out of its lane, to the build-up floor" {
+  tab = open_tab("/")
+  tab.point_at(css("#floor-plan"), 456.0, 116.0)
+  tab.pointer_down()
+  tab.point_at(css("#floor-plan"), 300.0, 400.0)
+  tab.point_at(css("#floor-plan"), 130.0, 400.0)
+  tab.pointer_up()
+  expect place_of(tab, :osl_2) == "build-up floor"
+  expect text_of(tab, "#total") == "10 extra moves"
+}
+
+test "a drag that's called off, or that ends on the apron, moves nothing" {
+  tab = open_tab("/")
+  hold_over(tab, :osl_3, :d)
+  expect tab.is_visible(css("#dragged"))
+  if each(true, false) {
+    tab.press("escape")
+  } else {
+    tab.point_at(css("#floor-plan"), 536.0, 600.0)
+  }
+
+  tab.pointer_up()
+  expect lane_of(tab, :osl_3) == "no lane"
+  expect not tab.is_visible(css("#dragged")) and tab.count(css(".berth")) == 0
+}
+
+test "a unit can be clicked, and then its lane" {
+  tab = open_tab("/")
+  tab.click(ticket(:osl_3))
+  tab.click(css("#berth-d"))
+  expect lane_of(tab, :osl_3) == "in D"
+}
