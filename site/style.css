@@ -78,6 +78,7 @@ p { margin: 0; }
 .ruled th { background: none; color: var(--faded-ink); font-style: italic; font-weight: normal; }
 
 /* Toasts go above the map, where they cover no unit that she may want to drag next. */
-.toasts { --toasts-inset: 0.5rem 0 auto 0; width: min(30rem, 94vw); margin-inline: auto; }
-.toast { border: 1px solid var(--ink); }
-.toast[data-kind=error] { border: 2px solid var(--red-ink); color: var(--red-ink); }
+.toasts { --toasts-inset: 0 0 auto 0; width: min(29rem, 94vw); margin-inline: auto; }
+.toast { padding-block: 0.3rem; border: 1px solid var(--ink); }
+.toast ~ .toast { display: none; }
+.toast[data-kind=error] { border: 2px solid var(--red-ink); background: #f6dfc8; color: var(--red-ink); }

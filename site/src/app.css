@@ -37,6 +37,7 @@ hgroup p { margin: 0; font-size: 0.95rem; }
     margin-inline: auto;
   }
 
-  .west, .east { overflow: hidden auto; padding: 3px; scrollbar-width: thin; }
+  .accounts { flex: 1; min-height: 0; }
+  .west, .accounts { overflow: hidden auto; padding: 3px; scrollbar-width: thin; }
   .plate { flex: 1; min-height: 0; overflow: auto; }
 }

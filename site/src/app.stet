@@ -5,6 +5,7 @@ import ./state/clock
 import ./state/hand
 import ./views/ledger { Ledger }
 import ./views/margin { Margin }
+import ./views/unit_card { UnitCard }
 import ./views/unit_name { DraggedName }
 
 view Page() {
@@ -32,7 +33,10 @@ view Page() {
         on.input={clock.set(value)}
       />
     </main>
-    <aside class="east" aria-label="Ledger"><Ledger/></aside>
+    <aside class="east" aria-label="Ledger">
+      <div class="accounts"><Ledger/></div>
+      <UnitCard/>
+    </aside>
     <DraggedName/>
     <toasts.ToastList/>
   </div>

@@ -46,3 +46,10 @@ pub fn ticket(unit: Unit) -> Text { css("#ticket-{unit.name}") }
 pub fn newest_toast(tab: BrowserTab) -> Text {
   (tab.texts(css(".toast")).first() else "").replace(" ×", "")
 }
+
+// Parks a unit by its card, which needs no pointer.
+pub fn park(tab: BrowserTab, unit: Unit, lane: Lane) {
+  tab.click(ticket(unit))
+  tab.click("Park in lane {lane.letter}")
+  tab.click("Put the card away")
+}

@@ -1,5 +1,6 @@
 // The sentences in which the page explains the rules' answers.
-import ./advice { Outcome }
+import ./advice { Outcome, Suggestion }
+import ./digs
 import ./fit { Misfit }
 import ./plan { Place, Plan }
 import ./shed { Lane }
@@ -56,4 +57,34 @@ pub fn tag(outcome: Outcome) -> Text {
 pub fn cost(extra_moves: Int) -> Text {
   if extra_moves < 0 { return "saves {-extra_moves} moves" }
   if extra_moves == 0 { "adds no moves" } else { "adds {extra_moves} moves" }
+}
+
+pub fn particulars(plan: Plan, unit: Unit) -> Text {
+  cold = if unit.is_chilled { "chilled " } else { "" }
+  shape = if unit.kind.is_pallet { "pallet" } else { "container" }
+  var text = "This {cold}{unit.kind.code} {shape} takes {unit.kind.feet} ft, from {plan.night.stay(unit).text()}."
+  blockers = digs.blockers(plan, unit)
+  blocked = Unit.all.filter(other => digs.blockers(plan, other).has(unit))
+  if not blockers.is_empty() { text.add(" It's buried by {labels(blockers)}.") }
+  if not blocked.is_empty() { text.add(" It blocks {labels(blocked)}.") }
+  text
+}
+
+pub fn suggestion(plan: Plan, unit: Unit, best: Suggestion?) -> Text {
+  is_settled = plan.lanes.has(unit) and fit.conflict(plan, unit) is none
+  found = best else {
+    if is_settled {
+      return "No other lane is better, unless other units move too."
+    }
+
+    return "No lane can take it for its whole stay. Make room by moving another unit, or reopen a lane."
+  }
+
+  relief = if plan.lanes.has(unit) and found.change.unsettled < 0 {
+    "clears a conflict, and "
+  } else {
+    ""
+  }
+
+  "Lane {found.lane.letter} is the best spot. It {relief}{cost(found.change.extra_moves)}."
 }

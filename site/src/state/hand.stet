@@ -2,15 +2,20 @@
 import page
 import extra/sortable/dragging { Point }
 import widgets/toasts
+import ../rules/advice { Suggestion }
 import ../rules/shed { Lane }
 import ../rules/timetable { Unit }
 import ../rules/words
 import ./clock
 import ./work
 
+// Only the newest toast shows. They all last as long, so that an older one never comes back.
+const toast_time = 8s
+
 pub type Target = lane(Lane) | floor
 
 pub var chosen: Unit? = none
+pub var wants_advice = false
 pub var dragged: Unit? = none
 pub var target: Target? = none
 
@@ -25,6 +30,7 @@ pub live drag = dragging.drag<Unit>(
 
 pub fn toggle(unit: Unit) {
   @chosen = if @chosen == unit { none } else { unit }
+  @wants_advice = false
 }
 
 pub fn let_go() {
@@ -71,18 +77,36 @@ pub fn park(unit: Unit, lane: Lane) {
   if work.plan.lanes.get(unit) == lane { return }
   before = work.extra_moves
   work.park(unit, lane) catch misfit {
-    toasts.show(words.refusal(work.plan, unit, lane, misfit), kind: :error, duration: 9s)
+    toasts.show(words.refusal(work.plan, unit, lane, misfit), kind: :error, duration: toast_time)
     return
   }
 
   // The unit would seem to have vanished if the clock were outside its stay.
   clock.show_part_of(work.plan.night.stay(unit))
   cost = words.cost(work.extra_moves - before)
-  toasts.show("{unit.label()} waits in lane {lane.letter}, which {cost}.", duration: 3s)
+  toasts.show("{unit.label()} waits in lane {lane.letter}, which {cost}.", duration: toast_time)
 }
 
 pub fn unpark(unit: Unit) {
   if not work.plan.lanes.has(unit) { return }
   work.unpark(unit)
-  toasts.show("{unit.label()} now has no lane.", duration: 3s)
+  toasts.show("{unit.label()} now has no lane.", duration: toast_time)
+}
+
+pub fn ask_about(unit: Unit) {
+  @chosen = unit
+  @wants_advice = true
+}
+
+pub fn suggest_a_move() {
+  if advice.best_move(work.plan) is some(found) {
+    ask_about(found.unit)
+  } else {
+    toasts.show("No single move would improve this plan.", duration: toast_time)
+  }
+}
+
+pub fn follow(suggestion: Suggestion) {
+  park(suggestion.unit, suggestion.lane)
+  let_go()
 }

@@ -1,0 +1,83 @@
+// The card below the ledger. It's about the chosen unit, or else says how to begin.
+import icons { Icon }
+import ../rules/advice
+import ../rules/shed { Lane }
+import ../rules/timetable { Unit }
+import ../rules/words
+import ../state/hand
+import ../state/work
+import ./tone { tone }
+
+pub view UnitCard() {
+  <section
+    id="unit-card"
+    class="cartouche"
+    class.open={hand.chosen is not none}
+    aria-label="The chosen unit"
+    tabindex="-1"
+  >
+    if hand.chosen is some(unit) { <Particulars unit={unit}/> } else { <Directions/> }
+  </section>
+}
+
+view Directions() {
+  <h2>"Directions"</h2>
+  <p>
+    "A lane opens at one end, so the last unit in is the first out. "
+    "Each one that's in the way costs two extra moves."
+  </p>
+  <p>
+    <b>"Drag a unit to a lane,"</b>" from the margin or the map, or click it to see its choices."
+  </p>
+  <button class="primary small" on.click={hand.suggest_a_move()}>"Suggest a move"</button>
+}
+
+view Particulars(unit: Unit) {
+  <header>
+    <h3><b class="tint-{unit.flight.name}">{unit.label()}</b>" " <i>{unit.goods}</i></h3>
+    <button class="ghost icon small" aria-label="Put the card away" on.click={hand.let_go()}>
+      <Icon name={icons.x}/>
+    </button>
+  </header>
+  <p id="particulars">{words.particulars(work.plan, unit)}</p>
+  <div class="lanes">
+    for lane in Lane.all { <LaneChoice unit={unit} lane={lane}/> }
+  </div>
+  if hand.wants_advice {
+    <Advice unit={unit}/>
+  } else {
+    <div class="buttons">
+      <button class="primary small" on.click={hand.ask_about(unit)}>"Find a better spot"</button>
+      if work.plan.lanes.has(unit) {
+        <button class="small" on.click={hand.unpark(unit)}>"Take it out"</button>
+      }
+    </div>
+  }
+}
+
+// A lane that would refuse the unit can still be pressed, to hear the reason in full.
+view LaneChoice(unit: Unit, lane: Lane) {
+  live outcome = advice.outcome(work.plan, unit, lane)
+
+  <button
+    class="plain choice {tone(@outcome)}"
+    aria-label="Park in lane {lane.letter}"
+    aria-describedby="outcome-{lane.name}"
+    on.click={hand.park(unit, lane)}
+  >
+    <b>{lane.letter}</b>
+    <span id="outcome-{lane.name}">{words.tag(@outcome)}</span>
+  </button>
+}
+
+// The advice follows the plan, so a delay or an Undo can't leave it out of date.
+view Advice(unit: Unit) {
+  live suggestion = advice.better_spot(work.plan, unit)
+
+  <p id="advice" role="status">{words.suggestion(work.plan, unit, @suggestion)}</p>
+  if @suggestion is some(found) {
+    <button class="primary small" on.click={hand.follow(found)}>
+      "Move it to lane {found.lane.letter}"
+    </button>
+  }
+}
