@@ -1,10 +1,13 @@
 import widgets/toasts
+import widgets/tooltips
 import ./map/floor_plan { FloorPlan }
 import ./rules/shift { shift_minutes }
 import ./state/clock
 import ./state/hand
+import ./state/work
 import ./views/ledger { Ledger }
 import ./views/margin { Margin }
+import ./views/toolbar { Toolbar }
 import ./views/unit_card { UnitCard }
 import ./views/unit_name { DraggedName }
 
@@ -19,9 +22,15 @@ view Page() {
         <h1>"Cargo Shed Staging Plan"</h1>
         <p class="aside">"A new & accurate chart of the export shed, for the night shift"</p>
       </hgroup>
+      <Toolbar/>
     </header>
     <aside class="west" aria-label="Flights"><Margin/></aside>
     <main>
+      if work.is_unreadable {
+        <p class="trouble" role="alert">
+          "Your saved work couldn't be read, so this is the opening plan."
+        </p>
+      }
       <div class="plate"><FloorPlan/></div>
       <input
         type="range"
@@ -39,5 +48,6 @@ view Page() {
     </aside>
     <DraggedName/>
     <toasts.ToastList/>
+    <tooltips.Tooltips/>
   </div>
 }

@@ -1,5 +1,6 @@
 // The supervisor's work: two arrangements for the same night. Other files can only change it by the
 // methods here, so what these claim holds whatever the page does.
+import json { Json }
 import ./fit
 import ./night { Delay }
 import ./plan { Plan }
@@ -23,6 +24,8 @@ pub type Desk {
   pub readonly other_lanes: Map<Unit, Lane> = Map(),
 }
   claim are_suited(@plan.lanes) and are_suited(@other_lanes)
+
+pub Desk is Json
 
 // Chilled freight is never given a warm lane, nor a pallet a narrow one.
 spec fn are_suited(lanes: Map<Unit, Lane>) -> Bool {

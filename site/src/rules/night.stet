@@ -1,4 +1,5 @@
 // The timetable as it stands tonight, once flights are delayed and lanes are closed.
+import json { Json }
 import ./shed { Lane }
 import ./shift { Minute, Span }
 import ./timetable { Flight, Unit }
@@ -11,6 +12,7 @@ const minutes_to_take_off = 45
 pub type Delay = Int where 0 <= it <= max_delay
 
 pub data Night { delays: Map<Flight, Delay> = Map(), closures: Map<Lane, Span> = Map() }
+pub Night is Json
 
 pub fn Night.delay(self, flight: Flight) -> Delay { @delays.get(flight) else 0 }
 

@@ -1,4 +1,5 @@
 // An arrangement of the units, and where it has each of them at any minute.
+import json { Json }
 import ./night { Night }
 import ./shed { Lane }
 import ./timetable { Flight, Unit }
@@ -6,6 +7,7 @@ import ./timetable { Flight, Unit }
 // The supervisor only chooses a unit's lane. It rolls in as far as it can, so its depth follows
 // from when it was built. A unit with no lane waits on the build-up floor.
 pub data Plan { night: Night = Night {}, lanes: Map<Unit, Lane> = Map() }
+pub Plan is Json
 
 // A unit is only in the aisle, outside its lane, in the middle of a dig.
 pub type Place = unbuilt | floor | lane(Lane) | aisle(Lane) | aboard(Flight)

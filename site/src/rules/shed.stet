@@ -1,3 +1,5 @@
+import json { Json }
+
 // The shed's roller lanes. Each opens at one end only, and holds its units in single file. A narrow
 // lane takes containers, but no pallets.
 pub table Lane | letter: Str | feet: Int | is_cool: Bool | is_narrow: Bool {
@@ -10,6 +12,8 @@ pub table Lane | letter: Str | feet: Int | is_cool: Bool | is_narrow: Bool {
   g            | "G"         | 20        | false         | true
   h            | "H"         | 15        | false         | true
 }
+
+pub Lane is Json
 
 // `feet` is how much of a lane's length a unit of this kind takes up.
 pub table Kind | code: Str | feet: Int | is_pallet: Bool {

@@ -1,5 +1,6 @@
 // The night shift runs from 18:00 to 06:00. A time is a count of minutes since it began, so that
 // times still compare in order after midnight.
+import json { Json }
 
 const first_hour = 18
 pub const shift_minutes = 12 * 60
@@ -23,6 +24,7 @@ pub fn duration_text(minutes: Int) -> Text {
 
 // A span leaves out `until`, so one unit can take another's room in the minute that it leaves.
 pub data Span { from: Minute, until: Minute } where from < until
+pub Span is Json
 
 pub fn Span.has(self, minute: Int) -> Bool { @from <= minute < @until }
 

@@ -1,4 +1,5 @@
 // Tonight's flights, and the units that are being built for them.
+import json { Json }
 import ./shed { Kind }
 import ./shift { at }
 
@@ -47,6 +48,9 @@ pub table Unit | flight: Flight | turn: Int | kind: Kind | built_at: Int | is_ch
   znz_2 | :znz | 2 | :pag | at(0, 45)  | false | "Solar panels"
   han_1 | :han | 1 | :pag | at(1, 10)  | false | "Whisky"
 }
+
+pub Flight is Json
+pub Unit is Json
 
 // The rows are in the order that they're built, with no ties. That's also their order in a lane,
 // from its closed end to its mouth.

@@ -1,4 +1,7 @@
-// The supervisor's work, and what follows from it.
+// The supervisor's work, which is saved in her browser, and what follows from it.
+import storage
+import extra/undo { History }
+import ../rules/desk { Desk }
 import ../rules/digs
 import ../rules/fit
 import ../rules/handover { first_desk }
@@ -6,17 +9,39 @@ import ../rules/night { Delay }
 import ../rules/shed { Lane }
 import ../rules/timetable { Flight, Unit }
 
-pub var desk = first_desk()
+var history = History<Desk>.new()
 
-pub live plan = @desk.plan
+// Undo would erase another tab's work, so that tab's changes end this one's history.
+live saved = storage.slot("desk", first_desk(), on.outside_change: @history.clear())
+
+pub live plan = @saved.value.plan
 pub live ledger = digs.ledger(@plan)
 pub live extra_moves = digs.extra_moves(@plan)
 pub live buried = @ledger.map(dig => dig.unit)
 pub live in_conflict = fit.in_conflict(@plan)
+pub live is_unreadable = @saved.is_unreadable
+pub live can_undo = @history.can_undo()
+pub live can_redo = @history.can_redo()
 
-pub fn delay(flight: Flight, minutes: Delay) { @desk.delay(flight, minutes) }
+fn change<E>(make_change: pure fn(edit Desk) fails E) fails E {
+  before = copy @saved.value
+  @saved.change(make_change)
+  if @saved.value != before { @history.record(before) }
+}
 
 // Fails with the reason if the unit doesn't fit.
-pub fn park(unit: Unit, lane: Lane) { @desk.park(unit, lane) }
+pub fn park(unit: Unit, lane: Lane) { change(it => it.park(unit, lane)) }
 
-pub fn unpark(unit: Unit) { @desk.unpark(unit) }
+pub fn unpark(unit: Unit) { change(it => it.unpark(unit)) }
+
+pub fn delay(flight: Flight, minutes: Delay) { change(it => it.delay(flight, minutes)) }
+
+pub fn undo_change() {
+  var restored = copy @saved.value
+  if @history.undo(edit restored) { @saved.set(restored) }
+}
+
+pub fn redo_change() {
+  var restored = copy @saved.value
+  if @history.redo(edit restored) { @saved.set(restored) }
+}

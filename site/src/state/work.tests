@@ -1,0 +1,55 @@
+import test_tabs { open_tab }
+import ../steps { lane_of, text_of }
+
+with test_tabs
+
+test "her work outlasts a reload, conflicts and all" {
+  tab = open_tab("/")
+  steps.park(tab, :osl_3, :d)
+  tab.type("Delay Cairo", "+15 min")
+  tab.reload()
+  expect lane_of(tab, :osl_3) == "in D" and lane_of(tab, :han_4) == "in E !"
+}
+
+test "Undo and Redo go through her changes, and a refusal isn't one" {
+  tab = open_tab("/")
+  steps.park(tab, :osl_3, :h)
+  expect tab.is_disabled("Undo")
+  steps.park(tab, :osl_3, :d)
+  tab.type("Delay Cairo", "+15 min")
+  tab.click("Undo")
+  expect tab.value("Delay Cairo") == "0" and lane_of(tab, :osl_3) == "in D"
+  tab.click("Undo")
+  expect lane_of(tab, :osl_3) == "no lane" and tab.is_disabled("Undo")
+  steps.park(tab, :osl_3, :h)
+  tab.click("Redo")
+  expect lane_of(tab, :osl_3) == "in D"
+}
+
+test "two tabs can't both take a lane's last room, or undo each other's work" {
+  (first, second) = (open_tab("/"), open_tab("/"))
+  steps.park(second, :lim_1, :e)
+  second.click(steps.ticket(:cai_1))
+  steps.park(first, :osl_3, :e)
+  second.click("Park in lane E")
+  expect lane_of(second, :osl_3) == "in E" and lane_of(second, :cai_1) == "no lane"
+  expect second.is_disabled("Undo")
+}
+
+test "saved work that has chilled freight in a warm lane isn't used" {
+  tab = open_tab("/")
+  tab.store(:local, "desk", `{"plan":{"lanes":[["osl_5","a"]]}}`)
+  expect lane_of(tab, :osl_5) == "in A"
+  tab.store(:local, "desk", `{"plan":{"lanes":[["osl_5","c"]]}}`)
+  tab.reload()
+  expect lane_of(tab, :osl_5) == "in B"
+  expect text_of(tab, "main [role=alert]").starts_with("Your saved work couldn't be read")
+}
+
+test "she can go on planning when the browser won't save" {
+  tab = open_tab("/")
+  tab.set_storage_full(true)
+  steps.park(tab, :osl_3, :d)
+  steps.park(tab, :lim_1, :e)
+  expect lane_of(tab, :osl_3) == "in D" and lane_of(tab, :lim_1) == "in E"
+}
