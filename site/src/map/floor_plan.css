@@ -12,6 +12,8 @@ svg {
 .used.over { fill: var(--red-ink); font-weight: bold; }
 .bed { fill: url(#rollers); }
 .rails { fill: transparent; stroke: var(--ink); stroke-width: 1.6; }
+.shut { fill: url(#hatching); stroke: var(--red-ink); stroke-width: 3; }
+.closed { font-size: 13px; font-style: italic; fill: var(--red-ink); }
 
 .aircraft { fill: var(--plate); stroke: var(--ink); stroke-linejoin: round; transition: opacity 0.6s; }
 .wing { fill: var(--tint); }

@@ -1,6 +1,6 @@
 // The shed and its apron, as they are at the time on the clock.
 import ../rules/shed { Lane }
-import ../rules/shift { time_text }
+import ../rules/shift { Span, time_text }
 import ../rules/timetable { Flight, Unit }
 import ../state/clock
 import ../state/hand
@@ -42,7 +42,24 @@ view RollerLane(lane: Lane, pieces: [Piece]) {
     </text>
     <rect class="bed" x={-half} y={top} width={2 * half} height={lane.feet * foot}/>
     <path class="rails" d="M{-half} {mouth_y}V{top}H{half}V{mouth_y}"/>
+    if work.plan.night.closures.get(lane) is some(span) { <Barrier lane={lane} span={span}/> }
   </g>
+}
+
+view Barrier(lane: Lane, span: Span) {
+  width = layout.lane_width(lane)
+
+  if span.has(clock.minute) {
+    <rect
+      class="shut"
+      x={-width / 2}
+      y={layout.lane_top(lane)}
+      width={width}
+      height={lane.feet * foot}
+    />
+  }
+  <text class="closed" y={mouth_y + 26}>"closed"</text>
+  <text class="closed" y={mouth_y + 41}>"{time_text(span.from)}–{time_text(span.until)}"</text>
 }
 
 const half_aircraft = "M0-64C7-62 11-52 11-42V-20L62 12V20L11 6V30L7 46L26 60V65L3 60L0 66"

@@ -43,6 +43,9 @@ view Patterns() {
     <pattern id="net" width="9" height="9" patternUnits="userSpaceOnUse">
       <path class="engraving" d="M0 0L9 9M9 0L0 9"/>
     </pattern>
+    <pattern id="hatching" width="7" height="7" patternUnits="userSpaceOnUse">
+      <path d="M0 7L7 0" stroke="#9c2a17"/>
+    </pattern>
     <pattern id="waves" width="72" height="38" patternUnits="userSpaceOnUse">
       <rect width="72" height="38" fill="#ebe1c3"/>
       <path class="engraving" d="M4 10q4-4 8 0t8 0t8 0M40 29q4-4 8 0t8 0t8 0"/>

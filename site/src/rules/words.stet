@@ -4,7 +4,7 @@ import ./digs
 import ./fit { Misfit }
 import ./plan { Place, Plan }
 import ./shed { Lane }
-import ./shift { time_text }
+import ./shift { Span, time_text }
 import ./timetable { Unit, labels }
 
 pub fn place_name(place: Place) -> Text {
@@ -87,4 +87,20 @@ pub fn suggestion(plan: Plan, unit: Unit, best: Suggestion?) -> Text {
   }
 
   "Lane {found.lane.letter} is the best spot. It {relief}{cost(found.change.extra_moves)}."
+}
+
+pub fn closure_effect(plan: Plan, lane: Lane, span: Span) -> Text {
+  caught =
+    Unit.all.filter(unit => plan.lanes.get(unit) == lane and span.overlaps(plan.night.stay(unit)))
+  var text = if caught.is_empty() {
+    "No unit is due to wait in lane {lane.letter} then."
+  } else {
+    "{labels(caught)} would be in conflict. Nothing will be moved for you."
+  }
+
+  if plan.night.closures.get(lane) is some(earlier) {
+    text.add(" This replaces the closure from {earlier.text()}.")
+  }
+
+  text
 }

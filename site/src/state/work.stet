@@ -7,6 +7,7 @@ import ../rules/fit
 import ../rules/handover { first_desk }
 import ../rules/night { Delay }
 import ../rules/shed { Lane }
+import ../rules/shift { Span }
 import ../rules/timetable { Flight, Unit }
 
 var history = History<Desk>.new()
@@ -35,6 +36,10 @@ pub fn park(unit: Unit, lane: Lane) { change(it => it.park(unit, lane)) }
 pub fn unpark(unit: Unit) { change(it => it.unpark(unit)) }
 
 pub fn delay(flight: Flight, minutes: Delay) { change(it => it.delay(flight, minutes)) }
+
+pub fn close(lane: Lane, span: Span) { change(it => it.close(lane, span)) }
+
+pub fn reopen(lane: Lane) { change(it => it.reopen(lane)) }
 
 pub fn undo_change() {
   var restored = copy @saved.value

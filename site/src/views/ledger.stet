@@ -5,6 +5,7 @@ import ../rules/shift { time_text }
 import ../rules/timetable { Unit }
 import ../rules/words
 import ../state/work
+import ./closures { Closures }
 import ./unit_name { UnitName }
 
 pub view Ledger() {
@@ -17,6 +18,7 @@ pub view Ledger() {
         {work.extra_moves.with_noun("extra move", "extra moves")}
       </p>
     </header>
+    <Closures/>
     if not work.in_conflict.is_empty() { <Conflicts/> }
     if not @unparked.is_empty() {
       <p id="unparked">

@@ -1,8 +1,13 @@
 import icons { Icon }
 import ../state/work
+import ./closures { CloseLaneDialog }
 
 pub view Toolbar() {
+  var is_closing_lane = false
+
+  if @is_closing_lane { <CloseLaneDialog on.close={@is_closing_lane = false}/> }
   <div class="toolbar">
+    <button class="small" on.click={@is_closing_lane = true}>"Close a lane"</button>
     <button
       class="ghost icon small"
       aria-label="Undo"
