@@ -1,10 +1,9 @@
 import widgets/toasts
 import widgets/tooltips
 import ./map/floor_plan { FloorPlan }
-import ./rules/shift { shift_minutes }
-import ./state/clock
 import ./state/hand
 import ./state/work
+import ./views/clock_bar { ClockBar }
 import ./views/ledger { Ledger }
 import ./views/margin { Margin }
 import ./views/toolbar { Toolbar }
@@ -32,15 +31,7 @@ view Page() {
         </p>
       }
       <div class="plate"><FloorPlan/></div>
-      <input
-        type="range"
-        aria-label="Clock"
-        min="0"
-        max={shift_minutes}
-        step="5"
-        value={clock.minute}
-        on.input={clock.set(value)}
-      />
+      <ClockBar/>
     </main>
     <aside class="east" aria-label="Ledger">
       <div class="accounts"><Ledger/></div>

@@ -11,7 +11,8 @@ import ./piece { UnitPiece }
 import ./scenery { Scenery }
 
 pub view FloorPlan() {
-  live pieces = Unit.all.map(unit => Piece { unit, place: work.plan.place_of(unit, clock.minute) })
+  live pieces =
+    Unit.all.map(unit => Piece { unit, place: clock.cue.place_of(unit, work.plan, work.all_moves) })
 
   <svg
     id="floor-plan"

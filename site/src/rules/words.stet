@@ -2,6 +2,7 @@
 import ./advice { Outcome, Suggestion }
 import ./digs
 import ./fit { Misfit }
+import ./moves { Move }
 import ./plan { Place, Plan }
 import ./shed { Lane }
 import ./shift { Span, time_text }
@@ -103,4 +104,16 @@ pub fn closure_effect(plan: Plan, lane: Lane, span: Span) -> Text {
   }
 
   text
+}
+
+// A move, as it would be called out to a driver.
+pub fn order(move: Move) -> Text {
+  (name, from, to) = (move.unit.label(), place_name(move.from), place_name(move.to))
+  match move.purpose {
+    :park => "Park {name} in {to}."
+    :pull_out(buried) => "Pull {name} out of {from}, to free {buried.label()}."
+    :load if move.from == :floor => "Take {name}, which has no lane, to the {to}."
+    :load => "Take {name} from {from} to the {to}."
+    :put_back => "Put {name} back in {to}."
+  }
 }

@@ -44,6 +44,7 @@ pub fn press(unit: Unit, event: PointerEvent) { @drag.begin(unit, event.handle) 
 fn lift(unit: Unit) {
   if @chosen != unit { @chosen = none }
   @dragged = unit
+  clock.pause()
   aim()
 }
 

@@ -5,6 +5,7 @@ import ../rules/desk { Desk }
 import ../rules/digs
 import ../rules/fit
 import ../rules/handover { first_desk }
+import ../rules/moves
 import ../rules/night { Delay }
 import ../rules/shed { Lane }
 import ../rules/shift { Span }
@@ -16,6 +17,7 @@ var history = History<Desk>.new()
 live saved = storage.slot("desk", first_desk(), on.outside_change: @history.clear())
 
 pub live plan = @saved.value.plan
+pub live all_moves = moves.in_order(@plan)
 pub live ledger = digs.ledger(@plan)
 pub live extra_moves = digs.extra_moves(@plan)
 pub live buried = @ledger.map(dig => dig.unit)

@@ -1,9 +1,11 @@
 // What's wrong with the plan that's open: its conflicts, its units with no lane, and its digs.
 import extra/data_table { Query, column }
+import ../rules/digs { Dig }
 import ../rules/fit
 import ../rules/shift { time_text }
 import ../rules/timetable { Unit }
 import ../rules/words
+import ../state/clock
 import ../state/work
 import ./closures { Closures }
 import ./unit_name { UnitName }
@@ -63,11 +65,22 @@ view Digs() {
   <data_table.Table id="digs" class="ruled" table={@table} label="Units to dig out" cards={false}>
     view cell(dig, field) {
       match field {
-        "minute" => "{time_text(dig.minute)}"
+        "minute" => <WatchButton dig={dig}/>
         "unit" => <span><UnitName unit={dig.unit}/> " in {dig.lane.letter}"</span>
         "blockers" => for blocker in dig.blockers { <UnitName unit={blocker}/> " " }
         else => <b class="trouble">"+{dig.extra_moves()}"</b>
       }
     }
   </data_table.Table>
+}
+
+view WatchButton(dig: Dig) {
+  <button
+    class="link"
+    aria-label="Watch {dig.unit.label()} dug out at {time_text(dig.minute)}"
+    data-tip="Watch this dig"
+    on.click={clock.watch(dig.minute)}
+  >
+    {time_text(dig.minute)}
+  </button>
 }

@@ -1,0 +1,93 @@
+// The clock's slider and buttons, and the latest move that it has passed.
+import icons { Icon }
+import ../rules/shift { shift_minutes, time_text }
+import ../rules/timetable { Flight }
+import ../rules/words
+import ../state/clock
+import ../state/work
+
+pub view ClockBar() {
+  live play_label = if clock.is_playing { "Pause" } else { "Play the night" }
+
+  <section class="clock" aria-label="The time of night">
+    <div class="dial">
+      <button
+        class="ghost icon small"
+        aria-label="Previous move"
+        data-tip="Previous move"
+        disabled={clock.moves_made == 0}
+        on.click={clock.step_back()}
+      >
+        <Icon name={icons.chevron_left}/>
+      </button>
+      <button
+        class="primary icon small"
+        aria-label={@play_label}
+        data-tip={@play_label}
+        on.click={clock.play_or_pause()}
+      >
+        <Icon name={if clock.is_playing { icons.pause } else { icons.play }}/>
+      </button>
+      <button
+        class="ghost icon small"
+        aria-label="Next move"
+        data-tip="Next move"
+        disabled={clock.moves_made == work.all_moves.size}
+        on.click={clock.step_forward()}
+      >
+        <Icon name={icons.chevron_right}/>
+      </button>
+      <b id="time">{time_text(clock.minute)}</b>
+      <LatestMove/>
+    </div>
+    <Events/>
+    <input
+      type="range"
+      aria-label="Clock"
+      aria-valuetext={time_text(clock.minute)}
+      min="0"
+      max={shift_minutes}
+      step={clock.tick_minutes}
+      value={clock.minute}
+      on.input={clock.set(value)}
+    />
+    <div class="scale hours" aria-hidden="true">
+      for minute in 0..=shift_minutes by 60 {
+        <span style.left="{percent(minute)}%">{time_text(minute).first_bytes(2)}</span>
+      }
+    </div>
+  </section>
+}
+
+fn percent(minute: Int) -> F64 { F64(minute) * 100.0 / F64(shift_minutes) }
+
+view LatestMove() {
+  if work.all_moves[..clock.moves_made].last() is some(move) {
+    <p id="latest" class.trouble={move.is_extra()}>
+      "Move {clock.moves_made} of {work.all_moves.size}, at {time_text(move.minute)}: {words.order(move)}"
+    </p>
+  } else {
+    <p id="latest">"The lanes are empty, and the night is young."</p>
+  }
+}
+
+// Each flight is marked from its loading to its take-off, with a dagger below for each dig.
+view Events() {
+  night = work.plan.night
+
+  <div class="scale events" aria-hidden="true">
+    for flight in Flight.all {
+      (from, until) = (night.loads_at(flight), night.takes_off_at(flight))
+      <span
+        class="flight tint-{flight.name}"
+        style.left="{percent(from)}%"
+        style.width="{percent(until - from)}%"
+      >
+        {flight.code}
+      </span>
+    }
+    for dig in work.ledger {
+      <b class="dagger trouble" style.left="{percent(dig.minute)}%">"†"</b>
+    }
+  </div>
+}

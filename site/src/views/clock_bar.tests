@@ -1,0 +1,54 @@
+import test_tabs { css, open_tab, wait }
+import ../steps { place_of, set_clock, text_of }
+
+with test_tabs
+
+test "she can step through a dig, and back" {
+  tab = open_tab("/")
+  set_clock(tab, 21, 30)
+  tab.click("Next move")
+
+  // Fifteen units have been parked, and one loaded. The night has 25 to park, 30 to load and 14
+  // more.
+  expect text_of(tab, "#latest")
+    == "Move 17 of 69, at 21:35: Pull DEL 2 out of lane C, to free OSL 2."
+  tab.click("Next move")
+  expect place_of(tab, :znz_5) == "aisle" and place_of(tab, :osl_2) == "lane C"
+  tab.click("Previous move")
+  expect place_of(tab, :znz_5) == "lane C" and place_of(tab, :del_2) == "aisle"
+}
+
+test "a time in the ledger plays its dig, and then stops" {
+  tab = open_tab("/")
+  tab.click("Watch LIM 2 dug out at 00:35")
+  expect place_of(tab, :lim_2) == "lane H" and place_of(tab, :han_3) == "lane H"
+  wait(1s)
+  expect place_of(tab, :han_3) == "aisle"
+  wait(10s)
+  expect place_of(tab, :lim_2) == "Lima flight" and place_of(tab, :han_3) == "lane H"
+  expect text_of(tab, "#time") == "00:35" and tab.is_visible("Play the night")
+}
+
+test "a delay in the middle of a dig leaves nothing in the aisle" {
+  tab = open_tab("/")
+  tab.click("Watch LIM 2 dug out at 00:35")
+  wait(1s)
+  tab.type("Delay Lima", "+2 h 30")
+  expect place_of(tab, :lim_2) == "lane H" and place_of(tab, :han_3) == "lane H"
+  expect (tab.attribute(css(".flight.tint-lim"), "style") else "").contains("75%")
+  wait(10s)
+  expect text_of(tab, "#time") == "00:35"
+}
+
+test "the night plays until the last flight has gone, and sliding the clock stops it" {
+  tab = open_tab("/")
+  set_clock(tab, 2, 0)
+  tab.click("Play the night")
+  wait(1m)
+  expect text_of(tab, "#time") == "03:00" and tab.is_disabled("Next move")
+  tab.click("Play the night")
+  expect text_of(tab, "#time") == "18:00" and tab.is_disabled("Previous move")
+  set_clock(tab, 20, 0)
+  wait(5s)
+  expect text_of(tab, "#time") == "20:00"
+}
