@@ -18,6 +18,8 @@
   --popover: var(--plate);
   --primary: #5a3718;
   --primary-text: #5a3718;
+  --secondary: #e4d2a6;
+  --secondary-foreground: var(--ink);
   --muted: #eadcb8;
   --accent: #eadcb8;
   --muted-foreground: var(--faded-ink);
@@ -82,3 +84,18 @@ p { margin: 0; }
 .toast { padding-block: 0.3rem; border: 1px solid var(--ink); }
 .toast ~ .toast { display: none; }
 .toast[data-kind=error] { border: 2px solid var(--red-ink); background: #f6dfc8; color: var(--red-ink); }
+
+[role=tab] { min-height: 0; padding-block: 0.3rem; }
+
+/* A leaf is a plate that's mostly words. */
+.leaf { display: flex; flex-direction: column; gap: 0.6rem; }
+
+@media screen {
+  .leaf { padding: 0.9rem 1.1rem; border: 3px double var(--ink); background: var(--plate); }
+}
+
+@media print {
+  :root { --background: white; }
+  [role=tablist], .toasts { display: none; }
+  tr { break-inside: avoid; }
+}

@@ -10,6 +10,7 @@ header {
 
 hgroup { display: block; }
 hgroup p { margin: 0; font-size: 0.95rem; }
+.plate { padding: 0; }
 
 @media screen {
   .atlas {
@@ -40,4 +41,9 @@ hgroup p { margin: 0; font-size: 0.95rem; }
   .accounts { flex: 1; min-height: 0; }
   .west, .accounts { overflow: hidden auto; padding: 3px; scrollbar-width: thin; }
   .plate { flex: 1; min-height: 0; overflow: auto; }
+}
+
+@media print {
+  .west, .east { display: none; }
+  header { margin-bottom: 0.75rem; }
 }

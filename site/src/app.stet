@@ -1,11 +1,14 @@
+import widgets/tabs
 import widgets/toasts
 import widgets/tooltips
 import ./map/floor_plan { FloorPlan }
 import ./state/hand
+import ./state/plates { Plate }
 import ./state/work
 import ./views/clock_bar { ClockBar }
 import ./views/ledger { Ledger }
 import ./views/margin { Margin }
+import ./views/sheet { Sheet }
 import ./views/toolbar { Toolbar }
 import ./views/unit_card { UnitCard }
 import ./views/unit_name { DraggedName }
@@ -30,8 +33,7 @@ view Page() {
           "Your saved work couldn't be read, so this is the opening plan."
         </p>
       }
-      <div class="plate"><FloorPlan/></div>
-      <ClockBar/>
+      <Plates/>
     </main>
     <aside class="east" aria-label="Ledger">
       <div class="accounts"><Ledger/></div>
@@ -41,4 +43,23 @@ view Page() {
     <toasts.ToastList/>
     <tooltips.Tooltips/>
   </div>
+}
+
+view Plates() {
+  <tabs.Tabs
+    id="plates"
+    aria-label="Plates"
+    items={Plate.all}
+    selected={plates.open}
+    on.select={plates.turn_to(value)}
+  >
+    view label(plate) { {plate.title} }
+  </tabs.Tabs>
+  <tabs.Panel id="plates" class="plate">
+    match plates.open {
+      :floor_plan => <FloorPlan/>
+      :sheet => <Sheet/>
+    }
+  </tabs.Panel>
+  if plates.open != :sheet { <ClockBar/> }
 }

@@ -3,10 +3,11 @@ import ./advice { Outcome, Suggestion }
 import ./digs
 import ./fit { Misfit }
 import ./moves { Move }
+import ./night { Night }
 import ./plan { Place, Plan }
 import ./shed { Lane }
-import ./shift { Span, time_text }
-import ./timetable { Unit, labels }
+import ./shift { Span, duration_text, time_text }
+import ./timetable { Flight, Unit, labels }
 
 pub fn place_name(place: Place) -> Text {
   match place {
@@ -116,4 +117,19 @@ pub fn order(move: Move) -> Text {
     :load => "Take {name} from {from} to the {to}."
     :put_back => "Put {name} back in {to}."
   }
+}
+
+pub fn disruptions(night: Night) -> Text {
+  late = Flight.all.filter(flight => night.delay(flight) > 0)
+  var sentences = late.map(flight => "{flight.city} is {duration_text(night.delay(flight))} late.")
+  if late.is_empty() { sentences.push("Every flight is on time.") }
+  for lane in Lane.all {
+    if night.closures.get(lane) is some(span) { sentences.push(closed_lane(lane, span)) }
+  }
+
+  sentences.join(" ")
+}
+
+pub fn closed_lane(lane: Lane, span: Span) -> Text {
+  "Lane {lane.letter} is closed from {span.text()}."
 }

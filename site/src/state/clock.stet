@@ -2,6 +2,7 @@
 import ../rules/replay { Cue, cue_after }
 import ../rules/shift { Minute, Span, at }
 import ../rules/timetable { Flight }
+import ./plates
 import ./work
 
 pub const tick_minutes = 5
@@ -45,6 +46,7 @@ pub fn play_or_pause() {
 
 // Plays the moves of one minute, after a moment to take in the scene.
 pub fn watch(time: Minute) {
+  plates.turn_to(:floor_plan)
   jump_to(Cue { minute: time, held_back: work.all_moves.count(move => move.minute == time) })
   play_until(time, move_time)
 }

@@ -7,6 +7,7 @@ import ../rules/shed { Lane }
 import ../rules/timetable { Unit }
 import ../rules/words
 import ./clock
+import ./plates
 import ./work
 
 // Only the newest toast shows. They all last as long, so that an older one never comes back.
@@ -45,6 +46,7 @@ fn lift(unit: Unit) {
   if @chosen != unit { @chosen = none }
   @dragged = unit
   clock.pause()
+  plates.turn_to(:floor_plan)
   aim()
 }
 

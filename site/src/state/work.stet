@@ -16,6 +16,7 @@ var history = History<Desk>.new()
 // Undo would erase another tab's work, so that tab's changes end this one's history.
 live saved = storage.slot("desk", first_desk(), on.outside_change: @history.clear())
 
+pub live draft = @saved.value.draft
 pub live plan = @saved.value.plan
 pub live all_moves = moves.in_order(@plan)
 pub live ledger = digs.ledger(@plan)

@@ -60,7 +60,7 @@ pub view Closures() {
   for lane in Lane.all {
     span = work.plan.night.closures.get(lane) else continue
     <p class="closure">
-      <i>"Lane {lane.letter} is closed from {span.text()}."</i>
+      <i>{words.closed_lane(lane, span)}</i>
       <button class="link" aria-label="Reopen lane {lane.letter}" on.click={work.reopen(lane)}>
         "Reopen"
       </button>

@@ -1,0 +1,9 @@
+// Which of the atlas's plates is in the middle of the page.
+pub table Plate | title: Str {
+  floor_plan    | "Floor plan"
+  sheet         | "Drivers' moves"
+}
+
+pub var open = Plate.floor_plan
+
+pub fn turn_to(plate: Plate) { @open = plate }

@@ -1,0 +1,7 @@
+header { display: flex; align-items: center; justify-content: space-between; }
+.caution { font-weight: bold; }
+.tick-box { display: inline-block; width: 0.8rem; height: 0.8rem; border: 1px solid var(--ink); }
+
+@media print {
+  button { display: none; }
+}

@@ -1,0 +1,99 @@
+// The sheet that's printed for the drivers.
+import fields
+import icons { Icon }
+import extra/data_table { Query, column }
+import ../rules/fit
+import ../rules/moves { Move }
+import ../rules/plan { Plan }
+import ../rules/shift { time_text }
+import ../rules/timetable { labels }
+import ../rules/words
+import ../state/work
+
+data Line {
+  number: Int,
+  time: Text,
+  unit: Text,
+  from: Text,
+  to: Text,
+  remark: Text,
+  is_notable: Bool,
+}
+
+pub Line is fields.Fields
+
+fn line_for(plan: Plan, number: Int, move: Move) -> Line {
+  is_in_conflict = move.purpose == :park and fit.conflict(plan, move.unit) is not none
+  Line {
+    number,
+    time: time_text(move.minute),
+    unit: "{move.unit.label()} · {move.unit.kind.code}",
+    from: words.place_name(move.from),
+    to: words.place_name(move.to),
+    remark: if is_in_conflict { "Conflict: ask first" } else { remark(move) },
+    is_notable: is_in_conflict or move.is_extra(),
+  }
+}
+
+fn remark(move: Move) -> Text {
+  match move.purpose {
+    :pull_out(buried) => "To free {buried.label()}"
+    :put_back => "Put back"
+    :load if move.from == :floor => if move.unit.is_chilled {
+      "No lane, and chilled"
+    } else {
+      "No lane"
+    }
+    :park | :load => if move.unit.is_chilled { "Chilled" } else { "" }
+  }
+}
+
+pub view Sheet() {
+  live unparked = work.plan.unparked()
+
+  <article class="leaf">
+    <header>
+      <h2>"Drivers' moves, {work.draft.title}"</h2>
+      <button class="primary small" on.click={Window.print()}>
+        <Icon name={icons.printer}/>"Print"
+      </button>
+    </header>
+    <p id="sheet-summary">
+      "{work.all_moves.size} moves, of which {work.extra_moves} are for digging. "
+      {words.disruptions(work.plan.night)}
+    </p>
+    if not work.in_conflict.is_empty() {
+      <p class="trouble caution">"In conflict: {labels(work.in_conflict)}."</p>
+    }
+    if not @unparked.is_empty() {
+      <p class="trouble caution">"Still without a lane: {labels(@unparked)}."</p>
+    }
+    <Lines/>
+  </article>
+}
+
+view Lines() {
+  live lines =
+    List.filled_by(work.all_moves.size, i => line_for(work.plan, i + 1, work.all_moves[i]))
+  live columns = [
+    column("number", "No.", sortable: false),
+    column("time", "Time", sortable: false),
+    column("unit", "Unit", sortable: false),
+    column("from", "From", sortable: false),
+    column("to", "To", sortable: false),
+    column("remark", "Remark", sortable: false),
+    column("done", "Done", has_data: false),
+  ]
+  live table =
+    data_table.table(@lines, line => "{line.number}", @columns, Query { page_size: @lines.size })
+
+  <data_table.Table id="moves" class="ruled" table={@table} label="Moves in order" cards={false}>
+    view cell(line, field) {
+      if field == "done" {
+        <span class="tick-box"></span>
+      } else {
+        <span class.trouble={line.is_notable}>{@table.cell_text(line, field)}</span>
+      }
+    }
+  </data_table.Table>
+}

@@ -1,0 +1,48 @@
+import test_tabs { css, open_tab }
+import ../steps { rows, text_of }
+
+with test_tabs
+
+test "the sheet has every move, in order" {
+  tab = open_tab("/")
+  tab.click("Drivers' moves")
+  lines = rows(tab, "moves")
+  expect text_of(tab, "#sheet-summary")
+    == "69 moves, of which 14 are for digging. Every flight is on time."
+  expect lines.size == 69
+  expect lines[15..22] == [
+    "16 | 21:30 | OSL 1 · PAG | lane B | Oslo flight | Chilled | ",
+    "17 | 21:35 | DEL 2 · PAG | lane C | aisle | To free OSL 2 | ",
+    "18 | 21:35 | ZNZ 5 · PMC | lane C | aisle | To free OSL 2 | ",
+    "19 | 21:35 | OSL 2 · PMC | lane C | Oslo flight |  | ",
+    "20 | 21:35 | ZNZ 5 · PMC | aisle | lane C | Put back | ",
+    "21 | 21:35 | DEL 2 · PAG | aisle | lane C | Put back | ",
+    "22 | 21:40 | OSL 3 · PAG | build-up floor | Oslo flight | No lane | ",
+  ]
+}
+
+test "the sheet warns the drivers of whatever is unsettled" {
+  tab = open_tab("/")
+  tab.click("Drivers' moves")
+  tab.type("Delay Cairo", "+15 min")
+  expect text_of(tab, "#sheet-summary")
+    == "73 moves, of which 18 are for digging. Cairo is 15 min late."
+  expect text_of(tab, ".caution")
+    == "In conflict: HAN 4. / Still without a lane: OSL 3, CAI 1, ZNZ 3, LIM 1, ZNZ 1."
+  lines = rows(tab, "moves")
+  expect lines.size == 73
+  expect lines.any(
+    line => line.contains("22:45 | HAN 4 · PRA | build-up floor | lane E | Conflict")
+  )
+}
+
+test "a printout is the whole sheet, without the controls" {
+  tab = open_tab("/")
+  tab.click("Drivers' moves")
+  controls: List<Text> = ["Print", "Undo", "Delay Oslo", "Floor plan", "Suggest a move"]
+  expect controls.all(control => tab.is_visible(control))
+  tab.set_printing(true)
+  expect not controls.any(control => tab.is_visible(control))
+  last_row = tab.bounding_boxes(css("#moves tbody tr")).last() else panic("there are no rows")
+  expect tab.bounding_box(css(".plate")).overlaps(last_row)
+}
