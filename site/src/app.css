@@ -11,6 +11,8 @@ header {
 hgroup { display: block; }
 hgroup p { margin: 0; font-size: 0.95rem; }
 .plate { padding: 0; }
+figure { display: flex; flex-direction: column; justify-content: center; height: 100%; margin: 0; }
+figcaption { margin-top: 0.2rem; font-size: 0.9rem; text-align: center; }
 
 @media screen {
   .atlas {

@@ -2,6 +2,7 @@ import widgets/tabs
 import widgets/toasts
 import widgets/tooltips
 import ./map/floor_plan { FloorPlan }
+import ./map/sections { Sections }
 import ./state/hand
 import ./state/plates { Plate }
 import ./state/work
@@ -58,6 +59,12 @@ view Plates() {
   <tabs.Panel id="plates" class="plate">
     match plates.open {
       :floor_plan => <FloorPlan/>
+      :sections => <figure>
+        <Sections plan={work.plan} label="The lanes through the night"/>
+        <figcaption class="aside">
+          "Each lane hour by hour, with its mouth uppermost. A unit is buried if another still lies on it when it leaves."
+        </figcaption>
+      </figure>
       :sheet => <Sheet/>
     }
   </tabs.Panel>

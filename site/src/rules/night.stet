@@ -22,6 +22,10 @@ pub fn Night.takes_off_at(self, flight: Flight) -> Minute {
   @loads_at(flight) + minutes_to_take_off
 }
 
+pub fn Night.last_take_off(self) -> Minute {
+  Flight.all.map(flight => @takes_off_at(flight)).max() else panic("there are no flights")
+}
+
 pub fn Night.leaves_at(self, unit: Unit) -> Minute {
   claim result > unit.built_at
 

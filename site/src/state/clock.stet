@@ -1,7 +1,6 @@
 // The moment that the page shows.
 import ../rules/replay { Cue, cue_after }
 import ../rules/shift { Minute, Span, at }
-import ../rules/timetable { Flight }
 import ./plates
 import ./work
 
@@ -39,7 +38,7 @@ pub fn pause() { play_until.stop() }
 
 pub fn play_or_pause() {
   if @is_playing { return pause() }
-  end = Flight.all.map(flight => work.plan.night.takes_off_at(flight)).max() else return
+  end = work.plan.night.last_take_off()
   if @minute >= end { set(0) }
   play_until(end, tick_time)
 }
