@@ -73,7 +73,8 @@ view Section(plan: Plan, lane: Lane, axis: Axis) {
 view Bed(plan: Plan, bed: Stratum, axis: Axis, scale: F64) {
   unit = bed.unit
   is_buried = not digs.blockers(plan, unit).is_empty()
-  middle = F64(bed.top()) - F64(unit.kind.feet) / 2.0
+  longest = bed.ledges.max_by(ledge => ledge.until - ledge.from) else return
+  middle = F64(longest.depth) + F64(unit.kind.feet) / 2.0
 
   <g
     class="bed tint-{unit.flight.name}"
@@ -87,7 +88,7 @@ view Bed(plan: Plan, bed: Stratum, axis: Axis, scale: F64) {
         .map(((minute, feet)) => "{axis.x(minute)},{-scale * F64(feet)}")
         .join(" ")}
     />
-    <text x={axis.x(unit.built_at) + 3.0} y={4.5 - scale * middle}>
+    <text x={axis.x(longest.from) + 3.0} y={4.5 - scale * middle}>
       {unit.label()}
       if is_buried { " †" }
     </text>
