@@ -7,6 +7,7 @@ import ./state/hand
 import ./state/plates { Plate }
 import ./state/work
 import ./views/clock_bar { ClockBar }
+import ./views/comparison { Comparison }
 import ./views/ledger { Ledger }
 import ./views/margin { Margin }
 import ./views/sheet { Sheet }
@@ -65,8 +66,9 @@ view Plates() {
           "Each lane hour by hour, with its mouth uppermost. A unit is buried if another still lies on it when it leaves."
         </figcaption>
       </figure>
+      :comparison => <Comparison/>
       :sheet => <Sheet/>
     }
   </tabs.Panel>
-  if plates.open != :sheet { <ClockBar/> }
+  if plates.open.has_clock { <ClockBar/> }
 }

@@ -19,7 +19,7 @@ data Axis { width: F64, end: Int }
 
 fn Axis.x(self, minute: Int) -> F64 { left + F64(min(minute, @end)) * @width / F64(@end) }
 
-pub view Sections(plan: Plan, label: Str, width: F64 = 920.0) {
+pub view Sections(plan: Plan, label: Str, width: F64 = 920.0, shows_clock: Bool = true) {
   live axis = Axis { width: width - left - 14.0, end: plan.night.last_take_off() }
 
   <svg class="sections" viewBox="0 0 {width} 670" role="group" aria-label={label}>
@@ -29,7 +29,7 @@ pub view Sections(plan: Plan, label: Str, width: F64 = 920.0) {
       <text class="hour" x={@axis.x(minute)} y="22">{time_text(minute).first_bytes(2)}</text>
     }
     for lane in Lane.all { <Section plan={plan} lane={lane} axis={@axis}/> }
-    if clock.minute <= @axis.end {
+    if shows_clock and clock.minute <= @axis.end {
       <path class="now" d="M{@axis.x(clock.minute)} {top}V{bottom}"/>
     }
   </svg>

@@ -1,5 +1,6 @@
 // The sentences in which the page explains the rules' answers.
-import ./advice { Outcome, Suggestion }
+import ./advice { Outcome, Score, Suggestion }
+import ./desk { Draft }
 import ./digs
 import ./fit { Misfit }
 import ./moves { Move }
@@ -132,4 +133,31 @@ pub fn disruptions(night: Night) -> Text {
 
 pub fn closed_lane(lane: Lane, span: Span) -> Text {
   "Lane {lane.letter} is closed from {span.text()}."
+}
+
+// How a unit fares in a plan.
+pub fn standing(plan: Plan, unit: Unit) -> Text {
+  lane = plan.lanes.get(unit) else return "no lane"
+  blockers = digs.blockers(plan, unit)
+  var text = "lane {lane.letter}"
+  if fit.conflict(plan, unit) is not none { text.add(", in conflict") }
+  if not blockers.is_empty() { text.add(", behind {labels(blockers)}") }
+  text
+}
+
+pub fn verdict(first: Score, second: Score) -> Text {
+  if first == second { return "The plans differ, but neither is better." }
+  (winner, better, worse) = if first < second {
+    (Draft.first, first, second)
+  } else {
+    (Draft.second, second, first)
+  }
+
+  lead = if better.unsettled < worse.unsettled {
+    "it finds room for {(worse.unsettled - better.unsettled).with_noun("more unit", "more units")}"
+  } else {
+    "it takes {worse.extra_moves - better.extra_moves} fewer extra moves"
+  }
+
+  "{winner.title} is better: {lead}."
 }

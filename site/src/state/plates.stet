@@ -1,8 +1,9 @@
 // Which of the atlas's plates is in the middle of the page.
-pub table Plate | title: Str {
-  floor_plan    | "Floor plan"
-  sections      | "Whole night"
-  sheet         | "Drivers' moves"
+pub table Plate | title: Str       | has_clock: Bool {
+  floor_plan    | "Floor plan"     | true
+  sections      | "Whole night"    | true
+  comparison    | "Compare"        | false
+  sheet         | "Drivers' moves" | false
 }
 
 pub var open = Plate.floor_plan

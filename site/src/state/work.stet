@@ -1,12 +1,13 @@
 // The supervisor's work, which is saved in her browser, and what follows from it.
 import storage
 import extra/undo { History }
-import ../rules/desk { Desk }
+import ../rules/desk { Desk, Draft }
 import ../rules/digs
 import ../rules/fit
 import ../rules/handover { first_desk }
 import ../rules/moves
 import ../rules/night { Delay }
+import ../rules/plan { Plan }
 import ../rules/shed { Lane }
 import ../rules/shift { Span }
 import ../rules/timetable { Flight, Unit }
@@ -27,6 +28,11 @@ pub live is_unreadable = @saved.is_unreadable
 pub live can_undo = @history.can_undo()
 pub live can_redo = @history.can_redo()
 
+pub fn plan_for(which: Draft) -> Plan { @saved.value.plan_for(which) }
+
+// Opening a draft isn't a step to undo.
+pub fn open(which: Draft) { @saved.change(it => it.open(which)) }
+
 fn change<E>(make_change: pure fn(edit Desk) fails E) fails E {
   before = copy @saved.value
   @saved.change(make_change)
@@ -44,12 +50,25 @@ pub fn close(lane: Lane, span: Span) { change(it => it.close(lane, span)) }
 
 pub fn reopen(lane: Lane) { change(it => it.reopen(lane)) }
 
+pub fn copy_other() { change(it => it.copy_other()) }
+
+pub fn clear() { change(it => it.clear()) }
+
+pub fn start_over() { change(it => it = first_desk()) }
+
 pub fn undo_change() {
   var restored = copy @saved.value
-  if @history.undo(edit restored) { @saved.set(restored) }
+  if @history.undo(edit restored) { restore(restored) }
 }
 
 pub fn redo_change() {
   var restored = copy @saved.value
-  if @history.redo(edit restored) { @saved.set(restored) }
+  if @history.redo(edit restored) { restore(restored) }
+}
+
+// If just one draft changes, that one is opened, so that nothing changes out of her sight.
+fn restore(take restored: Desk) {
+  changed = Draft.all.filter(which => restored.plan_for(which) != plan_for(which))
+  restored.open(if changed is [only] { only } else { @draft })
+  @saved.set(restored)
 }

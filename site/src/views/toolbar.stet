@@ -1,4 +1,6 @@
 import icons { Icon }
+import widgets/menus
+import ../rules/desk { Draft }
 import ../state/work
 import ./closures { CloseLaneDialog }
 
@@ -7,6 +9,13 @@ pub view Toolbar() {
 
   if @is_closing_lane { <CloseLaneDialog on.close={@is_closing_lane = false}/> }
   <div class="toolbar">
+    <div class="segmented" role="group" aria-label="The plan that's open">
+      for draft in Draft.all {
+        <button class="small" aria-pressed={draft == work.draft} on.click={work.open(draft)}>
+          {draft.title}
+        </button>
+      }
+    </div>
     <button class="small" on.click={@is_closing_lane = true}>"Close a lane"</button>
     <button
       class="ghost icon small"
@@ -26,5 +35,18 @@ pub view Toolbar() {
     >
       <Icon name={icons.redo_2}/>
     </button>
+    <MoreMenu/>
   </div>
+}
+
+// Each of these can be undone, so none of them asks first.
+view MoreMenu() {
+  <menus.Menu class="ghost icon small" aria-label="More">
+    view label() { <Icon name={icons.ellipsis}/> }
+    <menus.MenuItem on.click={work.copy_other()}>
+      "Copy {work.draft.other().title} into {work.draft.title}"
+    </menus.MenuItem>
+    <menus.MenuItem on.click={work.clear()}>"Empty {work.draft.title}"</menus.MenuItem>
+    <menus.MenuItem on.click={work.start_over()}>"Start both plans over"</menus.MenuItem>
+  </menus.Menu>
 }

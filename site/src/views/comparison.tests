@@ -1,0 +1,61 @@
+import test_tabs { BrowserTab, open_tab }
+import ../steps { lane_of, park, rows, text_of }
+
+with test_tabs
+
+fn pick(tab: BrowserTab, item: Str) {
+  tab.click("More")
+  tab.click(item)
+}
+
+test "the comparison says which plan is better, by how much, and where they differ" {
+  tab = open_tab("/")
+  tab.click("Compare")
+  expect text_of(tab, "#verdict").starts_with("The two plans are the same.")
+  tab.click("Plan II")
+  park(tab, :del_3, :d)
+  expect text_of(tab, "#verdict") == "Plan II is better: it takes 6 fewer extra moves."
+  expect text_of(tab, "#summary-first dd") == "14 / 6 / 5 / 0"
+  expect text_of(tab, "#summary-second dd") == "8 / 3 / 5 / 0"
+  expect text_of(tab, "#summary-first .section-d .bed") == "DEL 5 / DEL 1 / HAN 1"
+  expect text_of(tab, "#summary-second .section-d .bed") == "DEL 5 / DEL 3 / DEL 1 / HAN 1"
+  expect rows(tab, "differences") == [
+    "CAI 5 | lane G, behind DEL 3 | lane G",
+    "OSL 4 | lane G, behind DEL 3 | lane G",
+    "DEL 3 | lane G, behind ZNZ 4 | lane D",
+  ]
+}
+
+test "an empty shed doesn't beat a plan that has digs and a conflict" {
+  tab = open_tab("/")
+  pick(tab, "Empty Plan I")
+  tab.type("Delay Cairo", "+15 min")
+  tab.click("Compare")
+  expect text_of(tab, "#summary-first dd") == "0 / 0 / 30 / 0"
+  expect text_of(tab, "#summary-second dd") == "18 / 8 / 5 / 1"
+  expect text_of(tab, "#verdict") == "Plan II is better: it finds room for 24 more units."
+  expect tab.is_visible("Nothing has to be dug out so far.")
+}
+
+test "Undo opens the plan whose change it takes back" {
+  tab = open_tab("/")
+  park(tab, :osl_3, :d)
+  tab.click("Plan II")
+  pick(tab, "Copy Plan I into Plan II")
+  expect lane_of(tab, :osl_3) == "in D"
+  tab.click("Plan I")
+  tab.click("Undo")
+  expect tab.attribute("Plan II", "aria-pressed") == "true" and lane_of(tab, :osl_3) == "no lane"
+  tab.click("Redo")
+  expect tab.attribute("Plan II", "aria-pressed") == "true" and lane_of(tab, :osl_3) == "in D"
+}
+
+test "starting over drops her changes and delays, and can be undone" {
+  tab = open_tab("/")
+  park(tab, :osl_3, :d)
+  tab.type("Delay Oslo", "+3 h")
+  pick(tab, "Start both plans over")
+  expect lane_of(tab, :osl_3) == "no lane" and tab.value("Delay Oslo") == "0"
+  tab.click("Undo")
+  expect lane_of(tab, :osl_3) == "in D" and tab.value("Delay Oslo") == "180"
+}
