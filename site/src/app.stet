@@ -8,6 +8,7 @@ import ./state/plates { Plate }
 import ./state/work
 import ./views/clock_bar { ClockBar }
 import ./views/comparison { Comparison }
+import ./views/keys
 import ./views/ledger { Ledger }
 import ./views/margin { Margin }
 import ./views/sheet { Sheet }
@@ -18,7 +19,7 @@ import ./views/unit_name { DraggedName }
 view Page() {
   <div
     class="atlas light"
-    on.keydown.escape={hand.let_go()}
+    on.keydown={keys.press(event)}
     on.touchmove={if hand.drag.is_lifted { event.prevent_default() }}
   >
     <header>
@@ -42,6 +43,7 @@ view Page() {
       <UnitCard/>
     </aside>
     <DraggedName/>
+    <keys.Help/>
     <toasts.ToastList/>
     <tooltips.Tooltips/>
   </div>

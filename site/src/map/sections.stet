@@ -81,6 +81,7 @@ view Bed(plan: Plan, bed: Stratum, axis: Axis, scale: F64) {
     class.buried={is_buried}
     class.conflict={fit.conflict(plan, unit) is not none}
     class.held={hand.held == unit}
+    role="presentation"
     on.click={hand.toggle(unit)}
   >
     <polygon

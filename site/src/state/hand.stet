@@ -32,6 +32,9 @@ pub live drag = dragging.drag<Unit>(
 pub fn toggle(unit: Unit) {
   @chosen = if @chosen == unit { none } else { unit }
   @wants_advice = false
+
+  // The card is dozens of presses of Tab away from the margin.
+  if @chosen is not none { Window.focus("unit-card") }
 }
 
 pub fn let_go() {

@@ -3,6 +3,7 @@ import widgets/menus
 import ../rules/desk { Draft }
 import ../state/work
 import ./closures { CloseLaneDialog }
+import ./keys
 
 pub view Toolbar() {
   var is_closing_lane = false
@@ -48,5 +49,6 @@ view MoreMenu() {
     </menus.MenuItem>
     <menus.MenuItem on.click={work.clear()}>"Empty {work.draft.title}"</menus.MenuItem>
     <menus.MenuItem on.click={work.start_over()}>"Start both plans over"</menus.MenuItem>
+    <menus.MenuItem on.click={keys.show_help()}>"Keyboard shortcuts"</menus.MenuItem>
   </menus.Menu>
 }
