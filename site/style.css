@@ -6,6 +6,8 @@
   color-scheme: light;
   --paper: #f3e8cd;
   --plate: #faf2dc;
+  --wash: #eadcb8;
+  --deep-wash: #e4d2a6;
   --ink: #43290f;
   --faded-ink: #715433;
   --rule: #bda578;
@@ -17,11 +19,12 @@
   --card: var(--plate);
   --popover: var(--plate);
   --primary: #5a3718;
-  --primary-text: #5a3718;
-  --secondary: #e4d2a6;
+  --primary-text: var(--primary);
+  --secondary: var(--deep-wash);
   --secondary-foreground: var(--ink);
-  --muted: #eadcb8;
-  --accent: #eadcb8;
+  --destructive: var(--red-ink);
+  --muted: var(--wash);
+  --accent: var(--wash);
   --muted-foreground: var(--faded-ink);
   --border: var(--rule);
   --radius: 2px;
@@ -67,12 +70,6 @@ p { margin: 0; }
 .free { color: var(--green-ink); }
 .barred { color: var(--faded-ink); }
 
-@media screen {
-  body {
-    background: radial-gradient(ellipse at center, transparent 55%, #a67c3a38) fixed, var(--paper);
-  }
-}
-
 /* The data tables are ruled like the pages of an account book. */
 .ruled { border: 0; background: none; --row-background: transparent; }
 .ruled table { font-size: 0.95rem; }
@@ -92,6 +89,12 @@ p { margin: 0; }
 
 @media screen {
   .leaf { padding: 0.9rem 1.1rem; border: 3px double var(--ink); background: var(--plate); }
+}
+
+@media screen and (max-width: 600px) {
+  h1 { font-size: 1.1rem; }
+  [role=tablist] { gap: 0; justify-content: space-between; }
+  [role=tab] { font-size: 0.95rem; }
 }
 
 @media print {

@@ -28,6 +28,13 @@ figcaption { margin-top: 0.2rem; font-size: 0.9rem; text-align: center; }
   .east { grid-area: east; display: flex; flex-direction: column; gap: 0.9rem; }
 }
 
+/* On a phone the map keeps a size that can be read, and scrolls sideways. */
+@media screen and (max-width: 600px) {
+  hgroup p { display: none; }
+  .plate { overflow-x: auto; }
+  .plate :global(#floor-plan), figure { min-width: 38rem; }
+}
+
 /* A desk's screen holds the whole page, and each column scrolls by itself. */
 @media screen and (min-width: 1100px) {
   .atlas {
@@ -40,7 +47,15 @@ figcaption { margin-top: 0.2rem; font-size: 0.9rem; text-align: center; }
     margin-inline: auto;
   }
 
-  .accounts { flex: 1; min-height: 0; }
+  /* The ledger's foot is shaded for as long as there's more below it. */
+  .accounts {
+    flex: 1;
+    min-height: 0;
+    background:
+      linear-gradient(transparent, var(--paper) 50%) bottom / 100% 2rem no-repeat local,
+      linear-gradient(transparent, #43290f55) bottom / 100% 1rem no-repeat;
+  }
+
   .west, .accounts { overflow: hidden auto; padding: 3px; scrollbar-width: thin; }
   .plate { flex: 1; min-height: 0; overflow: auto; }
 }

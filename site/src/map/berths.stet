@@ -30,6 +30,7 @@ view Berth(unit: Unit, lane: Lane) {
   <g
     class="berth {tone(@outcome)}"
     transform="translate({layout.lane_x(lane)} 0)"
+    role="presentation"
     on.click={hand.park(unit, lane)}
   >
     <rect

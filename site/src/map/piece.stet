@@ -21,9 +21,11 @@ pub view UnitPiece(piece: Piece, spot: Spot) {
     class.conflict={work.in_conflict.has(unit)}
     class.held={hand.held == unit}
     style.transform="translate({spot.x}px, {spot.y}px)"
-    role="img"
+    role="button"
+    tabindex="-1"
     aria-label="{unit.label()}: {words.place_name(piece.place)}"
     on.pointerdown={hand.press(unit, event)}
+    on.keydown.enter={hand.toggle(unit)}
     on.click={hand.toggle(unit)}
   >
     <rect

@@ -1,11 +1,11 @@
 .margin {
   display: grid;
   grid-template-columns: repeat(auto-fill, minmax(15rem, 1fr));
-  gap: clamp(0.35rem, 4.5vh - 1.6rem, 1.3rem) 1.5rem;
+  gap: clamp(0.35rem, 7vh - 2.2rem, 1.8rem) 1.5rem;
 }
 
 header, .key { grid-column: 1 / -1; }
-header { border-bottom: 3px double var(--rule); padding-bottom: 0.3rem; }
+header { border-bottom: 3px double var(--rule); padding-block: 0.5rem 0.3rem; }
 h3 { font-style: italic; font-size: 1.2rem; }
 
 .heading { display: flex; align-items: baseline; gap: 0.4rem; }
@@ -56,11 +56,12 @@ li { margin: 0; }
 .where { font-size: 0.85rem; }
 .where b { color: #7d1a0a; }
 .unparked { border-style: dashed; background: var(--plate); font-style: italic; }
+.unparked .where { font-size: 0.78rem; line-height: 0.935rem; }
 .conflict, .conflict b { background: var(--red-ink); color: var(--plate); }
 
 .cold {
   position: absolute;
-  top: -5px;
+  top: -7px;
   right: -3px;
   display: flex;
   padding: 1px;

@@ -24,7 +24,8 @@ view Directions() {
   <h2>"Directions"</h2>
   <p>
     "A lane opens at one end, so the last unit in is the first out. "
-    "Each one that's in the way costs two extra moves."
+    "Each one that's in the way costs two extra moves. "
+    "A night that runs to time can be planned with none."
   </p>
   <p>
     <b>"Drag a unit to a lane,"</b>" from the margin or the map, or click it to see its choices."

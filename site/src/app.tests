@@ -1,0 +1,36 @@
+import test_tabs { css, open_blank_tab, open_tab, wait }
+import ./steps { lane_of, ticket }
+
+with test_tabs
+
+test "every plate fits a phone" {
+  tab = open_tab("/")
+  tab.resize(390, 800)
+  for plate in Plate.all {
+    tab.click(plate.title)
+    expect not tab.overflows_horizontally(css("html"))
+  }
+
+  tab.click(ticket(:osl_3))
+  card = tab.bounding_box(css("#unit-card"))
+  expect card.x >= 0.0 and card.y >= 0.0 and card.y + card.height <= 800.0
+}
+
+test "a finger can drag a piece, and one that's interrupted moves nothing" {
+  tab = open_blank_tab()
+  tab.add_touch_screen()
+  tab.visit("/")
+  is_interrupted = each(true, false)
+  tab.finger_down(css("#floor-plan"), 132.0, 282.0)
+  wait(1s)
+  tab.finger_move(css("#floor-plan"), 536.0, 300.0)
+  if is_interrupted { tab.cancel_touch() } else { tab.finger_up() }
+  expect lane_of(tab, :osl_3) == (if is_interrupted { "no lane" } else { "in D" })
+  expect tab.count(css("#dragged")) == 0
+}
+
+test "whatever is pressed, the page keeps working" {
+  set_time_limit(120s)
+  tab = open_tab("/")
+  tab.run_random_steps(150)
+}
