@@ -7,7 +7,8 @@
 /* A scale is inset by half of the slider's thumb, so that its marks line up with the thumb. */
 .scale { position: relative; margin-inline: 8px; }
 .scale > * { position: absolute; }
-.events { height: 1.7rem; }
+.flights { height: 1.05rem; }
+.daggers { height: 0.65rem; }
 .hours { height: 1rem; color: var(--faded-ink); font-size: 0.8rem; }
 .hours span, .dagger { transform: translateX(-50%); }
 .dagger { bottom: -0.4rem; font-size: 0.9rem; }

@@ -1,5 +1,6 @@
 // The clock's slider and buttons, and the latest move that it has passed.
 import icons { Icon }
+import ../rules/night { Night }
 import ../rules/shift { shift_minutes, time_text }
 import ../rules/timetable { Flight }
 import ../rules/words
@@ -73,21 +74,41 @@ view LatestMove() {
 
 // Each flight is marked from its loading to its take-off, with a dagger below for each dig.
 view Events() {
-  night = work.plan.night
-
-  <div class="scale events" aria-hidden="true">
-    for flight in Flight.all {
-      (from, until) = (night.loads_at(flight), night.takes_off_at(flight))
-      <span
-        class="flight tint-{flight.name}"
-        style.left="{percent(from)}%"
-        style.width="{percent(until - from)}%"
-      >
-        {flight.code}
-      </span>
+  <div aria-hidden="true">
+    for i, row in flight_rows(work.plan.night).reversed() key i {
+      <div class="scale flights">
+        for flight in row { <FlightMark flight={flight}/> }
+      </div>
     }
-    for dig in work.ledger {
-      <b class="dagger trouble" style.left="{percent(dig.minute)}%">"†"</b>
-    }
+    <div class="scale daggers">
+      for dig in work.ledger {
+        <b class="dagger trouble" style.left="{percent(dig.minute)}%">"†"</b>
+      }
+    </div>
   </div>
+}
+
+view FlightMark(flight: Flight) {
+  (from, until) = (work.plan.night.loads_at(flight), work.plan.night.takes_off_at(flight))
+
+  <span
+    class="flight tint-{flight.name}"
+    style.left="{percent(from)}%"
+    style.width="{percent(until - from)}%"
+  >
+    {flight.code}
+  </span>
+}
+
+// A delay can have two flights loading at once. The later goes in another row, so neither is
+// hidden.
+fn flight_rows(night: Night) -> List<List<Flight>> {
+  var rows = List<List<Flight>>()
+  for flight in Flight.all.sorted_by(it => night.loads_at(it)) {
+    free =
+      rows.find_where(row => row.all(other => night.takes_off_at(other) <= night.loads_at(flight)))
+    if free is some(i) { rows[i].push(flight) } else { rows.push([flight]) }
+  }
+
+  rows
 }

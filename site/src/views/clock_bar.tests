@@ -52,3 +52,11 @@ test "the night plays until the last flight has gone, and sliding the clock stop
   wait(5s)
   expect text_of(tab, "#time") == "20:00"
 }
+
+test "flights that load at the same time don't hide each other on the scale" {
+  tab = open_tab("/")
+  expect tab.count(css(".flights")) == 1 and tab.count(css(".dagger")) == 6
+  tab.type("Delay Cairo", "+1 h")
+  expect text_of(tab, ".flights:first-child .flight") == "DEL"
+  expect text_of(tab, ".flights + .flights .flight") == "OSL / CAI / LIM / ZNZ / HAN"
+}
