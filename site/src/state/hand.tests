@@ -70,3 +70,15 @@ test "a unit can be clicked, and then its lane" {
   tab.click(css("#berth-d"))
   expect lane_of(tab, :osl_3) == "in D"
 }
+
+test "a drag that begins on another plate turns to the floor plan, and can be dropped there" {
+  tab = open_tab("/")
+  drag_to(tab, :osl_3, :d)
+  tab.click("Compare")
+  tab.point_at(css("#differences .unit-name"), 10.0, 8.0)
+  tab.pointer_down()
+  tab.point_at(css("#total"), 5.0, 5.0)
+  tab.point_at(css("#floor-plan"), 616.0, 350.0)
+  tab.pointer_up()
+  expect lane_of(tab, :osl_3) == "in E"
+}

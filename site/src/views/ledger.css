@@ -8,7 +8,8 @@ header {
 }
 
 #total { font-size: 1.4rem; font-style: italic; }
-#unparked { font-size: 0.95rem; }
+#unparked, #warming { font-size: 0.95rem; }
+#warming { font-style: italic; }
 
 #conflicts {
   display: grid;

@@ -3,7 +3,7 @@ import extra/data_table { Query, column }
 import ../rules/digs { Dig }
 import ../rules/fit
 import ../rules/shift { time_text }
-import ../rules/timetable { Unit }
+import ../rules/timetable { Unit, labels }
 import ../rules/words
 import ../state/clock
 import ../state/work
@@ -12,6 +12,7 @@ import ./unit_name { UnitName }
 
 pub view Ledger() {
   live unparked = work.plan.unparked()
+  live warming = @unparked.filter(unit => unit.is_chilled)
 
   <section class="ledger" aria-labelledby="ledger-heading">
     <header>
@@ -27,6 +28,9 @@ pub view Ledger() {
         <i>"Still without a lane:"</i>
         for unit in @unparked { " " <UnitName unit={unit}/> }
       </p>
+    }
+    if not @warming.is_empty() {
+      <p id="warming" class="trouble">"Chilled, and left in the warm: {labels(@warming)}."</p>
     }
     if not work.ledger.is_empty() {
       <Digs/>

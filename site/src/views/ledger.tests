@@ -1,5 +1,6 @@
 import test_tabs { open_tab }
-import ../steps { lane_of, rows, text_of }
+import ../rules/shed { Lane }
+import ../steps { lane_of, park, rows, text_of }
 
 with test_tabs
 
@@ -31,4 +32,31 @@ test "a delay reveals a conflict and moves nothing, and taking it back clears th
 
   tab.type("Delay Cairo", "On time")
   expect text_of(tab, "#conflicts p") == "" and lane_of(tab, :han_4) == "in E"
+}
+
+test "chilled freight with no lane is called out until it has one" {
+  tab = open_tab("/")
+  expect text_of(tab, "#warming") == "Chilled, and left in the warm: ZNZ 1."
+  park(tab, :znz_1, :b)
+  expect text_of(tab, "#warming") == ""
+}
+
+test "the opening plan can be worked down to a clear passage" {
+  tab = open_tab("/")
+  changes: List<(Lane, List<Unit>)> = [
+    (:b, [:znz_1]),
+    (:e, [:osl_3, :lim_1]),
+    (:d, [:del_2, :han_3]),
+    (:c, [:han_5]),
+    (:f, [:znz_5]),
+    (:c, [:del_1, :znz_3]),
+    (:d, [:del_3]),
+  ]
+  for (lane, units) in changes {
+    for unit in units { park(tab, unit, lane) }
+  }
+
+  expect text_of(tab, "#total") == "0 extra moves" and text_of(tab, ".clear") == ""
+  park(tab, :cai_1, :d)
+  expect text_of(tab, ".clear").starts_with("A clear passage.")
 }
