@@ -34,18 +34,35 @@ pub fn blockers(plan: Plan, unit: Unit) -> List<Unit> {
 
 // The digs in the order that they happen. Within a minute, a unit nearer the mouth goes first.
 pub fn ledger(plan: Plan) -> List<Dig> {
-  Unit.all.reversed().filter_map(unit => dig_for(plan, unit)).sorted_by(dig => dig.minute)
+  // No buried unit is left out, and no other is named.
+  claim every unit: Unit {
+    blockers(plan, unit).is_empty() or any dig in result { dig.unit == unit }
+  }
+
+  claim every dig in result {
+    dig.blockers == blockers(plan, dig.unit) and not dig.blockers.is_empty()
+  }
+
+  var buried = Unit.all.filter(unit => not blockers(plan, unit).is_empty())
+  spec unsorted = buried
+  prove every unit: Unit { Unit.all[Int(unit)] == unit }
+  prove every unit: Unit { blockers(plan, unit).is_empty() or unsorted.has(unit) }
+
+  buried.sort_by(unit => (plan.night.leaves_at(unit), -unit.built_at))
+  proof permutation_has_same_items(unsorted, buried)
+
+  found = buried.map(unit => dig_for(plan, unit))
+  prove every i, unit in buried { found[i].unit == unit }
+  prove every unit in buried {
+    any dig in found { dig.unit == unit }
+  }
+
+  found
 }
 
-fn dig_for(plan: Plan, unit: Unit) -> Dig? {
-  in_the_way = blockers(plan, unit)
-  if in_the_way.is_empty() { return none }
-  Dig {
-    unit,
-    lane: try plan.lanes.get(unit),
-    minute: plan.night.leaves_at(unit),
-    blockers: in_the_way,
-  }
+fn dig_for(plan: Plan, unit: Unit) -> Dig {
+  lane = plan.lanes.get(unit) else panic("only a unit in a lane can be buried")
+  Dig { unit, lane, minute: plan.night.leaves_at(unit), blockers: blockers(plan, unit) }
 }
 
 pub fn extra_moves(plan: Plan) -> Int {
