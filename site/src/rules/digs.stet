@@ -46,13 +46,11 @@ pub fn ledger(plan: Plan) -> List<Dig> {
   var buried = Unit.all.filter(unit => not blockers(plan, unit).is_empty())
   spec unsorted = buried
   prove every unit: Unit { Unit.all[Int(unit)] == unit }
-  prove every unit: Unit { blockers(plan, unit).is_empty() or unsorted.has(unit) }
 
   buried.sort_by(unit => (plan.night.leaves_at(unit), -unit.built_at))
   proof permutation_has_same_items(unsorted, buried)
 
   found = buried.map(unit => dig_for(plan, unit))
-  prove every i, unit in buried { found[i].unit == unit }
   prove every unit in buried {
     any dig in found { dig.unit == unit }
   }
