@@ -34,3 +34,16 @@ test "whatever is pressed, the page keeps working" {
   tab = open_tab("/")
   tab.run_random_steps(150)
 }
+
+test "on a phone, opening and closing a card doesn't scroll the page" {
+  tab = open_tab("/")
+  tab.resize(390, 800)
+
+  // Hovering scrolls the ticket into view, as she would have.
+  tab.hover(ticket(:osl_3))
+  top = tab.bounding_box(css("h1")).y
+  tab.click(ticket(:osl_3))
+  expect tab.bounding_box(css("h1")).y == top
+  tab.click("Put the card away")
+  expect tab.bounding_box(css("h1")).y == top
+}

@@ -80,7 +80,7 @@ pub fn suggestion(plan: Plan, unit: Unit, best: Suggestion?) -> Text {
       return "No other lane is better, unless other units move too."
     }
 
-    return "No lane can take it for its whole stay. Make room by moving another unit, or reopen a lane."
+    return "No lane can take it for its whole stay. Make room by moving another unit."
   }
 
   relief = if plan.lanes.has(unit) and found.change.unsettled < 0 {

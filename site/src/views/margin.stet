@@ -18,6 +18,7 @@ pub view Margin() {
       <span><Icon name={icons.snowflake}/>" chilled"</span>
       <span><b class="trouble">"†"</b>" to be dug out"</span>
       <span><b class="trouble">"!"</b>" in conflict"</span>
+      <span>"A unit's time on the map is when it leaves. Dotted ones aren't built yet."</span>
     </p>
   </section>
 }

@@ -44,16 +44,7 @@ view Particulars(unit: Unit) {
   <div class="lanes">
     for lane in Lane.all { <LaneChoice unit={unit} lane={lane}/> }
   </div>
-  if hand.wants_advice {
-    <Advice unit={unit}/>
-  } else {
-    <div class="buttons">
-      <button class="primary small" on.click={hand.ask_about(unit)}>"Find a better spot"</button>
-      if work.plan.lanes.has(unit) {
-        <button class="small" on.click={hand.unpark(unit)}>"Take it out"</button>
-      }
-    </div>
-  }
+  <Advice unit={unit}/>
 }
 
 // A lane that would refuse the unit can still be pressed, to hear the reason in full.
@@ -73,12 +64,21 @@ view LaneChoice(unit: Unit, lane: Lane) {
 
 // The advice follows the plan, so a delay or an Undo can't leave it out of date.
 view Advice(unit: Unit) {
-  live suggestion = advice.better_spot(work.plan, unit)
+  live suggestion = if hand.wants_advice { advice.better_spot(work.plan, unit) } else { none }
 
-  <p id="advice" role="status">{words.suggestion(work.plan, unit, @suggestion)}</p>
-  if @suggestion is some(found) {
-    <button class="primary small" on.click={hand.follow(found)}>
-      "Move it to lane {found.lane.letter}"
-    </button>
+  if hand.wants_advice {
+    <p id="advice" role="status">{words.suggestion(work.plan, unit, @suggestion)}</p>
   }
+  <div class="buttons">
+    if @suggestion is some(found) {
+      <button class="primary small" on.click={hand.follow(found)}>
+        "Move it to lane {found.lane.letter}"
+      </button>
+    } else if not hand.wants_advice {
+      <button class="primary small" on.click={hand.ask_about(unit)}>"Find a better spot"</button>
+    }
+    if work.plan.lanes.has(unit) {
+      <button class="small" on.click={hand.unpark(unit)}>"Take it out"</button>
+    }
+  </div>
 }

@@ -29,6 +29,8 @@ test "advice that's on show keeps up with a delay" {
   expect text_of(tab, "#advice") == "No other lane is better, unless other units move too."
   tab.type("Delay Cairo", "+15 min")
   expect text_of(tab, "#advice").starts_with("No lane can take it for its whole stay.")
+  tab.click("Take it out")
+  expect lane_of(tab, :han_4) == "no lane"
 }
 
 test "taking each suggestion in turn parks every unit, and comes to an end" {
@@ -36,7 +38,7 @@ test "taking each suggestion in turn parks every unit, and comes to an end" {
   for _ in 0..20 {
     tab.click("Suggest a move")
     if text_of(tab, "#advice") == "" { break }
-    tab.click(text_of(tab, "#advice + button"))
+    tab.click(text_of(tab, "#unit-card .primary"))
   }
 
   expect newest_toast(tab) == "No single move would improve this plan."
