@@ -60,3 +60,15 @@ test "flights that load at the same time don't hide each other on the scale" {
   expect text_of(tab, ".flights:first-child .flight") == "DEL"
   expect text_of(tab, ".flights + .flights .flight") == "OSL / CAI / LIM / ZNZ / HAN"
 }
+
+test "the clock calls out the latest move, and marks each dig at its time" {
+  tab = open_tab("/")
+  expect text_of(tab, "#latest") == "Move 15 of 69, at 21:00: Park LIM 2 in lane H."
+  set_clock(tab, 21, 30)
+  expect text_of(tab, "#latest").ends_with("Take OSL 1 from lane B to the Oslo flight.")
+  set_clock(tab, 21, 35)
+  expect text_of(tab, "#latest").ends_with("Put DEL 2 back in lane C.")
+
+  // The second dig is at 21:45, which is 225 minutes of the shift's 720.
+  expect (tab.attribute(css(".dagger:nth-child(2)"), "style") else "").contains("31.25%")
+}

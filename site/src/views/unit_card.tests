@@ -50,3 +50,19 @@ test "parking a unit where it already is changes nothing" {
   park(tab, :lim_5, :f)
   expect newest_toast(tab) == "" and lane_of(tab, :lim_5) == "in F †"
 }
+
+test "a piece that's clicked on the map can be advised out of a closed lane" {
+  tab = open_tab("/")
+  tab.click("Close a lane")
+  tab.type("Lane", "H")
+  tab.type("Until", "22:00")
+  tab.click("Close lane H")
+  tab.click(steps.piece(:lim_2))
+  tab.click("Find a better spot")
+
+  // It would bury DEL 5 there, but it's no longer behind HAN 3.
+  expect text_of(tab, "#advice")
+    == "Lane D is the best spot. It clears a conflict, and adds no moves."
+  tab.click("Move it to lane D")
+  expect text_of(tab, "#conflicts") == "" and text_of(tab, "#total") == "14 extra moves"
+}
