@@ -37,6 +37,9 @@ spec fn are_suited(lanes: Map<Unit, Lane>) -> Bool {
 pub fn Desk.new() -> Desk { Desk {} }
 
 pub fn Desk.plan_for(self, draft: Draft) -> Plan {
+  claim identical(result.night, @plan.night)
+  claim identical(result.lanes, if draft == @draft { @plan.lanes } else { @other_lanes })
+
   if draft == @draft { @plan } else { Plan { night: @plan.night, lanes: @other_lanes } }
 }
 
@@ -90,31 +93,46 @@ pub fn Desk.unpark(edit self, unit: Unit) {
 }
 
 pub spec fn changes_only(unit: Unit, before: Desk, after: Desk) -> Bool {
+  changes_only_open_draft(before, after) and every other: Unit {
+    other == unit or after.plan.lanes.get(other) == before.plan.lanes.get(other)
+  }
+}
+
+pub spec fn changes_only_open_draft(before: Desk, after: Desk) -> Bool {
   identical(after.plan.night, before.plan.night)
     and identical(after.other_lanes, before.other_lanes)
     and after.draft == before.draft
-    and every other: Unit {
-      other == unit or after.plan.lanes.get(other) == before.plan.lanes.get(other)
-    }
 }
 
 pub fn Desk.delay(edit self, flight: Flight, minutes: Delay) {
   claim @plan.night.delay(flight) == minutes and keeps_arrangements(old self, self)
+  claim identical(@plan.night.closures, old @plan.night.closures)
+  claim every other: Flight {
+    other == flight or @plan.night.delay(other) == old @plan.night.delay(other)
+  }
 
   @plan.night.delays[flight] = minutes
 }
 
 // A lane has one closure at a time, so this takes the place of any other.
 pub fn Desk.close(edit self, lane: Lane, span: Span) {
-  claim @plan.night.closures.get(lane) == span and keeps_arrangements(old self, self)
+  claim @plan.night.closures.get(lane) == span and changes_only_closure(lane, old self, self)
 
   @plan.night.closures[lane] = span
 }
 
 pub fn Desk.reopen(edit self, lane: Lane) {
-  claim not @plan.night.closures.has(lane) and keeps_arrangements(old self, self)
+  claim not @plan.night.closures.has(lane) and changes_only_closure(lane, old self, self)
 
   _ = @plan.night.closures.swap_remove(lane)
+}
+
+pub spec fn changes_only_closure(lane: Lane, before: Desk, after: Desk) -> Bool {
+  keeps_arrangements(before, after)
+    and identical(after.plan.night.delays, before.plan.night.delays)
+    and every other: Lane {
+      other == lane or after.plan.night.closures.get(other) == before.plan.night.closures.get(other)
+    }
 }
 
 pub spec fn keeps_arrangements(before: Desk, after: Desk) -> Bool {
@@ -131,6 +149,15 @@ pub fn Desk.open(edit self, draft: Draft) {
   self = Desk { draft, plan: @plan_for(draft), other_lanes: @plan.lanes }
 }
 
-pub fn Desk.copy_other(edit self) { @plan.lanes = @other_lanes }
+pub fn Desk.copy_other(edit self) {
+  claim identical(@plan.lanes, old @other_lanes) and changes_only_open_draft(old self, self)
 
-pub fn Desk.clear(edit self) { @plan.lanes.clear() }
+  @plan.lanes = @other_lanes
+}
+
+pub fn Desk.clear(edit self) {
+  claim every unit: Unit { not @plan.lanes.has(unit) }
+  claim changes_only_open_draft(old self, self)
+
+  @plan.lanes.clear()
+}
