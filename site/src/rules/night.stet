@@ -37,6 +37,11 @@ pub fn Night.stay(self, unit: Unit) -> Span {
   Span { from: unit.built_at, until: @leaves_at(unit) }
 }
 
+// A unit leaves later by just its own flight's delay, whatever else is delayed or closed.
+pub proof fn only_its_own_delay_counts(night: Night, unit: Unit) {
+  claim night.leaves_at(unit) == Night {}.leaves_at(unit) + (night.delays.get(unit.flight) else 0)
+}
+
 pub proof fn flights_load_in_order(night: Night, first: Unit, second: Unit) {
   require first.flight == second.flight and first.turn < second.turn
   claim night.leaves_at(first) < night.leaves_at(second) < night.takes_off_at(second.flight)

@@ -2,7 +2,7 @@
 import json { Json }
 import ./night { Night }
 import ./shed { Lane }
-import ./timetable { Flight, Unit }
+import ./timetable { Flight, Unit, is_in_order_built, units_where }
 
 // The supervisor only chooses a unit's lane. It rolls in as far as it can, so its depth follows
 // from when it was built. A unit with no lane waits on the build-up floor.
@@ -26,6 +26,9 @@ pub fn Plan.place_of(self, unit: Unit, minute: Int) -> Place {
   claim (result == :unbuilt) == (minute < unit.built_at)
   claim (result == :aboard(unit.flight)) == (minute >= @night.leaves_at(unit))
   claim every lane: Lane { (result == :lane(lane)) == @is_in_lane(unit, lane, minute) }
+  claim if unit.built_at <= minute < @night.leaves_at(unit) {
+    if @lanes.get(unit) is some(lane) { result == :lane(lane) } else { result == :floor }
+  }
 
   if minute < unit.built_at { return :unbuilt }
   if minute >= @night.leaves_at(unit) { return :aboard(unit.flight) }
@@ -36,8 +39,9 @@ pub fn Plan.place_of(self, unit: Unit, minute: Int) -> Place {
 pub fn Plan.units_in(self, lane: Lane, minute: Int) -> List<Unit> {
   // A lane lists just the units whose one place it is, so no unit is in two lanes or is lost.
   claim every unit: Unit { result.has(unit) == (@place_of(unit, minute) == :lane(lane)) }
+  claim is_in_order_built(result)
 
-  Unit.all.filter(unit => @is_in_lane(unit, lane, minute))
+  units_where(unit => @is_in_lane(unit, lane, minute))
 }
 
 pub fn Plan.feet_taken_by(self, unit: Unit, lane: Lane, minute: Int) -> Int {
@@ -45,7 +49,24 @@ pub fn Plan.feet_taken_by(self, unit: Unit, lane: Lane, minute: Int) -> Int {
 }
 
 pub fn Plan.feet_used(self, lane: Lane, minute: Int) -> Int {
+  claim result == Unit.all.sum(unit => feet_there(self, unit, lane, minute))
+
+  proof sum_same(
+    Unit.all,
+    unit => @feet_taken_by(unit, lane, minute),
+    unit => feet_there(self, unit, lane, minute),
+  )
   Unit.all.sum(unit => @feet_taken_by(unit, lane, minute))
 }
 
-pub fn Plan.unparked(self) -> List<Unit> { Unit.all.filter(unit => not @lanes.has(unit)) }
+// A unit takes up its length in the lane that is its one place, and nothing in any other.
+spec fn feet_there(plan: Plan, unit: Unit, lane: Lane, minute: Int) -> Int {
+  if plan.place_of(unit, minute) == :lane(lane) { unit.kind.feet } else { 0 }
+}
+
+pub fn Plan.unparked(self) -> List<Unit> {
+  claim every unit: Unit { result.has(unit) == (@lanes.get(unit) is none) }
+  claim is_in_order_built(result)
+
+  units_where(unit => not @lanes.has(unit))
+}

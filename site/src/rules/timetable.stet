@@ -60,6 +60,29 @@ claim every first: Unit {
   }
 }
 
+// No unit is in such a list twice.
+pub spec fn is_in_order_built(units: [Unit]) -> Bool {
+  every j in 0..units.size {
+    every i in 0..j { units[i].built_at < units[j].built_at }
+  }
+}
+
+pub fn units_where(is_picked: pure fn(Unit) -> Bool) -> List<Unit> {
+  claim every unit: Unit { result.has(unit) == is_picked(unit) }
+  claim is_in_order_built(result)
+
+  prove every i, unit in Unit.all { Int(unit) == i }
+  prove every unit: Unit { Unit.all[Int(unit)] == unit }
+  proof filter_keeps_order(Unit.all, is_picked)
+  proof filter_is(Unit.all, is_picked)
+  Unit.all.filter(is_picked)
+}
+
+proof fn filter_keeps_order(units: [Unit], is_picked: fn(Unit) -> Bool) {
+  require is_in_order_built(units)
+  claim is_in_order_built(units.filter(is_picked))
+}
+
 // No two units share a turn, so a label names just one.
 claim every first: Unit {
   every second: Unit {
@@ -72,7 +95,10 @@ pub fn Unit.label(self) -> Text { "{@flight.code} {@turn}" }
 pub fn labels(units: [Unit]) -> Text { units.map(unit => unit.label()).join(", ") }
 
 pub fn Flight.loading_order(self) -> List<Unit> {
-  Unit.all.filter(unit => unit.flight == self).sorted_by(unit => unit.turn)
+  claim every unit: Unit { result.has(unit) == (unit.flight == self) }
+  claim every i in 1..result.size { result[i - 1].turn < result[i].turn }
+
+  units_where(unit => unit.flight == self).sorted_by(unit => unit.turn)
 }
 
 expect labels(Flight.osl.loading_order()) == "OSL 1, OSL 2, OSL 3, OSL 4, OSL 5"
