@@ -2,7 +2,7 @@
 import ./plan { Plan }
 import ./shed { Lane }
 import ./shift { Minute, Span }
-import ./timetable { Unit }
+import ./timetable { Unit, is_in_order_built, units_where }
 
 pub type Misfit = needs_cold | too_wide | closed(Span) | no_room(minute: Int)
 
@@ -25,9 +25,24 @@ pub spec fn has_room(plan: Plan, unit: Unit, lane: Lane, minute: Int) -> Bool {
   others + unit.kind.feet <= lane.feet
 }
 
+// What has to be so for a reason to be true.
+pub spec fn is_true(reason: Misfit, plan: Plan, unit: Unit, lane: Lane) -> Bool {
+  leaves_at = plan.night.leaves_at(unit)
+  match reason {
+    :needs_cold => unit.is_chilled and not lane.is_cool
+    :too_wide => unit.kind.is_pallet and lane.is_narrow
+    :closed(closure) => plan.night.closures.get(lane) == closure
+      and any minute in unit.built_at..leaves_at { not is_open(plan, lane, minute) }
+    :no_room(minute) => unit.built_at <= minute < leaves_at
+      and not has_room(plan, unit, lane, minute)
+      and every earlier in unit.built_at..minute { has_room(plan, unit, lane, earlier) }
+  }
+}
+
 // Returns why the unit can't be parked in this lane, or none if it can.
 pub fn refusal(plan: Plan, unit: Unit, lane: Lane) -> Misfit? {
   claim (result is none) == fits(plan, unit, lane)
+  claim if result is some(reason) { is_true(reason, plan, unit, lane) }
 
   if mismatch(plan, unit, lane) is some(misfit) { return misfit }
   limit = if plan.lanes.get(unit) == lane { lane.feet } else { lane.feet - unit.kind.feet }
@@ -46,20 +61,26 @@ fn mismatch(plan: Plan, unit: Unit, lane: Lane) -> Misfit? {
 // when something arrives, so after the span's start, those are the only minutes to look at.
 fn first_minute_over(plan: Plan, lane: Lane, span: Span, limit: Int) -> Int? {
   claim if result is some(minute) { span.has(minute) and plan.feet_used(lane, minute) > limit }
-  claim if result is none {
-    every minute in span.from..span.until { plan.feet_used(lane, minute) <= limit }
+  claim every minute in span.from..(result else span.until) {
+    plan.feet_used(lane, minute) <= limit
   }
 
   if plan.feet_used(lane, span.from) > limit { return span.from }
   found =
     Unit.all.first_where(unit => span.has(unit.built_at) and tips_over(plan, unit, lane, limit))
-  if found is some(unit) { return unit.built_at }
 
-  prove every minute in span.from..span.until { plan.feet_used(lane, minute) <= limit } by {
+  spec end = found?.built_at else span.until
+  prove every unit: Unit { Unit.all[Int(unit)] == unit }
+  prove every i, unit in Unit.all { Int(unit) == i }
+  prove every unit: Unit {
+    not (span.from < unit.built_at < end and tips_over(plan, unit, lane, limit))
+  }
+
+  prove every minute in span.from..end { plan.feet_used(lane, minute) <= limit } by {
     only_arrivals_fill(plan, lane, limit, span.from, minute)
   }
 
-  none
+  found?.built_at
 }
 
 fn tips_over(plan: Plan, unit: Unit, lane: Lane, limit: Int) -> Bool {
@@ -105,9 +126,21 @@ pub proof fn fewer_units_take_less(
 // closure. When a lane is too full, the conflict is with the unit that arrives and finds no room.
 pub fn conflict(plan: Plan, unit: Unit) -> Misfit? {
   // There are no false alarms.
-  claim if result is not none {
-    plan.lanes.get(unit) is some(lane) and not fits(plan, unit, lane)
+  claim if result is some(reason) {
+    plan.lanes.get(unit) is some(lane)
+      and not fits(plan, unit, lane)
+      and is_true(reason, plan, unit, lane)
   }
+
+  // A unit that isn't in conflict suits its lane, misses any closure, and has room when it arrives.
+  claim if result is none and plan.lanes.get(unit) is some(lane) {
+    (lane.is_cool or not unit.is_chilled)
+      and not (lane.is_narrow and unit.kind.is_pallet)
+      and has_room(plan, unit, lane, unit.built_at)
+      and every minute in unit.built_at..plan.night.leaves_at(unit) { is_open(plan, lane, minute) }
+  }
+
+  claim if result is some(:no_room(minute)) { minute == unit.built_at }
 
   lane = try plan.lanes.get(unit)
   if mismatch(plan, unit, lane) is some(misfit) { return misfit }
@@ -115,18 +148,46 @@ pub fn conflict(plan: Plan, unit: Unit) -> Misfit? {
 }
 
 pub fn in_conflict(plan: Plan) -> List<Unit> {
-  Unit.all.filter(unit => conflict(plan, unit) is not none)
+  claim every unit: Unit { result.has(unit) == (conflict(plan, unit) is not none) }
+  claim is_in_order_built(result)
+
+  units_where(unit => conflict(plan, unit) is not none)
 }
 
-// If no conflict is listed, then every parked unit fits for its whole stay.
+// If no conflict is listed in a lane, then every unit in it fits for its whole stay, whatever is
+// listed in other lanes.
 pub proof fn no_conflict_is_hidden(plan: Plan, unit: Unit, lane: Lane) {
-  require in_conflict(plan).is_empty() and plan.lanes.get(unit) == lane
+  require every listed in in_conflict(plan) { plan.lanes.get(listed) != lane }
+  require plan.lanes.get(unit) == lane
   claim fits(plan, unit, lane)
 
-  prove every other: Unit { conflict(plan, other) is none }
+  prove every other: Unit {
+    plan.lanes.get(other) != lane or conflict(plan, other) is none
+  }
+
   prove every minute in unit.built_at..plan.night.leaves_at(unit) {
     plan.feet_used(lane, minute) <= lane.feet
   } by {
     only_arrivals_fill(plan, lane, lane.feet, unit.built_at, minute)
   }
+}
+
+// Nor does one conflict hide another in the same lane. If she takes out just the units that are
+// listed, then all the rest fit.
+pub proof fn the_rest_fit(plan: Plan, rest: Plan, unit: Unit, lane: Lane) {
+  require identical(rest.night, plan.night) and rest.lanes.get(unit) == lane
+  require every other: Unit {
+    rest.lanes.get(other)
+      == (if in_conflict(plan).has(other) { none } else { plan.lanes.get(other) })
+  }
+
+  claim fits(rest, unit, lane)
+
+  prove every other: Unit { conflict(rest, other) is none } by {
+    if rest.lanes.get(other) is some(given) {
+      fewer_units_take_less(rest, plan, given, other.built_at, other.built_at)
+    }
+  }
+
+  no_conflict_is_hidden(rest, unit, lane)
 }
