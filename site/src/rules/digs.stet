@@ -3,7 +3,7 @@ import fields
 import ./plan { Plan }
 import ./shed { Lane }
 import ./shift { Minute }
-import ./timetable { Unit }
+import ./timetable { Unit, is_in_order_built, units_where }
 
 // A blocker is pulled out into the aisle, and then put back.
 const moves_a_blocker = 2
@@ -12,7 +12,11 @@ const moves_a_blocker = 2
 pub data Dig { key unit: Unit, lane: Lane, minute: Minute, blockers: List<Unit> }
 pub Dig is fields.Fields
 
-pub fn Dig.extra_moves(self) -> Int { @blockers.size * moves_a_blocker }
+pub fn Dig.extra_moves(self) -> Int {
+  claim result == 2 * @blockers.size
+
+  @blockers.size * moves_a_blocker
+}
 
 // When the unit's turn comes, the other is still in its lane, and went in after it.
 pub spec fn is_in_the_way(plan: Plan, other: Unit, unit: Unit) -> Bool {
@@ -22,17 +26,53 @@ pub spec fn is_in_the_way(plan: Plan, other: Unit, unit: Unit) -> Bool {
     and other.built_at != plan.night.leaves_at(unit)
 }
 
-pub fn blockers(plan: Plan, unit: Unit) -> List<Unit> {
-  claim every other: Unit { result.has(other) == is_in_the_way(plan, other, unit) }
-
-  lane = plan.lanes.get(unit) else return []
-  due = plan.night.leaves_at(unit)
-  Unit.all.reversed().filter(other => {
-    unit.built_at < other.built_at < due and plan.is_in_lane(other, lane, due)
-  })
+pub spec fn count_in_the_way(plan: Plan, unit: Unit) -> Int {
+  opaque
+  Unit.all.count(other => is_in_the_way(plan, other, unit))
 }
 
-// The digs in the order that they happen. Within a minute, a unit nearer the mouth goes first.
+// The last one in comes first, and none is listed twice.
+pub spec fn is_from_the_mouth(units: [Unit]) -> Bool {
+  every j in 0..units.size {
+    every i in 0..j { units[i].built_at > units[j].built_at }
+  }
+}
+
+pub fn blockers(plan: Plan, unit: Unit) -> List<Unit> {
+  claim every other: Unit { result.has(other) == is_in_the_way(plan, other, unit) }
+  claim is_from_the_mouth(result)
+  claim result.size == count_in_the_way(plan, unit)
+
+  proof count_range(Unit.all, other => is_in_the_way(plan, other, unit))
+  proof { unfold count_in_the_way(plan, unit) }
+  lane = plan.lanes.get(unit) else return []
+  due = plan.night.leaves_at(unit)
+  proof count_same(
+    Unit.all,
+    other => is_in_the_way(plan, other, unit),
+    other => unit.built_at < other.built_at < due and plan.is_in_lane(other, lane, due),
+  )
+  found = units_where(other => {
+    unit.built_at < other.built_at < due and plan.is_in_lane(other, lane, due)
+  })
+
+  prove every other: Unit { found.has(other) == is_in_the_way(plan, other, unit) }
+  proof reversing_keeps_units(found)
+  found.reversed()
+}
+
+proof fn reversing_keeps_units(units: [Unit]) {
+  claim every unit: Unit { units.reversed().has(unit) == units.has(unit) }
+
+  prove every i, unit in units { units.reversed()[units.size - 1 - i] == unit }
+}
+
+// Within a minute, a unit nearer the mouth goes first.
+pub spec fn leaves_before(plan: Plan, first: Unit, second: Unit) -> Bool {
+  (sooner, later) = (plan.night.leaves_at(first), plan.night.leaves_at(second))
+  sooner < later or (sooner == later and first.built_at > second.built_at)
+}
+
 pub fn ledger(plan: Plan) -> List<Dig> {
   // No buried unit is left out, and no other is named.
   claim every unit: Unit {
@@ -43,19 +83,91 @@ pub fn ledger(plan: Plan) -> List<Dig> {
     dig.blockers == blockers(plan, dig.unit) and not dig.blockers.is_empty()
   }
 
-  var buried = Unit.all.filter(unit => not blockers(plan, unit).is_empty())
+  claim every dig in result {
+    plan.lanes.get(dig.unit) == dig.lane and dig.minute == plan.night.leaves_at(dig.unit)
+  }
+
+  // The digs are in the order that they happen, so none is listed twice.
+  claim every j in 0..result.size {
+    every i in 0..j { leaves_before(plan, result[i].unit, result[j].unit) }
+  }
+
+  // The rows add up to the total.
+  claim result.sum(dig => dig.extra_moves()) == extra_moves(plan)
+
+  var buried = units_where(unit => not blockers(plan, unit).is_empty())
   spec unsorted = buried
-  prove every unit: Unit { Unit.all[Int(unit)] == unit }
 
   buried.sort_by(unit => (plan.night.leaves_at(unit), -unit.built_at))
+  prove every j in 0..buried.size {
+    every i in 0..j {
+      not ((plan.night.leaves_at(buried[j]), -buried[j].built_at)
+        < (plan.night.leaves_at(buried[i]), -buried[i].built_at))
+    }
+  }
+
   proof permutation_has_same_items(unsorted, buried)
 
+  proof permutation_distinct(unsorted, buried, unit => unit.built_at)
+  prove unsorted.all_distinct(unit => unit.built_at)
+  prove every j in 0..buried.size {
+    every i in 0..j { buried[i].built_at != buried[j].built_at }
+  }
+
+  prove every j in 0..buried.size {
+    every i in 0..j {
+      plan.night.leaves_at(buried[i]) <= plan.night.leaves_at(buried[j])
+    }
+  }
+
+  prove every j in 0..buried.size {
+    every i in 0..j {
+      plan.night.leaves_at(buried[i]) < plan.night.leaves_at(buried[j])
+        or buried[i].built_at >= buried[j].built_at
+    }
+  }
+
+  prove every j in 0..buried.size {
+    every i in 0..j { leaves_before(plan, buried[i], buried[j]) }
+  }
+
   found = buried.map(unit => dig_for(plan, unit))
+  prove every i in 0..found.size { found[i].unit == buried[i] }
+  proof rows_add_up(plan, Unit.all, buried, found)
   prove every unit in buried {
     any dig in found { dig.unit == unit }
   }
 
   found
+}
+
+proof fn rows_add_up(plan: Plan, units: [Unit], buried: [Unit], rows: [Dig]) {
+  require is_permutation(buried, units.filter(unit => not blockers(plan, unit).is_empty()))
+  require every unit in units { blockers(plan, unit) returns _ }
+  require rows.size == buried.size
+  require every i, row in rows { row.blockers.size == count_in_the_way(plan, buried[i]) }
+  claim rows.sum(dig => dig.extra_moves()) == 2 * units.sum(unit => count_in_the_way(plan, unit))
+
+  prove every n in 0..=rows.size {
+    rows[..n].sum(dig => dig.extra_moves())
+      == 2 * buried[..n].sum(unit => count_in_the_way(plan, unit))
+  }
+
+  permutation_sum(
+    buried,
+    units.filter(unit => not blockers(plan, unit).is_empty()),
+    unit => count_in_the_way(plan, unit),
+  )
+  filter_sum(
+    units,
+    unit => not blockers(plan, unit).is_empty(),
+    unit => count_in_the_way(plan, unit),
+  )
+  sum_same(
+    units,
+    unit => if not blockers(plan, unit).is_empty() { count_in_the_way(plan, unit) } else { 0 },
+    unit => count_in_the_way(plan, unit),
+  )
 }
 
 fn dig_for(plan: Plan, unit: Unit) -> Dig {
@@ -64,5 +176,8 @@ fn dig_for(plan: Plan, unit: Unit) -> Dig {
 }
 
 pub fn extra_moves(plan: Plan) -> Int {
+  claim result == 2 * Unit.all.sum(unit => count_in_the_way(plan, unit))
+
+  proof sum_same(Unit.all, unit => blockers(plan, unit).size, unit => count_in_the_way(plan, unit))
   Unit.all.sum(unit => blockers(plan, unit).size) * moves_a_blocker
 }

@@ -70,6 +70,7 @@ pub spec fn is_in_order_built(units: [Unit]) -> Bool {
 pub fn units_where(is_picked: pure fn(Unit) -> Bool) -> List<Unit> {
   claim every unit: Unit { result.has(unit) == is_picked(unit) }
   claim is_in_order_built(result)
+  claim identical(result, Unit.all.filter(is_picked)) and result.size == Unit.all.count(is_picked)
 
   prove every i, unit in Unit.all { Int(unit) == i }
   prove every unit: Unit { Unit.all[Int(unit)] == unit }
