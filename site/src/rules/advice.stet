@@ -10,10 +10,52 @@ import ./timetable { Unit }
 pub data Score { unsettled: Int, extra_moves: Int }
 pub Score is Ordered
 
+pub spec fn is_better(first: Score, second: Score) -> Bool {
+  first.unsettled < second.unsettled
+    or (first.unsettled == second.unsettled and first.extra_moves < second.extra_moves)
+}
+
+// The comparison of two plans goes by this too.
+pub proof fn lower_is_better(first: Score, second: Score) {
+  claim (first < second) == is_better(first, second)
+}
+
 pub fn score(plan: Plan) -> Score {
+  claim result.unsettled == Unit.all.count(unit => is_unsettled(plan, unit))
+  claim result.extra_moves == digs.extra_moves(plan)
+
+  proof unsettled_add_up(plan, Unit.all)
   Score {
     unsettled: plan.unparked().size + fit.in_conflict(plan).size,
     extra_moves: digs.extra_moves(plan),
+  }
+}
+
+pub spec fn is_unsettled(plan: Plan, unit: Unit) -> Bool {
+  not plan.lanes.has(unit) or fit.conflict(plan, unit) is not none
+}
+
+proof fn unsettled_add_up(plan: Plan, units: [Unit]) {
+  claim units.count(unit => is_unsettled(plan, unit))
+    == units.count(unit => not plan.lanes.has(unit))
+      + units.count(unit => fit.conflict(plan, unit) is not none)
+}
+
+// A move that she could make: to another lane, which the unit fits.
+pub spec fn can_move(plan: Plan, unit: Unit, lane: Lane) -> Bool {
+  plan.lanes.get(unit) != lane and fit.fits(plan, unit, lane)
+}
+
+// What that move would add to the plan's score.
+fn effect(plan: Plan, unit: Unit, lane: Lane) -> Score {
+  spec moved = plan.with_lane(unit, lane)
+  claim score(plan).unsettled + result.unsettled == score(moved).unsettled
+  claim digs.extra_moves(plan) + result.extra_moves == digs.extra_moves(moved)
+
+  (before, after) = (score(plan), score(plan.with_lane(unit, lane)))
+  Score {
+    unsettled: after.unsettled - before.unsettled,
+    extra_moves: after.extra_moves - before.extra_moves,
   }
 }
 
@@ -21,25 +63,70 @@ pub fn score(plan: Plan) -> Score {
 pub type Outcome = already_there | refused(Misfit) | allowed(change: Score)
 
 pub fn outcome(plan: Plan, unit: Unit, lane: Lane) -> Outcome {
+  claim match result {
+    :already_there => plan.lanes.get(unit) == lane
+    :refused(reason) => plan.lanes.get(unit) != lane
+      and not fit.fits(plan, unit, lane)
+      and fit.is_true(reason, plan, unit, lane)
+    :allowed(change) => can_move(plan, unit, lane) and change == effect(plan, unit, lane)
+  }
+
   if plan.lanes.get(unit) == lane { return :already_there }
   if fit.refusal(plan, unit, lane) is some(misfit) { return :refused(misfit) }
-  (before, after) = (score(plan), score(plan.with_lane(unit, lane)))
-  :allowed(Score {
-    unsettled: after.unsettled - before.unsettled,
-    extra_moves: after.extra_moves - before.extra_moves,
-  })
+  :allowed(effect(plan, unit, lane))
 }
 
 pub data Suggestion { unit: Unit, lane: Lane, change: Score }
 
 const no_change = Score { unsettled: 0, extra_moves: 0 }
 
+// The move is allowed, does just what it says, and makes the plan better.
+spec fn is_sound(plan: Plan, advice: Suggestion) -> Bool {
+  can_move(plan, advice.unit, advice.lane)
+    and advice.change == effect(plan, advice.unit, advice.lane)
+    and is_better(advice.change, no_change)
+}
+
+// No move of this unit is better than the advice, or than doing nothing if there's no advice.
+spec fn is_unbeaten(plan: Plan, unit: Unit, advice: Suggestion?) -> Bool {
+  every lane: Lane {
+    if can_move(plan, unit, lane) {
+      not is_better(effect(plan, unit, lane), advice?.change else no_change)
+    }
+  }
+}
+
 // The lane that would improve the plan most, or none if moving just this unit can't improve it.
 pub fn better_spot(plan: Plan, unit: Unit) -> Suggestion? {
-  claim if result is some(found) { found.unit == unit and fit.fits(plan, unit, found.lane) }
+  claim if result is some(found) { found.unit == unit and is_sound(plan, found) }
+  claim is_unbeaten(plan, unit, result)
+
+  // The cool room is only advised if it's better than every lane outside it.
+  claim if result is some(found) and found.lane.is_cool {
+    every lane: Lane {
+      if can_move(plan, unit, lane) and not lane.is_cool {
+        is_better(found.change, effect(plan, unit, lane))
+      }
+    }
+  }
 
   var best: Suggestion? = none
-  for lane in Lane.all.sorted_by(scarcity) {
+  for at, lane in lanes_by_scarcity {
+    invariant if best is some(found) { found.unit == unit and is_sound(plan, found) }
+    invariant every i in 0..at {
+      if can_move(plan, unit, lanes_by_scarcity[i]) {
+        not is_better(effect(plan, unit, lanes_by_scarcity[i]), best?.change else no_change)
+      }
+    }
+
+    invariant if best is some(found) and found.lane.is_cool {
+      every other: Lane {
+        if can_move(plan, unit, other) and not other.is_cool {
+          is_better(found.change, effect(plan, unit, other))
+        }
+      }
+    }
+
     if outcome(plan, unit, lane) is :allowed(change) and change < (best?.change else no_change) {
       best = Suggestion { unit, lane, change }
     }
@@ -48,12 +135,45 @@ pub fn better_spot(plan: Plan, unit: Unit) -> Suggestion? {
   best
 }
 
+// The page tells her that no lane can take a unit, if it's unsettled and there's no advice for it.
+pub proof fn any_spot_is_found(plan: Plan, unit: Unit, lane: Lane) {
+  require is_unsettled(plan, unit) and fit.fits(plan, unit, lane)
+  claim if effect(plan, unit, lane) returns _ { better_spot(plan, unit) is not none }
+
+  moved = plan.with_lane(unit, lane)
+  fit.fitting_starts_no_conflict(plan, moved, unit, lane)
+  prove Unit.all[Int(unit)] == unit
+  fewer_are_unsettled(plan, moved, Unit.all)
+  prove can_move(plan, unit, lane) and effect(plan, unit, lane).unsettled < 0
+}
+
+proof fn fewer_are_unsettled(before: Plan, after: Plan, units: [Unit]) {
+  require every unit: Unit {
+    if is_unsettled(after, unit) { is_unsettled(before, unit) }
+  }
+
+  spec drop =
+    units.count(unit => is_unsettled(before, unit)) - units.count(unit => is_unsettled(after, unit))
+  claim drop >= 0
+  claim if any unit in units { is_unsettled(before, unit) and not is_unsettled(after, unit) } {
+    drop > 0
+  }
+}
+
 // Between lanes that cost the same, it's best to leave free those that other units can't do
 // without.
 fn scarcity(lane: Lane) -> Int {
   if lane.is_cool { 2 } else if lane.is_narrow { 0 } else { 1 }
 }
 
+const lanes_by_scarcity: List<Lane> = Lane.all.sorted_by(scarcity)
+
 pub fn best_move(plan: Plan) -> Suggestion? {
+  claim if result is some(found) {
+    is_sound(plan, found) and better_spot(plan, found.unit) == found
+  }
+
+  claim every unit: Unit { is_unbeaten(plan, unit, result) }
+
   Unit.all.filter_map(unit => better_spot(plan, unit)).min_by(found => found.change)
 }

@@ -55,35 +55,26 @@ pub fn Desk.park(edit self, unit: Unit, lane: Lane) {
     }
   }
 
+  // It leaves the unit out of conflict, and puts no other into one.
+  claim if succeeds {
+    every other: Unit {
+      if fit.conflict(@plan, other) is not none {
+        other != unit and fit.conflict(old @plan, other) is not none
+      }
+    }
+  }
+
   if fit.refusal(@plan, unit, lane) is some(misfit) { fail misfit }
   spec before = @plan
   @plan.lanes[unit] = lane
+  proof fit.fitting_starts_no_conflict(before, @plan, unit, lane)
   prove every any_lane: Lane {
     every minute: Int {
       @plan.feet_used(any_lane, minute) <= max(any_lane.feet, before.feet_used(any_lane, minute))
     }
   } by {
-    one_unit_differs(before, @plan, unit, any_lane, minute)
+    fit.one_unit_differs(before, @plan, unit, any_lane, minute)
   }
-}
-
-proof fn one_unit_differs(before: Plan, after: Plan, unit: Unit, lane: Lane, minute: Int) {
-  require identical(after.night, before.night)
-  require every other: Unit {
-    other == unit or after.lanes.get(other) == before.lanes.get(other)
-  }
-
-  claim after.feet_used(lane, minute) - after.feet_taken_by(unit, lane, minute)
-    == before.feet_used(lane, minute) - before.feet_taken_by(unit, lane, minute)
-
-  prove every i, each in Unit.all { Int(each) == i }
-
-  sum_differs_at(
-    Unit.all,
-    Int(unit),
-    each => before.feet_taken_by(each, lane, minute),
-    each => after.feet_taken_by(each, lane, minute),
-  )
 }
 
 pub fn Desk.unpark(edit self, unit: Unit) {

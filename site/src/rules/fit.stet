@@ -1,5 +1,5 @@
 // Whether a unit fits a lane for its whole stay, and why not.
-import ./plan { Plan }
+import ./plan { Plan, feet_in, feet_there }
 import ./shed { Lane }
 import ./shift { Minute, Span }
 import ./timetable { Unit, is_in_order_built, units_where }
@@ -150,6 +150,7 @@ pub fn conflict(plan: Plan, unit: Unit) -> Misfit? {
 pub fn in_conflict(plan: Plan) -> List<Unit> {
   claim every unit: Unit { result.has(unit) == (conflict(plan, unit) is not none) }
   claim is_in_order_built(result)
+  claim result.size == Unit.all.count(unit => conflict(plan, unit) is not none)
 
   units_where(unit => conflict(plan, unit) is not none)
 }
@@ -190,4 +191,43 @@ pub proof fn the_rest_fit(plan: Plan, rest: Plan, unit: Unit, lane: Lane) {
   }
 
   no_conflict_is_hidden(rest, unit, lane)
+}
+
+// Moving a unit to a lane that it fits ends any conflict of its own, and starts none for another.
+pub proof fn fitting_starts_no_conflict(before: Plan, after: Plan, unit: Unit, lane: Lane) {
+  require fits(before, unit, lane)
+  require identical(after.night, before.night) and after.lanes.get(unit) == lane
+  require every other: Unit {
+    other == unit or after.lanes.get(other) == before.lanes.get(other)
+  }
+
+  claim every other: Unit {
+    if conflict(after, other) is not none { other != unit and conflict(before, other) is not none }
+  } by {
+    if after.lanes.get(other) is some(given) {
+      one_unit_differs(before, after, unit, given, other.built_at)
+    }
+  }
+}
+
+pub proof fn one_unit_differs(before: Plan, after: Plan, unit: Unit, lane: Lane, minute: Int) {
+  require identical(after.night, before.night)
+  require every other: Unit {
+    other == unit or after.lanes.get(other) == before.lanes.get(other)
+  }
+
+  claim after.feet_used(lane, minute) - after.feet_taken_by(unit, lane, minute)
+    == before.feet_used(lane, minute) - before.feet_taken_by(unit, lane, minute)
+
+  unfold feet_in(before, lane, minute)
+  unfold feet_in(after, lane, minute)
+  prove every i, each in Unit.all { Int(each) == i }
+  prove Unit.all[Int(unit)] == unit
+
+  sum_differs_at(
+    Unit.all,
+    Int(unit),
+    each => feet_there(before, each, lane, minute),
+    each => feet_there(after, each, lane, minute),
+  )
 }

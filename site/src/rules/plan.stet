@@ -13,6 +13,11 @@ pub Plan is Json
 pub type Place = unbuilt | floor | lane(Lane) | aisle(Lane) | aboard(Flight)
 
 pub fn Plan.with_lane(self, unit: Unit, lane: Lane) -> Plan {
+  claim identical(result.night, @night) and result.lanes.get(unit) == lane
+  claim every other: Unit {
+    other == unit or result.lanes.get(other) == @lanes.get(other)
+  }
+
   var changed = self
   changed.lanes[unit] = lane
   changed
@@ -49,8 +54,9 @@ pub fn Plan.feet_taken_by(self, unit: Unit, lane: Lane, minute: Int) -> Int {
 }
 
 pub fn Plan.feet_used(self, lane: Lane, minute: Int) -> Int {
-  claim result == Unit.all.sum(unit => feet_there(self, unit, lane, minute))
+  claim result == feet_in(self, lane, minute)
 
+  proof unfold feet_in(self, lane, minute)
   proof sum_same(
     Unit.all,
     unit => @feet_taken_by(unit, lane, minute),
@@ -59,14 +65,19 @@ pub fn Plan.feet_used(self, lane: Lane, minute: Int) -> Int {
   Unit.all.sum(unit => @feet_taken_by(unit, lane, minute))
 }
 
+pub spec fn feet_in(plan: Plan, lane: Lane, minute: Int) -> Int {
+  opaque
+  Unit.all.sum(unit => feet_there(plan, unit, lane, minute))
+}
+
 // A unit takes up its length in the lane that is its one place, and nothing in any other.
-spec fn feet_there(plan: Plan, unit: Unit, lane: Lane, minute: Int) -> Int {
+pub spec fn feet_there(plan: Plan, unit: Unit, lane: Lane, minute: Int) -> Int {
   if plan.place_of(unit, minute) == :lane(lane) { unit.kind.feet } else { 0 }
 }
 
 pub fn Plan.unparked(self) -> List<Unit> {
   claim every unit: Unit { result.has(unit) == (@lanes.get(unit) is none) }
-  claim is_in_order_built(result)
+  claim is_in_order_built(result) and result.size == Unit.all.count(unit => not @lanes.has(unit))
 
   units_where(unit => not @lanes.has(unit))
 }
