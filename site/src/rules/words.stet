@@ -116,7 +116,7 @@ pub fn order(move: Move) -> Text {
     :pull_out(buried) => "Pull {name} out of {from}, to free {buried.label()}."
     :load if move.from == :floor => "Take {name}, which has no lane, to the {to}."
     :load => "Take {name} from {from} to the {to}."
-    :put_back => "Put {name} back in {to}."
+    :put_back(_) => "Put {name} back in {to}."
   }
 }
 

@@ -38,7 +38,7 @@ fn line_for(plan: Plan, number: Int, move: Move) -> Line {
 fn remark(move: Move) -> Text {
   match move.purpose {
     :pull_out(buried) => "To free {buried.label()}"
-    :put_back => "Put back"
+    :put_back(_) => "Put back"
     :load if move.from == :floor => if move.unit.is_chilled {
       "No lane, and chilled"
     } else {
