@@ -36,7 +36,7 @@ pub spec fn is_called_for(plan: Plan, move: Move) -> Bool {
 }
 
 // The unit for whose sake a move is made.
-spec fn Move.serves(self) -> Unit {
+pub spec fn Move.serves(self) -> Unit {
   if @purpose is :pull_out(buried) | :put_back(buried) { buried } else { @unit }
 }
 

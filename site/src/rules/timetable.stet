@@ -60,6 +60,9 @@ claim every first: Unit {
   }
 }
 
+// The night begins with no move made, which the clock relies on to step back to there.
+claim every unit: Unit { unit.built_at > 0 }
+
 // No unit is in such a list twice.
 pub spec fn is_in_order_built(units: [Unit]) -> Bool {
   every j in 0..units.size {

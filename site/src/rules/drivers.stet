@@ -1,0 +1,70 @@
+// What happens to drivers who just do as the list says. These claims go by where the earlier moves
+// really left each unit, and not by where the plan has it. They cover the list that the page
+// prints, since `moves.in_order` is proved to carry out its plan.
+import ./digs
+import ./moves { Move, carries_out, comes_before, is_called_for }
+import ./plan { Place, Plan }
+import ./shed { Lane }
+import ./shift { shift_minutes }
+import ./timetable { Unit }
+
+part proofs/drivers
+
+// A unit starts on the build-up floor, and stays wherever it was last put.
+pub spec fn place_after(made: [Move], unit: Unit) -> Place {
+  latest_move(made, unit)?.to else :floor
+}
+
+spec fn latest_move(made: [Move], unit: Unit) -> Move? {
+  made.last_where(move => move.unit == unit)
+}
+
+pub proof fn each_unit_is_found_where_the_list_says(plan: Plan, all: [Move], at: Int) {
+  require carries_out(plan, all) and 0 <= at < all.size
+  claim all[at].from == place_after(all[..at], all[at].unit)
+
+  place_before_a_move(plan, all, at, all[at].unit)
+  starts_from_its_place(plan, all[at])
+}
+
+// Whatever else is in the lane was built earlier, and so went in earlier and is deeper.
+pub proof fn lanes_are_only_worked_from_the_mouth(
+  plan: Plan,
+  all: [Move],
+  at: Int,
+  lane: Lane,
+  other: Unit,
+) {
+  require carries_out(plan, all) and 0 <= at < all.size
+  require all[at].from == :lane(lane) or all[at].to == :lane(lane)
+  require other != all[at].unit and place_after(all[..at], other) == :lane(lane)
+  claim other.built_at < all[at].unit.built_at
+
+  place_before_a_move(plan, all, at, other)
+  others_are_deeper(plan, all[at], lane, other)
+}
+
+pub proof fn each_unit_is_loaded_once(plan: Plan, all: [Move], unit: Unit) {
+  require carries_out(plan, all)
+  claim all.count(move => move.unit == unit and move.to is :aboard(_)) == 1
+  claim place_after(all, unit) == :aboard(unit.flight)
+
+  loading = loading_of(plan, unit)
+  prove is_called_for(plan, loading) and all.has(loading)
+  prove every move in all {
+    (move.unit == unit and move.to is :aboard(_)) == (move == loading)
+  }
+
+  count_same(all, move => move.unit == unit and move.to is :aboard(_), move => move == loading)
+  is_listed_once(all, loading)
+  place_once_a_minute_is_done(plan, all, all.size, unit, shift_minutes)
+}
+
+pub proof fn each_unit_is_loaded_in_its_turn(plan: Plan, all: [Move], at: Int, other: Unit) {
+  require carries_out(plan, all) and 0 <= at < all.size and all[at].to == :aboard(other.flight)
+  claim all[at].minute == plan.night.leaves_at(all[at].unit)
+  claim (place_after(all[..at], other) is :aboard(_)) == (other.turn < all[at].unit.turn)
+
+  place_before_a_move(plan, all, at, other)
+  loads_in_turn(plan, all[at], other)
+}
