@@ -1,0 +1,94 @@
+import ./samples { plan_of }
+import ./shift { at }
+
+fn span_of(from: Int, until: Int) -> Span { Span { from: at(from, 0), until: at(until, 0) } }
+
+fn score_of(unsettled: Int, extra_moves: Int) -> Score { Score { unsettled, extra_moves } }
+
+fn why_not(plan: Plan, unit: Unit, lane: Lane) -> Text {
+  misfit(plan, unit, lane, fit.refusal(plan, unit, lane) else panic("it fits"))
+}
+
+fn advice_on(plan: Plan, unit: Unit) -> Text {
+  suggestion(plan, unit, advice.better_spot(plan, unit))
+}
+
+test tag {
+  :already_there                     => "here"
+  :refused(:needs_cold)              => "too warm"
+  :refused(:too_wide)                => "too narrow"
+  :refused(:closed(span_of(20, 21))) => "closed"
+  :refused(:no_room(0))              => "no room"
+  :allowed(score_of(-1, 4))          => "+4 moves"
+  :allowed(score_of(-1, 0))          => "fits"
+  :allowed(score_of(0, -6))          => "saves 6"
+}
+
+test verdict {
+  score_of(2, 4), score_of(2, 4)  => "The plans differ, but neither is better."
+  score_of(2, 4), score_of(2, 10) => "Plan I is better: it takes 6 fewer extra moves."
+  score_of(2, 10), score_of(2, 4) => "Plan II is better: it takes 6 fewer extra moves."
+  score_of(1, 10), score_of(2, 4) => "Plan I is better: it finds room for 1 more unit."
+  score_of(5, 10), score_of(2, 4) => "Plan II is better: it finds room for 3 more units."
+}
+
+test "a lack of room gives the feet that the other units leave, and never fewer than none" {
+  var plan = plan_of([(:cai_4, :e), (:cai_2, :e)])
+  too_long = "needs 16 ft, but at 20:00 lane E has only 8 ft left by CAI 4, CAI 2."
+  expect why_not(plan, :lim_5, :e) == too_long
+  plan.lanes[:lim_5] = :e
+  expect why_not(plan, :lim_5, :e) == too_long
+  expect why_not(plan, :cai_1, :e)
+    == "needs 5 ft, but at 20:45 lane E has none left by CAI 4, CAI 2, LIM 5."
+}
+
+test "a card tells chilled freight from other freight, and a pallet from a container" {
+  plan = plan_of([])
+  expect particulars(plan, :lim_4) == "This chilled PAG pallet takes 8 ft, from 19:00 to 00:45."
+  expect particulars(plan, :cai_5) == "This AKE container takes 5 ft, from 18:50 to 22:50."
+}
+
+test "advice tells a unit that's well placed from one that has nowhere to go" {
+  var plan = plan_of([(:lim_4, :a)])
+  expect advice_on(plan, :lim_4) == "No other lane is better, unless other units move too."
+  expect advice_on(plan, :osl_1) == "Lane A is the best spot. It adds no moves."
+
+  plan.night.closures[:a] = span_of(20, 21)
+  expect advice_on(plan, :lim_4)
+    == "Lane B is the best spot. It clears a conflict, and adds no moves."
+
+  plan.night.closures[:b] = span_of(20, 21)
+  expect advice_on(plan, each(Unit.lim_4, Unit.osl_1))
+    == "No lane can take it for its whole stay. Make room by moving another unit."
+}
+
+test "a closure's warning names those that leave or arrive during it, in that lane alone" {
+  plan = plan_of([(:osl_2, :c), (:cai_2, :c), (:del_1, :c), (:znz_2, :c), (:del_5, :d)])
+  expect closure_effect(plan, :c, span_of(22, 23))
+    == "CAI 2, DEL 1 would be in conflict. Nothing will be moved for you."
+  expect closure_effect(plan, :c, span_of(2, 3)) == "No unit is due to wait in lane C then."
+}
+
+test "each kind of move is called out with its unit and its places" {
+  all = moves.in_order(plan_of([(:osl_2, :c), (:znz_5, :c)]))
+  expect all[..6].map(order) == [
+    "Park OSL 2 in lane C.",
+    "Park ZNZ 5 in lane C.",
+    "Take OSL 1, which has no lane, to the Oslo flight.",
+    "Pull ZNZ 5 out of lane C, to free OSL 2.",
+    "Take OSL 2 from lane C to the Oslo flight.",
+    "Put ZNZ 5 back in lane C.",
+  ]
+}
+
+test "the drivers are told of every delay and every closure" {
+  var night = Night {}
+  night.closures[:g] = span_of(23, 1)
+  night.closures[:a] = span_of(19, 20)
+  night.delays[:del] = 0
+  closed = "Lane A is closed from 19:00 to 20:00. Lane G is closed from 23:00 to 01:00."
+  expect disruptions(night) == "Every flight is on time. {closed}"
+  night.delays[:han] = 135
+  night.delays[:osl] = 60
+  expect disruptions(night) == "Oslo is 1 h late. Hanoi is 2 h 15 late. {closed}"
+}
