@@ -14,7 +14,8 @@ import ../rules/timetable { Flight, Unit }
 
 var history = History<Desk>.new()
 
-// Undo would erase another tab's work, so that tab's changes end this one's history.
+// Undo would erase another tab's work, so that tab's changes end this one's history. Word of them
+// can come late, so whatever uses the history reads what's saved first.
 live saved = storage.slot("desk", first_desk(), on.outside_change: @history.clear())
 
 pub live draft = @saved.value.draft
@@ -34,6 +35,7 @@ pub fn plan_for(which: Draft) -> Plan { @saved.value.plan_for(which) }
 pub fn open(which: Draft) { @saved.change(it => it.open(which)) }
 
 fn change<E>(make_change: pure fn(edit Desk) fails E) fails E {
+  @saved.read_again()
   before = copy @saved.value
   @saved.change(make_change)
   if @saved.value != before { @history.record(before) }
@@ -57,11 +59,13 @@ pub fn clear() { change(it => it.clear()) }
 pub fn start_over() { change(it => it = first_desk()) }
 
 pub fn undo_change() {
+  @saved.read_again()
   var restored = copy @saved.value
   if @history.undo(edit restored) { restore(restored) }
 }
 
 pub fn redo_change() {
+  @saved.read_again()
   var restored = copy @saved.value
   if @history.redo(edit restored) { restore(restored) }
 }

@@ -1,4 +1,5 @@
-import test_tabs { open_tab }
+import json
+import test_tabs { BrowserTab, open_tab }
 import ../steps { lane_of, text_of }
 
 with test_tabs
@@ -52,4 +53,43 @@ test "she can go on planning when the browser won't save" {
   steps.park(tab, :osl_3, :d)
   steps.park(tab, :lim_1, :e)
   expect lane_of(tab, :osl_3) == "in D" and lane_of(tab, :lim_1) == "in E"
+}
+
+// Saves as another tab would that has just delayed Hanoi, before this one has had word of it.
+fn delay_hanoi_unheard(tab: BrowserTab) {
+  var theirs = json.decode<Desk>(tab.stored(:local, "desk") else panic("nothing is saved"))
+  theirs.delay(:han, 30)
+  tab.store(:local, "desk", json.encode(theirs), is_heard: false)
+}
+
+test "Undo and Redo don't erase another tab's work that this one hasn't heard of yet" {
+  tab = open_tab("/")
+  tab.type("Delay Cairo", "+15 min")
+  tab.type("Delay Cairo", "+30 min")
+  tab.click("Undo")
+  delay_hanoi_unheard(tab)
+  if each(true, false) { tab.click("Plan II") }
+  tab.press_in("Plan I", each("ctrl+z", "ctrl+shift+z"))
+  tab.reload()
+  expect tab.value("Delay Hanoi") == "30" and tab.value("Delay Cairo") == "15"
+}
+
+test "a change that's made on top of such work is undone by itself" {
+  tab = open_tab("/")
+  tab.type("Delay Cairo", "+15 min")
+  delay_hanoi_unheard(tab)
+  tab.type("Delay Oslo", "+15 min")
+  tab.click("Undo")
+  expect tab.value("Delay Oslo") == "0" and tab.value("Delay Hanoi") == "30"
+  expect tab.is_disabled("Undo")
+}
+
+test "once the browser stops saving, an older save doesn't take the place of her work" {
+  tab = open_tab("/")
+  tab.type("Delay Cairo", "+15 min")
+  tab.set_storage_full(true)
+  tab.type("Delay Oslo", "+15 min")
+  tab.type("Delay Lima", "+15 min")
+  tab.click("Undo")
+  expect tab.value("Delay Oslo") == "15" and tab.value("Delay Lima") == "0"
 }
