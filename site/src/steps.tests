@@ -53,3 +53,11 @@ pub fn park(tab: BrowserTab, unit: Unit, lane: Lane) {
   tab.click("Park in lane {lane.letter}")
   tab.click("Put the card away")
 }
+
+// Opens a unit's card by the keyboard, which doesn't need Chromium.
+pub fn choose(tab: BrowserTab, unit: Unit) { tab.press_in(ticket(unit), "enter") }
+
+pub fn pick(tab: BrowserTab, item: Str) {
+  tab.click("More")
+  tab.click(item)
+}

@@ -1,12 +1,7 @@
-import test_tabs { BrowserTab, open_tab }
-import ../steps { lane_of, park, rows, text_of }
+import test_tabs { open_tab }
+import ../steps { lane_of, park, pick, rows, text_of }
 
 with test_tabs
-
-fn pick(tab: BrowserTab, item: Str) {
-  tab.click("More")
-  tab.click(item)
-}
 
 test "the comparison says which plan is better, by how much, and where they differ" {
   tab = open_tab("/")

@@ -1,0 +1,145 @@
+// The desk's methods are proved. This checks that each control calls the right one, and that Undo,
+// Redo and a reload keep in step, by taking the same steps on the page and in a model.
+import json
+import random
+import test_tabs { BrowserTab, open_tab }
+import ../rules/desk { Desk }
+import ../rules/handover { first_desk }
+import ../rules/shed { Lane }
+import ../rules/shift { Span, time_text }
+import ../rules/timetable { Flight, Unit }
+import ../steps { choose, pick }
+
+type Change =
+  | park(Unit, Lane)
+  | unpark(Unit)
+  | delay(Flight, hours: Int)
+  | close(Lane, Span)
+  | reopen(Lane)
+  | copy_other
+  | clear
+  | start_over
+
+type Step = change(Change) | open(Draft) | undo | redo | reload
+
+// Only three lanes are closed and reopened, so that those steps often meet.
+fn any_steps(seed: Int, count: Int) -> List<Step> {
+  var dice = random.new(seed), drawn = List<Step>()
+  for _ in 0..count {
+    (unit, from) = (Unit.all[dice.below(Unit.all.size)], dice.below(10) * 60)
+    drawn.push(match dice.below(24) {
+      0..=3 => :change(:park(unit, Lane.all[dice.below(Lane.all.size)]))
+      4 | 5 => :change(:unpark(unit))
+      6 | 7 => :change(:delay(unit.flight, dice.below(4)))
+      8 | 9 => :change(:close(Lane.all[dice.below(3)], Span { from, until: from + 75 }))
+      10 | 11 => :change(:reopen(Lane.all[dice.below(3)]))
+      12 | 13 => :change([Change.copy_other, :clear, :start_over][dice.below(3)])
+      14..=16 => :open(Draft.all[dice.below(2)])
+      17..=20 => :undo
+      21 | 22 => :redo
+      else => :reload
+    })
+  }
+
+  drawn
+}
+
+type Model { desk: Desk, past: List<Desk> = [], future: List<Desk> = [] }
+
+fn Model.follow(edit self, step: Step) {
+  before = copy @desk
+  match step {
+    :change(change) => {
+      apply(edit @desk, change)
+      if @desk != before {
+        @past.push(before)
+        @future.clear()
+      }
+    }
+    :open(draft) => @desk.open(draft)
+    :undo => if @past.pop() is some(earlier) {
+      @future.push(before)
+      @go_back_to(earlier)
+    }
+    :redo => if @future.pop() is some(later) {
+      @past.push(before)
+      @go_back_to(later)
+    }
+    :reload => self = Model { desk: before }
+  }
+}
+
+fn apply(edit changed: Desk, change: Change) {
+  match change {
+    :park(unit, lane) => changed.park(unit, lane) catch _ {}
+    :unpark(unit) => changed.unpark(unit)
+    // Choosing the option that's already chosen is no change.
+    :delay(flight, hours) => if changed.plan.night.delay(flight) != hours * 60 {
+      changed.delay(flight, hours * 60)
+    }
+    :close(lane, span) => changed.close(lane, span)
+    :reopen(lane) => changed.reopen(lane)
+    :copy_other => changed.copy_other()
+    :clear => changed.clear()
+    :start_over => changed = first_desk()
+  }
+}
+
+// She stays on her plan, unless it's only the other one that changes.
+fn Model.go_back_to(edit self, take restored: Desk) {
+  restored.open(@desk.draft)
+  if restored.plan == @desk.plan and restored != @desk { restored.open(@desk.draft.other()) }
+  @desk = restored
+}
+
+fn take_step(tab: BrowserTab, step: Step, shown: Desk) {
+  match step {
+    :change(change) => use_controls(tab, change, shown)
+    :open(draft) => tab.click(draft.title)
+    :undo => tab.press_in("Plan I", "ctrl+z")
+    :redo => tab.press_in("Plan I", "ctrl+shift+z")
+    :reload => tab.reload()
+  }
+}
+
+fn use_controls(tab: BrowserTab, change: Change, shown: Desk) {
+  match change {
+    :park(unit, lane) => use_card(tab, unit, "Park in lane {lane.letter}")
+    :unpark(unit) => if shown.plan.lanes.has(unit) { use_card(tab, unit, "Take it out") }
+    :delay(flight, hours) =>
+      tab.type("Delay {flight.city}", if hours == 0 { "On time" } else { "+{hours} h" })
+    :close(lane, span) => {
+      tab.click("Close a lane")
+      tab.type("Lane", lane.letter)
+      tab.type("From", time_text(span.from))
+      tab.type("Until", time_text(span.until))
+      tab.click("Close lane {lane.letter}")
+    }
+    :reopen(lane) => if shown.plan.night.closures.has(lane) {
+      tab.click("Reopen lane {lane.letter}")
+    }
+    :copy_other => pick(tab, "Copy {shown.draft.other().title} into {shown.draft.title}")
+    :clear => pick(tab, "Empty {shown.draft.title}")
+    :start_over => pick(tab, "Start both plans over")
+  }
+}
+
+fn use_card(tab: BrowserTab, unit: Unit, button: Str) {
+  choose(tab, unit)
+  tab.click(button)
+  tab.click("Put the card away")
+}
+
+test "after any steps, what's saved is what a model of the desk has" with test_tabs {
+  set_time_limit(120s)
+  tab = open_tab("/")
+  var model = Model { desk: first_desk() }
+  for step in any_steps(each(0..4), 70) {
+    take_step(tab, step, model.desk)
+    model.follow(step)
+    saved = tab.stored(:local, "desk").map(text => json.decode<Desk>(text)) else first_desk()
+    expect saved == model.desk
+    expect tab.is_disabled("Undo") == model.past.is_empty()
+    expect tab.is_disabled("Redo") == model.future.is_empty()
+  }
+}
