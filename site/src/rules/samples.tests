@@ -27,3 +27,19 @@ pub fn any_plan(seed: u32) -> Plan {
 
   plan
 }
+
+// The same, but one that the page would take. Its delays are in quarters of an hour, chilled
+// freight is moved to the cool room, and pallets out of the narrow lanes.
+pub fn any_suited_plan(seed: Int) -> Plan {
+  var plan = any_plan(u32(seed))
+  for flight, minutes in copy plan.night.delays { plan.night.delays[flight] = minutes / 15 * 15 }
+  for unit, lane in copy plan.lanes {
+    if unit.is_chilled {
+      plan.lanes[unit] = [Lane.a, :b][Int(lane) % 2]
+    } else if unit.kind.is_pallet and lane.is_narrow {
+      plan.lanes[unit] = :c
+    }
+  }
+
+  plan
+}

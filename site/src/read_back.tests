@@ -1,0 +1,233 @@
+// Opens the page on busy plans, and reads back all that it says about them. The answers come from
+// the proved rules, and are put into words here, so that nothing is shared with words.stet.
+import json
+import test_tabs { BrowserTab, css, open_tab }
+import ./rules/advice
+import ./rules/desk { Draft }
+import ./rules/digs
+import ./rules/fit
+import ./rules/moves { Move }
+import ./rules/plan { Place, Plan }
+import ./rules/samples { any_suited_plan }
+import ./rules/shed { Lane }
+import ./rules/shift { time_text }
+import ./rules/timetable { Flight, Unit }
+import ./steps { choose, rows, text_of }
+
+with test_tabs
+
+const plans_to_try = 6
+
+// `open` is Plan II, so that a view which always showed Plan I would be caught.
+fn open_on(open: Plan, other: Plan = Plan {}) -> BrowserTab {
+  tab = open_tab("/")
+  fields =
+    `"draft":"second","plan":` + json.encode(open) + `,"other_lanes":` + json.encode(other.lanes)
+  tab.store(:local, "desk", "\{{fields}}")
+  tab
+}
+
+fn names(units: [Unit], between: Str) -> Text { units.map(unit => unit.label()).join(between) }
+
+fn name_of(place: Place) -> Text {
+  match place {
+    :unbuilt => "not yet built"
+    :floor => "build-up floor"
+    :lane(lane) => "lane {lane.letter}"
+    :aisle(_) => "aisle"
+    :aboard(flight) => "{flight.city} flight"
+  }
+}
+
+fn is_buried(plan: Plan, unit: Unit) -> Bool { not digs.blockers(plan, unit).is_empty() }
+
+test "the plans that are tried have long lists, and several of each kind of trouble" {
+  plans = List.filled_by(plans_to_try, seed => any_suited_plan(seed))
+  expect plans.any(plan => digs.ledger(plan).size > 10 and moves.in_order(plan).size > 100)
+  expect plans.any(plan => plan.night.closures.size > 1)
+  expect plans.any(plan => plan.unparked().count(unit => unit.is_chilled) > 1)
+  conflicts = plans.flat_map(plan => Unit.all.filter_map(unit => fit.conflict(plan, unit)))
+  expect conflicts.count(it => it is :closed(_)) > 1
+    and conflicts.count(it => it is :no_room(_)) > 1
+}
+
+test "the ledger has every dig, every conflict, every closure and every unit with no lane" {
+  plan = any_suited_plan(each(0..plans_to_try))
+  tab = open_on(plan)
+  expect rows(tab, "digs") == digs.ledger(plan).map(dig => {
+    buried = "{dig.unit.label()} in {dig.lane.letter}"
+    "{time_text(dig.minute)} | {buried} | {names(dig.blockers, " ")} | +{2 * dig.blockers.size}"
+  })
+
+  expect text_of(tab, "#total") == "{digs.extra_moves(plan)} extra moves"
+
+  in_conflict = fit.in_conflict(plan)
+  expect text_of(tab, "#conflicts h3") == in_conflict.size.with_noun("conflict", "conflicts")
+  expect text_of(tab, "#conflicts .unit-name") == names(in_conflict, " / ")
+  expect text_of(tab, "#unparked .unit-name") == names(plan.unparked(), " / ")
+  expect tab.texts(css(".closure i")) == Lane.all.filter_map(lane => {
+    plan.night.closures.get(lane).map(span => "Lane {lane.letter} is closed from {span.text()}.")
+  })
+}
+
+fn ticket_lane(plan: Plan, unit: Unit) -> Text {
+  lane = plan.lanes.get(unit) else return "no lane"
+  if fit.in_conflict(plan).has(unit) { return "in {lane.letter} !" }
+  if is_buried(plan, unit) { "in {lane.letter} †" } else { "in {lane.letter}" }
+}
+
+test "the margin has each flight's time, and its units in loading order" {
+  plan = any_suited_plan(each(0..plans_to_try))
+  tab = open_on(plan)
+  units = Flight.all.flat_map(flight => flight.loading_order())
+  expect tab.texts(css(".when"))
+    == Flight.all.map(flight => "{flight.code} {time_text(plan.night.loads_at(flight))}")
+  expect tab.texts(css(".ticket .turn")) == units.map(unit => "{unit.turn}{unit.kind.feet}′")
+  expect tab.texts(css(".where")) == units.map(unit => ticket_lane(plan, unit))
+  for unit in units {
+    expect tab.count(css("#ticket-{unit.name} .cold")) == Int(unit.is_chilled)
+  }
+}
+
+fn remark_on(plan: Plan, move: Move) -> Text {
+  match (move.purpose, move.from, move.unit.is_chilled) {
+    (:pull_out(buried), _, _) => "To free {buried.label()}"
+    (:put_back(_), _, _) => "Put back"
+    (:park, _, _) if fit.in_conflict(plan).has(move.unit) => "Conflict: ask first"
+    (:load, :floor, true) => "No lane, and chilled"
+    (:load, :floor, false) => "No lane"
+    (_, _, true) => "Chilled"
+    (_, _, false) => ""
+  }
+}
+
+test "the sheet has every move, and those that need care stand out" {
+  plan = any_suited_plan(each(0..plans_to_try))
+  (tab, all) = (open_on(plan), moves.in_order(plan))
+  tab.click("Drivers' moves")
+  var lines = List<Text>(), notable = List<Text>()
+  for i, move in all {
+    (unit, remark) = ("{move.unit.label()} · {move.unit.kind.code}", remark_on(plan, move))
+    route = "{name_of(move.from)} | {name_of(move.to)}"
+    lines.push("{i + 1} | {time_text(move.minute)} | {unit} | {route} | {remark} | ")
+    if move.is_extra() or remark.starts_with("Conflict") { notable.push("{i + 1}") }
+  }
+
+  expect text_of(tab, ".leaf h2") == "Drivers' moves, Plan II"
+  expect rows(tab, "moves") == lines
+  expect tab.texts(css("#moves td:first-child .trouble")) == notable
+  expect tab.texts(css(".caution")) == [
+    "In conflict: {names(fit.in_conflict(plan), ", ")}.",
+    "Still without a lane: {names(plan.unparked(), ", ")}.",
+  ]
+}
+
+fn stage_of(plan: Plan, flight: Flight, minute: Int) -> Text {
+  loads_at = flight.loads_at + plan.night.delay(flight)
+  if minute < loads_at { return "loads at {time_text(loads_at)}" }
+  "{if minute < loads_at + 45 { "flies" } else { "flew" }} at {time_text(loads_at + 45)}"
+}
+
+test "stepping through a whole night, the floor plan shows what each move has done" {
+  set_time_limit(120s)
+  plan = any_suited_plan(0)
+  (tab, all) = (open_on(plan), moves.in_order(plan))
+  tab.type("Clock", "0")
+  var places = Map<Unit, Place>()
+  for i, move in all {
+    tab.click("Next move")
+    places[move.unit] = move.to
+    expect text_of(tab, "#latest")
+      .starts_with("Move {i + 1} of {all.size}, at {time_text(move.minute)}:")
+    expect steps.place_of(tab, move.unit) == name_of(move.to)
+    expect text_of(tab, ".piece.unbuilt .name")
+      == names(Unit.all.filter(unit => unit.built_at > move.minute), " / ")
+
+    loads = Lane.all.map(lane => {
+      (lane, Unit.all.filter(unit => places.get(unit) == :lane(lane)).sum(unit => unit.kind.feet))
+    })
+
+    expect tab.texts(css(".used")) == loads.map(((lane, feet)) => "{feet}/{lane.feet}′")
+    expect tab.count(css(".used.over")) == loads.count(((lane, feet)) => feet > lane.feet)
+  }
+}
+
+test "wherever the clock is slid, the floor plan has each unit and each flight as the plan does" {
+  set_time_limit(120s)
+  plan = any_suited_plan(1)
+  tab = open_on(plan)
+  for minute in Flight.all.flat_map(it => [plan.night.loads_at(it), plan.night.takes_off_at(it)]) {
+    tab.type("Clock", "{minute}")
+    for unit in Unit.all {
+      expect steps.place_of(tab, unit) == name_of(plan.place_of(unit, minute))
+    }
+
+    expect tab.texts(css(".stage")) == Flight.all.map(flight => stage_of(plan, flight, minute))
+  }
+}
+
+test "a lane has the color of what it would do, on a unit's card and on the map" {
+  set_time_limit(120s)
+  plan = any_suited_plan(each(0..plans_to_try))
+  tab = open_on(plan)
+  for unit in [Unit.cai_3, :cai_1, :znz_2] {
+    choose(tab, unit)
+    expect tab.texts(css(".berth")) == tab.texts(css(".choice span"))
+    for lane in Lane.all {
+      tone = match advice.outcome(plan, unit, lane) {
+        :already_there => "present"
+        :refused(_) => "barred"
+        :allowed(change) if change.extra_moves <= 0 => "free"
+        :allowed(_) => "costly"
+      }
+
+      expect tab.count(css(".{tone} #outcome-{lane.name}, .{tone} #berth-{lane.name}")) == 2
+    }
+  }
+}
+
+fn standing(plan: Plan, unit: Unit) -> Text {
+  lane = plan.lanes.get(unit) else return "no lane"
+  var parts: List<Text> = ["lane {lane.letter}"]
+  if fit.in_conflict(plan).has(unit) { parts.push("in conflict") }
+  if is_buried(plan, unit) {
+    parts.push("behind {names(digs.blockers(plan, unit), ", ")}")
+  }
+
+  parts.join(", ")
+}
+
+fn read_summary(tab: BrowserTab, draft: Draft, plan: Plan) {
+  figures = [
+    digs.extra_moves(plan),
+    digs.ledger(plan).size,
+    plan.unparked().size,
+    fit.in_conflict(plan).size,
+  ]
+  expect tab.texts(css("#summary-{draft.name} dd")) == figures.map(figure => "{figure}")
+  for lane in Lane.all {
+    section = "#summary-{draft.name} .section-{lane.name}"
+    units = Unit.all.filter(unit => plan.lanes.get(unit) == lane)
+    expect tab.texts(css("{section} .bed"))
+      == units.map(unit => unit.label() + (if is_buried(plan, unit) { " †" } else { "" }))
+    expect tab.count(css("{section} .conflict"))
+      == units.count(unit => fit.in_conflict(plan).has(unit))
+    expect tab.count(css("{section} .shut")) == Int(plan.night.closures.has(lane))
+  }
+}
+
+test "the comparison has each plan's own figures and chart, and every difference" {
+  seed = each(0..plans_to_try)
+  second = any_suited_plan(seed)
+  first = Plan { ..second, lanes: any_suited_plan(seed + 1).lanes }
+  tab = open_on(second, other: first)
+  tab.click("Compare")
+  expect text_of(tab, ".pair h2") == "Plan I / Plan II (open)"
+  read_summary(tab, :first, first)
+  read_summary(tab, :second, second)
+  differing = Unit.all.filter(unit => standing(first, unit) != standing(second, unit))
+  expect rows(tab, "differences")
+    == differing.map(unit => "{unit.label()} | {standing(first, unit)} | {standing(second, unit)}")
+  winner = if advice.score(first) < advice.score(second) { "Plan I" } else { "Plan II" }
+  expect text_of(tab, "#verdict").starts_with("{winner} is better")
+}
