@@ -13,3 +13,21 @@ test "however many units share a place, they stay inside the shed" (lane: Lane) 
     expect spot.x - spot.width / 2 > 30 and spot.x + spot.width / 2 < east_wall_x
   }
 }
+
+test "no two lanes overlap" {
+  for i in 1..Lane.all.size {
+    (west, east) = (Lane.all[i - 1], Lane.all[i])
+    expect lane_x(west) + lane_width(west) / 2 < lane_x(east) - lane_width(east) / 2
+  }
+}
+
+test "blockers stand side by side in the aisle, clear of their lane's mouth" {
+  pieces = [Unit.znz_5, :del_2].map(unit => Piece { unit, place: :aisle(:c) })
+  expect pieces.map(piece => spot_for(piece, pieces).x) == [580, 518]
+}
+
+test "units are drawn on their own aircraft, from its nose in loading order" {
+  pieces = [Unit.cai_1, :cai_2].map(unit => Piece { unit, place: :aboard(:cai) })
+  spots = pieces.map(piece => spot_for(piece, pieces))
+  expect spots.map(spot => (spot.x - stand_x(:cai), spot.y - stand_y)) == [(0, -34), (0, -20)]
+}

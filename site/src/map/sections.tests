@@ -28,3 +28,21 @@ test "a section draws each stay against the hours, and an overflow above its lan
   expect tab.bounding_box(css(".section-e .conflict polygon")).y
     < tab.bounding_box(css(".section-e .room")).y
 }
+
+test "a closure and the clock are drawn at their hours" with test_tabs {
+  tab = open_tab("/")
+  tab.click("Close a lane")
+  tab.type("From", "19:00")
+  tab.type("Until", "21:00")
+  tab.click("Close lane A")
+  tab.click("Whole night")
+  steps.set_clock(tab, 0, 0)
+
+  // The chart is nine hours wide.
+  room = tab.bounding_box(css(".section-a .room"))
+  (shut, hour) = (tab.bounding_box(css(".section-a .shut")), room.width / 9.0)
+  expect (shut.x - room.x - hour).abs() < 1.0 and (shut.width - 2.0 * hour).abs() < 1.0
+
+  // In the drawing's own units, those hours run from 30 to 906.
+  expect tab.count(css(`.now[d^="M614 "]`)) == 1
+}

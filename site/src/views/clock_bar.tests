@@ -72,3 +72,26 @@ test "the clock calls out the latest move, and marks each dig at its time" {
   // The second dig is at 21:45, which is 225 minutes of the shift's 720.
   expect (tab.attribute(css(".dagger:nth-child(2)"), "style") else "").contains("31.25%")
 }
+
+test "Pause stops the night where it is" {
+  tab = open_tab("/")
+  tab.click("Play the night")
+  wait(300ms)
+  tab.click("Pause")
+  wait(5s)
+  expect text_of(tab, "#time") == "21:20"
+}
+
+test "she can step back to before the first move" {
+  tab = open_tab("/")
+  set_clock(tab, 18, 10)
+  tab.click("Previous move")
+  expect text_of(tab, "#time") == "18:00" and place_of(tab, :osl_2) == "not yet built"
+}
+
+test "watching a dig from another plate turns to the floor plan" {
+  tab = open_tab("/")
+  tab.click("Compare")
+  tab.click("Watch LIM 2 dug out at 00:35")
+  expect tab.is_visible(css("#floor-plan"))
+}

@@ -59,4 +59,9 @@ test "the opening plan can be worked down to a clear passage" {
   expect text_of(tab, "#total") == "0 extra moves" and text_of(tab, ".clear") == ""
   park(tab, :cai_1, :d)
   expect text_of(tab, ".clear").starts_with("A clear passage.")
+
+  // A conflict spoils it, even with nothing to dig out.
+  tab.click("Close a lane")
+  tab.click("Close lane A")
+  expect text_of(tab, "#total") == "0 extra moves" and text_of(tab, ".clear") == ""
 }

@@ -66,3 +66,19 @@ test "a piece that's clicked on the map can be advised out of a closed lane" {
   tab.click("Move it to lane D")
   expect text_of(tab, "#conflicts") == "" and text_of(tab, "#total") == "14 extra moves"
 }
+
+test "parking a unit that's already in the shed leaves the clock alone" {
+  tab = open_tab("/")
+  park(tab, :osl_3, :d)
+  expect lane_of(tab, :osl_3) == "in D" and text_of(tab, "#time") == "21:15"
+}
+
+test "the next unit's card starts without advice, and a second click puts it away" {
+  tab = open_tab("/")
+  tab.click(ticket(:del_3))
+  tab.click("Find a better spot")
+  tab.click(ticket(:han_4))
+  expect text_of(tab, "#unit-card h3") == "HAN 4 Turbine blades" and text_of(tab, "#advice") == ""
+  tab.click(ticket(:han_4))
+  expect tab.is_visible("Directions")
+}
