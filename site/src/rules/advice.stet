@@ -5,6 +5,8 @@ import ./plan { Plan }
 import ./shed { Lane }
 import ./timetable { Unit }
 
+part proofs/advice
+
 // Lower is better. A unit is unsettled if it has no lane or is in conflict, and that counts first,
 // or else an empty shed would be the best plan of all.
 pub data Score { unsettled: Int, extra_moves: Int }
@@ -33,12 +35,6 @@ pub fn score(plan: Plan) -> Score {
 
 pub spec fn is_unsettled(plan: Plan, unit: Unit) -> Bool {
   not plan.lanes.has(unit) or fit.conflict(plan, unit) is not none
-}
-
-proof fn unsettled_add_up(plan: Plan, units: [Unit]) {
-  claim units.count(unit => is_unsettled(plan, unit))
-    == units.count(unit => not plan.lanes.has(unit))
-      + units.count(unit => fit.conflict(plan, unit) is not none)
 }
 
 // A move that she could make: to another lane, which the unit fits.
@@ -112,18 +108,9 @@ pub fn better_spot(plan: Plan, unit: Unit) -> Suggestion? {
 
   var best: Suggestion? = none
   for at, lane in lanes_by_scarcity {
-    invariant if best is some(found) { found.unit == unit and is_sound(plan, found) }
     invariant every i in 0..at {
       if can_move(plan, unit, lanes_by_scarcity[i]) {
         not is_better(effect(plan, unit, lanes_by_scarcity[i]), best?.change else no_change)
-      }
-    }
-
-    invariant if best is some(found) and found.lane.is_cool {
-      every other: Lane {
-        if can_move(plan, unit, other) and not other.is_cool {
-          is_better(found.change, effect(plan, unit, other))
-        }
       }
     }
 
@@ -144,20 +131,6 @@ pub proof fn any_spot_is_found(plan: Plan, unit: Unit, lane: Lane) {
   fit.fitting_starts_no_conflict(plan, moved, unit, lane)
   prove Unit.all[Int(unit)] == unit
   fewer_are_unsettled(plan, moved, Unit.all)
-  prove can_move(plan, unit, lane) and effect(plan, unit, lane).unsettled < 0
-}
-
-proof fn fewer_are_unsettled(before: Plan, after: Plan, units: [Unit]) {
-  require every unit: Unit {
-    if is_unsettled(after, unit) { is_unsettled(before, unit) }
-  }
-
-  spec drop =
-    units.count(unit => is_unsettled(before, unit)) - units.count(unit => is_unsettled(after, unit))
-  claim drop >= 0
-  claim if any unit in units { is_unsettled(before, unit) and not is_unsettled(after, unit) } {
-    drop > 0
-  }
 }
 
 // Between lanes that cost the same, it's best to leave free those that other units can't do

@@ -3,7 +3,9 @@ import fields
 import ./plan { Plan }
 import ./shed { Lane }
 import ./shift { Minute }
-import ./timetable { Unit, is_in_order_built, units_where }
+import ./timetable { Unit, units_where }
+
+part proofs/digs
 
 // A blocker is pulled out into the aisle, and then put back.
 const moves_a_blocker = 2
@@ -61,12 +63,6 @@ pub fn blockers(plan: Plan, unit: Unit) -> List<Unit> {
   found.reversed()
 }
 
-proof fn reversing_keeps_units(units: [Unit]) {
-  claim every unit: Unit { units.reversed().has(unit) == units.has(unit) }
-
-  prove every i, unit in units { units.reversed()[units.size - 1 - i] == unit }
-}
-
 // Within a minute, a unit nearer the mouth goes first.
 pub spec fn leaves_before(plan: Plan, first: Unit, second: Unit) -> Bool {
   (sooner, later) = (plan.night.leaves_at(first), plan.night.leaves_at(second))
@@ -97,8 +93,9 @@ pub fn ledger(plan: Plan) -> List<Dig> {
 
   var buried = units_where(unit => not blockers(plan, unit).is_empty())
   spec unsorted = buried
-
   buried.sort_by(unit => (plan.night.leaves_at(unit), -unit.built_at))
+
+  // The sort leaves these keys in order, and no two are the same.
   prove every j in 0..buried.size {
     every i in 0..j {
       not ((plan.night.leaves_at(buried[j]), -buried[j].built_at)
@@ -107,26 +104,8 @@ pub fn ledger(plan: Plan) -> List<Dig> {
   }
 
   proof permutation_has_same_items(unsorted, buried)
-
   proof permutation_distinct(unsorted, buried, unit => unit.built_at)
   prove unsorted.all_distinct(unit => unit.built_at)
-  prove every j in 0..buried.size {
-    every i in 0..j { buried[i].built_at != buried[j].built_at }
-  }
-
-  prove every j in 0..buried.size {
-    every i in 0..j {
-      plan.night.leaves_at(buried[i]) <= plan.night.leaves_at(buried[j])
-    }
-  }
-
-  prove every j in 0..buried.size {
-    every i in 0..j {
-      plan.night.leaves_at(buried[i]) < plan.night.leaves_at(buried[j])
-        or buried[i].built_at >= buried[j].built_at
-    }
-  }
-
   prove every j in 0..buried.size {
     every i in 0..j { leaves_before(plan, buried[i], buried[j]) }
   }
@@ -139,35 +118,6 @@ pub fn ledger(plan: Plan) -> List<Dig> {
   }
 
   found
-}
-
-proof fn rows_add_up(plan: Plan, units: [Unit], buried: [Unit], rows: [Dig]) {
-  require is_permutation(buried, units.filter(unit => not blockers(plan, unit).is_empty()))
-  require every unit in units { blockers(plan, unit) returns _ }
-  require rows.size == buried.size
-  require every i, row in rows { row.blockers.size == count_in_the_way(plan, buried[i]) }
-  claim rows.sum(dig => dig.extra_moves()) == 2 * units.sum(unit => count_in_the_way(plan, unit))
-
-  prove every n in 0..=rows.size {
-    rows[..n].sum(dig => dig.extra_moves())
-      == 2 * buried[..n].sum(unit => count_in_the_way(plan, unit))
-  }
-
-  permutation_sum(
-    buried,
-    units.filter(unit => not blockers(plan, unit).is_empty()),
-    unit => count_in_the_way(plan, unit),
-  )
-  filter_sum(
-    units,
-    unit => not blockers(plan, unit).is_empty(),
-    unit => count_in_the_way(plan, unit),
-  )
-  sum_same(
-    units,
-    unit => if not blockers(plan, unit).is_empty() { count_in_the_way(plan, unit) } else { 0 },
-    unit => count_in_the_way(plan, unit),
-  )
 }
 
 fn dig_for(plan: Plan, unit: Unit) -> Dig {

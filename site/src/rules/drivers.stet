@@ -5,7 +5,6 @@ import ./digs
 import ./moves { Move, carries_out, comes_before, is_called_for }
 import ./plan { Place, Plan }
 import ./shed { Lane }
-import ./shift { shift_minutes }
 import ./timetable { Unit }
 
 part proofs/drivers
@@ -24,7 +23,6 @@ pub proof fn each_unit_is_found_where_the_list_says(plan: Plan, all: [Move], at:
   claim all[at].from == place_after(all[..at], all[at].unit)
 
   place_before_a_move(plan, all, at, all[at].unit)
-  starts_from_its_place(plan, all[at])
 }
 
 // Whatever else is in the lane was built earlier, and so went in earlier and is deeper.
@@ -54,10 +52,6 @@ pub proof fn each_unit_is_loaded_once(plan: Plan, all: [Move], unit: Unit) {
   prove every move in all {
     (move.unit == unit and move.to is :aboard(_)) == (move == loading)
   }
-
-  count_same(all, move => move.unit == unit and move.to is :aboard(_), move => move == loading)
-  is_listed_once(all, loading)
-  place_once_a_minute_is_done(plan, all, all.size, unit, shift_minutes)
 }
 
 pub proof fn each_unit_is_loaded_in_its_turn(plan: Plan, all: [Move], at: Int, other: Unit) {
@@ -65,6 +59,7 @@ pub proof fn each_unit_is_loaded_in_its_turn(plan: Plan, all: [Move], at: Int, o
   claim all[at].minute == plan.night.leaves_at(all[at].unit)
   claim (place_after(all[..at], other) is :aboard(_)) == (other.turn < all[at].unit.turn)
 
+  // The list leaves the other unit at its `place_before`, which is what the next lemma is about.
   place_before_a_move(plan, all, at, other)
   loads_in_turn(plan, all[at], other)
 }

@@ -70,7 +70,6 @@ fn first_minute_over(plan: Plan, lane: Lane, span: Span, limit: Int) -> Int? {
     Unit.all.first_where(unit => span.has(unit.built_at) and tips_over(plan, unit, lane, limit))
 
   spec end = found?.built_at else span.until
-  prove every unit: Unit { Unit.all[Int(unit)] == unit }
   prove every i, unit in Unit.all { Int(unit) == i }
   prove every unit: Unit {
     not (span.from < unit.built_at < end and tips_over(plan, unit, lane, limit))
@@ -221,8 +220,6 @@ pub proof fn one_unit_differs(before: Plan, after: Plan, unit: Unit, lane: Lane,
 
   unfold feet_in(before, lane, minute)
   unfold feet_in(after, lane, minute)
-  prove every i, each in Unit.all { Int(each) == i }
-  prove Unit.all[Int(unit)] == unit
 
   sum_differs_at(
     Unit.all,

@@ -30,11 +30,6 @@ spec fn place_before(plan: Plan, next: Move, unit: Unit) -> Place {
   if is_out { :aisle(lane) } else { :lane(lane) }
 }
 
-proof fn starts_from_its_place(plan: Plan, move: Move) {
-  require is_called_for(plan, move)
-  claim move.from == place_before(plan, move, move.unit)
-}
-
 proof fn others_are_deeper(plan: Plan, move: Move, lane: Lane, other: Unit) {
   require is_called_for(plan, move) and (move.from == :lane(lane) or move.to == :lane(lane))
   require other != move.unit and place_before(plan, move, other) == :lane(lane)
@@ -46,31 +41,11 @@ proof fn loads_in_turn(plan: Plan, move: Move, other: Unit) {
   claim (place_before(plan, move, other) is :aboard(_)) == (other.turn < move.unit.turn)
 }
 
-// Each move of a unit that comes after its latest is still to be made.
-proof fn later_moves_are_unmade(plan: Plan, all: [Move], count: Int, move: Move) {
-  require carries_out(plan, all) and 0 <= count <= all.size and is_called_for(plan, move)
-  require if latest_move(all[..count], move.unit) is some(latest) { comes_before(latest, move) }
-  claim any i in count..all.size { all[i] == move }
-
-  prove all.has(move)
-}
-
 proof fn place_before_a_move(plan: Plan, all: [Move], at: Int, unit: Unit) {
   require carries_out(plan, all) and 0 <= at < all.size
   claim place_after(all[..at], unit) == place_before(plan, all[at], unit)
 
-  latest = latest_move(all[..at], unit)
-  prove every move: Move {
-    if is_called_for(plan, move)
-        and move.unit == unit
-        and (if latest is some(made) { comes_before(made, move) }) {
-      not comes_before(move, all[at])
-    }
-  } by {
-    later_moves_are_unmade(plan, all, at, move)
-  }
-
-  latest_move_decides(plan, all[at], unit, latest)
+  latest_move_decides(plan, all[at], unit, latest_move(all[..at], unit))
 }
 
 proof fn latest_move_decides(plan: Plan, next: Move, unit: Unit, latest: Move?) {
@@ -89,8 +64,10 @@ proof fn latest_move_decides(plan: Plan, next: Move, unit: Unit, latest: Move?) 
 
   claim (latest?.to else :floor) == place_before(plan, next, unit)
 
+  // Were the unit anywhere else, one of these moves would lie between its latest and the next.
   prove is_called_for(plan, loading_of(plan, unit))
 
+  // A unit with no lane has no other moves.
   if plan.lanes.get(unit) is some(lane) {
     prove is_called_for(plan, parking_of(unit, lane))
     if digs.is_in_the_way(plan, unit, next.serves()) {
@@ -129,8 +106,6 @@ pub proof fn place_once_a_minute_is_done(
         and (if latest is some(made) { comes_before(made, move) }) {
       move.minute > minute
     }
-  } by {
-    later_moves_are_unmade(plan, all, count, move)
   }
 
   prove is_called_for(plan, loading_of(plan, unit))
@@ -145,12 +120,4 @@ pub proof fn place_once_a_minute_is_done(
 pub proof fn stays_put(all: [Move], unit: Unit, from: Int, until: Int) {
   require 0 <= from <= until <= all.size and every i in from..until { all[i].unit != unit }
   claim place_after(all[..from], unit) == place_after(all[..until], unit)
-}
-
-proof fn is_listed_once(all: [Move], wanted: Move) {
-  require every j in 0..all.size {
-    every i in 0..j { all[i] != all[j] }
-  }
-
-  claim all.count(move => move == wanted) == Int(all.has(wanted))
 }

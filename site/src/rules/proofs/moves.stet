@@ -6,6 +6,7 @@ spec fn has_ties_in_order(moves: [Move]) -> Bool {
   }
 }
 
+// These are all the moves that serve these units, and no others.
 spec fn are_for(plan: Plan, units: [Unit], moves: [Move]) -> Bool {
   has_ties_in_order(moves)
     and (every move in moves { is_called_for(plan, move) and units.has(move.serves()) })
@@ -44,6 +45,7 @@ proof fn joining_makes_a_stay(
   claim every move: Move {
     if is_called_for(plan, move) and move.serves() == unit { all.has(move) }
   } by {
+    // This is where each kind of move is in the list.
     if move.purpose == :park { prove all[0] == move }
     if move.purpose == :load { prove all[1 + blockers.size] == move }
     if blockers.find(move.unit) is some(i) {
