@@ -46,6 +46,7 @@ pub fn Desk.plan_for(self, draft: Draft) -> Plan {
 pub fn Desk.park(edit self, unit: Unit, lane: Lane) {
   claim succeeds == fit.fits(old @plan, unit, lane)
   claim if fails { identical(self, old self) } else { @plan.lanes.get(unit) == lane }
+  claim if fails fit.Misfit(reason) { fit.is_true(reason, old @plan, unit, lane) }
   claim changes_only(unit, old self, self)
 
   // Parking never overfills a lane, or adds to one that a delay has overfilled.
