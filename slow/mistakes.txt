@@ -1,0 +1,278 @@
+# Mistakes that no claim covers, for plant_mistakes.py. Each has a file under site/src and what goes
+# wrong, then a piece of that file's code, and then what takes its place.
+
+rules/words.stet: a closure is given as the unit's stay
+- is closed from {closure.text()}.
++ is closed from {Span { from: closure.from, until: plan.night.leaves_at(unit) }.text()}.
+
+rules/words.stet: a unit is said to take its own room
+- .filter(other => other != unit)
++ .filter(other => other != unit or true)
+
+rules/words.stet: an overfull lane has minus feet left
+- if feet > 0 { "only
++ if feet != 0 { "only
+
+rules/words.stet: a warm lane is tagged as narrow
+- :refused(:needs_cold) => "too warm"
++ :refused(:needs_cold) => "too narrow"
+
+rules/words.stet: a narrow lane is tagged as full
+- :refused(:too_wide) => "too narrow"
++ :refused(:too_wide) => "no room"
+
+rules/words.stet: a closed lane is tagged as fitting
+- :refused(:closed(_)) => "closed"
++ :refused(:closed(_)) => "fits"
+
+rules/words.stet: a unit's own lane isn't tagged as that
+- :already_there => "here"
++ :already_there => "fits"
+
+rules/words.stet: a tag halves a saving
+- "saves {-change.extra_moves}"
++ "saves {-change.extra_moves / 2}"
+
+rules/words.stet: a card doesn't say chilled
+- { "chilled " }
++ { "" }
+
+rules/words.stet: a card calls a small pallet a container
+- if unit.kind.is_pallet { "pallet" }
++ if unit.kind.feet > 8 { "pallet" }
+
+rules/words.stet: a unit with no lane and no spot is told that no other is better
+- is_settled = plan.lanes.has(unit) and fit
++ is_settled = fit
+
+rules/words.stet: advice doesn't say that it clears a conflict
+- found.change.unsettled < 0 {
++ found.change.unsettled < -1 {
+
+rules/words.stet: a closure's warning misses units that arrive during it
+- span.overlaps(plan.night.stay(unit))
++ plan.night.stay(unit).has(span.from)
+
+rules/words.stet: a driver is told to park where the unit came from
+- "Park {name} in {to}."
++ "Park {name} in {from}."
+
+rules/words.stet: a driver is told to put a unit back in the aisle
+- "Put {name} back in {to}."
++ "Put {name} back in {from}."
+
+rules/words.stet: a unit with no lane is sent to the floor
+- which has no lane, to the {to}.
++ which has no lane, to the {from}.
+
+rules/words.stet: the sheet leaves out closures outside the cool room
+- is some(span) { sentences.push
++ is some(span) and lane.is_cool { sentences.push
+
+rules/words.stet: the sheet names only the first late flight
+- var sentences = late.map(
++ var sentences = late[..min(1, late.size)].map(
+
+rules/words.stet: the comparison leaves out a conflict
+- text.add(", in conflict")
++ text.add("")
+
+rules/words.stet: Plan II always wins
+- (Draft.first, first, second)
++ (Draft.second, first, second)
+
+rules/words.stet: a tie has a winner
+- if first == second { return
++ if first == second and first.unsettled == 0 { return
+
+rules/night.stet: a flight takes off early
+- const minutes_to_take_off = 45
++ const minutes_to_take_off = 40
+
+state/clock.stet: Pause doesn't pause
+- if @is_playing { return pause() }
++ if @is_playing { pause() }
+
+state/clock.stet: parking always moves the clock
+- if span.has(@minute) { @minute }
++ if span.has(@minute) { span.from }
+
+state/clock.stet: watching a dig doesn't turn to the floor plan
+- plates.turn_to(:floor_plan)
++ plates.turn_to(plates.open)
+
+state/clock.stet: the first move can't be taken back
+- if @moves_made > 0 {
++ if @moves_made > 1 {
+
+state/hand.stet: a second click doesn't put a card away
+- if @chosen == unit { none } else { unit }
++ unit
+
+state/hand.stet: advice stays on for the next unit
+-   @wants_advice = false
++   @wants_advice = @wants_advice and true
+
+state/work.stet: a closure can't be undone
+- { change(it => it.close(lane, span)) }
++ { @saved.change(it => it.close(lane, span)) }
+
+state/work.stet: emptying a plan can't be undone
+- { change(it => it.clear()) }
++ { @saved.change(it => it.clear()) }
+
+state/work.stet: taking a unit out can't be undone
+- { change(it => it.unpark(unit)) }
++ { @saved.change(it => it.unpark(unit)) }
+
+state/work.stet: reopening a lane opens them all
+- change(it => it.reopen(lane))
++ change(it => { for other in Lane.all[..] + [lane] { it.reopen(other) } })
+
+state/work.stet: undoing a delay opens Plan I
+- { only } else { @draft }
++ { only } else { Draft.first }
+
+map/floor_plan.stet: a lane's feet count units in the aisle
+- piece.place == :lane(lane))
++ piece.place == :lane(lane) or piece.place == :aisle(lane))
+
+map/floor_plan.stet: a full lane is marked as overfull
+- used > lane.feet
++ used >= lane.feet
+
+map/floor_plan.stet: a stand ignores a delay
+- "loads at {time_text(night.loads_at(flight))}"
++ "loads at {time_text(flight.loads_at)}"
+
+map/floor_plan.stet: a flight is still there in the minute that it flies
+- clock.minute >= night.takes_off_at(flight)
++ clock.minute > night.takes_off_at(flight)
+
+map/layout.stet: units board the wrong aircraft
+- x: stand_x(flight),
++ x: stand_x(flight) + 144,
+
+map/layout.stet: blockers are drawn on top of each other
+- position = 1 + together.count(other => other.built_at > unit.built_at)
++ position = together.count(other => other == unit)
+
+map/layout.stet: lanes E and F overlap
+- :f => 696
++ :f => 676
+
+map/piece.stet: a piece shows when it was built
+- work.plan.night.leaves_at(unit)
++ unit.built_at
+
+map/piece.stet: buried pieces aren't marked
+- class.buried={work.buried.has(unit)}
++ class.buried={work.in_conflict.has(unit)}
+
+map/piece.stet: pieces in conflict aren't marked
+- class.conflict={work.in_conflict.has(unit)}
++ class.conflict={work.buried.has(unit)}
+
+map/piece.stet: snowflakes go on pallets
+- if unit.is_chilled { <Snowflake
++ if unit.kind.is_pallet { <Snowflake
+
+map/piece.stet: units on the floor look unbuilt
+- piece.place == :unbuilt
++ piece.place == :floor
+
+map/sections.stet: a closure is drawn too long
+- axis.x(span.until) - axis.x(span.from)
++ axis.x(span.until)
+
+map/sections.stet: the clock's line stays put
+- d="M{@axis.x(clock.minute)}
++ d="M{@axis.x(195)}
+
+map/sections.stet: a unit with one blocker has no dagger
+- not digs.blockers(plan, unit).is_empty()
++ digs.blockers(plan, unit).size > 1
+
+map/strata.stet: a unit settles only once all beneath it have gone
+- .min() else end
++ .max() else end
+
+views/clock_bar.stet: a dig is marked when its unit is built
+- percent(dig.minute)
++ percent(dig.unit.built_at)
+
+views/clock_bar.stet: the latest move takes the clock's time
+- at {time_text(move.minute)}:
++ at {time_text(clock.minute)}:
+
+views/closures.stet: only the first closure is listed
+- span = work.plan.night.closures.get(lane) else continue
++ span = (if work.plan.night.closures.keys().first() == lane { work.plan.night.closures.get(lane) } else { none }) else continue
+
+views/comparison.stet: the wrong plan is called open
+- if draft == work.draft {
++ if draft != work.draft {
+
+views/comparison.stet: both plans show the open one's conflicts
+- fit.in_conflict(@plan)
++ fit.in_conflict(work.plan)
+
+views/comparison.stet: the differences stop at ten
+- page_size: Unit.all.size
++ page_size: 10
+
+views/ledger.stet: the ledger stops at ten digs
+- page_size: Unit.all.size
++ page_size: Unit.all.size / 3
+
+views/ledger.stet: only the first conflict is listed
+- for unit in work.in_conflict {
++ for unit in work.in_conflict[..min(1, work.in_conflict.size)] {
+
+views/ledger.stet: the conflicts are miscounted
+- {work.in_conflict.size.with_noun(
++ {work.ledger.size.with_noun(
+
+views/ledger.stet: a plan with a conflict is a clear passage
+- @unparked.is_empty() and work.in_conflict.is_empty()
++ @unparked.is_empty()
+
+views/margin.stet: a ticket shows the wrong length
+- "{unit.kind.feet}′"
++ "{unit.turn}′"
+
+views/margin.stet: a ticket's snowflake goes on pallets
+- if unit.is_chilled {
++ if unit.kind.is_pallet {
+
+views/margin.stet: a dagger hides a conflict
+- if is_in_conflict { <b>
++ if is_in_conflict and not work.buried.has(unit) { <b>
+
+views/sheet.stet: the sheet doesn't warn of chilled freight with no lane
+- "No lane, and chilled"
++ "No lane"
+
+views/sheet.stet: the sheet names the other plan
+- {work.draft.title}
++ {work.draft.other().title}
+
+views/sheet.stet: the sheet only marks conflicts over room
+- fit.conflict(plan, move.unit) is not none
++ fit.conflict(plan, move.unit) is some(:no_room(_))
+
+views/sheet.stet: a conflict doesn't stand out on the sheet
+- is_notable: is_in_conflict or move.is_extra()
++ is_notable: move.is_extra()
+
+views/sheet.stet: the sheet stops at a hundred moves
+- page_size: @lines.size
++ page_size: 100
+
+views/tone.stet: a lane that refuses looks free
+- :refused(_) => "barred"
++ :refused(_) => "free"
+
+views/tone.stet: a free lane looks costly
+- change.extra_moves > 0
++ change.extra_moves >= 0
