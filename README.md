@@ -26,29 +26,71 @@ Work is saved in the browser. Undo lasts until a reload, or a change in another 
 
 ## The rules
 
-The rules are in site/src/rules, which has no vars or views. state/ has the vars, map/ the drawings, and views/ the rest.
+The rules are in site/src/rules, which has no vars or views, and keeps most of its helper lemmas in proofs/. state/ has the vars, map/ the drawings, and views/ the rest.
 
 ### Proved
 
-- **One place.** At any minute a unit has one place: not yet built, on the build-up floor, in a lane or aboard. A lane's list has just the units whose place it is (plan.stet).
-- **A placement is allowed if, and only if, it fits for the whole stay.** At every minute the lane is open and has room, chilled freight is in the cool room, and a pallet isn't in a narrow lane. Parking never overfills a lane, or changes another unit's lane (fit.stet, desk.stet).
-- **A refusal leaves both plans as they were.**
-- **No plan gives chilled freight a warm lane,** or a pallet a narrow one.
-- **A delay or a closure changes no unit's lane,** in either plan.
-- **Conflicts are real, and aren't hidden.** A unit that's in conflict doesn't fit, and if there are no conflicts then every parked unit fits.
-- **The ledger names every buried unit and no other,** with just the units that are in its way (digs.stet).
-- **A flight's units leave in loading order,** and the drivers' moves are in order of time.
-- **A better spot is one that the unit fits** (advice.stet).
+**Places** (plan.stet, replay.stet)
 
-The code and these claims share their definitions of when a unit leaves and how many feet of a lane are in use. Tests check those against figures worked out by hand.
+- At any minute a unit has one place. It's not yet built, then in its lane, or on the build-up floor if it has none, and then aboard its own flight.
+- A lane's list has just the units whose place it is, once each, from the closed end. Its feet in use are the sum of their lengths.
+- At every step of the clock, even in the middle of a dig, the place given for a built unit is where the drivers' moves have left it. With the clock slid to a minute, that's its place in the plan.
+
+**Parking** (fit.stet, desk.stet)
+
+- A placement is allowed if, and only if, it fits for the whole stay. At every minute the lane is open and has room, chilled freight is in the cool room, and a pallet isn't in a narrow lane.
+- Parking never overfills a lane, starts a conflict or changes another unit's lane.
+- A refusal leaves both plans as they were, and its reason is true. For a lack of room, it names the first minute without enough.
+- Neither of her plans ever gives chilled freight a warm lane, or a pallet a narrow one.
+
+**Other changes** (desk.stet, night.stet)
+
+- A delay changes only that flight's delay, and closing or reopening a lane only that lane's closure. None of them changes a unit's lane, in either plan.
+- A unit leaves later by just its own flight's delay.
+- Copying gives the open plan the other's lanes, and emptying leaves it with none. Neither changes the other plan, a delay or a closure.
+
+**Conflicts** (fit.stet)
+
+- A unit that's listed doesn't fit, and the reason given is true.
+- If a lane has no conflict listed, every unit in it fits, whatever is listed elsewhere. If she takes out just the units that are listed, all the rest fit.
+
+**The ledger** (digs.stet)
+
+- It names every buried unit and no other, once each, in the order that they leave, with the right lane and time.
+- A dig has just the units that are in the way, once each, from the lane's mouth.
+- The count of extra moves is two for each of those. The ledger's rows add up to it, and the drivers' list has just that many.
+
+**The drivers' moves** (moves.stet, drivers.stet)
+
+- The list has each move that the plan calls for, once, in order of time, and no other.
+- Each move finds its unit where the earlier moves really left it, and a lane is only ever worked from its mouth.
+- Each unit is loaded once, on its own flight, at its time and in loading order.
+
+**Advice** (advice.stet)
+
+- What a lane says beforehand, whether a cost or a refusal, is what parking there would do.
+- A better spot is one that the unit fits. It improves the plan by just what it says, and no other lane would improve it more. There's no advice only if no lane would improve it.
+- A suggested move is the best single move of any unit.
+- A unit that has no lane or is in conflict gets advice if it fits anywhere. The cool room is only advised if it beats every lane outside it.
+
+### Where the proofs stop
+
+- They end at the rules' answers. No claim covers the sentences in words.stet, or anything in state/, map/ or views/. So it's only tested that the page passes the rules the open plan and that plan's own moves.
+- The code and the claims share the tables of the shed and the timetable, and the minute at which a unit leaves if it's on time. Tests check those against figures worked out by hand.
+- A claim says nothing about a call that panics.
+- The drivers' list is proved to carry out the plan as it stands. If that has a conflict, the list has it too, and the sheet warns of it.
 
 ### Only tested
 
-- Drivers who follow the moves only ever take a unit from a lane's mouth, and the ledger's count of extra moves matches theirs. That's tested by replaying generated plans in a model shed.
-- Where each unit is in the middle of a dig.
-- That a better spot is the best lane for that unit, and which plan the comparison prefers.
-- That a refusal or a conflict gives the right reason.
-- All that the page draws, says, saves and prints, and its dragging, keys and Undo.
+- What the page says and prints. Its sentences are compared with ones written by hand. The ledger, margin, sheet and comparison are read back on six generated plans, and the floor plan on two.
+- That each control makes the right change, and that saving, Undo and Redo keep in step. Generated steps are taken both on the page and in a model.
+- That Undo leaves another tab's work alone. A browser has no lock on its storage, so if two tabs save within a few milliseconds, one change can still be lost.
+- That a unit which the drivers would find no room for is listed as a conflict, by replaying generated plans in a model shed.
+- Where things are drawn, and dragging, the keys and playing the clock.
+
+### Checked as it runs
+
+- Saved work is checked as it's read. If it gives chilled freight a warm lane or a pallet a narrow one, the page says that it couldn't be read, and shows the opening plan.
 
 ## Where the brief was silent
 
