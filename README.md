@@ -76,7 +76,7 @@ The rules are in site/src/rules, which has no vars or views, and keeps most of i
 ### Where the proofs stop
 
 - They end at the rules' answers. No claim covers the sentences in words.stet, or anything in state/, map/ or views/. So it's only tested that the page passes the rules the open plan and that plan's own moves.
-- The code and the claims share the tables of the shed and the timetable, and the minute at which a unit leaves if it's on time. Tests check those against figures worked out by hand.
+- The code and the claims share the tables of the shed and the timetable, and the minute at which a unit leaves if it's on time. Tests check some of their rows against figures worked out by hand.
 - A claim says nothing about a call that panics.
 - The drivers' list is proved to carry out the plan as it stands. If that has a conflict, the list has it too, and the sheet warns of it.
 
