@@ -82,3 +82,13 @@ test "a drag that begins on another plate turns to the floor plan, and can be dr
   tab.pointer_up()
   expect lane_of(tab, :osl_3) == "in E"
 }
+
+// DEL 4 isn't built yet, so it's drawn on the build-up floor although it has a lane.
+test "a click that slips on a dotted piece doesn't take its lane away" {
+  tab = open_tab("/")
+  tab.point_at(css("#floor-plan"), 70.0, 210.0)
+  tab.pointer_down()
+  tab.point_at(css("#floor-plan"), 80.0, 210.0)
+  tab.pointer_up()
+  expect lane_of(tab, :del_4) == "in B"
+}
