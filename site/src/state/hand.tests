@@ -1,5 +1,7 @@
-import test_tabs { css, open_tab }
-import ../steps { drag_to, hold_over, lane_of, newest_toast, place_of, text_of, ticket }
+import test_tabs { BrowserTab, css, open_blank_tab, open_tab, wait }
+import ../steps {
+  drag_to, hold_over, lane_of, newest_toast, pick, place_of, set_clock, text_of, ticket,
+}
 
 with test_tabs
 
@@ -91,4 +93,65 @@ test "a click that slips on a dotted piece doesn't take its lane away" {
   tab.point_at(css("#floor-plan"), 80.0, 210.0)
   tab.pointer_up()
   expect lane_of(tab, :del_4) == "in B"
+}
+
+// Presses the middle of a target, and moves to each of these distances east of there.
+fn carry(tab: BrowserTab, source: Str, stops: [F64]) {
+  tab.hover(source)
+  (box, whole) = (tab.bounding_box(source), tab.bounding_box(css(".atlas")))
+  (x, y) = (box.x - whole.x + box.width / 2.0, box.y - whole.y + box.height / 2.0)
+  tab.pointer_down()
+  for east in stops { tab.point_at(css(".atlas"), x + east, y) }
+  expect tab.is_visible(css("#dragged"))
+}
+
+test "any piece that's put back where it was picked up keeps its lane" {
+  set_time_limit(120s)
+  tab = open_tab("/")
+  set_clock(tab, 22, 0)
+  wait(1s)
+  before = text_of(tab, ".where")
+  stops: List<F64> = if each(true, false) { [7.0] } else { [150.0, 300.0, 0.0] }
+  for unit in Unit.all {
+    carry(tab, steps.piece(unit), stops)
+    tab.pointer_up()
+    expect text_of(tab, ".where") == before
+  }
+}
+
+test "a slip on any name in the comparison moves nothing, whatever the map brings beneath it" {
+  set_time_limit(120s)
+  tab = open_tab("/")
+  pick(tab, "Empty Plan I")
+  tab.click("Plan II")
+  before = text_of(tab, ".where")
+  for row in 1..=25 {
+    tab.click("Compare")
+    tab.scroll_by(css("#verdict"), 0.0, 2000.0)
+    carry(tab, css("#differences tbody tr:nth-child({row}) .unit-name"), [7.0])
+    tab.pointer_up()
+    expect text_of(tab, ".where") == before
+  }
+}
+
+test "a finger that only rests on a piece moves nothing" {
+  tab = open_blank_tab()
+  tab.add_touch_screen()
+  tab.visit("/")
+  tab.finger_down(css("#floor-plan"), 70.0, 210.0)
+  wait(1s)
+  expect tab.is_visible(css("#dragged"))
+  tab.finger_up()
+  expect lane_of(tab, :del_4) == "in B"
+}
+
+test "a drop on the card doesn't reach a lane that the card hides" {
+  tab = open_tab("/")
+  tab.resize(1000, 600)
+  tab.click(steps.piece(:cai_1))
+  expect tab.bounding_box(css("#unit-card")).overlaps(tab.bounding_box(css("#berth-h")))
+  carry(tab, steps.piece(:cai_1), [150.0])
+  tab.point_at(css("#floor-plan"), 846.0, 350.0)
+  tab.pointer_up()
+  expect lane_of(tab, :cai_1) == "no lane"
 }
