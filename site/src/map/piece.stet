@@ -24,7 +24,7 @@ pub view UnitPiece(piece: Piece, spot: Spot) {
     role="button"
     tabindex="-1"
     aria-label="{unit.label()}: {words.place_name(piece.place)}"
-    on.pointerdown={hand.press(unit, event)}
+    on.pointerdown={hand.press(unit, event, is_on_floor: piece.place is :unbuilt | :floor)}
     on.keydown.enter={hand.toggle(unit)}
     on.click={hand.toggle(unit)}
   >

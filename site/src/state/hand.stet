@@ -13,12 +13,17 @@ import ./work
 // Only the newest toast shows. They all last as long, so that an older one never comes back.
 const toast_time = 8s
 
+// A pointer that has gone fewer pixels than this has slipped during a click.
+const slip = 20.0
+
 pub type Target = lane(Lane) | floor
 
 pub var chosen: Unit? = none
 pub var wants_advice = false
 pub var dragged: Unit? = none
 pub var target: Target? = none
+var pressed_at = Point { x: 0.0, y: 0.0 }
+var is_from_floor = false
 
 pub live held = if @dragged is not none { @dragged } else { @chosen }
 
@@ -43,7 +48,11 @@ pub fn let_go() {
   end_drag()
 }
 
-pub fn press(unit: Unit, event: PointerEvent) { @drag.begin(unit, event.handle) }
+pub fn press(unit: Unit, event: PointerEvent, is_on_floor: Bool = false) {
+  if not @drag.begin(unit, event.handle) { return }
+  @pressed_at = Point { x: event.client_x, y: event.client_y }
+  @is_from_floor = is_on_floor
+}
 
 fn lift(unit: Unit) {
   if @chosen != unit { @chosen = none }
@@ -70,7 +79,13 @@ fn end_drag() {
 }
 
 fn target_at(point: Point) -> Target? {
-  if is_inside(point, "#build-up-floor") { return :floor }
+  has_travelled = max((point.x - @pressed_at.x).abs(), (point.y - @pressed_at.y).abs()) >= slip
+
+  // In a narrow window, the card lies over the map.
+  if not has_travelled or is_inside(point, "#unit-card") { return none }
+
+  // A unit that isn't built yet is drawn on the floor, so putting it back there leaves it its lane.
+  if is_inside(point, "#build-up-floor") and not @is_from_floor { return :floor }
   :lane(try Lane.all.first_where(lane => is_inside(point, "#berth-{lane.name}")))
 }
 
