@@ -46,3 +46,12 @@ test "a printout is the whole sheet, without the controls" {
   last_row = tab.bounding_boxes(css("#moves tbody tr")).last() else panic("there are no rows")
   expect tab.bounding_box(css(".plate")).overlaps(last_row)
 }
+
+test "a driver who's told to hold the vaccines back is also told that they're chilled" {
+  tab = open_tab("/")
+  tab.click("Close a lane")
+  tab.click("Close lane A")
+  tab.click("Drivers' moves")
+  expect rows(tab, "moves")[5]
+    == "6 | 19:00 | LIM 4 · PAG | build-up floor | lane A | Chilled. Conflict: ask first | "
+}
