@@ -122,6 +122,26 @@ test "the sheet has every move, and those that need care stand out" {
   ]
 }
 
+test "every line that moves chilled freight says so, and no other does" {
+  tab = open_on(any_suited_plan(each(0..plans_to_try)))
+  tab.click("Drivers' moves")
+  for line in rows(tab, "moves") {
+    expect line.lower_ascii().contains("chilled")
+      == Unit.all.any(unit => unit.is_chilled and line.contains("| {unit.label()} ·"))
+  }
+}
+
+test "the head of the sheet names whatever chilled freight would wait in the warm" {
+  plan = any_suited_plan(each(0..plans_to_try))
+  tab = open_on(plan)
+  tab.click("Drivers' moves")
+  warning = tab.texts(css(".caution", showing: "Chilled")).join(" ")
+  for unit in Unit.all {
+    is_kept_cool = plan.place_of(unit, unit.built_at) is :lane(:a | :b)
+    expect warning.contains(unit.label()) == (unit.is_chilled and not is_kept_cool)
+  }
+}
+
 fn stage_of(plan: Plan, flight: Flight, minute: Int) -> Text {
   loads_at = flight.loads_at + plan.night.delay(flight)
   if minute < loads_at { return "loads at {time_text(loads_at)}" }
