@@ -250,8 +250,8 @@ views/margin.stet: a dagger hides a conflict
 + if is_in_conflict and not work.buried.has(unit) { <b>
 
 views/sheet.stet: the sheet doesn't warn of chilled freight with no lane
-- "No lane, and chilled"
-+ "No lane"
+- words.warming(work.plan) is some(warning)
++ words.warming(work.plan) is some(warning) and work.in_conflict.is_empty()
 
 views/sheet.stet: the sheet names the other plan
 - {work.draft.title}

@@ -91,10 +91,13 @@ test "the margin has each flight's time, and its units in loading order" {
 
 fn remark_on(plan: Plan, move: Move) -> Text {
   match (move.purpose, move.from, move.unit.is_chilled) {
-    (:pull_out(buried), _, _) => "To free {buried.label()}"
-    (:put_back(_), _, _) => "Put back"
-    (:park, _, _) if fit.in_conflict(plan).has(move.unit) => "Conflict: ask first"
-    (:load, :floor, true) => "No lane, and chilled"
+    (:pull_out(buried), _, true) => "Chilled. To free {buried.label()}"
+    (:pull_out(buried), _, false) => "To free {buried.label()}"
+    (:put_back(_), _, true) => "Chilled. Put back"
+    (:put_back(_), _, false) => "Put back"
+    (:park, _, true) if fit.in_conflict(plan).has(move.unit) => "Chilled. Conflict: ask first"
+    (:park, _, false) if fit.in_conflict(plan).has(move.unit) => "Conflict: ask first"
+    (:load, :floor, true) => "Chilled. No lane"
     (:load, :floor, false) => "No lane"
     (_, _, true) => "Chilled"
     (_, _, false) => ""
@@ -110,16 +113,22 @@ test "the sheet has every move, and those that need care stand out" {
     (unit, remark) = ("{move.unit.label()} · {move.unit.kind.code}", remark_on(plan, move))
     route = "{name_of(move.from)} | {name_of(move.to)}"
     lines.push("{i + 1} | {time_text(move.minute)} | {unit} | {route} | {remark} | ")
-    if move.is_extra() or remark.starts_with("Conflict") { notable.push("{i + 1}") }
+    if move.is_extra() or remark.contains("Conflict") { notable.push("{i + 1}") }
   }
 
   expect text_of(tab, ".leaf h2") == "Drivers' moves, Plan II"
   expect rows(tab, "moves") == lines
   expect tab.texts(css("#moves td:first-child .trouble")) == notable
-  expect tab.texts(css(".caution")) == [
+  var cautions: List<Text> = [
     "In conflict: {names(fit.in_conflict(plan), ", ")}.",
     "Still without a lane: {names(plan.unparked(), ", ")}.",
   ]
+  warm = plan.unparked().filter(unit => unit.is_chilled)
+  if not warm.is_empty() {
+    cautions.push("Chilled, and left in the warm: {names(warm, ", ")}.")
+  }
+
+  expect tab.texts(css(".caution")) == cautions
 }
 
 test "every line that moves chilled freight says so, and no other does" {

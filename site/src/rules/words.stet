@@ -135,6 +135,11 @@ pub fn closed_lane(lane: Lane, span: Span) -> Text {
   "Lane {lane.letter} is closed from {span.text()}."
 }
 
+pub fn warming(plan: Plan) -> Text? {
+  units = plan.unparked().filter(unit => unit.is_chilled)
+  if units.is_empty() { none } else { "Chilled, and left in the warm: {labels(units)}." }
+}
+
 // How a unit fares in a plan.
 pub fn standing(plan: Plan, unit: Unit) -> Text {
   lane = plan.lanes.get(unit) else return "no lane"

@@ -3,7 +3,7 @@ import extra/data_table { Query, column }
 import ../rules/digs { Dig }
 import ../rules/fit
 import ../rules/shift { time_text }
-import ../rules/timetable { Unit, labels }
+import ../rules/timetable { Unit }
 import ../rules/words
 import ../state/clock
 import ../state/work
@@ -12,7 +12,6 @@ import ./unit_name { UnitName }
 
 pub view Ledger() {
   live unparked = work.plan.unparked()
-  live warming = @unparked.filter(unit => unit.is_chilled)
 
   <section class="ledger" aria-labelledby="ledger-heading">
     <header>
@@ -29,9 +28,7 @@ pub view Ledger() {
         for unit in @unparked { " " <UnitName unit={unit}/> }
       </p>
     }
-    if not @warming.is_empty() {
-      <p id="warming" class="trouble">"Chilled, and left in the warm: {labels(@warming)}."</p>
-    }
+    if words.warming(work.plan) is some(warning) { <p id="warming" class="trouble">{warning}</p> }
     if not work.ledger.is_empty() {
       <Digs/>
     } else if @unparked.is_empty() and work.in_conflict.is_empty() {

@@ -24,28 +24,29 @@ pub Line is fields.Fields
 
 fn line_for(plan: Plan, number: Int, move: Move) -> Line {
   is_in_conflict = move.purpose == :park and fit.conflict(plan, move.unit) is not none
+  note = if is_in_conflict { "Conflict: ask first" } else { note_on(move) }
   Line {
     number,
     time: time_text(move.minute),
     unit: "{move.unit.label()} · {move.unit.kind.code}",
     from: words.place_name(move.from),
     to: words.place_name(move.to),
-    remark: if is_in_conflict { "Conflict: ask first" } else { remark(move) },
+    remark: if move.unit.is_chilled { with_chilled(note) } else { note },
     is_notable: is_in_conflict or move.is_extra(),
   }
 }
 
-fn remark(move: Move) -> Text {
+fn note_on(move: Move) -> Text {
   match move.purpose {
     :pull_out(buried) => "To free {buried.label()}"
     :put_back(_) => "Put back"
-    :load if move.from == :floor => if move.unit.is_chilled {
-      "No lane, and chilled"
-    } else {
-      "No lane"
-    }
-    :park | :load => if move.unit.is_chilled { "Chilled" } else { "" }
+    :load if move.from == :floor => "No lane"
+    :park | :load => ""
   }
+}
+
+fn with_chilled(note: Str) -> Text {
+  if note.is_empty() { "Chilled" } else { "Chilled. {note}" }
 }
 
 pub view Sheet() {
@@ -68,6 +69,7 @@ pub view Sheet() {
     if not @unparked.is_empty() {
       <p class="trouble caution">"Still without a lane: {labels(@unparked)}."</p>
     }
+    if words.warming(work.plan) is some(warning) { <p class="trouble caution">{warning}</p> }
     <Lines/>
   </article>
 }

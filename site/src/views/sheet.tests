@@ -27,8 +27,11 @@ test "the sheet warns the drivers of whatever is unsettled" {
   tab.type("Delay Cairo", "+15 min")
   expect text_of(tab, "#sheet-summary")
     == "73 moves, of which 18 are for digging. Cairo is 15 min late."
-  expect text_of(tab, ".caution")
-    == "In conflict: HAN 4. / Still without a lane: OSL 3, CAI 1, ZNZ 3, LIM 1, ZNZ 1."
+  expect tab.texts(css(".caution")) == [
+    "In conflict: HAN 4.",
+    "Still without a lane: OSL 3, CAI 1, ZNZ 3, LIM 1, ZNZ 1.",
+    "Chilled, and left in the warm: ZNZ 1.",
+  ]
   lines = rows(tab, "moves")
   expect lines.size == 73
   expect lines.any(
