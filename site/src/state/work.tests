@@ -93,3 +93,23 @@ test "once the browser stops saving, an older save doesn't take the place of her
   tab.click("Undo")
   expect tab.value("Delay Oslo") == "15" and tab.value("Delay Lima") == "0"
 }
+
+test "Empty Plan I spares Plan II, even if another tab has just been working on that" {
+  tab = open_tab("/")
+  var theirs = first_desk()
+  theirs.open(:second)
+  theirs.park(:osl_3, :d)
+  tab.store(:local, "desk", json.encode(theirs), is_heard: false)
+  steps.pick(tab, "Empty Plan I")
+  tab.click("Plan II")
+  expect lane_of(tab, :osl_3) == "in D"
+}
+
+test "a look at the other plan in another tab doesn't cost her Undo" {
+  (first, second) = (open_tab("/"), open_tab("/"))
+  steps.pick(first, "Empty Plan I")
+  second.click("Plan II")
+  first.press("ctrl+z")
+  second.click("Plan I")
+  expect lane_of(second, :osl_1) == "in B"
+}
