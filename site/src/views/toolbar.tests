@@ -130,6 +130,19 @@ fn use_card(tab: BrowserTab, unit: Unit, button: Str) {
   tab.click("Put the card away")
 }
 
+// What's saved, with the plan open that this tab shows as open.
+fn desk_of(tab: BrowserTab) -> Desk {
+  var saved = tab.stored(:local, "desk").map(text => json.decode<Desk>(text)) else first_desk()
+  saved.open(if tab.attribute("Plan I", "aria-pressed") == "true" { :first } else { :second })
+  saved
+}
+
+fn expect_in_step(tab: BrowserTab, model: Model) {
+  expect desk_of(tab) == model.desk
+  expect tab.is_disabled("Undo") == model.past.is_empty()
+  expect tab.is_disabled("Redo") == model.future.is_empty()
+}
+
 test "after any steps, what's saved is what a model of the desk has" with test_tabs {
   set_time_limit(120s)
   tab = open_tab("/")
@@ -137,9 +150,41 @@ test "after any steps, what's saved is what a model of the desk has" with test_t
   for step in any_steps(each(0..4), 70) {
     take_step(tab, step, model.desk)
     model.follow(step)
-    saved = tab.stored(:local, "desk").map(text => json.decode<Desk>(text)) else first_desk()
-    expect saved == model.desk
-    expect tab.is_disabled("Undo") == model.past.is_empty()
-    expect tab.is_disabled("Redo") == model.future.is_empty()
+    expect_in_step(tab, model)
   }
+}
+
+// A tab stays on its own plan, and keeps its Undo unless the work has changed.
+fn Model.hear_of(edit self, take theirs: Desk) {
+  theirs.open(@desk.draft)
+  if theirs != @desk { self = Model { desk: theirs } }
+}
+
+test "two tabs that take turns share their work, and nothing else" with test_tabs {
+  set_time_limit(120s)
+  tabs = [open_tab("/"), open_tab("/")]
+  var models = [Model { desk: first_desk() }, Model { desk: first_desk() }]
+  for i, step in any_steps(each(4..6), 60).filter(it => it != :reload) {
+    (busy, idle) = if i % 5 < 3 { (0, 1) } else { (1, 0) }
+    take_step(tabs[busy], step, models[busy].desk)
+    models[busy].follow(step)
+    models[idle].hear_of(copy models[busy].desk)
+    for which in 0..2 { expect_in_step(tabs[which], models[which]) }
+  }
+}
+
+test "each change goes to the plan on show, whichever one was last saved as open" with test_tabs {
+  tab = open_tab("/")
+  var shown = first_desk(), theirs = first_desk()
+  shown.open(each(Draft.first, Draft.second))
+  tab.click(shown.draft.title)
+  theirs.open(shown.draft.other())
+  theirs.park(:lim_1, :e)
+  tab.store(:local, "desk", json.encode(theirs), is_heard: false)
+
+  change = each(Change.park(:osl_3, :d), Change.unpark(:osl_2), Change.copy_other, Change.clear)
+  use_controls(tab, change, shown)
+  theirs.open(shown.draft)
+  apply(edit theirs, change)
+  expect desk_of(tab) == theirs
 }
