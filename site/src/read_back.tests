@@ -24,6 +24,7 @@ fn open_on(open: Plan, other: Plan = Plan {}) -> BrowserTab {
   fields =
     `"draft":"second","plan":` + json.encode(open) + `,"other_lanes":` + json.encode(other.lanes)
   tab.store(:local, "desk", "\{{fields}}")
+  tab.reload()
   tab
 }
 

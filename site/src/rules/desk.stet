@@ -13,6 +13,8 @@ pub table Draft | title: Str {
   second        | "Plan II"
 }
 
+pub Draft is Json
+
 pub fn Draft.other(self) -> Draft {
   if self == :first { :second } else { :first }
 }

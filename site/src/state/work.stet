@@ -18,8 +18,11 @@ var history = History<Desk>.new()
 // can come late, so whatever uses the history reads what's saved first.
 live saved = storage.slot("desk", first_desk(), on.outside_change: @history.clear())
 
-pub live draft = @saved.value.draft
-pub live plan = @saved.value.plan
+// Each tab has its own draft open, and starts on the one that was opened last.
+live last_opened = storage.slot("draft", @saved.value.draft)
+pub var draft = @last_opened.value
+
+pub live plan = plan_for(@draft)
 pub live all_moves = moves.in_order(@plan)
 pub live ledger = digs.ledger(@plan)
 pub live extra_moves = digs.extra_moves(@plan)
@@ -32,12 +35,22 @@ pub live can_redo = @history.can_redo()
 pub fn plan_for(which: Draft) -> Plan { @saved.value.plan_for(which) }
 
 // Opening a draft isn't a step to undo.
-pub fn open(which: Draft) { @saved.change(it => it.open(which)) }
+pub fn open(which: Draft) {
+  @draft = which
+  @last_opened.set(which)
+}
 
 fn change<E>(make_change: pure fn(edit Desk) fails E) fails E {
   @saved.read_again()
-  before = copy @saved.value
-  @saved.change(make_change)
+  (before, shown) = (copy @saved.value, @draft)
+  @saved.change(it => {
+    it.open(shown)
+    make_change(edit it)
+
+    // Otherwise a change that did nothing would count as one, here and in other tabs.
+    it.open(before.draft)
+  })
+
   if @saved.value != before { @history.record(before) }
 }
 
@@ -56,7 +69,10 @@ pub fn copy_other() { change(it => it.copy_other()) }
 
 pub fn clear() { change(it => it.clear()) }
 
-pub fn start_over() { change(it => it = first_desk()) }
+pub fn start_over() {
+  change(it => it = first_desk())
+  open(:first)
+}
 
 pub fn undo_change() {
   @saved.read_again()
@@ -71,8 +87,8 @@ pub fn redo_change() {
 }
 
 // If just one draft changes, that one is opened, so that nothing changes out of her sight.
-fn restore(take restored: Desk) {
+fn restore(restored: Desk) {
   changed = Draft.all.filter(which => restored.plan_for(which) != plan_for(which))
-  restored.open(if changed is [only] { only } else { @draft })
+  open(if changed is [only] { only } else { @draft })
   @saved.set(restored)
 }

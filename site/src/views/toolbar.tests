@@ -51,7 +51,7 @@ fn Model.follow(edit self, step: Step) {
   match step {
     :change(change) => {
       apply(edit @desk, change)
-      if @desk != before {
+      if Draft.all.any(draft => @desk.plan_for(draft) != before.plan_for(draft)) {
         @past.push(before)
         @future.clear()
       }
