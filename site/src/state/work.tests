@@ -113,3 +113,11 @@ test "a look at the other plan in another tab doesn't cost her Undo" {
   second.click("Plan I")
   expect lane_of(second, :osl_1) == "in B"
 }
+
+// A test can't kill the browser, so this looks in the one area whose saves outlast that.
+test "her work is saved where a crash can't take it" {
+  tab = open_tab("/")
+  tab.type("Delay Cairo", "+15 min")
+  kept = tab.stored(:unsent, "desk").map(text => json.decode<Desk>(text))
+  expect kept.map(it => it.plan.night.delay(:cai)) == 15
+}
