@@ -33,7 +33,7 @@ view Page() {
     <main>
       if work.is_unreadable {
         <p class="trouble" role="alert">
-          "Your saved work couldn't be read, so this is the opening plan."
+          "Your saved work couldn't be read, so this is an earlier plan."
         </p>
       }
       <Plates/>

@@ -23,7 +23,7 @@ fn open_on(open: Plan, other: Plan = Plan {}) -> BrowserTab {
   tab = open_tab("/")
   fields =
     `"draft":"second","plan":` + json.encode(open) + `,"other_lanes":` + json.encode(other.lanes)
-  tab.store(:local, "desk", "\{{fields}}")
+  tab.store(:unsent, "desk", "\{{fields}}")
   tab.reload()
   tab
 }

@@ -14,9 +14,15 @@ import ../rules/timetable { Flight, Unit }
 
 var history = History<Desk>.new()
 
+// Earlier versions of the page saved here. It stands in until her next change.
+live earlier = storage.slot("desk", first_desk())
+
+// Only `:unsent` outlasts a crash of the browser.
+//
 // Undo would erase another tab's work, so that tab's changes end this one's history. Word of them
 // can come late, so whatever uses the history reads what's saved first.
-live saved = storage.slot("desk", first_desk(), on.outside_change: @history.clear())
+live saved =
+  storage.slot("desk", @earlier.value, area: :unsent, on.outside_change: @history.clear())
 
 // Each tab has its own draft open, and starts on the one that was opened last.
 live last_opened = storage.slot("draft", @saved.value.draft)
@@ -28,7 +34,7 @@ pub live ledger = digs.ledger(@plan)
 pub live extra_moves = digs.extra_moves(@plan)
 pub live buried = @ledger.map(dig => dig.unit)
 pub live in_conflict = fit.in_conflict(@plan)
-pub live is_unreadable = @saved.is_unreadable
+pub live is_unreadable = @saved.is_unreadable or (@saved.found is none and @earlier.is_unreadable)
 pub live can_undo = @history.can_undo()
 pub live can_redo = @history.can_redo()
 

@@ -1,5 +1,5 @@
 import json
-import test_tabs { BrowserTab, open_tab }
+import test_tabs { BrowserTab, open_blank_tab, open_tab }
 import ../steps { lane_of, text_of }
 
 with test_tabs
@@ -39,9 +39,9 @@ test "two tabs can't both take a lane's last room, or undo each other's work" {
 
 test "saved work that has chilled freight in a warm lane isn't used" {
   tab = open_tab("/")
-  tab.store(:local, "desk", `{"plan":{"lanes":[["osl_5","a"]]}}`)
+  tab.store(:unsent, "desk", `{"plan":{"lanes":[["osl_5","a"]]}}`)
   expect lane_of(tab, :osl_5) == "in A"
-  tab.store(:local, "desk", `{"plan":{"lanes":[["osl_5","c"]]}}`)
+  tab.store(:unsent, "desk", `{"plan":{"lanes":[["osl_5","c"]]}}`)
   tab.reload()
   expect lane_of(tab, :osl_5) == "in B"
   expect text_of(tab, "main [role=alert]").starts_with("Your saved work couldn't be read")
@@ -57,9 +57,9 @@ test "she can go on planning when the browser won't save" {
 
 // Saves as another tab would that has just delayed Hanoi, before this one has had word of it.
 fn delay_hanoi_unheard(tab: BrowserTab) {
-  var theirs = json.decode<Desk>(tab.stored(:local, "desk") else panic("nothing is saved"))
+  var theirs = json.decode<Desk>(tab.stored(:unsent, "desk") else panic("nothing is saved"))
   theirs.delay(:han, 30)
-  tab.store(:local, "desk", json.encode(theirs), is_heard: false)
+  tab.store(:unsent, "desk", json.encode(theirs), is_heard: false)
 }
 
 test "Undo and Redo don't erase another tab's work that this one hasn't heard of yet" {
@@ -99,7 +99,7 @@ test "Empty Plan I spares Plan II, even if another tab has just been working on 
   var theirs = first_desk()
   theirs.open(:second)
   theirs.park(:osl_3, :d)
-  tab.store(:local, "desk", json.encode(theirs), is_heard: false)
+  tab.store(:unsent, "desk", json.encode(theirs), is_heard: false)
   steps.pick(tab, "Empty Plan I")
   tab.click("Plan II")
   expect lane_of(tab, :osl_3) == "in D"
@@ -120,4 +120,26 @@ test "her work is saved where a crash can't take it" {
   tab.type("Delay Cairo", "+15 min")
   kept = tab.stored(:unsent, "desk").map(text => json.decode<Desk>(text))
   expect kept.map(it => it.plan.night.delay(:cai)) == 15
+}
+
+fn open_on_earlier_save(text: Str) -> BrowserTab {
+  tab = open_blank_tab()
+  tab.store(:local, "desk", text)
+  tab.visit("/")
+  tab
+}
+
+test "she goes on from what an earlier version of the page saved" {
+  tab = open_on_earlier_save(`{"draft":"second","plan":{"lanes":[["osl_5","a"]]}}`)
+  expect lane_of(tab, :osl_5) == "in A" and tab.attribute("Plan II", "aria-pressed") == "true"
+  tab.type("Delay Cairo", "+15 min")
+  tab.reload()
+  expect lane_of(tab, :osl_5) == "in A" and tab.value("Delay Cairo") == "15"
+}
+
+test "if such a save can't be read, the page says so until there's a new one" {
+  tab = open_on_earlier_save(`{"plan":{"lanes":[["osl_5","c"]]}}`)
+  expect text_of(tab, "main [role=alert]").starts_with("Your saved work couldn't be read")
+  tab.type("Delay Cairo", "+15 min")
+  expect text_of(tab, "main [role=alert]") == "" and lane_of(tab, :osl_5) == "in B"
 }

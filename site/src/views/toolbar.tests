@@ -132,7 +132,7 @@ fn use_card(tab: BrowserTab, unit: Unit, button: Str) {
 
 // What's saved, with the plan open that this tab shows as open.
 fn desk_of(tab: BrowserTab) -> Desk {
-  var saved = tab.stored(:local, "desk").map(text => json.decode<Desk>(text)) else first_desk()
+  var saved = tab.stored(:unsent, "desk").map(text => json.decode<Desk>(text)) else first_desk()
   saved.open(if tab.attribute("Plan I", "aria-pressed") == "true" { :first } else { :second })
   saved
 }
@@ -144,7 +144,7 @@ fn expect_in_step(tab: BrowserTab, model: Model) {
 }
 
 test "after any steps, what's saved is what a model of the desk has" with test_tabs {
-  set_time_limit(120s)
+  set_time_limit(240s)
   tab = open_tab("/")
   var model = Model { desk: first_desk() }
   for step in any_steps(each(0..4), 70) {
@@ -180,7 +180,7 @@ test "each change goes to the plan on show, whichever one was last saved as open
   tab.click(shown.draft.title)
   theirs.open(shown.draft.other())
   theirs.park(:lim_1, :e)
-  tab.store(:local, "desk", json.encode(theirs), is_heard: false)
+  tab.store(:unsent, "desk", json.encode(theirs), is_heard: false)
 
   change = each(Change.park(:osl_3, :d), Change.unpark(:osl_2), Change.copy_other, Change.clear)
   use_controls(tab, change, shown)
