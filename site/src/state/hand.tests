@@ -155,3 +155,11 @@ test "a drop on the card doesn't reach a lane that the card hides" {
   tab.pointer_up()
   expect lane_of(tab, :cai_1) == "no lane"
 }
+
+test "dismissing a toast doesn't bring back one that gives the unit's old lane" {
+  tab = open_tab("/")
+  steps.park(tab, :osl_3, :d)
+  steps.park(tab, :osl_3, :e)
+  tab.click("Dismiss")
+  expect newest_toast(tab) == ""
+}
