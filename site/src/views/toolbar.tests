@@ -4,11 +4,13 @@ import json
 import random
 import test_tabs { BrowserTab, open_tab }
 import ../rules/desk { Desk }
+import ../rules/fit
 import ../rules/handover { first_desk }
 import ../rules/shed { Lane }
 import ../rules/shift { Span, time_text }
 import ../rules/timetable { Flight, Unit }
-import ../steps { choose, pick }
+import ../rules/words
+import ../steps { choose, newest_toast, pick }
 
 type Change =
   | park(Unit, Lane)
@@ -137,8 +139,23 @@ fn desk_of(tab: BrowserTab) -> Desk {
   saved
 }
 
+fn is_true_of(toast: Str, shown: Desk) -> Bool {
+  unit = Unit.all.first_where(it => toast.starts_with(it.label())) else return toast.is_empty()
+  standing = if shown.plan.lanes.get(unit) is some(lane) {
+    "waits in lane {lane.letter},"
+  } else {
+    "now has no lane."
+  }
+
+  toast.contains(standing) or Lane.all.any(lane => {
+    fit.refusal(shown.plan, unit, lane) is some(reason)
+      and toast == words.refusal(shown.plan, unit, lane, reason)
+  })
+}
+
 fn expect_in_step(tab: BrowserTab, model: Model) {
   expect desk_of(tab) == model.desk
+  expect is_true_of(newest_toast(tab), model.desk)
   expect tab.is_disabled("Undo") == model.past.is_empty()
   expect tab.is_disabled("Redo") == model.future.is_empty()
 }
