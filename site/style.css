@@ -79,7 +79,7 @@ p { margin: 0; }
 /* Toasts go above the map, where they cover no unit that she may want to drag next. */
 .toasts { --toasts-inset: 0 0 auto 0; width: min(29rem, 94vw); margin-inline: auto; }
 .toast { padding-block: 0.3rem; border: 1px solid var(--ink); }
-.toast ~ .toast { display: none; }
+.toast [aria-label=Dismiss] { display: none; }  /* Each has a button that does what its × would. */
 .toast[data-kind=error] { border: 2px solid var(--red-ink); background: #f6dfc8; color: var(--red-ink); }
 
 [role=tab] { min-height: 0; padding-block: 0.3rem; }

@@ -44,7 +44,7 @@ pub fn drag_to(tab: BrowserTab, unit: Unit, lane: Lane) {
 pub fn ticket(unit: Unit) -> Text { css("#ticket-{unit.name}") }
 
 pub fn newest_toast(tab: BrowserTab) -> Text {
-  (tab.texts(css(".toast")).first() else "").replace(" ×", "")
+  (tab.texts(css(".toast")).first() else "").cut_text(" Dismiss").0
 }
 
 // Parks a unit by its card, which needs no pointer.

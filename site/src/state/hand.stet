@@ -1,17 +1,14 @@
 // The unit that the supervisor has in hand, by choosing it or by dragging it.
 import page
 import extra/sortable/dragging { Point }
-import widgets/toasts
 import ../rules/advice { Suggestion }
 import ../rules/shed { Lane }
 import ../rules/timetable { Unit }
 import ../rules/words
 import ./clock
+import ./notice
 import ./plates
 import ./work
-
-// Only the newest toast shows. They all last as long, so that an older one never comes back.
-const toast_time = 8s
 
 // A pointer that has gone fewer pixels than this has slipped during a click.
 const slip = 20.0
@@ -98,20 +95,20 @@ pub fn park(unit: Unit, lane: Lane) {
   if work.plan.lanes.get(unit) == lane { return }
   before = work.extra_moves
   work.park(unit, lane) catch misfit {
-    toasts.show(words.refusal(work.plan, unit, lane, misfit), kind: :error, duration: toast_time)
+    notice.show(words.refusal(work.plan, unit, lane, misfit), kind: :error)
     return
   }
 
   // The unit would seem to have vanished if the clock were outside its stay.
   clock.show_part_of(work.plan.night.stay(unit))
   cost = words.cost(work.extra_moves - before)
-  toasts.show("{unit.label()} waits in lane {lane.letter}, which {cost}.", duration: toast_time)
+  notice.show("{unit.label()} waits in lane {lane.letter}, which {cost}.")
 }
 
 pub fn unpark(unit: Unit) {
   if not work.plan.lanes.has(unit) { return }
   work.unpark(unit)
-  toasts.show("{unit.label()} now has no lane.", duration: toast_time)
+  notice.show("{unit.label()} now has no lane.")
 }
 
 pub fn ask_about(unit: Unit) {
@@ -123,7 +120,7 @@ pub fn suggest_a_move() {
   if advice.best_move(work.plan) is some(found) {
     ask_about(found.unit)
   } else {
-    toasts.show("No single move would improve this plan.", duration: toast_time)
+    notice.show("No single move would improve this plan.")
   }
 }
 
