@@ -83,7 +83,7 @@ view Lines() {
     column("unit", "Unit", sortable: false),
     column("from", "From", sortable: false),
     column("to", "To", sortable: false),
-    column("remark", "Remark", sortable: false),
+    column("remark", "Remark", sortable: false, cell_class: "wrap"),
     column("done", "Done", has_data: false),
   ]
   live table =

@@ -58,3 +58,19 @@ test "a driver who's told to hold the vaccines back is also told that they're ch
   expect rows(tab, "moves")[5]
     == "6 | 19:00 | LIM 4 · PAG | build-up floor | lane A | Chilled. Conflict: ask first | "
 }
+
+test "the longest remarks leave room for the last column, on the screen and on paper" {
+  tab = open_tab("/")
+  tab.click("Close a lane")
+  tab.click("Close lane A")
+  tab.click("Drivers' moves")
+  if each(false, true) {
+    // This is A4, less an inch on each side.
+    tab.resize(602, 930)
+    tab.set_printing(true)
+  }
+
+  (last, head) =
+    (tab.bounding_box(css("#moves th:last-child")), tab.bounding_box(css(".leaf header")))
+  expect last.x + last.width <= head.x + head.width
+}
