@@ -95,3 +95,12 @@ test "watching a dig from another plate turns to the floor plan" {
   tab.click("Watch LIM 2 dug out at 00:35")
   expect tab.is_visible(css("#floor-plan"))
 }
+
+test "a flight that's delayed while the night is playing is still seen off" {
+  tab = open_tab("/")
+  set_clock(tab, 2, 0)
+  tab.click("Play the night")
+  tab.type("Delay Hanoi", "+2 h")
+  wait(1m)
+  expect text_of(tab, "#time") == "05:00"
+}
