@@ -104,3 +104,17 @@ test "a flight that's delayed while the night is playing is still seen off" {
   wait(1m)
   expect text_of(tab, "#time") == "05:00"
 }
+
+test "however a delay comes or goes meanwhile, playing ends just as the last flight does" {
+  set_time_limit(120s)
+  tab = open_tab("/")
+  flight = Flight.all[each(0..6)]
+  (before, after) = each(("On time", "+3 h"), ("+3 h", "On time"))
+  tab.type("Delay {flight.city}", before)
+  set_clock(tab, 2, 40)
+  tab.click("Play the night")
+  tab.type("Delay {flight.city}", after)
+  wait(1m)
+  expect tab.count(css(".flown")) == 6 and tab.is_disabled("Next move")
+  expect tab.texts(css(".stage")).has("flew at {text_of(tab, "#time")}")
+}
