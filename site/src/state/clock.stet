@@ -14,6 +14,7 @@ pub var cue = Cue { minute: at(21, 15) }
 pub live minute = @cue.minute
 pub live moves_made = @cue.moves_made(work.all_moves)
 pub live is_playing = play_until.running
+live last_take_off = work.plan.night.last_take_off()
 
 fn jump_to(next: Cue) {
   pause()
@@ -38,9 +39,8 @@ pub fn pause() { play_until.stop() }
 
 pub fn play_or_pause() {
   if @is_playing { return pause() }
-  end = work.plan.night.last_take_off()
-  if @minute >= end { set(0) }
-  play_until(end, tick_time)
+  if @minute >= @last_take_off { set(0) }
+  play_until(none, tick_time)
 }
 
 // Plays the moves of one minute, after a moment to take in the scene.
@@ -50,13 +50,14 @@ pub fn watch(time: Minute) {
   play_until(time, move_time)
 }
 
-action play_until(end: Minute, lead_in: Duration) {
+// With no `end`, it plays until the last flight has gone, which a delay can change meanwhile.
+action play_until(end: Minute?, lead_in: Duration) {
   restart if running
 
   var rest = lead_in
-  while @minute < end or work.all_moves.get(@moves_made)?.minute == end {
+  while is_short_of(end else @last_take_off) {
     await sleep(rest)
-    tick = min(@minute + tick_minutes, end)
+    tick = (end else @last_take_off).clamp(@minute, @minute + tick_minutes)
     if work.all_moves.get(@moves_made) is some(next) and next.minute <= tick {
       @cue = cue_after(work.all_moves, @moves_made + 1)
       rest = move_time
@@ -65,4 +66,8 @@ action play_until(end: Minute, lead_in: Duration) {
       rest = tick_time
     }
   }
+}
+
+fn is_short_of(end: Minute) -> Bool {
+  @minute < end or work.all_moves.get(@moves_made)?.minute == end
 }
