@@ -92,3 +92,9 @@ test "the drivers are told of every delay and every closure" {
   night.delays[:osl] = 60
   expect disruptions(night) == "Oslo is 1 h late. Hanoi is 2 h 15 late. {closed}"
 }
+
+test "with the cool room closed, she isn't told to make room in it" {
+  var plan = plan_of([])
+  for lane in [Lane.a, :b] { plan.night.closures[lane] = span_of(20, 21) }
+  expect advice_on(plan, :lim_4) == "Every lane that suits it is closed during its stay."
+}
