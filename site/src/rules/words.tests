@@ -1,4 +1,5 @@
-import ./samples { plan_of }
+import random
+import ./samples { any_plan, plan_of }
 import ./shift { at }
 
 fn span_of(from: Int, until: Int) -> Span { Span { from: at(from, 0), until: at(until, 0) } }
@@ -97,4 +98,17 @@ test "with the cool room closed, she isn't told to make room in it" {
   var plan = plan_of([])
   for lane in [Lane.a, :b] { plan.night.closures[lane] = span_of(20, 21) }
   expect advice_on(plan, :lim_4) == "Every lane that suits it is closed during its stay."
+}
+
+test "she's told to make room just when that would find a unit a lane" (seed: u32, unit: Unit) {
+  var plan = any_plan(seed), dice = random.new(seed)
+  for lane in Lane.all {
+    from = dice.below(9) * 60
+    plan.night.closures[lane] = Span { from, until: from + 120 }
+  }
+
+  _ = plan.lanes.swap_remove(unit)
+  emptied = Plan { night: plan.night }
+  expect advice_on(plan, unit).contains("Make room")
+    == (advice.better_spot(plan, unit) is none and advice.better_spot(emptied, unit) is not none)
 }
