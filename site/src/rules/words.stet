@@ -80,6 +80,10 @@ pub fn suggestion(plan: Plan, unit: Unit, best: Suggestion?) -> Text {
       return "No other lane is better, unless other units move too."
     }
 
+    if advice.better_spot(Plan { night: plan.night }, unit) is none {
+      return "Every lane that suits it is closed during its stay."
+    }
+
     return "No lane can take it for its whole stay. Make room by moving another unit."
   }
 

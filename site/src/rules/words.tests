@@ -58,7 +58,7 @@ test "advice tells a unit that's well placed from one that has nowhere to go" {
   expect advice_on(plan, :lim_4)
     == "Lane B is the best spot. It clears a conflict, and adds no moves."
 
-  plan.night.closures[:b] = span_of(20, 21)
+  plan.lanes[:lim_5] = :b
   expect advice_on(plan, each(Unit.lim_4, Unit.osl_1))
     == "No lane can take it for its whole stay. Make room by moving another unit."
 }
