@@ -73,7 +73,7 @@ view Section(plan: Plan, lane: Lane, axis: Axis) {
 view Bed(plan: Plan, bed: Stratum, axis: Axis, scale: F64) {
   unit = bed.unit
   is_buried = not digs.blockers(plan, unit).is_empty()
-  longest = bed.ledges.max_by(ledge => ledge.until - ledge.from) else return
+  longest = bed.ledges.max_by(ledge => ledge.until - ledge.from) else panic("a stratum has a ledge")
   middle = F64(longest.depth) + F64(unit.kind.feet) / 2.0
 
   <g

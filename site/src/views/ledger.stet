@@ -45,8 +45,8 @@ view Conflicts() {
   <div id="conflicts">
     <h3>{work.in_conflict.size.with_noun("conflict", "conflicts")}</h3>
     for unit in work.in_conflict {
-      lane = work.plan.lanes.get(unit) else continue
-      reason = fit.conflict(work.plan, unit) else continue
+      lane = work.plan.lanes.get(unit) else panic("a unit that's in conflict has a lane")
+      reason = fit.conflict(work.plan, unit) else panic("a conflict has a reason")
       <p><UnitName unit={unit}/> " {words.misfit(work.plan, unit, lane, reason)}"</p>
     }
   </div>
