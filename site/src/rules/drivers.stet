@@ -2,6 +2,7 @@
 // really left each unit, and not by where the plan has it. They cover the list that the page
 // prints, since `moves.in_order` is proved to carry out its plan.
 import ./digs
+import ./fit
 import ./moves { Move, carries_out, comes_before, is_called_for }
 import ./plan { Place, Plan }
 import ./shed { Lane }
@@ -62,4 +63,40 @@ pub proof fn each_unit_is_loaded_in_its_turn(plan: Plan, all: [Move], at: Int, o
   // The list leaves the other unit at its `place_before`, which is what the next lemma is about.
   place_before_a_move(plan, all, at, other)
   loads_in_turn(plan, all[at], other)
+}
+
+// Unless the unit is listed as a conflict, a driver who parks it finds room beside what's there.
+pub proof fn each_unit_finds_room(plan: Plan, all: [Move], at: Int, lane: Lane) {
+  require carries_out(plan, all) and 0 <= at < all.size
+  require all[at].purpose == :park and all[at].to == :lane(lane)
+  require fit.conflict(plan, all[at].unit) is none
+  claim Unit.all.sum(unit => feet_after(all[..at + 1], unit, lane)) <= lane.feet
+
+  minute = all[at].minute
+  prove every unit: Unit {
+    feet_after(all[..at + 1], unit, lane) <= plan.feet_taken_by(unit, lane, minute)
+  } by {
+    place_before_a_move(plan, all, at, unit)
+    if unit != all[at].unit { stays_put(all, unit, at, at + 1) }
+  }
+
+  sum_le(
+    Unit.all,
+    unit => feet_after(all[..at + 1], unit, lane),
+    unit => plan.feet_taken_by(unit, lane, minute),
+  )
+}
+
+spec fn feet_after(made: [Move], unit: Unit, lane: Lane) -> Int {
+  if place_after(made, unit) == :lane(lane) { unit.kind.feet } else { 0 }
+}
+
+// Nor is a driver sent to a closed lane, except to take a unit out in the minute that it closes.
+pub proof fn closed_lanes_are_left_alone(plan: Plan, move: Move, lane: Lane) {
+  require is_called_for(plan, move) and (move.from == :lane(lane) or move.to == :lane(lane))
+  require fit.conflict(plan, move.unit) is none
+  claim if plan.night.closures.get(lane) is some(closure)
+      and closure.from <= move.minute < closure.until {
+    move.purpose == :load and move.minute == closure.from
+  }
 }
