@@ -13,16 +13,30 @@ The page opens on a half-finished plan that costs 14 extra moves. It can be done
 
 It's written in Stet, and has no server. Stet's pages are experimental, and this one has only been tried in Chromium.
 
+## Questions for the owner
+
+The brief doesn't settle these, and every claim allows them. The first two can spoil freight, so settle them before a release.
+
+1. **Should chilled freight come first?** Advice and Compare count every unit without a lane alike. Close D and F from 21:15 and take each suggestion, and the bicycles go in the cool room while the butter gets no lane. Compare can likewise prefer a plan that leaves chilled freight out. The alternative is to count chilled units before all others.
+2. **May chilled freight wait on the build-up floor?** She can take it out of the cool room, and the opening plan leaves ZNZ 1 there. The ledger and the sheet warn of it. Refusing would stop her from swapping units between two full cool lanes.
+3. **May she print a plan that can't be carried out?** The sheet marks a conflict "ask first", but its later lines suppose that the unit was parked. The alternative is to print nothing until every unit is settled.
+4. **May a unit leave in the minute that its lane closes?** With B closed from 21:30, OSL 1 is taken from it at 21:30, and that's no conflict. It could be made one.
+5. **Can a lane close twice, or a flight be over three hours late?** A second closure replaces the first, after a warning, and the first one's conflicts go with it. A longer delay can't be entered.
+6. **May a blocker stay in the aisle between digs?** It's put back each time, so with Cairo 15 minutes late, HAN 4 is pulled out at 22:50 and again at 23:00. Leaving it out would cost fewer moves.
+7. **Should Empty, Copy and Start over ask first?** Only Undo brings the work back, and a reload ends that.
+8. **Is one move at a time enough advice?** From the opening plan it stops at 6 extra moves, where none are needed.
+9. **Will two tabs ever save at once?** One change is then lost. In Chromium that happened whenever they saved in the same millisecond, and never 5 ms apart. Saving each unit by itself would end that, but would let two tabs overfill a lane.
+
 ## Using it
 
-- **Park a unit** by dragging it to a lane, from the margin, the map or the ledger. Each lane says beforehand what that would cost, or why it would refuse. Or click the unit and use its card, which also works by keyboard and on a phone. To take a unit out, drag it to the build-up floor.
+- **Park a unit** by dragging it to a lane, from the margin, the map or the ledger. Each lane says beforehand what that would cost, or why it would refuse. Or click the unit and use its card, which also works by keyboard and on a phone. To take a unit out, drag it to the build-up floor. One that's put back where it was picked up keeps its lane.
 - **Slide or play the clock** to see units arrive, wait and leave. Click a time in the ledger to watch that dig. **Whole night** draws every stay at once.
 - **Delay a flight** in the margin, or **close a lane** for some hours. The ledger lists whatever no longer fits.
 - **Ask for a better spot** on a unit's card, or press **Suggest a move**. Advice moves one unit at a time, so it can stop short of the best plan.
 - **Compare** Plan I and Plan II. They start out the same, and share their delays and closures.
 - **Print** from **Drivers' moves**.
 
-Work is saved in the browser. Undo lasts until a reload, or a change in another tab. `?` lists the keys.
+Work is saved in the browser, and outlasts a crash. Tabs share it, but each has its own plan open. Undo lasts until a reload, or a change in another tab. `?` lists the keys.
 
 ## The rules
 
@@ -64,6 +78,7 @@ The rules are in site/src/rules, which has no vars or views, and keeps most of i
 
 - The list has each move that the plan calls for, once, in order of time, and no other.
 - Each move finds its unit where the earlier moves really left it, and a lane is only ever worked from its mouth.
+- If a unit isn't listed as a conflict, the driver who parks it finds room. Nor is it moved into or out of a closed lane, except to be loaded in the minute that the lane closes.
 - Each unit is loaded once, on its own flight, at its time and in loading order.
 
 **Advice** (advice.stet)
@@ -77,15 +92,17 @@ The rules are in site/src/rules, which has no vars or views, and keeps most of i
 
 - They end at the rules' answers. No claim covers the sentences in words.stet, or anything in state/, map/ or views/. So it's only tested that the page passes the rules the open plan and that plan's own moves.
 - The code and the claims share the tables of the shed and the timetable, and the minute at which a unit leaves if it's on time. Tests check some of their rows against figures worked out by hand.
+- The claims keep chilled freight out of warm lanes, but not off the build-up floor or out of the aisle.
 - A claim says nothing about a call that panics.
 - The drivers' list is proved to carry out the plan as it stands. If that has a conflict, the list has it too, and the sheet warns of it.
 
 ### Only tested
 
 - What the page says and prints. Its sentences are compared with ones written by hand. The ledger, margin, sheet and comparison are read back on six generated plans, and the floor plan on two.
-- That each control makes the right change, and that saving, Undo and Redo keep in step. Generated steps are taken both on the page and in a model.
+- That each control makes the right change, and that saving, Undo and Redo keep in step. Generated steps are taken both on the page and in a model, in one tab and in two. Any toast has to be true after each step.
 - That Undo leaves another tab's work alone. A browser has no lock on its storage, so if two tabs save within a few milliseconds, one change can still be lost.
-- That a unit which the drivers would find no room for is listed as a conflict, by replaying generated plans in a model shed.
+- That the sheet says "Chilled" on every line that moves chilled freight.
+- That work is saved in the part of the browser's storage that outlasts a crash. Killing the browser was only tried by hand.
 - Where things are drawn, and dragging, the keys and playing the clock.
 
 ### Checked as it runs
