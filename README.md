@@ -13,26 +13,12 @@ The page opens on a half-finished plan that costs 14 extra moves. It can be done
 
 It's written in Stet, and has no server. Stet's pages are experimental, and this one has only been tried in Chromium.
 
-## Questions for the owner
-
-The brief doesn't settle these, and every claim allows them. The first two can spoil freight, so settle them before a release.
-
-1. **Should chilled freight come first?** Advice and Compare count every unit without a lane alike. Close D and F from 21:15 and take each suggestion, and the bicycles go in the cool room while the butter gets no lane. Compare can likewise prefer a plan that leaves chilled freight out. The alternative is to count chilled units before all others.
-2. **May chilled freight wait on the build-up floor?** She can take it out of the cool room, and the opening plan leaves ZNZ 1 there. The ledger and the sheet warn of it. Refusing would stop her from swapping units between two full cool lanes.
-3. **May she print a plan that can't be carried out?** The sheet marks a conflict "ask first", but its later lines suppose that the unit was parked. The alternative is to print nothing until every unit is settled.
-4. **May a unit leave in the minute that its lane closes?** With B closed from 21:30, OSL 1 is taken from it at 21:30, and that's no conflict. It could be made one.
-5. **Can a lane close twice, or a flight be over three hours late?** A second closure replaces the first, after a warning, and the first one's conflicts go with it. A longer delay can't be entered.
-6. **May a blocker stay in the aisle between digs?** It's put back each time, so with Cairo 15 minutes late, HAN 4 is pulled out at 22:50 and again at 23:00. Leaving it out would cost fewer moves.
-7. **Should Empty, Copy and Start over ask first?** Only Undo brings the work back, and a reload ends that.
-8. **Is one move at a time enough advice?** From the opening plan it stops at 6 extra moves, where none are needed.
-9. **Will two tabs ever save at once?** One change is then lost. In Chromium that happened whenever they saved in the same millisecond, and never 5 ms apart. Saving each unit by itself would end that, but would let two tabs overfill a lane.
-
 ## Using it
 
 - **Park a unit** by dragging it to a lane, from the margin, the map or the ledger. Each lane says beforehand what that would cost, or why it would refuse. Or click the unit and use its card, which also works by keyboard and on a phone. To take a unit out, drag it to the build-up floor. One that's put back where it was picked up keeps its lane.
 - **Slide or play the clock** to see units arrive, wait and leave. Click a time in the ledger to watch that dig. **Whole night** draws every stay at once.
 - **Delay a flight** in the margin, or **close a lane** for some hours. The ledger lists whatever no longer fits.
-- **Ask for a better spot** on a unit's card, or press **Suggest a move**. Advice moves one unit at a time, so it can stop short of the best plan.
+- **Ask for a better spot** on a unit's card, or press **Suggest a move**.
 - **Compare** Plan I and Plan II. They start out the same, and share their delays and closures.
 - **Print** from **Drivers' moves**.
 
@@ -78,7 +64,7 @@ The rules are in site/src/rules, which has no vars or views, and keeps most of i
 
 - The list has each move that the plan calls for, once, in order of time, and no other.
 - Each move finds its unit where the earlier moves really left it, and a lane is only ever worked from its mouth.
-- If a unit isn't listed as a conflict, the driver who parks it finds room. Nor is it moved into or out of a closed lane, except to be loaded in the minute that the lane closes.
+- If a unit isn't listed as a conflict, the driver who parks it finds room. Nor is it moved into or out of a closed lane, except to be loaded in the minute that the lane closes, which is allowed and is no conflict.
 - Each unit is loaded once, on its own flight, at its time and in loading order.
 
 **Advice** (advice.stet)
@@ -94,13 +80,13 @@ The rules are in site/src/rules, which has no vars or views, and keeps most of i
 - The code and the claims share the tables of the shed and the timetable, and the minute at which a unit leaves if it's on time. Tests check some of their rows against figures worked out by hand.
 - The claims keep chilled freight out of warm lanes, but not off the build-up floor or out of the aisle.
 - A claim says nothing about a call that panics.
-- The drivers' list is proved to carry out the plan as it stands. If that has a conflict, the list has it too, and the sheet warns of it.
+- The drivers' list is proved to carry out the plan as it stands, with any conflict that it has.
 
 ### Only tested
 
 - What the page says and prints. Its sentences are compared with ones written by hand. The ledger, margin, sheet and comparison are read back on six generated plans, and the floor plan on two.
 - That each control makes the right change, and that saving, Undo and Redo keep in step. Generated steps are taken both on the page and in a model, in one tab and in two. Any toast has to be true after each step.
-- That Undo leaves another tab's work alone. A browser has no lock on its storage, so if two tabs save within a few milliseconds, one change can still be lost.
+- That Undo leaves another tab's work alone.
 - That the sheet says "Chilled" on every line that moves chilled freight.
 - That work is saved in the part of the browser's storage that outlasts a crash. Killing the browser was only tried by hand.
 - Where things are drawn, and dragging, the keys and playing the clock.
@@ -112,13 +98,21 @@ The rules are in site/src/rules, which has no vars or views, and keeps most of i
 ## Where the brief was silent
 
 - She chooses a lane, and not a depth. A unit rolls in as far as it can when it's built.
-- A blocker costs two moves, out to the aisle and back in the same order. Each dig is counted by itself, and moves take no time.
+- A blocker costs two moves, out to the aisle and back in the same order. It's put back after each dig, even if it has to come out again for the next. Moves take no time.
 - Within a minute, units leave before others arrive, and one nearer the mouth leaves first.
 - Other freight may use the cool room, but advice prefers any other lane that costs the same.
-- A unit with no lane waits on the build-up floor, even if it's chilled. The ledger and the drivers' sheet warn of it.
+- A unit with no lane waits on the build-up floor. Chilled freight may too while she plans, and the ledger and the drivers' sheet warn of it.
 - A unit that's in conflict stays in its lane until she moves it. In an overfull lane, the conflict is with the unit that arrives and finds no room.
-- A delay is at most three hours, which keeps every flight within the shift. A lane has one closure at a time.
+- She may print a plan that has conflicts. The sheet warns of them and marks each "ask first", and its later lines suppose that the unit was parked.
+- Empty, Copy and Start over don't ask first. Only Undo brings the work back.
 - The better plan is the one with fewer units that have no lane or are in conflict, and then the one with fewer extra moves.
+
+## Limits
+
+- Advice moves one unit at a time, so it can stop short of the best plan. From the opening plan it stops at 6 extra moves.
+- A delay is at most three hours, which keeps every flight within the shift.
+- A lane has one closure at a time. A second replaces the first, after a warning, and the first one's conflicts go with it.
+- A browser has no lock on its storage, so if two tabs save within a few milliseconds, one change can be lost.
 - The shed and the timetable are tables in shed.stet and timetable.stet, and can't be edited on the page.
 
 ## Stet's parts
