@@ -61,3 +61,12 @@ pub fn pick(tab: BrowserTab, item: Str) {
   tab.click("More")
   tab.click(item)
 }
+
+// Closes each lane from the time on the clock, which starts at 21:15, until 06:00.
+pub fn close_lanes(tab: BrowserTab, lanes: [Lane]) {
+  for lane in lanes {
+    tab.click("Close a lane")
+    tab.type("Lane", lane.letter)
+    tab.click("Close lane {lane.letter}")
+  }
+}

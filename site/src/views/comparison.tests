@@ -32,6 +32,18 @@ test "an empty shed doesn't beat a plan that has digs and a conflict" {
   expect tab.is_visible("Nothing has to be dug out so far.")
 }
 
+test "a plan that parks the butter beats one that parks two other units" {
+  tab = open_tab("/")
+  park(tab, :znz_1, :b)
+  tab.click("Plan II")
+  park(tab, :osl_3, :d)
+  park(tab, :cai_1, :e)
+  tab.click("Compare")
+  expect text_of(tab, "#verdict") == "Plan I is better: it finds room for 1 more chilled unit."
+  park(tab, :znz_1, :b)
+  expect text_of(tab, "#verdict") == "Plan II is better: it finds room for 2 more units."
+}
+
 test "Undo opens the plan whose change it takes back" {
   tab = open_tab("/")
   park(tab, :osl_3, :d)

@@ -1,5 +1,5 @@
-import test_tabs { open_tab }
-import ../steps { lane_of, newest_toast, park, text_of, ticket }
+import test_tabs { BrowserTab, open_tab }
+import ../steps { close_lanes, lane_of, newest_toast, park, text_of, ticket }
 
 with test_tabs
 
@@ -33,16 +33,44 @@ test "advice that's on show keeps up with a delay" {
   expect lane_of(tab, :han_4) == "no lane"
 }
 
-test "taking each suggestion in turn parks every unit, and comes to an end" {
-  tab = open_tab("/")
+// Returns the moves that were suggested, each as "ZNZ 1 to B".
+fn take_each_suggestion(tab: BrowserTab) -> List<Text> {
+  var taken = List<Text>()
   for _ in 0..20 {
     tab.click("Suggest a move")
     if text_of(tab, "#advice") == "" { break }
-    tab.click(text_of(tab, "#unit-card .primary"))
+    offer = text_of(tab, "#unit-card .primary")
+    taken.push(offer.replace("Move it to lane", "{text_of(tab, "#unit-card h3 b")} to"))
+    tab.click(offer)
   }
 
   expect newest_toast(tab) == "No single move would improve this plan."
+  taken
+}
+
+test "the first suggestion is for the butter" {
+  tab = open_tab("/")
+  tab.click("Suggest a move")
+  expect text_of(tab, "#unit-card h3") == "ZNZ 1 Butter"
+  expect text_of(tab, "#advice") == "Lane B is the best spot. It adds no moves."
+}
+
+test "taking each suggestion in turn parks every unit, and comes to an end" {
+  tab = open_tab("/")
+  _ = take_each_suggestion(tab)
   expect text_of(tab, "#unparked") == "" and text_of(tab, "#conflicts") == ""
+  expect text_of(tab, "#total") == "6 extra moves"
+}
+
+test "with two lanes closed, the suggestions park the butter and leave the bicycles in conflict" {
+  tab = open_tab("/")
+  close_lanes(tab, [:d, :f])
+  expect take_each_suggestion(tab) == [
+    "ZNZ 1 to B", "OSL 3 to E", "CAI 1 to A", "DEL 1 to C", "LIM 1 to E", "HAN 1 to E",
+    "ZNZ 3 to H", "OSL 4 to B", "HAN 3 to G",
+  ]
+  expect text_of(tab, "#unparked") == "" and text_of(tab, "#total") == "14 extra moves"
+  expect text_of(tab, "#conflicts .unit-name") == "DEL 5 / LIM 5 / HAN 5"
 }
 
 test "parking a unit where it already is changes nothing" {
