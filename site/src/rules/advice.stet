@@ -37,6 +37,18 @@ pub spec fn is_unsettled(plan: Plan, unit: Unit) -> Bool {
   not plan.lanes.has(unit) or fit.conflict(plan, unit) is not none
 }
 
+// Chilled freight spoils if it's left unsettled.
+pub spec fn is_at_risk(plan: Plan, unit: Unit) -> Bool {
+  unit.is_chilled and is_unsettled(plan, unit)
+}
+
+pub spec fn count_at_risk(plan: Plan) -> Int { Unit.all.count(unit => is_at_risk(plan, unit)) }
+
+// Whatever else is wrong with it, the plan with less chilled freight at risk is the better one.
+pub proof fn chilled_comes_first(first: Plan, second: Plan) {
+  claim if count_at_risk(first) < count_at_risk(second) { score(first) < score(second) }
+}
+
 // A move that she could make: to another lane, which the unit fits.
 pub spec fn can_move(plan: Plan, unit: Unit, lane: Lane) -> Bool {
   plan.lanes.get(unit) != lane and fit.fits(plan, unit, lane)
@@ -149,4 +161,13 @@ pub fn best_move(plan: Plan) -> Suggestion? {
   claim every unit: Unit { is_unbeaten(plan, unit, result) }
 
   Unit.all.filter_map(unit => better_spot(plan, unit)).min_by(found => found.change)
+}
+
+// While any chilled unit that's at risk fits a lane, the suggested move leaves fewer at risk.
+pub proof fn chilled_is_saved_first(plan: Plan, unit: Unit, lane: Lane) {
+  require is_at_risk(plan, unit) and fit.fits(plan, unit, lane)
+  claim if effect(plan, unit, lane) returns _ and best_move(plan) returns best {
+    best is some(found)
+      and count_at_risk(plan.with_lane(found.unit, found.lane)) < count_at_risk(plan)
+  }
 }

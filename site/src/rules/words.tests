@@ -33,6 +33,19 @@ test verdict {
   score_of(5, 10), score_of(2, 4) => "Plan II is better: it finds room for 3 more units."
 }
 
+fn chilled_left_out(plan: Plan) -> Int {
+  (plan.unparked() + fit.in_conflict(plan)).count(unit => unit.is_chilled)
+}
+
+test "the verdict goes to the plan with less chilled freight unsettled" (seed: u32, other: u32) {
+  first = any_plan(seed)
+  second = Plan { ..first, lanes: any_plan(other).lanes }
+  lead = chilled_left_out(second) - chilled_left_out(first)
+  said = verdict(advice.score(first), advice.score(second))
+  expect said.starts_with("Plan I is better: it finds room for {lead} more chilled") == (lead > 0)
+  expect said.starts_with("Plan II is better: it finds room for {-lead} more chilled") == (lead < 0)
+}
+
 test "a lack of room gives the feet that the other units leave, and never fewer than none" {
   var plan = plan_of([(:cai_4, :e), (:cai_2, :e)])
   too_long = "needs 16 ft, but at 20:00 lane E has only 8 ft left by CAI 4, CAI 2."
