@@ -105,7 +105,7 @@ The rules are in site/src/rules, which has no vars or views, and keeps most of i
 - A unit that's in conflict stays in its lane until she moves it. In an overfull lane, the conflict is with the unit that arrives and finds no room.
 - She may print a plan that has conflicts. The sheet warns of them and marks each "ask first", and its later lines suppose that the unit was parked.
 - Empty, Copy and Start over don't ask first. Only Undo brings the work back.
-- The better plan is the one with fewer units that have no lane or are in conflict, and then the one with fewer extra moves.
+- A unit is unsettled if it has no lane or is in conflict. The better plan has fewer unsettled chilled units, then fewer unsettled units in all, then fewer extra moves. Advice and Compare both go by that.
 
 ## Limits
 

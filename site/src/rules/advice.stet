@@ -3,18 +3,23 @@ import ./digs
 import ./fit { Misfit }
 import ./plan { Plan }
 import ./shed { Lane }
-import ./timetable { Unit }
+import ./timetable { Unit, units_where }
 
 part proofs/advice
 
-// Lower is better. A unit is unsettled if it has no lane or is in conflict, and that counts first,
-// or else an empty shed would be the best plan of all.
-pub data Score { unsettled: Int, extra_moves: Int }
+// Lower is better. A unit is unsettled if it has no lane or is in conflict, and that counts before
+// moves, or else an empty shed would be the best plan of all. The chilled ones count first.
+pub data Score { chilled_at_risk: Int, unsettled: Int, extra_moves: Int }
 pub Score is Ordered
 
 pub spec fn is_better(first: Score, second: Score) -> Bool {
-  first.unsettled < second.unsettled
-    or (first.unsettled == second.unsettled and first.extra_moves < second.extra_moves)
+  if first.chilled_at_risk != second.chilled_at_risk {
+    first.chilled_at_risk < second.chilled_at_risk
+  } else if first.unsettled != second.unsettled {
+    first.unsettled < second.unsettled
+  } else {
+    first.extra_moves < second.extra_moves
+  }
 }
 
 // The comparison of two plans goes by this too.
@@ -23,11 +28,13 @@ pub proof fn lower_is_better(first: Score, second: Score) {
 }
 
 pub fn score(plan: Plan) -> Score {
+  claim result.chilled_at_risk == count_at_risk(plan)
   claim result.unsettled == Unit.all.count(unit => is_unsettled(plan, unit))
   claim result.extra_moves == digs.extra_moves(plan)
 
   proof unsettled_add_up(plan, Unit.all)
   Score {
+    chilled_at_risk: at_risk(plan).size,
     unsettled: plan.unparked().size + fit.in_conflict(plan).size,
     extra_moves: digs.extra_moves(plan),
   }
@@ -44,6 +51,12 @@ pub spec fn is_at_risk(plan: Plan, unit: Unit) -> Bool {
 
 pub spec fn count_at_risk(plan: Plan) -> Int { Unit.all.count(unit => is_at_risk(plan, unit)) }
 
+fn at_risk(plan: Plan) -> List<Unit> {
+  units_where(unit => {
+    unit.is_chilled and (not plan.lanes.has(unit) or fit.conflict(plan, unit) is not none)
+  })
+}
+
 // Whatever else is wrong with it, the plan with less chilled freight at risk is the better one.
 pub proof fn chilled_comes_first(first: Plan, second: Plan) {
   claim if count_at_risk(first) < count_at_risk(second) { score(first) < score(second) }
@@ -57,11 +70,13 @@ pub spec fn can_move(plan: Plan, unit: Unit, lane: Lane) -> Bool {
 // What that move would add to the plan's score.
 fn effect(plan: Plan, unit: Unit, lane: Lane) -> Score {
   spec moved = plan.with_lane(unit, lane)
+  claim count_at_risk(plan) + result.chilled_at_risk == count_at_risk(moved)
   claim score(plan).unsettled + result.unsettled == score(moved).unsettled
   claim digs.extra_moves(plan) + result.extra_moves == digs.extra_moves(moved)
 
   (before, after) = (score(plan), score(plan.with_lane(unit, lane)))
   Score {
+    chilled_at_risk: after.chilled_at_risk - before.chilled_at_risk,
     unsettled: after.unsettled - before.unsettled,
     extra_moves: after.extra_moves - before.extra_moves,
   }
@@ -86,7 +101,7 @@ pub fn outcome(plan: Plan, unit: Unit, lane: Lane) -> Outcome {
 
 pub data Suggestion { unit: Unit, lane: Lane, change: Score }
 
-const no_change = Score { unsettled: 0, extra_moves: 0 }
+const no_change = Score { chilled_at_risk: 0, unsettled: 0, extra_moves: 0 }
 
 // The move is allowed, does just what it says, and makes the plan better.
 spec fn is_sound(plan: Plan, advice: Suggestion) -> Bool {

@@ -3,7 +3,7 @@ import ./samples { any_plan, plan_of }
 
 test "a better spot stops a dig, and leaves the cool room free" {
   plan = plan_of([(:osl_2, :c), (:znz_5, :c), (:cai_4, :d)])
-  saving = Score { unsettled: 0, extra_moves: -2 }
+  saving = Score { chilled_at_risk: 0, unsettled: 0, extra_moves: -2 }
   expect better_spot(plan, :znz_5) == Suggestion { unit: :znz_5, lane: :e, change: saving }
   expect better_spot(plan, :cai_4) is none
 }
@@ -40,5 +40,5 @@ test "a night that runs to time can be planned with no digging at all" {
     for unit in units { work.park(unit, lane) }
   }
 
-  expect score(work.plan) == Score { unsettled: 0, extra_moves: 0 }
+  expect score(work.plan) == Score { chilled_at_risk: 0, unsettled: 0, extra_moves: 0 }
 }

@@ -162,7 +162,10 @@ pub fn verdict(first: Score, second: Score) -> Text {
     (Draft.second, second, first)
   }
 
-  lead = if better.unsettled < worse.unsettled {
+  lead = if better.chilled_at_risk < worse.chilled_at_risk {
+    saved = worse.chilled_at_risk - better.chilled_at_risk
+    "it finds room for {saved.with_noun("more chilled unit", "more chilled units")}"
+  } else if better.unsettled < worse.unsettled {
     "it finds room for {(worse.unsettled - better.unsettled).with_noun("more unit", "more units")}"
   } else {
     "it takes {worse.extra_moves - better.extra_moves} fewer extra moves"

@@ -4,7 +4,9 @@ import ./shift { at }
 
 fn span_of(from: Int, until: Int) -> Span { Span { from: at(from, 0), until: at(until, 0) } }
 
-fn score_of(unsettled: Int, extra_moves: Int) -> Score { Score { unsettled, extra_moves } }
+fn score_of(unsettled: Int, extra_moves: Int, chilled: Int = 0) -> Score {
+  Score { chilled_at_risk: chilled, unsettled, extra_moves }
+}
 
 fn why_not(plan: Plan, unit: Unit, lane: Lane) -> Text {
   misfit(plan, unit, lane, fit.refusal(plan, unit, lane) else panic("it fits"))
@@ -35,6 +37,15 @@ test verdict {
 
 fn chilled_left_out(plan: Plan) -> Int {
   (plan.unparked() + fit.in_conflict(plan)).count(unit => unit.is_chilled)
+}
+
+test "chilled freight decides the verdict, unless the plans have as much at risk" {
+  expect verdict(score_of(5, 10, chilled: 1), score_of(2, 4, chilled: 2))
+    == "Plan I is better: it finds room for 1 more chilled unit."
+  expect verdict(score_of(5, 4, chilled: 3), score_of(2, 4, chilled: 1))
+    == "Plan II is better: it finds room for 2 more chilled units."
+  expect verdict(score_of(5, 4, chilled: 2), score_of(2, 10, chilled: 2))
+    == "Plan II is better: it finds room for 3 more units."
 }
 
 test "the verdict goes to the plan with less chilled freight unsettled" (seed: u32, other: u32) {

@@ -28,7 +28,7 @@ test "an empty shed doesn't beat a plan that has digs and a conflict" {
   tab.click("Compare")
   expect text_of(tab, "#summary-first dd") == "0 / 0 / 30 / 0"
   expect text_of(tab, "#summary-second dd") == "18 / 8 / 5 / 1"
-  expect text_of(tab, "#verdict") == "Plan II is better: it finds room for 24 more units."
+  expect text_of(tab, "#verdict") == "Plan II is better: it finds room for 7 more chilled units."
   expect tab.is_visible("Nothing has to be dug out so far.")
 }
 

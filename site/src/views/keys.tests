@@ -26,7 +26,7 @@ test "the other keys do what the help says" {
   tab.press("p")
   expect tab.is_visible("Pause")
   tab.press("s")
-  expect text_of(tab, "#advice") == "Lane D is the best spot. It adds no moves."
+  expect text_of(tab, "#advice") == "Lane B is the best spot. It adds no moves."
   tab.press("?")
   expect tab.is_visible("Show these keys")
 }
