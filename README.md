@@ -19,7 +19,7 @@ It's written in Stet, and has no server. Stet's pages are experimental, and this
 - **Slide or play the clock** to see units arrive, wait and leave. Click a time in the ledger to watch that dig. **Whole night** draws every stay at once.
 - **Delay a flight** in the margin, or **close a lane** for some hours. The ledger lists whatever no longer fits.
 - **Ask for a better spot** on a unit's card, or press **Suggest a move**.
-- **Compare** Plan I and Plan II. They start out the same, and share their delays and closures.
+- **Compare** Plan I and Plan II. They start out the same, and share their delays and closures. "Chilled at risk" counts a plan's chilled units that have no lane or are in conflict.
 - **Print** from **Drivers' moves**.
 
 Work is saved in the browser, and outlasts a crash. Tabs share it, but each has its own plan open. Undo lasts until a reload, or a change in another tab. `?` lists the keys.

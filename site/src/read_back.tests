@@ -233,6 +233,7 @@ fn read_summary(tab: BrowserTab, draft: Draft, plan: Plan) {
     digs.ledger(plan).size,
     plan.unparked().size,
     fit.in_conflict(plan).size,
+    (plan.unparked() + fit.in_conflict(plan)).count(unit => unit.is_chilled),
   ]
   expect tab.texts(css("#summary-{draft.name} dd")) == figures.map(figure => "{figure}")
   for lane in Lane.all {

@@ -3,7 +3,7 @@
 
 h2 { padding-bottom: 0.2rem; border-bottom: 3px double var(--rule); text-align: center; }
 h2 small { line-height: 1; letter-spacing: 0; text-transform: none; }
-dl { display: flex; justify-content: space-around; gap: 0; margin: 0.3rem 0; text-align: center; }
+dl { display: flex; align-items: end; justify-content: space-around; gap: 0.3rem; margin: 0.3rem 0; text-align: center; }
 dl div { display: block; }
 dt { font-size: 0.85rem; }
 dd { margin: 0; font-size: 1.5rem; line-height: 1.1; }

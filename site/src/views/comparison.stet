@@ -53,6 +53,7 @@ view Summary(draft: Draft) {
       <Figure name="Digs" count={digs.ledger(@plan).size}/>
       <Figure name="No lane" count={@plan.unparked().size}/>
       <Figure name="Conflicts" count={fit.in_conflict(@plan).size}/>
+      <Figure name="Chilled at risk" count={advice.score(@plan).chilled_at_risk}/>
     </dl>
     <Sections
       plan={@plan}

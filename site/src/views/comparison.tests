@@ -1,5 +1,5 @@
-import test_tabs { open_tab }
-import ../steps { lane_of, park, pick, rows, text_of }
+import test_tabs { BrowserTab, css, open_tab }
+import ../steps { choose, lane_of, park, pick, rows, text_of }
 
 with test_tabs
 
@@ -10,8 +10,8 @@ test "the comparison says which plan is better, by how much, and where they diff
   tab.click("Plan II")
   park(tab, :del_3, :d)
   expect text_of(tab, "#verdict") == "Plan II is better: it takes 6 fewer extra moves."
-  expect text_of(tab, "#summary-first dd") == "14 / 6 / 5 / 0"
-  expect text_of(tab, "#summary-second dd") == "8 / 3 / 5 / 0"
+  expect text_of(tab, "#summary-first dd") == "14 / 6 / 5 / 0 / 1"
+  expect text_of(tab, "#summary-second dd") == "8 / 3 / 5 / 0 / 1"
   expect text_of(tab, "#summary-first .section-d .bed") == "DEL 5 / DEL 1 / HAN 1"
   expect text_of(tab, "#summary-second .section-d .bed") == "DEL 5 / DEL 3 / DEL 1 / HAN 1"
   expect rows(tab, "differences") == [
@@ -26,10 +26,15 @@ test "an empty shed doesn't beat a plan that has digs and a conflict" {
   pick(tab, "Empty Plan I")
   tab.type("Delay Cairo", "+15 min")
   tab.click("Compare")
-  expect text_of(tab, "#summary-first dd") == "0 / 0 / 30 / 0"
-  expect text_of(tab, "#summary-second dd") == "18 / 8 / 5 / 1"
+  expect text_of(tab, "#summary-first dd") == "0 / 0 / 30 / 0 / 8"
+  expect text_of(tab, "#summary-second dd") == "18 / 8 / 5 / 1 / 1"
   expect text_of(tab, "#verdict") == "Plan II is better: it finds room for 7 more chilled units."
   expect tab.is_visible("Nothing has to be dug out so far.")
+}
+
+// One figure for Plan I, and then for Plan II.
+fn figures(tab: BrowserTab, name: Str) -> List<Text> {
+  tab.texts(css(".pair dl div", showing: name)).map(text => text.replace(name, "").trim())
 }
 
 test "a plan that parks the butter beats one that parks two other units" {
@@ -39,9 +44,20 @@ test "a plan that parks the butter beats one that parks two other units" {
   park(tab, :osl_3, :d)
   park(tab, :cai_1, :e)
   tab.click("Compare")
+  expect figures(tab, "Chilled at risk") == ["0", "1"] and figures(tab, "No lane") == ["4", "3"]
   expect text_of(tab, "#verdict") == "Plan I is better: it finds room for 1 more chilled unit."
   park(tab, :znz_1, :b)
   expect text_of(tab, "#verdict") == "Plan II is better: it finds room for 2 more units."
+}
+
+test "chilled freight is as much at risk in conflict as it is with no lane" {
+  tab = open_tab("/")
+  tab.type("Delay Oslo", "+30 min")
+  tab.click("Compare")
+  expect lane_of(tab, :del_4) == "in B !" and figures(tab, "Chilled at risk") == ["2", "2"]
+  choose(tab, :del_4)
+  tab.click("Take it out")
+  expect lane_of(tab, :del_4) == "no lane" and figures(tab, "Chilled at risk") == ["2", "2"]
 }
 
 test "Undo opens the plan whose change it takes back" {
