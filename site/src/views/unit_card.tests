@@ -1,5 +1,6 @@
 import test_tabs { BrowserTab, open_tab }
-import ../steps { close_lanes, lane_of, newest_toast, park, text_of, ticket }
+import ../rules/timetable { Unit }
+import ../steps { choose, close_lanes, lane_of, newest_toast, park, text_of, ticket }
 
 with test_tabs
 
@@ -71,6 +72,36 @@ test "with two lanes closed, the suggestions park the butter and leave the bicyc
   ]
   expect text_of(tab, "#unparked") == "" and text_of(tab, "#total") == "14 extra moves"
   expect text_of(tab, "#conflicts .unit-name") == "DEL 5 / LIM 5 / HAN 5"
+}
+
+fn advice_on(tab: BrowserTab, unit: Unit) -> Text {
+  choose(tab, unit)
+  tab.click("Find a better spot")
+  text_of(tab, "#advice")
+}
+
+test "the bicycles aren't advised into the butter's only lane, though she may park them there" {
+  tab = open_tab("/")
+  close_lanes(tab, [:d, :f])
+  expect advice_on(tab, :han_5)
+    == "Lane C is the best spot. It clears a conflict, and adds 2 moves."
+  expect text_of(tab, "#outcome-b") == "fits"
+  tab.click("Park in lane B")
+  expect lane_of(tab, :han_5) == "in B"
+}
+
+test "if only the butter's lane would take a unit, she's told to park the butter first" {
+  tab = open_tab("/")
+  close_lanes(tab, [:c, :d, :f])
+  expect advice_on(tab, :han_5) == "Lane B is needed for chilled freight. Park ZNZ 1 first."
+  expect text_of(tab, "#unit-card .buttons button") == "Take it out"
+
+  // DEL 1 leaves before the butter is built.
+  expect advice_on(tab, :del_1)
+    == "Lane B is the best spot. It clears a conflict, and adds no moves."
+  park(tab, :znz_1, :b)
+  expect advice_on(tab, :han_5)
+    == "No lane can take it for its whole stay. Make room by moving another unit."
 }
 
 test "parking a unit where it already is changes nothing" {
