@@ -67,7 +67,24 @@ pub spec fn can_move(plan: Plan, unit: Unit, lane: Lane) -> Bool {
   plan.lanes.get(unit) != lane and fit.fits(plan, unit, lane)
 }
 
-// What that move would add to the plan's score.
+pub spec fn fits_somewhere(plan: Plan, unit: Unit) -> Bool {
+  any lane: Lane { fit.fits(plan, unit, lane) }
+}
+
+pub spec fn loses_last_spot(chilled: Unit, before: Plan, after: Plan) -> Bool {
+  is_at_risk(before, chilled)
+    and fits_somewhere(before, chilled)
+    and is_at_risk(after, chilled)
+    and not fits_somewhere(after, chilled)
+}
+
+// The move gives other freight a chilled unit's last spot.
+pub spec fn takes_last_spot(plan: Plan, unit: Unit, lane: Lane) -> Bool {
+  not unit.is_chilled
+    and any chilled: Unit { loses_last_spot(chilled, plan, plan.with_lane(unit, lane)) }
+}
+
+// What a move would add to the plan's score.
 fn effect(plan: Plan, unit: Unit, lane: Lane) -> Score {
   spec moved = plan.with_lane(unit, lane)
   claim count_at_risk(plan) + result.chilled_at_risk == count_at_risk(moved)
@@ -103,9 +120,10 @@ pub data Suggestion { unit: Unit, lane: Lane, change: Score }
 
 const no_change = Score { chilled_at_risk: 0, unsettled: 0, extra_moves: 0 }
 
-// The move is allowed, does just what it says, and makes the plan better.
+// The move is allowed, spares chilled freight, does just what it says, and makes the plan better.
 spec fn is_sound(plan: Plan, advice: Suggestion) -> Bool {
   can_move(plan, advice.unit, advice.lane)
+    and not takes_last_spot(plan, advice.unit, advice.lane)
     and advice.change == effect(plan, advice.unit, advice.lane)
     and is_better(advice.change, no_change)
 }
