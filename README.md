@@ -106,10 +106,12 @@ The rules are in site/src/rules, which has no vars or views, and keeps most of i
 - She may print a plan that has conflicts. The sheet warns of them and marks each "ask first", and its later lines suppose that the unit was parked.
 - Empty, Copy and Start over don't ask first. Only Undo brings the work back.
 - A unit is unsettled if it has no lane or is in conflict. The better plan has fewer unsettled chilled units, then fewer unsettled units in all, then fewer extra moves. Advice and Compare both go by that.
+- Advice never gives other freight a chilled unit's last spot. A move does that if an unsettled chilled unit fits a lane before it, and afterwards is still unsettled and fits none. If that alone leaves a unit without advice, its card names the lane and the chilled units to park first. She may still make the move by hand.
 
 ## Limits
 
 - Advice moves one unit at a time, so it can stop short of the best plan. From the opening plan it stops at 6 extra moves.
+- Advice looks at each chilled unit by itself. So it can give other freight room that two of them needed, if each alone would still fit. It can also advise one chilled unit into another's last spot.
 - A delay is at most three hours, which keeps every flight within the shift.
 - A lane has one closure at a time. A second replaces the first, after a warning, and the first one's conflicts go with it.
 - A browser has no lock on its storage, so if two tabs save within a few milliseconds, one change can be lost.

@@ -3,7 +3,7 @@ import ./digs
 import ./fit { Misfit }
 import ./plan { Plan }
 import ./shed { Lane }
-import ./timetable { Unit, units_where }
+import ./timetable { Unit, is_in_order_built, units_where }
 
 part proofs/advice
 
@@ -34,7 +34,7 @@ pub fn score(plan: Plan) -> Score {
 
   proof unsettled_add_up(plan, Unit.all)
   Score {
-    chilled_at_risk: at_risk(plan).size,
+    chilled_at_risk: Unit.all.count(unit => would_spoil(plan, unit)),
     unsettled: plan.unparked().size + fit.in_conflict(plan).size,
     extra_moves: digs.extra_moves(plan),
   }
@@ -51,10 +51,10 @@ pub spec fn is_at_risk(plan: Plan, unit: Unit) -> Bool {
 
 pub spec fn count_at_risk(plan: Plan) -> Int { Unit.all.count(unit => is_at_risk(plan, unit)) }
 
-fn at_risk(plan: Plan) -> List<Unit> {
-  units_where(unit => {
-    unit.is_chilled and (not plan.lanes.has(unit) or fit.conflict(plan, unit) is not none)
-  })
+fn would_spoil(plan: Plan, unit: Unit) -> Bool {
+  claim result == is_at_risk(plan, unit)
+
+  unit.is_chilled and (not plan.lanes.has(unit) or fit.conflict(plan, unit) is not none)
 }
 
 // Whatever else is wrong with it, the plan with less chilled freight at risk is the better one.
@@ -71,6 +71,12 @@ pub spec fn fits_somewhere(plan: Plan, unit: Unit) -> Bool {
   any lane: Lane { fit.fits(plan, unit, lane) }
 }
 
+pub fn has_a_spot(plan: Plan, unit: Unit) -> Bool {
+  claim result == fits_somewhere(plan, unit)
+
+  Lane.all.any(lane => fit.refusal(plan, unit, lane) is none)
+}
+
 pub spec fn loses_last_spot(chilled: Unit, before: Plan, after: Plan) -> Bool {
   is_at_risk(before, chilled)
     and fits_somewhere(before, chilled)
@@ -82,6 +88,26 @@ pub spec fn loses_last_spot(chilled: Unit, before: Plan, after: Plan) -> Bool {
 pub spec fn takes_last_spot(plan: Plan, unit: Unit, lane: Lane) -> Bool {
   not unit.is_chilled
     and any chilled: Unit { loses_last_spot(chilled, plan, plan.with_lane(unit, lane)) }
+}
+
+// The chilled units whose last spot this move would give to other freight.
+fn shut_out_by(plan: Plan, unit: Unit, lane: Lane) -> List<Unit> {
+  claim every other: Unit {
+    result.has(other)
+      == (not unit.is_chilled and loses_last_spot(other, plan, plan.with_lane(unit, lane)))
+  }
+
+  claim result.is_empty() == not takes_last_spot(plan, unit, lane)
+  claim is_in_order_built(result)
+
+  if unit.is_chilled { return [] }
+  moved = plan.with_lane(unit, lane)
+  units_where(other => {
+    would_spoil(plan, other)
+      and would_spoil(moved, other)
+      and has_a_spot(plan, other)
+      and not has_a_spot(moved, other)
+  })
 }
 
 // What a move would add to the plan's score.
@@ -120,27 +146,37 @@ pub data Suggestion { unit: Unit, lane: Lane, change: Score }
 
 const no_change = Score { chilled_at_risk: 0, unsettled: 0, extra_moves: 0 }
 
-// The move is allowed, spares chilled freight, does just what it says, and makes the plan better.
-spec fn is_sound(plan: Plan, advice: Suggestion) -> Bool {
-  can_move(plan, advice.unit, advice.lane)
-    and not takes_last_spot(plan, advice.unit, advice.lane)
+// The lanes that are searched. Advice only looks at every lane to say which one it has withheld.
+type Search = sparing_chilled | every_lane
+
+spec fn is_candidate(plan: Plan, unit: Unit, lane: Lane, search: Search) -> Bool {
+  can_move(plan, unit, lane) and (search == :every_lane or not takes_last_spot(plan, unit, lane))
+}
+
+// The move is a candidate, does just what it says, and makes the plan better.
+spec fn is_sound(plan: Plan, advice: Suggestion, search: Search) -> Bool {
+  is_candidate(plan, advice.unit, advice.lane, search)
     and advice.change == effect(plan, advice.unit, advice.lane)
     and is_better(advice.change, no_change)
 }
 
-// No move of this unit is better than the advice, or than doing nothing if there's no advice.
-spec fn is_unbeaten(plan: Plan, unit: Unit, advice: Suggestion?) -> Bool {
+// No candidate for this unit is better than the advice, or than doing nothing if there's no advice.
+spec fn is_unbeaten(plan: Plan, unit: Unit, advice: Suggestion?, search: Search) -> Bool {
   every lane: Lane {
-    if can_move(plan, unit, lane) {
+    if is_candidate(plan, unit, lane, search) {
       not is_better(effect(plan, unit, lane), advice?.change else no_change)
     }
   }
 }
 
-// The lane that would improve the plan most, or none if moving just this unit can't improve it.
+// The lane that would improve the plan most without taking a chilled unit's last spot, or none if
+// no such move of just this unit can improve it.
 pub fn better_spot(plan: Plan, unit: Unit) -> Suggestion? {
-  claim if result is some(found) { found.unit == unit and is_sound(plan, found) }
-  claim is_unbeaten(plan, unit, result)
+  claim if result is some(found) {
+    found.unit == unit and is_sound(plan, found, :sparing_chilled)
+  }
+
+  claim is_unbeaten(plan, unit, result, :sparing_chilled)
 
   // The cool room is only advised if it's better than every lane outside it.
   claim if result is some(found) and found.lane.is_cool {
@@ -151,15 +187,24 @@ pub fn better_spot(plan: Plan, unit: Unit) -> Suggestion? {
     }
   }
 
+  best_spot(plan, unit, :sparing_chilled)
+}
+
+fn best_spot(plan: Plan, unit: Unit, search: Search) -> Suggestion? {
+  claim if result is some(found) { found.unit == unit and is_sound(plan, found, search) }
+  claim is_unbeaten(plan, unit, result, search)
+
   var best: Suggestion? = none
   for at, lane in lanes_by_scarcity {
     invariant every i in 0..at {
-      if can_move(plan, unit, lanes_by_scarcity[i]) {
+      if is_candidate(plan, unit, lanes_by_scarcity[i], search) {
         not is_better(effect(plan, unit, lanes_by_scarcity[i]), best?.change else no_change)
       }
     }
 
-    if outcome(plan, unit, lane) is :allowed(change) and change < (best?.change else no_change) {
+    if outcome(plan, unit, lane) is :allowed(change)
+        and change < (best?.change else no_change)
+        and (search == :every_lane or shut_out_by(plan, unit, lane).is_empty()) {
       best = Suggestion { unit, lane, change }
     }
   }
@@ -167,10 +212,40 @@ pub fn better_spot(plan: Plan, unit: Unit) -> Suggestion? {
   best
 }
 
-// The page tells her that no lane can take a unit, if it's unsettled and there's no advice for it.
+pub data Withheld { lane: Lane, needed_by: List<Unit> }
+
+// If only chilled freight's need leaves a unit without advice, the lane that would have been
+// advised.
+pub fn withheld_spot(plan: Plan, unit: Unit) -> Withheld? {
+  spec would_help = any lane: Lane {
+    can_move(plan, unit, lane) and is_better(effect(plan, unit, lane), no_change)
+  }
+
+  claim (result is not none) == (would_help and better_spot(plan, unit) is none)
+  claim if result is some(kept) {
+    best = Suggestion { unit, lane: kept.lane, change: effect(plan, unit, kept.lane) }
+    is_sound(plan, best, :every_lane) and is_unbeaten(plan, unit, best, :every_lane)
+  }
+
+  claim if result is some(kept) {
+    not kept.needed_by.is_empty() and is_in_order_built(kept.needed_by) and every other: Unit {
+      kept.needed_by.has(other) == loses_last_spot(other, plan, plan.with_lane(unit, kept.lane))
+    }
+  }
+
+  if better_spot(plan, unit) is not none { return none }
+  lane = (try best_spot(plan, unit, :every_lane)).lane
+  Withheld { lane, needed_by: shut_out_by(plan, unit, lane) }
+}
+
+// The page tells her that no lane can take a unit, if it's unsettled and no spot is advised or
+// withheld.
 pub proof fn any_spot_is_found(plan: Plan, unit: Unit, lane: Lane) {
   require is_unsettled(plan, unit) and fit.fits(plan, unit, lane)
-  claim if effect(plan, unit, lane) returns _ { better_spot(plan, unit) is not none }
+  claim if effect(plan, unit, lane) returns _ {
+    better_spot(plan, unit) is not none
+      or (takes_last_spot(plan, unit, lane) and withheld_spot(plan, unit) is not none)
+  }
 
   moved = plan.with_lane(unit, lane)
   fit.fitting_starts_no_conflict(plan, moved, unit, lane)
@@ -188,10 +263,10 @@ const lanes_by_scarcity: List<Lane> = Lane.all.sorted_by(scarcity)
 
 pub fn best_move(plan: Plan) -> Suggestion? {
   claim if result is some(found) {
-    is_sound(plan, found) and better_spot(plan, found.unit) == found
+    is_sound(plan, found, :sparing_chilled) and better_spot(plan, found.unit) == found
   }
 
-  claim every unit: Unit { is_unbeaten(plan, unit, result) }
+  claim every unit: Unit { is_unbeaten(plan, unit, result, :sparing_chilled) }
 
   Unit.all.filter_map(unit => better_spot(plan, unit)).min_by(found => found.change)
 }

@@ -1,5 +1,5 @@
 import ./desk { Desk }
-import ./samples { any_plan, plan_of }
+import ./samples { any_crowded_plan, any_plan, plan_of }
 
 test "a better spot stops a dig, and leaves the cool room free" {
   plan = plan_of([(:osl_2, :c), (:znz_5, :c), (:cai_4, :d)])
@@ -8,20 +8,60 @@ test "a better spot stops a dig, and leaves the cool room free" {
   expect better_spot(plan, :cai_4) is none
 }
 
-test "no lane that a unit fits beats the advice" (seed: u32, unit: Unit) {
-  plan = any_plan(seed)
-  advised = if better_spot(plan, unit) is some(found) {
-    plan.with_lane(unit, found.lane)
-  } else {
-    plan
-  }
+// A slow model of the advice, from the owner's words.
+fn unsettled_in(plan: Plan) -> List<Unit> { plan.unparked() + fit.in_conflict(plan) }
 
-  expect advised == plan or score(advised) < score(plan)
-  for lane in Lane.all {
-    if fit.refusal(plan, unit, lane) is none {
-      expect score(advised) <= score(plan.with_lane(unit, lane))
-    }
-  }
+fn rank(plan: Plan) -> (Int, Int, Int) {
+  unsettled = unsettled_in(plan)
+  (unsettled.count(unit => unit.is_chilled), unsettled.size, digs.extra_moves(plan))
+}
+
+fn lanes_for(plan: Plan, unit: Unit) -> List<Lane> {
+  [Lane.g, :h, :c, :d, :e, :f, :a, :b].filter(lane => fit.refusal(plan, unit, lane) is none)
+}
+
+fn losers(plan: Plan, unit: Unit, lane: Lane) -> List<Unit> {
+  after = plan.with_lane(unit, lane)
+  hopeful = unsettled_in(plan).filter(it => it.is_chilled and not lanes_for(plan, it).is_empty())
+  stranded = unsettled_in(after).filter(it => lanes_for(after, it).is_empty())
+  Unit.all.filter(it => not unit.is_chilled and hopeful.has(it) and stranded.has(it))
+}
+
+fn best_of(plan: Plan, unit: Unit, lanes: [Lane]) -> Lane? {
+  lanes
+    .filter(lane => rank(plan.with_lane(unit, lane)) < rank(plan))
+    .min_by(lane => rank(plan.with_lane(unit, lane)))
+}
+
+fn expect_as_modelled(plan: Plan, unit: Unit) {
+  lanes = lanes_for(plan, unit)
+  advised = best_of(plan, unit, lanes.filter(lane => losers(plan, unit, lane).is_empty()))
+  withheld = if advised is none { best_of(plan, unit, lanes) } else { none }
+  expect better_spot(plan, unit)?.lane == advised
+  expect withheld_spot(plan, unit)
+    == withheld.map(lane => Withheld { lane, needed_by: losers(plan, unit, lane) })
+}
+
+test "no lane that spares chilled freight beats the advice" (seed: u32, unit: Unit) {
+  expect_as_modelled(any_plan(seed), unit)
+}
+
+const crowded_plans = 12
+
+test "where freight competes for the cool room, each unit's advice is the model's" {
+  plan = any_crowded_plan(u32(each(0..crowded_plans)))
+  for unit in Unit.all { expect_as_modelled(plan, unit) }
+}
+
+test "those plans have a spot withheld from a settled unit, and one that two chilled units need" {
+  plans = List.filled_by(crowded_plans, seed => any_crowded_plan(u32(seed)))
+  expect plans.any(plan => Unit.all.any(unit => {
+    withheld_spot(plan, unit) is not none and not unsettled_in(plan).has(unit)
+  }))
+
+  expect plans.any(plan => Unit.all.any(unit => {
+    withheld_spot(plan, unit) is some(kept) and kept.needed_by.size > 1
+  }))
 }
 
 test "a night that runs to time can be planned with no digging at all" {

@@ -1,9 +1,10 @@
 // Ways for tests to write a plan by hand, or to have one generated.
 import random
+import ./handover { first_desk }
 import ./night { Night }
 import ./plan { Plan }
 import ./shed { Lane }
-import ./shift { Span }
+import ./shift { Span, shift_minutes }
 import ./timetable { Flight, Unit }
 
 pub fn plan_of(lanes: [(Unit, Lane)]) -> Plan { Plan { lanes: Map.of(lanes, pair => pair) } }
@@ -28,7 +29,28 @@ pub fn any_plan(seed: u32) -> Plan {
   plan
 }
 
-// The same, but one that the page would take. Its delays are in quarters of an hour, chilled
+// The opening plan with some chilled freight taken out, and many warm lanes closed, so that other
+// freight competes for the cool room.
+pub fn any_crowded_plan(seed: u32) -> Plan {
+  var dice = random.new(seed), plan = first_desk().plan
+  for unit in Unit.all {
+    if unit.is_chilled and dice.below(4) == 0 { _ = plan.lanes.swap_remove(unit) }
+  }
+
+  for flight in Flight.all {
+    if dice.below(4) == 0 { plan.night.delays[flight] = dice.below(5) * 15 }
+  }
+
+  for lane in Lane.all {
+    if dice.below(if lane.is_cool { 6 } else { 2 }) == 0 {
+      plan.night.closures[lane] = Span { from: dice.below(8) * 60, until: shift_minutes }
+    }
+  }
+
+  plan
+}
+
+// The same as `any_plan`, but one that the page would take. Its delays are in quarters of an hour, chilled
 // freight is moved to the cool room, and pallets out of the narrow lanes.
 pub fn any_suited_plan(seed: Int) -> Plan {
   var plan = any_plan(u32(seed))

@@ -76,11 +76,15 @@ pub fn particulars(plan: Plan, unit: Unit) -> Text {
 pub fn suggestion(plan: Plan, unit: Unit, best: Suggestion?) -> Text {
   is_settled = plan.lanes.has(unit) and fit.conflict(plan, unit) is none
   found = best else {
+    if advice.withheld_spot(plan, unit) is some(kept) {
+      return "Lane {kept.lane.letter} is needed for chilled freight. Park {labels(kept.needed_by)} first."
+    }
+
     if is_settled {
       return "No other lane is better, unless other units move too."
     }
 
-    if advice.better_spot(Plan { night: plan.night }, unit) is none {
+    if not advice.has_a_spot(Plan { night: plan.night }, unit) {
       return "Every lane that suits it is closed during its stay."
     }
 

@@ -124,6 +124,10 @@ test "with the cool room closed, she isn't told to make room in it" {
   expect advice_on(plan, :lim_4) == "Every lane that suits it is closed during its stay."
 }
 
+fn fits_a_lane(plan: Plan, unit: Unit) -> Bool {
+  Lane.all.any(lane => fit.refusal(plan, unit, lane) is none)
+}
+
 test "she's told to make room just when that would find a unit a lane" (seed: u32, unit: Unit) {
   var plan = any_plan(seed), dice = random.new(seed)
   for lane in Lane.all {
@@ -134,5 +138,30 @@ test "she's told to make room just when that would find a unit a lane" (seed: u3
   _ = plan.lanes.swap_remove(unit)
   emptied = Plan { night: plan.night }
   expect advice_on(plan, unit).contains("Make room")
-    == (advice.better_spot(plan, unit) is none and advice.better_spot(emptied, unit) is not none)
+    == (not fits_a_lane(plan, unit) and fits_a_lane(emptied, unit))
+}
+
+// With every other lane closed, any advice is for lane B.
+fn only_b_open(lanes: [(Unit, Lane)]) -> Plan {
+  var plan = plan_of(lanes)
+  for lane in Lane.all {
+    if lane != :b { plan.night.closures[lane] = span_of(18, 5) }
+  }
+
+  plan
+}
+
+test "a withheld lane names each chilled unit that needs it, in the order built" {
+  // The blades would leave 4 ft from 22:45, when OSL 5 and OSL 1 have gone and CAI 3 is loaded.
+  expect advice_on(only_b_open([]), :han_4)
+    == "Lane B is needed for chilled freight. Park LIM 4, DEL 4, LIM 3, HAN 2, ZNZ 1 first."
+}
+
+test "one chilled unit may be advised into another's last spot" {
+  expect advice_on(only_b_open([(:lim_4, :b)]), :lim_3).starts_with("Lane B is the best spot.")
+}
+
+test "a lane that's full isn't called closed, though chilled freight would need it if it were empty" {
+  expect advice_on(only_b_open([(:han_5, :b)]), :han_4)
+    == "No lane can take it for its whole stay. Make room by moving another unit."
 }
