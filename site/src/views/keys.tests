@@ -30,3 +30,10 @@ test "the other keys do what the help says" {
   tab.press("?")
   expect tab.is_visible("Show these keys")
 }
+
+test "putting a card away returns the focus to the ticket that opened it" {
+  tab = open_tab("/")
+  tab.press_in(ticket(:han_5), "enter")
+  if each(true, false) { tab.press("escape") } else { tab.click("Put the card away") }
+  expect tab.is_visible("Directions") and tab.is_focused(ticket(:han_5))
+}
