@@ -98,16 +98,20 @@ fn shut_out_by(plan: Plan, unit: Unit, lane: Lane) -> List<Unit> {
   }
 
   claim result.is_empty() == not takes_last_spot(plan, unit, lane)
-  claim is_in_order_built(result)
+  claim is_in_order_built(result) and (lane.is_cool or result.is_empty())
 
   if unit.is_chilled { return [] }
   moved = plan.with_lane(unit, lane)
-  units_where(other => {
+  found = units_where(other => {
     would_spoil(plan, other)
       and would_spoil(moved, other)
       and has_a_spot(plan, other)
       and not has_a_spot(moved, other)
   })
+
+  prove found.is_empty() or loses_last_spot(found[0], plan, moved)
+  proof if not lane.is_cool { warm_lanes_take_no_spot(plan, moved, unit, lane) }
+  found
 }
 
 // What a move would add to the plan's score.
@@ -193,6 +197,13 @@ pub fn better_spot(plan: Plan, unit: Unit) -> Suggestion? {
 fn best_spot(plan: Plan, unit: Unit, search: Search) -> Suggestion? {
   claim if result is some(found) { found.unit == unit and is_sound(plan, found, search) }
   claim is_unbeaten(plan, unit, result, search)
+  claim if result is some(found) and found.lane.is_cool {
+    every lane: Lane {
+      if can_move(plan, unit, lane) and not lane.is_cool {
+        is_better(found.change, effect(plan, unit, lane))
+      }
+    }
+  }
 
   var best: Suggestion? = none
   for at, lane in lanes_by_scarcity {
@@ -202,11 +213,21 @@ fn best_spot(plan: Plan, unit: Unit, search: Search) -> Suggestion? {
       }
     }
 
+    invariant every i in 0..at {
+      if can_move(plan, unit, lanes_by_scarcity[i]) and not lanes_by_scarcity[i].is_cool {
+        not is_better(effect(plan, unit, lanes_by_scarcity[i]), best?.change else no_change)
+      }
+    }
+
     if outcome(plan, unit, lane) is :allowed(change)
         and change < (best?.change else no_change)
         and (search == :every_lane or shut_out_by(plan, unit, lane).is_empty()) {
       best = Suggestion { unit, lane, change }
     }
+  }
+
+  prove every lane: Lane {
+    any i in 0..lanes_by_scarcity.size { lanes_by_scarcity[i] == lane }
   }
 
   best
@@ -251,6 +272,9 @@ pub proof fn any_spot_is_found(plan: Plan, unit: Unit, lane: Lane) {
   fit.fitting_starts_no_conflict(plan, moved, unit, lane)
   prove Unit.all[Int(unit)] == unit
   fewer_are_unsettled(plan, moved, Unit.all)
+  fewer_are_at_risk(plan, moved, Unit.all)
+  prove can_move(plan, unit, lane)
+  prove if effect(plan, unit, lane) returns change { is_better(change, no_change) }
 }
 
 // Between lanes that cost the same, it's best to leave free those that other units can't do
@@ -268,7 +292,23 @@ pub fn best_move(plan: Plan) -> Suggestion? {
 
   claim every unit: Unit { is_unbeaten(plan, unit, result, :sparing_chilled) }
 
-  Unit.all.filter_map(unit => better_spot(plan, unit)).min_by(found => found.change)
+  spots = Unit.all.filter_map(unit => better_spot(plan, unit))
+  best = spots.min_by(found => found.change)
+  prove every spot in spots { is_sound(plan, spot, :sparing_chilled) }
+  prove every spot in spots { better_spot(plan, spot.unit) == spot }
+  prove if best is some(found) { is_sound(plan, found, :sparing_chilled) }
+  prove if best is some(found) { better_spot(plan, found.unit) == found }
+  prove every spot in spots { not is_better(spot.change, best?.change else no_change) }
+  prove every unit: Unit { Unit.all[Int(unit)] == unit }
+  prove every unit: Unit {
+    not is_better(better_spot(plan, unit)?.change else no_change, best?.change else no_change)
+  }
+
+  prove every unit: Unit {
+    is_unbeaten(plan, unit, better_spot(plan, unit), :sparing_chilled)
+  }
+
+  best
 }
 
 // While any chilled unit that's at risk fits a lane, the suggested move leaves fewer at risk.
@@ -276,6 +316,18 @@ pub proof fn chilled_is_saved_first(plan: Plan, unit: Unit, lane: Lane) {
   require is_at_risk(plan, unit) and fit.fits(plan, unit, lane)
   claim if effect(plan, unit, lane) returns _ and best_move(plan) returns best {
     best is some(found)
-      and count_at_risk(plan.with_lane(found.unit, found.lane)) < count_at_risk(plan)
+      and if effect(plan, found.unit, found.lane) returns _ {
+        count_at_risk(plan.with_lane(found.unit, found.lane)) < count_at_risk(plan)
+      }
+  }
+
+  moved = plan.with_lane(unit, lane)
+  fit.fitting_starts_no_conflict(plan, moved, unit, lane)
+  prove Unit.all[Int(unit)] == unit
+  fewer_are_at_risk(plan, moved, Unit.all)
+  prove is_candidate(plan, unit, lane, :sparing_chilled)
+  prove if effect(plan, unit, lane) returns change { change.chilled_at_risk < 0 }
+  prove if effect(plan, unit, lane) returns _ and best_move(plan) returns best {
+    best is some(found) and found.change.chilled_at_risk < 0
   }
 }

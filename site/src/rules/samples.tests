@@ -50,8 +50,8 @@ pub fn any_crowded_plan(seed: u32) -> Plan {
   plan
 }
 
-// The same as `any_plan`, but one that the page would take. Its delays are in quarters of an hour, chilled
-// freight is moved to the cool room, and pallets out of the narrow lanes.
+// The same as `any_plan`, but one that the page would take. Its delays are in quarters of an hour,
+// chilled freight is moved to the cool room, and pallets out of the narrow lanes.
 pub fn any_suited_plan(seed: Int) -> Plan {
   var plan = any_plan(u32(seed))
   for flight, minutes in copy plan.night.delays { plan.night.delays[flight] = minutes / 15 * 15 }
