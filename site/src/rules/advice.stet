@@ -273,7 +273,6 @@ pub proof fn any_spot_is_found(plan: Plan, unit: Unit, lane: Lane) {
   prove Unit.all[Int(unit)] == unit
   fewer_are_unsettled(plan, moved, Unit.all)
   fewer_are_at_risk(plan, moved, Unit.all)
-  prove can_move(plan, unit, lane)
   prove if effect(plan, unit, lane) returns change { is_better(change, no_change) }
 }
 
