@@ -106,8 +106,8 @@ state/clock.stet: the first move can't be taken back
 + if @moves_made > 1 {
 
 state/hand.stet: a second click doesn't put a card away
-- if @chosen == unit { none } else { unit }
-+ unit
+- if @chosen == unit { return let_go() }
++ if @chosen == unit { return }
 
 state/hand.stet: advice stays on for the next unit
 -   @wants_advice = false

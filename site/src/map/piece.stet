@@ -25,8 +25,8 @@ pub view UnitPiece(piece: Piece, spot: Spot) {
     tabindex="-1"
     aria-label="{unit.label()}: {words.place_name(piece.place)}"
     on.pointerdown={hand.press(unit, event, is_on_floor: piece.place is :unbuilt | :floor)}
-    on.keydown.enter={hand.toggle(unit)}
-    on.click={hand.toggle(unit)}
+    on.keydown.enter={hand.toggle(unit, event.handle)}
+    on.click={hand.toggle(unit, event.handle)}
   >
     <rect
       class="body"

@@ -81,8 +81,10 @@ view Bed(plan: Plan, bed: Stratum, axis: Axis, scale: F64) {
     class.buried={is_buried}
     class.conflict={fit.conflict(plan, unit) is not none}
     class.held={hand.held == unit}
-    role="presentation"
-    on.click={hand.toggle(unit)}
+    role="button"
+    tabindex="-1"
+    on.keydown.enter={hand.toggle(unit, event.handle)}
+    on.click={hand.toggle(unit, event.handle)}
   >
     <polygon
       points={bed.corners()

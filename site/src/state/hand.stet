@@ -5,6 +5,7 @@ import ../rules/advice { Suggestion }
 import ../rules/shed { Lane }
 import ../rules/timetable { Unit }
 import ../rules/words
+import ./bookmark
 import ./clock
 import ./notice
 import ./plates
@@ -31,15 +32,18 @@ pub live drag = dragging.drag<Unit>(
   on.cancel: end_drag(),
 )
 
-pub fn toggle(unit: Unit) {
-  @chosen = if @chosen == unit { none } else { unit }
+pub fn toggle(unit: Unit, cause: EventHandle) {
+  if @chosen == unit { return let_go() }
+  bookmark.place_at(cause)
+  @chosen = unit
   @wants_advice = false
 
   // The card is dozens of presses of Tab away from the margin.
-  if @chosen is not none { Window.focus("unit-card") }
+  Window.focus("unit-card")
 }
 
 pub fn let_go() {
+  if @chosen is some(unit) { bookmark.go_back(unit) }
   @chosen = none
   @drag.stop()
   end_drag()
@@ -116,8 +120,9 @@ pub fn ask_about(unit: Unit) {
   @wants_advice = true
 }
 
-pub fn suggest_a_move() {
+pub fn suggest_a_move(cause: EventHandle) {
   if advice.best_move(work.plan) is some(found) {
+    bookmark.place_at(cause)
     ask_about(found.unit)
   } else {
     notice.show("No single move would improve this plan.")

@@ -28,7 +28,7 @@ pub fn press(event: KeyEvent) {
     :play => clock.play_or_pause()
     :next => clock.step_forward()
     :previous => clock.step_back()
-    :suggest => hand.suggest_a_move()
+    :suggest => hand.suggest_a_move(event.handle)
     :undo => work.undo_change()
     :redo => work.redo_change()
     :help => show_help()

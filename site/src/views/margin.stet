@@ -58,7 +58,7 @@ view UnitTicket(unit: Unit) {
     aria-describedby="lane-of-{unit.name}"
     aria-pressed={hand.chosen == unit}
     on.pointerdown={hand.press(unit, event)}
-    on.click={hand.toggle(unit)}
+    on.click={hand.toggle(unit, event.handle)}
   >
     <span class="turn">"{unit.turn}" <small>"{unit.kind.feet}′"</small></span>
     <span id="lane-of-{unit.name}" class="where">

@@ -30,7 +30,7 @@ view Directions() {
   <p>
     <b>"Drag a unit to a lane,"</b>" from the margin or the map, or click it to see its choices."
   </p>
-  <button class="primary small" on.click={hand.suggest_a_move()}>"Suggest a move"</button>
+  <button id="suggest" class="primary small" on.click={hand.suggest_a_move(event.handle)}>"Suggest a move"</button>
 }
 
 view Particulars(unit: Unit) {

@@ -7,7 +7,7 @@ pub view UnitName(unit: Unit) {
   <button
     class="plain unit-name tint-{unit.flight.name}"
     on.pointerdown={hand.press(unit, event)}
-    on.click={hand.toggle(unit)}
+    on.click={hand.toggle(unit, event.handle)}
   >
     {unit.label()}
   </button>

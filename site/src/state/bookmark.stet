@@ -1,0 +1,32 @@
+// Where she was when she opened a unit's card, so that the focus can go back there.
+import browser
+import ../rules/timetable { Unit }
+
+var opener: Element? = none
+
+pub fn place_at(handle: EventHandle) {
+  source = browser.event_of(handle)?.target?.as<Element>()
+
+  // A key that's pressed in one unit's card can open another's, and she hasn't moved.
+  if source?.closest("#unit-card.open") is not none { return }
+  @opener = source?.closest("button, input, select, [tabindex]")
+}
+
+pub action go_back(unit: Unit) {
+  restart if running
+
+  await next_draw()
+
+  // The opener may have been drawn afresh, as "Suggest a move" always is.
+  if @opener is some(place) and take_focus(document.get_element_by_id(place.id) else place) { return }
+  _ = take_focus(document.get_element_by_id("ticket-{unit.name}") else panic("every unit has a ticket"))
+}
+
+// Returns false if the element is gone or disabled.
+fn take_focus(element: Element) -> Bool {
+  element.focus(prevent_scroll: true)
+
+  // The page only scrolls for someone who is using the keys.
+  if element.matches(":focus-visible") { element.scroll_into_view(block: :nearest, inline: :nearest) }
+  element.matches(":focus")
+}
