@@ -18,7 +18,7 @@ It's written in Stet, and has no server. Stet's pages are experimental, and this
 - **Park a unit** by dragging it to a lane, from the margin, the map or the ledger. Each lane says beforehand what that would cost, or why it would refuse. Or click the unit and use its card, which also works by keyboard and on a phone. To take a unit out, drag it to the build-up floor. One that's put back where it was picked up keeps its lane.
 - **Put a card away** by its button, by Escape or by taking its advice. The focus returns to whatever opened it, or to the unit's ticket if that's gone.
 - **Slide or play the clock** to see units arrive, wait and leave. Click a time in the ledger to watch that dig. **Whole night** draws every stay at once.
-- **Delay a flight** in the margin, or **close a lane** for some hours. The ledger lists whatever no longer fits.
+- **Delay a flight** in the margin, or **close a lane** for some hours. The ledger lists whatever no longer fits, and each of those units' cards gives the same reason.
 - **Ask for a better spot** on a unit's card, or press **Suggest a move**.
 - **Compare** Plan I and Plan II. They start out the same, and share their delays and closures. "Chilled at risk" counts a plan's chilled units that have no lane or are in conflict.
 - **Print** from **Drivers' moves**.

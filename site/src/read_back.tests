@@ -71,6 +71,18 @@ test "the ledger has every dig, every conflict, every closure and every unit wit
   })
 }
 
+test "the cards that tell of a conflict are those of the ledger's units, with the ledger's reasons" {
+  set_time_limit(120s)
+  tab = open_on(any_suited_plan(each(0..plans_to_try)))
+  var told = List<Text>()
+  for unit in Unit.all {
+    choose(tab, unit)
+    told.append(tab.texts(css("#conflict")))
+  }
+
+  expect told.map(it => it.replace(" is in conflict. It", "")) == tab.texts(css("#conflicts p"))
+}
+
 fn ticket_lane(plan: Plan, unit: Unit) -> Text {
   lane = plan.lanes.get(unit) else return "no lane"
   if fit.in_conflict(plan).has(unit) { return "in {lane.letter} !" }

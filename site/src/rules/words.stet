@@ -73,6 +73,11 @@ pub fn particulars(plan: Plan, unit: Unit) -> Text {
   text
 }
 
+pub fn conflict(plan: Plan, unit: Unit) -> Text? {
+  (lane, reason) = (try plan.lanes.get(unit), try fit.conflict(plan, unit))
+  "{unit.label()} is in conflict. It {misfit(plan, unit, lane, reason)}"
+}
+
 pub fn suggestion(plan: Plan, unit: Unit, best: Suggestion?) -> Text {
   is_settled = plan.lanes.has(unit) and fit.conflict(plan, unit) is none
   found = best else {

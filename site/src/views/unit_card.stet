@@ -30,7 +30,9 @@ view Directions() {
   <p>
     <b>"Drag a unit to a lane,"</b>" from the margin or the map, or click it to see its choices."
   </p>
-  <button id="suggest" class="primary small" on.click={hand.suggest_a_move(event.handle)}>"Suggest a move"</button>
+  <button id="suggest" class="primary small" on.click={hand.suggest_a_move(event.handle)}>
+    "Suggest a move"
+  </button>
 }
 
 view Particulars(unit: Unit) {
@@ -41,6 +43,9 @@ view Particulars(unit: Unit) {
     </button>
   </header>
   <p id="particulars">{words.particulars(work.plan, unit)}</p>
+  if words.conflict(work.plan, unit) is some(warning) {
+    <p id="conflict" class="trouble">{warning}</p>
+  }
   <div class="lanes">
     for lane in Lane.all { <LaneChoice unit={unit} lane={lane}/> }
   </div>

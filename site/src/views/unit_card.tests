@@ -13,6 +13,16 @@ test "a unit's card gives its stay, what buries it and what it blocks" {
   expect lane_of(tab, :del_3) == "no lane" and text_of(tab, "#total") == "8 extra moves"
 }
 
+test "a unit's card says that it's in conflict, and why, for as long as it is" {
+  tab = open_tab("/")
+  close_lanes(tab, [:d, :f])
+  choose(tab, :han_5)
+  expect text_of(tab, "#conflict")
+    == "HAN 5 is in conflict. It waits from 21:45 to 02:35, and lane F is closed from 21:15 to 06:00."
+  tab.click("Reopen lane F")
+  expect text_of(tab, "#unit-card h3 b") == "HAN 5" and text_of(tab, "#conflict") == ""
+}
+
 test "a better spot is only proposed, until she accepts it" {
   tab = open_tab("/")
   tab.click(ticket(:del_3))
