@@ -123,6 +123,6 @@ The rules are in site/src/rules, which has no vars or views, and keeps most of i
 It uses the starter's look, icons, extra/data_table, extra/undo, extra/sortable's `dragging`, and the dialog, menus, shortcuts, tabs, toasts and tooltips widgets. It leaves these:
 
 - **extra/sortable's lists and boards** let a person choose an order, but here the timetable sets a lane's order.
-- **extra/zoomable** pans by dragging, which is how units are moved. The whole map fits a desk's screen, and scrolls sideways on a phone.
+- **extra/zoomable** pans by dragging, which is how units are moved. The whole map fits a desk's screen. On a phone it scrolls sideways, and says so, as does the Whole night chart.
 - **extra/panes** would let the columns be resized, but the side columns have a natural width, and they have to stack on a phone and go on paper.
 - **extra/diff_view** compares prose or code. Two plans are compared unit by unit, in a table.

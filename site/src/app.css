@@ -11,6 +11,7 @@ header {
 hgroup { display: block; }
 hgroup p { margin: 0; font-size: 0.95rem; }
 .plate { padding: 0; }
+#scroll-hint { display: none; font-size: 0.9rem; text-align: center; }
 figure { display: flex; flex-direction: column; justify-content: center; height: 100%; margin: 0; }
 figcaption { margin-top: 0.2rem; font-size: 0.9rem; text-align: center; }
 
@@ -28,11 +29,16 @@ figcaption { margin-top: 0.2rem; font-size: 0.9rem; text-align: center; }
   .east { grid-area: east; display: flex; flex-direction: column; gap: 0.9rem; }
 }
 
-/* On a phone the map keeps a size that can be read, and scrolls sideways. */
+/* On a phone the map keeps a size that can be read, and says so if it then has to scroll sideways. */
 @media screen and (max-width: 600px) {
   hgroup p { display: none; }
   .plate { overflow-x: auto; }
   .plate :global(#floor-plan), figure { min-width: 38rem; }
+  main { container-type: inline-size; }
+
+  @container (width < 38rem) {
+    #scroll-hint { display: block; }
+  }
 }
 
 /* A desk's screen holds the whole page, and each column scrolls by itself. */

@@ -59,6 +59,11 @@ view Plates() {
   >
     view label(plate) { {plate.title} }
   </tabs.Tabs>
+  if plates.open is :floor_plan | :sections {
+    <p id="scroll-hint" class="aside">
+      "The {if plates.open == :floor_plan { "floor plan" } else { "chart" }} scrolls sideways."
+    </p>
+  }
   <tabs.Panel id="plates" class="plate">
     match plates.open {
       :floor_plan => <FloorPlan/>

@@ -1,5 +1,5 @@
 import test_tabs { css, open_blank_tab, open_tab, wait }
-import ./steps { lane_of, ticket }
+import ./steps { lane_of, text_of, ticket }
 
 with test_tabs
 
@@ -14,6 +14,24 @@ test "every plate fits a phone" {
   tab.click(ticket(:osl_3))
   card = tab.bounding_box(css("#unit-card"))
   expect card.x >= 0.0 and card.y >= 0.0 and card.y + card.height <= 800.0
+}
+
+test "the floor plan says that it scrolls on a phone, and not on a desk's screen" {
+  tab = open_tab("/")
+  tab.resize(390, 800)
+  expect text_of(tab, "#scroll-hint") == "The floor plan scrolls sideways."
+  tab.resize(1440, 900)
+  expect text_of(tab, "#scroll-hint") == ""
+}
+
+test "at any width, a drawing says that it scrolls just when some of it is hidden" {
+  set_time_limit(120s)
+  tab = open_tab("/")
+  tab.click(each("Floor plan", "Whole night"))
+  for width in [320, 390, 600, 601, 640, 800, 1099, 1100, 1440] {
+    tab.resize(width, 800)
+    expect tab.is_visible(css("#scroll-hint")) == tab.overflows_horizontally(css(".plate"))
+  }
 }
 
 test "a finger can drag a piece, and one that's interrupted moves nothing" {
