@@ -71,9 +71,11 @@ The rules are in site/src/rules, which has no vars or views, and keeps most of i
 **Advice** (advice.stet)
 
 - What a lane says beforehand, whether a cost or a refusal, is what parking there would do.
-- A better spot is one that the unit fits. It improves the plan by just what it says, and no other lane would improve it more. There's no advice only if no lane would improve it.
-- A suggested move is the best single move of any unit.
-- A unit that has no lane or is in conflict gets advice if it fits anywhere. The cool room is only advised if it beats every lane outside it.
+- A better spot is one that the unit fits, and never gives other freight a chilled unit's last spot. It improves the plan by just what it says, and no other such lane would improve it more. There's no advice only if no such lane would improve it.
+- A suggested move is the best such move of any unit. If an unsettled chilled unit fits any lane, it leaves fewer chilled units unsettled.
+- A spot is withheld just when that rule alone leaves a unit without advice. No lane would improve the plan more than that one, and the units named are just those that would lose their last spot, in the order built.
+- An unsettled unit that fits anywhere gets advice, or has a spot withheld. The cool room is only advised if it beats every lane outside it.
+- The count of chilled units at risk is right, and the plan with fewer always ranks as the better one.
 
 ### Where the proofs stop
 
@@ -85,11 +87,13 @@ The rules are in site/src/rules, which has no vars or views, and keeps most of i
 
 ### Only tested
 
-- What the page says and prints. Its sentences are compared with ones written by hand. The ledger, margin, sheet and comparison are read back on six generated plans, and the floor plan on two.
+- What the page says and prints. Its sentences are compared with ones written by hand. The ledger, margin, sheet, comparison and the cards' conflicts are read back on six generated plans, and the floor plan on two.
 - That each control makes the right change, and that saving, Undo and Redo keep in step. Generated steps are taken both on the page and in a model, in one tab and in two. Any toast has to be true after each step.
 - That Undo leaves another tab's work alone.
 - That the sheet says "Chilled" on every line that moves chilled freight.
 - That work is saved in the part of the browser's storage that outlasts a crash. Killing the browser was only tried by hand.
+- That Compare's verdict follows the ranking, and which of two equal lanes is advised. A unit's advice is also compared with a slow model's, on generated plans.
+- Where the focus goes when a card is put away, and that the map says when it scrolls.
 - Where things are drawn, and dragging, the keys and playing the clock.
 
 ### Checked as it runs
