@@ -85,9 +85,25 @@ rules/words.stet: a tie has a winner
 - if first == second { return
 + if first == second and first.unsettled == 0 { return
 
+rules/words.stet: the verdict counts other freight as chilled
+- saved = worse.chilled_at_risk - better.chilled_at_risk
++ saved = worse.unsettled - better.unsettled
+
+rules/words.stet: a withheld lane names only the first chilled unit
+- labels(kept.needed_by)
++ labels(kept.needed_by[..1])
+
+rules/words.stet: a lane that chilled freight would need is called closed
+- not advice.has_a_spot(Plan { night: plan.night }, unit)
++ advice.better_spot(Plan { night: plan.night }, unit) is none
+
 rules/night.stet: a flight takes off early
 - const minutes_to_take_off = 45
 + const minutes_to_take_off = 40
+
+state/bookmark.stet: a key that's pressed in a card loses her place
+- "#unit-card.open"
++ "#unit-card.shut"
 
 state/clock.stet: Pause doesn't pause
 - if @is_playing { return pause() }
@@ -216,6 +232,10 @@ views/comparison.stet: the wrong plan is called open
 views/comparison.stet: both plans show the open one's conflicts
 - fit.in_conflict(@plan)
 + fit.in_conflict(work.plan)
+
+views/comparison.stet: both plans show the open one's chilled freight
+- advice.score(@plan)
++ advice.score(work.plan)
 
 views/comparison.stet: the differences stop at ten
 - page_size: Unit.all.size
