@@ -18,8 +18,13 @@ pub action go_back(unit: Unit) {
   await next_draw()
 
   // The opener may have been drawn afresh, as "Suggest a move" always is.
-  if @opener is some(place) and take_focus(document.get_element_by_id(place.id) else place) { return }
-  _ = take_focus(document.get_element_by_id("ticket-{unit.name}") else panic("every unit has a ticket"))
+  if @opener is some(place) and take_focus(document.get_element_by_id(place.id) else place) {
+    return
+  }
+
+  _ = take_focus(
+    document.get_element_by_id("ticket-{unit.name}") else panic("every unit has a ticket")
+  )
 }
 
 // Returns false if the element is gone or disabled.
@@ -27,6 +32,9 @@ fn take_focus(element: Element) -> Bool {
   element.focus(prevent_scroll: true)
 
   // The page only scrolls for someone who is using the keys.
-  if element.matches(":focus-visible") { element.scroll_into_view(block: :nearest, inline: :nearest) }
+  if element.matches(":focus-visible") {
+    element.scroll_into_view(block: :nearest, inline: :nearest)
+  }
+
   element.matches(":focus")
 }
