@@ -9,7 +9,7 @@ The page opens on a half-finished plan that costs 14 extra moves. It can be done
     stet prove          # proves the claims
     stet release        # writes the site to site/dist
 
-`slow/plant_mistakes.py` checks the tests themselves. It plants each mistake of slow/mistakes.txt in a copy of the page, and fails if the tests miss one. That takes up to half an hour.
+`slow/plant_mistakes.py` checks the tests themselves. It plants each mistake of slow/mistakes.txt in a copy of the page, and fails if the tests miss one. That takes about 40 minutes.
 
 It's written in Stet, and has no server. Stet's pages are experimental, and this one has only been tried in Chromium.
 
