@@ -100,6 +100,26 @@ The rules are in site/src/rules, which has no vars or views, and keeps most of i
 
 - Saved work is checked as it's read. If it gives chilled freight a warm lane or a pallet a narrow one, the page says that it couldn't be read, and shows the opening plan.
 
+## The load list
+
+    OSL 21:30 Oslo
+    PAG1011 19:50 chilled Cut roses
+    PMC1012 18:10 Ship's spares
+
+- A flight's line has its three-letter code, when loading starts, and its city (1 to 14 characters). Its units follow, in loading order. Flights are shown in the order listed.
+- A unit's line has its number, when it's built, "chilled" if it is, and its goods (0 to 30 characters). A number is a kind (AKE, PAG, PMC or PRA), then four to seven digits or letters.
+- Spaces or tabs separate words, and blank lines are skipped. Codes, numbers and "chilled" are read in either case. Codes and numbers are shown in capitals.
+- There are one to six flights, each with one to eight units. No code or number appears twice.
+- Times are HH:MM, after 18:00. Loading starts by 02:15. A unit is built before its flight is due to start loading, whatever its delay, and no two are built in the same minute.
+- A list with any fault is refused whole, and changes nothing. Each faulty line is given by its number, counting blank lines, with its reason. Of two lines that clash, the later is at fault.
+- A unit is called by its flight and turn, as "OSL 2". Its card and the drivers' sheet also give its number.
+
+Both plans share the list. Taking one is one step for Undo, and puts any open card away.
+
+- **Start a new night** empties both plans, and drops every delay and closure.
+- **Revise tonight's list** keeps her work. A number that's still listed keeps its lane in both plans, and is in conflict if it no longer fits. But one that becomes chilled loses any lane outside the cool room. A new number has no lane, and one that's no longer listed is gone. A delay stays with its flight's code while that's listed, and closures stay. Revising with the list as it's shown changes nothing.
+- **Open the sample night** brings back the sample's list and its opening plans. Work that was saved before there were lists opens with the sample's. Only the sample is promised a plan with no extra moves.
+
 ## Where the brief was silent
 
 - She chooses a lane, and not a depth. A unit rolls in as far as it can when it's built.
