@@ -20,6 +20,7 @@ pub view Ledger() {
         {work.extra_moves.with_noun("extra move", "extra moves")}
       </p>
     </header>
+    if words.warming(work.plan) is some(warning) { <p id="warming" class="trouble">{warning}</p> }
     <Closures/>
     if not work.in_conflict.is_empty() { <Conflicts/> }
     if not @unparked.is_empty() {
@@ -28,7 +29,6 @@ pub view Ledger() {
         for unit in @unparked { " " <UnitName unit={unit}/> }
       </p>
     }
-    if words.warming(work.plan) is some(warning) { <p id="warming" class="trouble">{warning}</p> }
     if not work.ledger.is_empty() {
       <Digs/>
     } else if @unparked.is_empty() and work.in_conflict.is_empty() {

@@ -1,6 +1,6 @@
-import test_tabs { open_tab }
+import test_tabs { css, open_tab }
 import ../rules/shed { Lane }
-import ../steps { lane_of, park, rows, text_of }
+import ../steps { close_lanes, lane_of, park, rows, text_of }
 
 with test_tabs
 
@@ -39,6 +39,15 @@ test "chilled freight with no lane is called out until it has one" {
   expect text_of(tab, "#warming") == "Chilled, and left in the warm: ZNZ 1."
   park(tab, :znz_1, :b)
   expect text_of(tab, "#warming") == ""
+}
+
+test "the warning of chilled freight stays in sight, above any number of conflicts" {
+  tab = open_tab("/")
+  tab.resize(1280, 720)
+  close_lanes(tab, Lane.all)
+  (warning, column) = (tab.bounding_box(css("#warming")), tab.bounding_box(css(".accounts")))
+  expect warning.y + warning.height < tab.bounding_box(css("#conflicts")).y
+  expect column.y < warning.y and warning.y + warning.height < column.y + column.height
 }
 
 test "the opening plan can be worked down to a clear passage" {
