@@ -14,6 +14,14 @@ pub fn time_text(minute: Int) -> Text {
   "{((first_hour + minute / 60) % 24).zero_pad(2)}:{(minute % 60).zero_pad(2)}"
 }
 
+// Reads HH:MM. A time of day that's outside the shift comes after its end.
+pub fn read_time(text: Str) -> Int? {
+  (hours, some(minutes)) = text.cut(':') else return none
+  if hours.size != 2 or minutes.size != 2 { return none }
+  (hour, minute) = (try hours.parse_digits(10), try minutes.parse_digits(10))
+  if hour < 24 and minute < 60 { at(hour, minute) } else { none }
+}
+
 pub fn duration_text(minutes: Int) -> Text {
   match (minutes / 60, minutes % 60) {
     (0, rest) => "{rest} min"
