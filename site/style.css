@@ -38,13 +38,13 @@ body {
   line-height: 1.3;
 }
 
-/* Each flight has a wash, as each country does on a map that's tinted by hand. */
-.tint-osl { --tint: #c3cdc4; }
-.tint-cai { --tint: #e9c878; }
-.tint-del { --tint: #e5b3a0; }
-.tint-lim { --tint: #c5c78c; }
-.tint-znz { --tint: #d0b9bd; }
-.tint-han { --tint: #d6a873; }
+/* Each flight has a wash by its place in the list, as each country does on a map that's tinted by hand. */
+.tint-1 { --tint: #c3cdc4; }
+.tint-2 { --tint: #e9c878; }
+.tint-3 { --tint: #e5b3a0; }
+.tint-4 { --tint: #c5c78c; }
+.tint-5 { --tint: #d0b9bd; }
+.tint-6 { --tint: #d6a873; }
 
 h1, h2, h3 {
   margin: 0;

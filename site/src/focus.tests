@@ -1,6 +1,6 @@
 // Wherever a card is opened from, and however it's put away, she's left where she was.
 import test_tabs { BrowserTab, css, open_tab }
-import ./rules/timetable { Unit }
+import ./rules/sample { SampleUnit }
 import ./steps { choose, close_lanes, ticket }
 
 with test_tabs
@@ -21,17 +21,17 @@ fn put_away(tab: BrowserTab, way: Way) {
 }
 
 // Each kind of thing that opens a card, and whether it's still there once the advice is taken.
-table Opener | plate: Str    | selector: Str                         | unit: Unit | outlasts_advice: Bool {
-  ticket     | "Floor plan"  | "#ticket-del_3"                       | :del_3     | true
-  piece      | "Floor plan"  | "#piece-del_3"                        | :del_3     | true
-  suggestion | "Floor plan"  | "#unit-card .primary"                 | :znz_1     | true
-  unparked   | "Floor plan"  | "#unparked .tint-cai"                 | :cai_1     | false
-  conflict   | "Floor plan"  | "#conflicts .tint-han"                | :han_5     | false
-  buried     | "Floor plan"  | "#digs td:nth-child(2) .tint-del"     | :del_3     | false
-  blocker    | "Floor plan"  | "#digs tr:nth-child(3) .tint-del"     | :del_3     | false
-  bed        | "Whole night" | ".section-g .tint-del"                | :del_3     | false
-  compared   | "Compare"     | "#summary-first .section-g .tint-del" | :del_3     | false
-  difference | "Compare"     | "#differences .tint-osl"              | :osl_3     | true
+table Opener | plate: Str    | selector: Str                       | unit: SampleUnit | outlasts_advice: Bool {
+  ticket     | "Floor plan"  | "#ticket-AKE1033"                   | :del_3           | true
+  piece      | "Floor plan"  | "#piece-AKE1033"                    | :del_3           | true
+  suggestion | "Floor plan"  | "#unit-card .primary"               | :znz_1           | true
+  unparked   | "Floor plan"  | "#unparked .tint-2"                 | :cai_1           | false
+  conflict   | "Floor plan"  | "#conflicts .tint-6"                | :han_5           | false
+  buried     | "Floor plan"  | "#digs td:nth-child(2) .tint-3"     | :del_3           | false
+  blocker    | "Floor plan"  | "#digs tr:nth-child(3) .tint-3"     | :del_3           | false
+  bed        | "Whole night" | ".section-g .tint-3"                | :del_3           | false
+  compared   | "Compare"     | "#summary-first .section-g .tint-3" | :del_3           | false
+  difference | "Compare"     | "#differences .tint-1"              | :osl_3           | true
 }
 
 test "the focus returns to whatever opened the card, or to the unit's ticket if that's gone" {
@@ -47,7 +47,7 @@ test "the focus returns to whatever opened the card, or to the unit's ticket if 
 
   tab.click(opener.plate)
   tab.click(css(opener.selector))
-  expect tab.texts(css("#unit-card h3 b")) == [opener.unit.label()]
+  expect tab.texts(css("#unit-card h3 b")) == [opener.unit.listed().label()]
   put_away(tab, way)
   is_gone = way == :advice and not opener.outlasts_advice
   expect tab.is_focused(if is_gone { ticket(opener.unit) } else { css(opener.selector) })

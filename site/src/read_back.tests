@@ -6,23 +6,25 @@ import ./rules/advice
 import ./rules/desk { Draft }
 import ./rules/digs
 import ./rules/fit
+import ./rules/load_list { Flight, Unit }
 import ./rules/moves { Move }
 import ./rules/plan { Place, Plan }
-import ./rules/samples { any_suited_plan }
+import ./rules/samples { all_listed, any_suited_plan }
 import ./rules/shed { Lane }
 import ./rules/shift { time_text }
-import ./rules/timetable { Flight, Unit }
-import ./steps { choose, rows, text_of }
+import ./steps { open_card, rows, text_of }
 
 with test_tabs
 
 const plans_to_try = 6
 
 // `open` is Plan II, so that a view which always showed Plan I would be caught.
-fn open_on(open: Plan, other: Plan = Plan {}) -> BrowserTab {
+fn open_on(open: Plan, other: Plan? = none) -> BrowserTab {
   tab = open_tab("/")
-  fields =
-    `"draft":"second","plan":` + json.encode(open) + `,"other_lanes":` + json.encode(other.lanes)
+  fields = `"stet_version":2,"draft":"second","plan":`
+    + json.encode(open)
+    + `,"other_lanes":`
+    + json.encode(other?.lanes else Map())
   tab.store(:unsent, "desk", "\{{fields}}")
   tab.reload()
   tab
@@ -47,7 +49,7 @@ test "the plans that are tried have long lists, and several of each kind of trou
   expect plans.any(plan => digs.ledger(plan).size > 10 and moves.in_order(plan).size > 100)
   expect plans.any(plan => plan.night.closures.size > 1)
   expect plans.any(plan => plan.unparked().count(unit => unit.is_chilled) > 1)
-  conflicts = plans.flat_map(plan => Unit.all.filter_map(unit => fit.conflict(plan, unit)))
+  conflicts = plans.flat_map(plan => plan.units().filter_map(unit => fit.conflict(plan, unit)))
   expect conflicts.count(it => it is :closed(_)) > 1
     and conflicts.count(it => it is :no_room(_)) > 1
 }
@@ -73,10 +75,11 @@ test "the ledger has every dig, every conflict, every closure and every unit wit
 
 test "the cards that tell of a conflict are those of the ledger's units, with the ledger's reasons" {
   set_time_limit(120s)
-  tab = open_on(any_suited_plan(each(0..plans_to_try)))
+  plan = any_suited_plan(each(0..plans_to_try))
+  tab = open_on(plan)
   var told = List<Text>()
-  for unit in Unit.all {
-    choose(tab, unit)
+  for unit in plan.units() {
+    open_card(tab, unit.number)
     told.append(tab.texts(css("#conflict")))
   }
 
@@ -84,7 +87,7 @@ test "the cards that tell of a conflict are those of the ledger's units, with th
 }
 
 fn ticket_lane(plan: Plan, unit: Unit) -> Text {
-  lane = plan.lanes.get(unit) else return "no lane"
+  lane = plan.lanes.get(unit.number) else return "no lane"
   if fit.in_conflict(plan).has(unit) { return "in {lane.letter} !" }
   if is_buried(plan, unit) { "in {lane.letter} †" } else { "in {lane.letter}" }
 }
@@ -92,13 +95,14 @@ fn ticket_lane(plan: Plan, unit: Unit) -> Text {
 test "the margin has each flight's time, and its units in loading order" {
   plan = any_suited_plan(each(0..plans_to_try))
   tab = open_on(plan)
-  units = Flight.all.flat_map(flight => flight.loading_order())
-  expect tab.texts(css(".when"))
-    == Flight.all.map(flight => "{flight.code} {time_text(plan.night.loads_at(flight))}")
+  units = plan.night.list.flights.flat_map(flight => plan.night.list.loading_order(flight))
+  expect tab.texts(css(".when")) == plan.night.list.flights.map(
+    flight => "{flight.code} {time_text(plan.night.loads_at(flight))}"
+  )
   expect tab.texts(css(".ticket .turn")) == units.map(unit => "{unit.turn}{unit.kind.feet}′")
   expect tab.texts(css(".where")) == units.map(unit => ticket_lane(plan, unit))
   for unit in units {
-    expect tab.count(css("#ticket-{unit.name} .cold")) == Int(unit.is_chilled)
+    expect tab.count(css("#ticket-{unit.number} .cold")) == Int(unit.is_chilled)
   }
 }
 
@@ -145,11 +149,12 @@ test "the sheet has every move, and those that need care stand out" {
 }
 
 test "every line that moves chilled freight says so, and no other does" {
-  tab = open_on(any_suited_plan(each(0..plans_to_try)))
+  plan = any_suited_plan(each(0..plans_to_try))
+  tab = open_on(plan)
   tab.click("Drivers' moves")
   for line in rows(tab, "moves") {
     expect line.lower_ascii().contains("chilled")
-      == Unit.all.any(unit => unit.is_chilled and line.contains("| {unit.label()} ·"))
+      == plan.units().any(unit => unit.is_chilled and line.contains("| {unit.label()} ·"))
   }
 }
 
@@ -158,7 +163,7 @@ test "the head of the sheet names whatever chilled freight would wait in the war
   tab = open_on(plan)
   tab.click("Drivers' moves")
   warning = tab.texts(css(".caution", showing: "Chilled")).join(" ")
-  for unit in Unit.all {
+  for unit in plan.units() {
     is_kept_cool = plan.place_of(unit, unit.built_at) is :lane(:a | :b)
     expect warning.contains(unit.label()) == (unit.is_chilled and not is_kept_cool)
   }
@@ -181,12 +186,15 @@ test "stepping through a whole night, the floor plan shows what each move has do
     places[move.unit] = move.to
     expect text_of(tab, "#latest")
       .starts_with("Move {i + 1} of {all.size}, at {time_text(move.minute)}:")
-    expect steps.place_of(tab, move.unit) == name_of(move.to)
+    expect steps.place_on_map(tab, move.unit) == name_of(move.to)
     expect text_of(tab, ".piece.unbuilt .name")
-      == names(Unit.all.filter(unit => unit.built_at > move.minute), " / ")
+      == names(plan.units().filter(unit => unit.built_at > move.minute), " / ")
 
     loads = Lane.all.map(lane => {
-      (lane, Unit.all.filter(unit => places.get(unit) == :lane(lane)).sum(unit => unit.kind.feet))
+      (
+        lane,
+        plan.units().filter(unit => places.get(unit) == :lane(lane)).sum(unit => unit.kind.feet),
+      )
     })
 
     expect tab.texts(css(".used")) == loads.map(((lane, feet)) => "{feet}/{lane.feet}′")
@@ -198,13 +206,17 @@ test "wherever the clock is slid, the floor plan has each unit and each flight a
   set_time_limit(120s)
   plan = any_suited_plan(1)
   tab = open_on(plan)
-  for minute in Flight.all.flat_map(it => [plan.night.loads_at(it), plan.night.takes_off_at(it)]) {
+  for minute in plan.night.list.flights.flat_map(it => [
+    plan.night.loads_at(it),
+    plan.night.takes_off_at(it),
+  ]) {
     tab.type("Clock", "{minute}")
-    for unit in Unit.all {
-      expect steps.place_of(tab, unit) == name_of(plan.place_of(unit, minute))
+    for unit in plan.units() {
+      expect steps.place_on_map(tab, unit) == name_of(plan.place_of(unit, minute))
     }
 
-    expect tab.texts(css(".stage")) == Flight.all.map(flight => stage_of(plan, flight, minute))
+    expect tab.texts(css(".stage"))
+      == plan.night.list.flights.map(flight => stage_of(plan, flight, minute))
   }
 }
 
@@ -212,8 +224,8 @@ test "a lane has the color of what it would do, on a unit's card and on the map"
   set_time_limit(120s)
   plan = any_suited_plan(each(0..plans_to_try))
   tab = open_on(plan)
-  for unit in [Unit.cai_3, :cai_1, :znz_2] {
-    choose(tab, unit)
+  for unit in all_listed([:cai_3, :cai_1, :znz_2]) {
+    open_card(tab, unit.number)
     expect tab.texts(css(".berth")) == tab.texts(css(".choice span"))
     for lane in Lane.all {
       tone = match advice.outcome(plan, unit, lane) {
@@ -229,7 +241,7 @@ test "a lane has the color of what it would do, on a unit's card and on the map"
 }
 
 fn standing(plan: Plan, unit: Unit) -> Text {
-  lane = plan.lanes.get(unit) else return "no lane"
+  lane = plan.lanes.get(unit.number) else return "no lane"
   var parts: List<Text> = ["lane {lane.letter}"]
   if fit.in_conflict(plan).has(unit) { parts.push("in conflict") }
   if is_buried(plan, unit) {
@@ -250,7 +262,7 @@ fn read_summary(tab: BrowserTab, draft: Draft, plan: Plan) {
   expect tab.texts(css("#summary-{draft.name} dd")) == figures.map(figure => "{figure}")
   for lane in Lane.all {
     section = "#summary-{draft.name} .section-{lane.name}"
-    units = Unit.all.filter(unit => plan.lanes.get(unit) == lane)
+    units = plan.units().filter(unit => plan.lanes.get(unit.number) == lane)
     expect tab.texts(css("{section} .bed"))
       == units.map(unit => unit.label() + (if is_buried(plan, unit) { " †" } else { "" }))
     expect tab.count(css("{section} .conflict"))
@@ -268,7 +280,7 @@ test "the comparison has each plan's own figures and chart, and every difference
   expect text_of(tab, ".pair h2") == "Plan I / Plan II (open)"
   read_summary(tab, :first, first)
   read_summary(tab, :second, second)
-  differing = Unit.all.filter(unit => standing(first, unit) != standing(second, unit))
+  differing = first.units().filter(unit => standing(first, unit) != standing(second, unit))
   expect rows(tab, "differences")
     == differing.map(unit => "{unit.label()} | {standing(first, unit)} | {standing(second, unit)}")
   winner = if advice.score(first) < advice.score(second) { "Plan I" } else { "Plan II" }

@@ -1,20 +1,23 @@
 // Steps and questions that the page's tests share.
 import test_tabs { BrowserTab, css }
 import ./map/layout
+import ./rules/load_list { Unit }
+import ./rules/sample { SampleUnit }
 import ./rules/shed { Lane }
 import ./rules/shift { at }
-import ./rules/timetable { Unit }
 
 pub fn set_clock(tab: BrowserTab, hour: Int, minute: Int) {
   tab.type("Clock", "{at(hour, minute)}")
 }
 
-pub fn piece(unit: Unit) -> Text { css("#piece-{unit.name}") }
+pub fn piece(unit: SampleUnit) -> Text { css("#piece-{unit.number()}") }
 
 // Where the floor plan says that a unit is.
-pub fn place_of(tab: BrowserTab, unit: Unit) -> Text {
-  tab.name_of(piece(unit)).replace("{unit.label()}: ", "")
+pub fn place_on_map(tab: BrowserTab, unit: Unit) -> Text {
+  tab.name_of(css("#piece-{unit.number}")).replace("{unit.label()}: ", "")
 }
+
+pub fn place_of(tab: BrowserTab, unit: SampleUnit) -> Text { place_on_map(tab, unit.listed()) }
 
 // The rows of a table, with a bar between cells.
 pub fn rows(tab: BrowserTab, id: Str) -> List<Text> {
@@ -26,36 +29,40 @@ pub fn rows(tab: BrowserTab, id: Str) -> List<Text> {
 pub fn text_of(tab: BrowserTab, selector: Str) -> Text { tab.texts(css(selector)).join(" / ") }
 
 // The lane that the margin gives for a unit, with its mark if it has one.
-pub fn lane_of(tab: BrowserTab, unit: Unit) -> Text { text_of(tab, "#lane-of-{unit.name}") }
+pub fn lane_of(tab: BrowserTab, unit: SampleUnit) -> Text {
+  text_of(tab, "#lane-of-{unit.number()}")
+}
 
 // Picks a unit up from the margin, and holds it over a lane.
-pub fn hold_over(tab: BrowserTab, unit: Unit, lane: Lane) {
+pub fn hold_over(tab: BrowserTab, unit: SampleUnit, lane: Lane) {
   tab.point_at(ticket(unit), 15.0, 20.0)
   tab.pointer_down()
   tab.point_at(css("#floor-plan"), 240.0, 440.0)
   tab.point_at(css("#floor-plan"), F64(layout.lane_x(lane)), 350.0)
 }
 
-pub fn drag_to(tab: BrowserTab, unit: Unit, lane: Lane) {
+pub fn drag_to(tab: BrowserTab, unit: SampleUnit, lane: Lane) {
   hold_over(tab, unit, lane)
   tab.pointer_up()
 }
 
-pub fn ticket(unit: Unit) -> Text { css("#ticket-{unit.name}") }
+pub fn ticket(unit: SampleUnit) -> Text { css("#ticket-{unit.number()}") }
 
 pub fn newest_toast(tab: BrowserTab) -> Text {
   (tab.texts(css(".toast")).first() else "").cut_text(" Dismiss").0
 }
 
 // Parks a unit by its card, which needs no pointer.
-pub fn park(tab: BrowserTab, unit: Unit, lane: Lane) {
+pub fn park(tab: BrowserTab, unit: SampleUnit, lane: Lane) {
   tab.click(ticket(unit))
   tab.click("Park in lane {lane.letter}")
   tab.click("Put the card away")
 }
 
 // Opens a unit's card by the keyboard, which doesn't need Chromium.
-pub fn choose(tab: BrowserTab, unit: Unit) { tab.press_in(ticket(unit), "enter") }
+pub fn open_card(tab: BrowserTab, number: Str) { tab.press_in(css("#ticket-{number}"), "enter") }
+
+pub fn choose(tab: BrowserTab, unit: SampleUnit) { open_card(tab, unit.number()) }
 
 pub fn pick(tab: BrowserTab, item: Str) {
   tab.click("More")

@@ -1,7 +1,7 @@
 // The places where a held unit can be put down. Each lane says beforehand what that would do.
 import ../rules/advice
 import ../rules/shed { Lane }
-import ../rules/timetable { Unit }
+import ../rules/load_list { Unit }
 import ../rules/words
 import ../state/hand
 import ../state/work

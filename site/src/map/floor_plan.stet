@@ -1,7 +1,7 @@
 // The shed and its apron, as they are at the time on the clock.
 import ../rules/shed { Lane }
 import ../rules/shift { Span, time_text }
-import ../rules/timetable { Flight, Unit }
+import ../rules/load_list { Flight, Unit }
 import ../state/clock
 import ../state/hand
 import ../state/work
@@ -11,8 +11,10 @@ import ./piece { UnitPiece }
 import ./scenery { Scenery }
 
 pub view FloorPlan() {
-  live pieces =
-    Unit.all.map(unit => Piece { unit, place: clock.cue.place_of(unit, work.plan, work.all_moves) })
+  live pieces = work.list.units.map(unit => Piece {
+    unit,
+    place: clock.cue.place_of(unit, work.plan, work.all_moves),
+  })
 
   <svg
     id="floor-plan"
@@ -22,7 +24,7 @@ pub view FloorPlan() {
   >
     <Scenery/>
     for lane in Lane.all { <RollerLane lane={lane} pieces={@pieces}/> }
-    for flight in Flight.all { <Stand flight={flight}/> }
+    for flight in work.list.flights { <Stand flight={flight}/> }
     if hand.held is some(unit) { <Berths unit={unit}/> }
 
     // One loop draws all the units, so each is drawn once, and glides when its place changes.
@@ -70,7 +72,7 @@ view Stand(flight: Flight) {
   has_flown = clock.minute >= night.takes_off_at(flight)
 
   <g
-    class="stand tint-{flight.name}"
+    class="stand tint-{flight.place}"
     class.flown={has_flown}
     transform="translate({layout.stand_x(flight)} {layout.stand_y})"
   >

@@ -32,12 +32,12 @@ test "a unit is drawn inside its lane, behind one that came later" {
 
 test "a piece shows when it leaves, and whether it's chilled, buried or in conflict" {
   tab = open_tab("/")
-  expect text_of(tab, "#piece-cai_2 .due") == "22:35"
+  expect text_of(tab, "#piece-PMC1022 .due") == "22:35"
   expect text_of(tab, ".piece.buried .name") == "OSL 2 / CAI 5 / OSL 4 / DEL 3 / LIM 5 / LIM 2"
-  expect tab.count(css(".snowflake")) == 8 and tab.count(css("#piece-lim_4 .snowflake")) == 1
+  expect tab.count(css(".snowflake")) == 8 and tab.count(css("#piece-PAG1044 .snowflake")) == 1
 
   tab.type("Delay Cairo", "+15 min")
   set_clock(tab, 22, 45)
-  expect text_of(tab, "#piece-cai_2 .due") == "† 22:50"
+  expect text_of(tab, "#piece-PMC1022 .due") == "† 22:50"
   expect text_of(tab, ".piece.conflict .name") == "HAN 4" and text_of(tab, ".used.over") == "34/26′"
 }

@@ -1,7 +1,7 @@
 // Where things are drawn on the floor plan, in the units of its viewBox.
 import ../rules/plan { Place }
 import ../rules/shed { Lane }
-import ../rules/timetable { Flight, Unit }
+import ../rules/load_list { Flight, Unit }
 
 pub const foot = 10
 pub const mouth_y = 366
@@ -29,7 +29,7 @@ pub fn lane_width(lane: Lane) -> Int {
 
 pub fn lane_top(lane: Lane) -> Int { mouth_y - lane.feet * foot }
 
-pub fn stand_x(flight: Flight) -> Int { 100 + Int(flight) * 144 }
+pub fn stand_x(flight: Flight) -> Int { 100 + (flight.place - 1) * 144 }
 
 pub data Piece { key unit: Unit, place: Place }
 
@@ -38,7 +38,7 @@ pub fn spot_for(piece: Piece, pieces: [Piece]) -> Spot {
   unit = piece.unit
   together = pieces.filter(other => other.place == piece.place).map(other => other.unit)
   match piece.place {
-    :unbuilt | :floor => on_floor(unit)
+    :unbuilt | :floor => on_floor(pieces.count(other => other.unit.built_at < unit.built_at))
     :lane(lane) => in_lane(unit, lane, together)
     :aisle(lane) => in_aisle(unit, lane, together)
     :aboard(flight) => Spot {
@@ -51,8 +51,8 @@ pub fn spot_for(piece: Piece, pieces: [Piece]) -> Spot {
 }
 
 // Each unit has a bay of its own, and those that are built first are nearest the aisle.
-fn on_floor(unit: Unit) -> Spot {
-  Spot { x: 70 + Int(unit) % 3 * 62, y: 426 - Int(unit) / 3 * 36, width: 56, height: 29 }
+fn on_floor(bay: Int) -> Spot {
+  Spot { x: 70 + bay % 3 * 62, y: 426 - bay / 3 * 36, width: 56, height: 29 }
 }
 
 // An overfull lane spills into the aisle. Its units are only squeezed if they'd go through the

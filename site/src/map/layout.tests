@@ -1,12 +1,15 @@
+import ../rules/sample { SampleFlight, sample_list }
+import ../rules/samples { all_listed }
+
 test "units are drawn to scale from the closed end of their lane" {
-  pieces = [Unit.osl_2, :del_2].map(unit => Piece { unit, place: :lane(:c) })
+  pieces = all_listed([:osl_2, :del_2]).map(unit => Piece { unit, place: :lane(:c) })
   expect spot_for(pieces[0], pieces) == Spot { x: 456, y: 116, width: 64, height: 96 }
   expect spot_for(pieces[1], pieces) == Spot { x: 456, y: 206, width: 64, height: 76 }
 }
 
 test "however many units share a place, they stay inside the shed" (lane: Lane) {
   place = each(Place.lane(lane), Place.aisle(lane), Place.floor)
-  pieces = Unit.all.map(unit => Piece { unit, place })
+  pieces = sample_list.units.map(unit => Piece { unit, place })
   for piece in pieces {
     spot = spot_for(piece, pieces)
     expect spot.height > 0 and spot.y + spot.height / 2 < wall_y
@@ -22,12 +25,14 @@ test "no two lanes overlap" {
 }
 
 test "blockers stand side by side in the aisle, clear of their lane's mouth" {
-  pieces = [Unit.znz_5, :del_2].map(unit => Piece { unit, place: :aisle(:c) })
+  pieces = all_listed([:znz_5, :del_2]).map(unit => Piece { unit, place: :aisle(:c) })
   expect pieces.map(piece => spot_for(piece, pieces).x) == [580, 518]
 }
 
 test "units are drawn on their own aircraft, from its nose in loading order" {
-  pieces = [Unit.cai_1, :cai_2].map(unit => Piece { unit, place: :aboard(:cai) })
+  pieces = all_listed([:cai_1, :cai_2])
+    .map(unit => Piece { unit, place: :aboard(SampleFlight.cai.listed()) })
   spots = pieces.map(piece => spot_for(piece, pieces))
-  expect spots.map(spot => (spot.x - stand_x(:cai), spot.y - stand_y)) == [(0, -34), (0, -20)]
+  expect spots.map(spot => (spot.x - stand_x(SampleFlight.cai.listed()), spot.y - stand_y))
+    == [(0, -34), (0, -20)]
 }

@@ -14,8 +14,8 @@ pub view UnitPiece(piece: Piece, spot: Spot) {
   is_tall = spot.height >= two_lines
 
   <g
-    id="piece-{unit.name}"
-    class="piece tint-{unit.flight.name}"
+    id="piece-{unit.number}"
+    class="piece tint-{unit.flight.place}"
     class.unbuilt={piece.place == :unbuilt}
     class.buried={work.buried.has(unit)}
     class.conflict={work.in_conflict.has(unit)}

@@ -77,7 +77,7 @@ view Bed(plan: Plan, bed: Stratum, axis: Axis, scale: F64) {
   middle = F64(longest.depth) + F64(unit.kind.feet) / 2.0
 
   <g
-    class="bed tint-{unit.flight.name}"
+    class="bed tint-{unit.flight.place}"
     class.buried={is_buried}
     class.conflict={fit.conflict(plan, unit) is not none}
     class.held={hand.held == unit}

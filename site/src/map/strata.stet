@@ -2,7 +2,7 @@
 // unit lies on those that went in before it.
 import ../rules/plan { Plan }
 import ../rules/shed { Lane }
-import ../rules/timetable { Unit }
+import ../rules/load_list { Unit }
 
 // For a while, a unit has `depth` feet of others between it and the lane's closed end.
 pub data Ledge { from: Int, until: Int, depth: Int }
@@ -11,7 +11,7 @@ pub data Ledge { from: Int, until: Int, depth: Int }
 pub data Stratum { key unit: Unit, ledges: List<Ledge> }
 
 pub fn of_lane(plan: Plan, lane: Lane) -> List<Stratum> {
-  units = Unit.all.filter(unit => plan.lanes.get(unit) == lane)
+  units = plan.units().filter(unit => plan.lanes.get(unit.number) == lane)
   List.filled_by(units.size, i => stratum(plan, units[i], units[..i]))
 }
 

@@ -3,7 +3,7 @@ import ./digs
 import ./fit { Misfit }
 import ./plan { Plan }
 import ./shed { Lane }
-import ./timetable { Unit, is_in_order_built, units_where }
+import ./load_list { Unit, is_in_order_built }
 
 part proofs/advice
 
@@ -29,19 +29,19 @@ pub proof fn lower_is_better(first: Score, second: Score) {
 
 pub fn score(plan: Plan) -> Score {
   claim result.chilled_at_risk == count_at_risk(plan)
-  claim result.unsettled == Unit.all.count(unit => is_unsettled(plan, unit))
+  claim result.unsettled == plan.units().count(unit => is_unsettled(plan, unit))
   claim result.extra_moves == digs.extra_moves(plan)
 
-  proof unsettled_add_up(plan, Unit.all)
+  proof unsettled_add_up(plan, plan.units())
   Score {
-    chilled_at_risk: Unit.all.count(unit => would_spoil(plan, unit)),
+    chilled_at_risk: plan.units().count(unit => would_spoil(plan, unit)),
     unsettled: plan.unparked().size + fit.in_conflict(plan).size,
     extra_moves: digs.extra_moves(plan),
   }
 }
 
 pub spec fn is_unsettled(plan: Plan, unit: Unit) -> Bool {
-  not plan.lanes.has(unit) or fit.conflict(plan, unit) is not none
+  not plan.lanes.has(unit.number) or fit.conflict(plan, unit) is not none
 }
 
 // Chilled freight spoils if it's left unsettled.
@@ -49,12 +49,12 @@ pub spec fn is_at_risk(plan: Plan, unit: Unit) -> Bool {
   unit.is_chilled and is_unsettled(plan, unit)
 }
 
-pub spec fn count_at_risk(plan: Plan) -> Int { Unit.all.count(unit => is_at_risk(plan, unit)) }
+pub spec fn count_at_risk(plan: Plan) -> Int { plan.units().count(unit => is_at_risk(plan, unit)) }
 
 fn would_spoil(plan: Plan, unit: Unit) -> Bool {
   claim result == is_at_risk(plan, unit)
 
-  unit.is_chilled and (not plan.lanes.has(unit) or fit.conflict(plan, unit) is not none)
+  unit.is_chilled and (not plan.lanes.has(unit.number) or fit.conflict(plan, unit) is not none)
 }
 
 // Whatever else is wrong with it, the plan with less chilled freight at risk is the better one.
@@ -64,7 +64,7 @@ pub proof fn chilled_comes_first(first: Plan, second: Plan) {
 
 // A move that she could make: to another lane, which the unit fits.
 pub spec fn can_move(plan: Plan, unit: Unit, lane: Lane) -> Bool {
-  plan.lanes.get(unit) != lane and fit.fits(plan, unit, lane)
+  plan.lanes.get(unit.number) != lane and fit.fits(plan, unit, lane)
 }
 
 pub spec fn fits_somewhere(plan: Plan, unit: Unit) -> Bool {
@@ -78,7 +78,8 @@ pub fn has_a_spot(plan: Plan, unit: Unit) -> Bool {
 }
 
 pub spec fn loses_last_spot(chilled: Unit, before: Plan, after: Plan) -> Bool {
-  is_at_risk(before, chilled)
+  before.units().has(chilled)
+    and is_at_risk(before, chilled)
     and fits_somewhere(before, chilled)
     and is_at_risk(after, chilled)
     and not fits_somewhere(after, chilled)
@@ -87,7 +88,7 @@ pub spec fn loses_last_spot(chilled: Unit, before: Plan, after: Plan) -> Bool {
 // The move gives other freight a chilled unit's last spot.
 pub spec fn takes_last_spot(plan: Plan, unit: Unit, lane: Lane) -> Bool {
   not unit.is_chilled
-    and any chilled: Unit { loses_last_spot(chilled, plan, plan.with_lane(unit, lane)) }
+    and any chilled in plan.units() { loses_last_spot(chilled, plan, plan.with_lane(unit, lane)) }
 }
 
 // The chilled units whose last spot this move would give to other freight.
@@ -102,7 +103,7 @@ fn shut_out_by(plan: Plan, unit: Unit, lane: Lane) -> List<Unit> {
 
   if unit.is_chilled { return [] }
   moved = plan.with_lane(unit, lane)
-  found = units_where(other => {
+  found = plan.night.list.units_where(other => {
     would_spoil(plan, other)
       and would_spoil(moved, other)
       and has_a_spot(plan, other)
@@ -134,14 +135,14 @@ pub type Outcome = already_there | refused(Misfit) | allowed(change: Score)
 
 pub fn outcome(plan: Plan, unit: Unit, lane: Lane) -> Outcome {
   claim match result {
-    :already_there => plan.lanes.get(unit) == lane
-    :refused(reason) => plan.lanes.get(unit) != lane
+    :already_there => plan.lanes.get(unit.number) == lane
+    :refused(reason) => plan.lanes.get(unit.number) != lane
       and not fit.fits(plan, unit, lane)
       and fit.is_true(reason, plan, unit, lane)
     :allowed(change) => can_move(plan, unit, lane) and change == effect(plan, unit, lane)
   }
 
-  if plan.lanes.get(unit) == lane { return :already_there }
+  if plan.lanes.get(unit.number) == lane { return :already_there }
   if fit.refusal(plan, unit, lane) is some(misfit) { return :refused(misfit) }
   :allowed(effect(plan, unit, lane))
 }
@@ -262,7 +263,7 @@ pub fn withheld_spot(plan: Plan, unit: Unit) -> Withheld? {
 // The page tells her that no lane can take a unit, if it's unsettled and no spot is advised or
 // withheld.
 pub proof fn any_spot_is_found(plan: Plan, unit: Unit, lane: Lane) {
-  require is_unsettled(plan, unit) and fit.fits(plan, unit, lane)
+  require plan.units().has(unit) and is_unsettled(plan, unit) and fit.fits(plan, unit, lane)
   claim if effect(plan, unit, lane) returns _ {
     better_spot(plan, unit) is not none
       or (takes_last_spot(plan, unit, lane) and withheld_spot(plan, unit) is not none)
@@ -270,9 +271,8 @@ pub proof fn any_spot_is_found(plan: Plan, unit: Unit, lane: Lane) {
 
   moved = plan.with_lane(unit, lane)
   fit.fitting_starts_no_conflict(plan, moved, unit, lane)
-  prove Unit.all[Int(unit)] == unit
-  fewer_are_unsettled(plan, moved, Unit.all)
-  fewer_are_at_risk(plan, moved, Unit.all)
+  fewer_are_unsettled(plan, moved, plan.units())
+  fewer_are_at_risk(plan, moved, plan.units())
   prove if effect(plan, unit, lane) returns change { is_better(change, no_change) }
 }
 
@@ -286,24 +286,25 @@ const lanes_by_scarcity: List<Lane> = Lane.all.sorted_by(scarcity)
 
 pub fn best_move(plan: Plan) -> Suggestion? {
   claim if result is some(found) {
-    is_sound(plan, found, :sparing_chilled) and better_spot(plan, found.unit) == found
+    plan.units().has(found.unit)
+      and is_sound(plan, found, :sparing_chilled)
+      and better_spot(plan, found.unit) == found
   }
 
-  claim every unit: Unit { is_unbeaten(plan, unit, result, :sparing_chilled) }
+  claim every unit in plan.units() { is_unbeaten(plan, unit, result, :sparing_chilled) }
 
-  spots = Unit.all.filter_map(unit => better_spot(plan, unit))
+  spots = plan.units().filter_map(unit => better_spot(plan, unit))
   best = spots.min_by(found => found.change)
   prove every spot in spots { is_sound(plan, spot, :sparing_chilled) }
   prove every spot in spots { better_spot(plan, spot.unit) == spot }
   prove if best is some(found) { is_sound(plan, found, :sparing_chilled) }
   prove if best is some(found) { better_spot(plan, found.unit) == found }
   prove every spot in spots { not is_better(spot.change, best?.change else no_change) }
-  prove every unit: Unit { Unit.all[Int(unit)] == unit }
-  prove every unit: Unit {
+  prove every unit in plan.units() {
     not is_better(better_spot(plan, unit)?.change else no_change, best?.change else no_change)
   }
 
-  prove every unit: Unit {
+  prove every unit in plan.units() {
     is_unbeaten(plan, unit, better_spot(plan, unit), :sparing_chilled)
   }
 
@@ -312,7 +313,7 @@ pub fn best_move(plan: Plan) -> Suggestion? {
 
 // While any chilled unit that's at risk fits a lane, the suggested move leaves fewer at risk.
 pub proof fn chilled_is_saved_first(plan: Plan, unit: Unit, lane: Lane) {
-  require is_at_risk(plan, unit) and fit.fits(plan, unit, lane)
+  require plan.units().has(unit) and is_at_risk(plan, unit) and fit.fits(plan, unit, lane)
   claim if effect(plan, unit, lane) returns _ and best_move(plan) returns best {
     best is some(found)
       and if effect(plan, found.unit, found.lane) returns _ {
@@ -322,8 +323,7 @@ pub proof fn chilled_is_saved_first(plan: Plan, unit: Unit, lane: Lane) {
 
   moved = plan.with_lane(unit, lane)
   fit.fitting_starts_no_conflict(plan, moved, unit, lane)
-  prove Unit.all[Int(unit)] == unit
-  fewer_are_at_risk(plan, moved, Unit.all)
+  fewer_are_at_risk(plan, moved, plan.units())
   prove is_candidate(plan, unit, lane, :sparing_chilled)
   prove if effect(plan, unit, lane) returns change { change.chilled_at_risk < 0 }
   prove if effect(plan, unit, lane) returns _ and best_move(plan) returns best {

@@ -2,11 +2,12 @@
 // methods here, so what these claim holds whatever the page does.
 import json { Json }
 import ./fit
-import ./night { Delay }
+import ./night { Delay, Night }
+import ./earlier { EarlierDesk, by_number }
 import ./plan { Plan }
 import ./shed { Lane }
 import ./shift { Span }
-import ./timetable { Flight, Unit }
+import ./load_list { Flight, LoadList, Number, Unit }
 
 pub table Draft | title: Str {
   first         | "Plan I"
@@ -22,21 +23,42 @@ pub fn Draft.other(self) -> Draft {
 // `plan` is the draft that's open, and `other_lanes` is the arrangement of the one that isn't.
 pub type Desk {
   pub readonly draft: Draft = :first,
-  pub readonly plan: Plan = Plan {},
-  pub readonly other_lanes: Map<Unit, Lane> = Map(),
+  pub readonly plan: Plan,
+  pub readonly other_lanes: Map<Number, Lane> = Map(),
 }
-  claim are_suited(@plan.lanes) and are_suited(@other_lanes)
+  // allow(slow-guard): a list has at most 48 units.
+  claim are_suited(@plan.lanes, @plan.night.list) and are_suited(@other_lanes, @plan.night.list)
+  claim every code, _ in @plan.night.delays { @plan.night.list.has_flight(code) }
 
-pub Desk is Json
+pub Desk is Json {
+  is_saved = true
+  version = 2
 
-// Chilled freight is never given a warm lane, nor a pallet a narrow one.
-spec fn are_suited(lanes: Map<Unit, Lane>) -> Bool {
-  every unit, lane in lanes {
-    (lane.is_cool or not unit.is_chilled) and not (lane.is_narrow and unit.kind.is_pallet)
+  fn upgrade(take old: EarlierDesk) -> Desk {
+    Desk {
+      draft: old.draft,
+      plan: Plan { night: old.plan.night.on_sample_list(), lanes: by_number(old.plan.lanes) },
+      other_lanes: by_number(old.other_lanes),
+    }
   }
 }
 
-pub fn Desk.new() -> Desk { Desk {} }
+// Another tab has changed the list, since this one drew the unit.
+pub data Unlisted {}
+
+// Only a listed number has a lane. Chilled freight is never given a warm lane, nor a pallet a
+// narrow one.
+spec fn are_suited(lanes: Map<Number, Lane>, list: LoadList) -> Bool {
+  every number, lane in lanes {
+    any unit in list.units {
+      unit.number == number
+        and (lane.is_cool or not unit.is_chilled)
+        and not (lane.is_narrow and unit.kind.is_pallet)
+    }
+  }
+}
+
+pub fn Desk.new(list: LoadList) -> Desk { Desk { plan: Plan { night: Night { list } } } }
 
 pub fn Desk.plan_for(self, draft: Draft) -> Plan {
   claim identical(result.night, @plan.night)
@@ -46,8 +68,8 @@ pub fn Desk.plan_for(self, draft: Draft) -> Plan {
 }
 
 pub fn Desk.park(edit self, unit: Unit, lane: Lane) {
-  claim succeeds == fit.fits(old @plan, unit, lane)
-  claim if fails { identical(self, old self) } else { @plan.lanes.get(unit) == lane }
+  claim succeeds == (old @plan.units().has(unit) and fit.fits(old @plan, unit, lane))
+  claim if fails { identical(self, old self) } else { @plan.lanes.get(unit.number) == lane }
   claim if fails fit.Misfit(reason) { fit.is_true(reason, old @plan, unit, lane) }
   claim changes_only(unit, old self, self)
 
@@ -60,16 +82,17 @@ pub fn Desk.park(edit self, unit: Unit, lane: Lane) {
 
   // It leaves the unit out of conflict, and puts no other into one.
   claim if succeeds {
-    every other: Unit {
+    every other in @plan.units() {
       if fit.conflict(@plan, other) is not none {
         other != unit and fit.conflict(old @plan, other) is not none
       }
     }
   }
 
+  if not @plan.units().has(unit) { fail Unlisted {} }
   if fit.refusal(@plan, unit, lane) is some(misfit) { fail misfit }
   spec before = @plan
-  @plan.lanes[unit] = lane
+  @plan.lanes[unit.number] = lane
   proof fit.fitting_starts_no_conflict(before, @plan, unit, lane)
   prove every any_lane: Lane {
     every minute: Int {
@@ -81,14 +104,14 @@ pub fn Desk.park(edit self, unit: Unit, lane: Lane) {
 }
 
 pub fn Desk.unpark(edit self, unit: Unit) {
-  claim not @plan.lanes.has(unit) and changes_only(unit, old self, self)
+  claim not @plan.lanes.has(unit.number) and changes_only(unit, old self, self)
 
-  _ = @plan.lanes.swap_remove(unit)
+  _ = @plan.lanes.swap_remove(unit.number)
 }
 
 pub spec fn changes_only(unit: Unit, before: Desk, after: Desk) -> Bool {
-  changes_only_open_draft(before, after) and every other: Unit {
-    other == unit or after.plan.lanes.get(other) == before.plan.lanes.get(other)
+  changes_only_open_draft(before, after) and every other: Number {
+    other == unit.number or after.plan.lanes.get(other) == before.plan.lanes.get(other)
   }
 }
 
@@ -99,13 +122,15 @@ pub spec fn changes_only_open_draft(before: Desk, after: Desk) -> Bool {
 }
 
 pub fn Desk.delay(edit self, flight: Flight, minutes: Delay) {
-  claim @plan.night.delay(flight) == minutes and keeps_arrangements(old self, self)
+  claim if @plan.night.list.has_flight(flight.code) { @plan.night.delay(flight) == minutes }
+  claim keeps_arrangements(old self, self)
   claim identical(@plan.night.closures, old @plan.night.closures)
   claim every other: Flight {
-    other == flight or @plan.night.delay(other) == old @plan.night.delay(other)
+    other.code == flight.code or @plan.night.delay(other) == old @plan.night.delay(other)
   }
 
-  @plan.night.delays[flight] = minutes
+  // Another tab may just have dropped the flight.
+  if @plan.night.list.has_flight(flight.code) { @plan.night.delays[flight.code] = minutes }
 }
 
 // A lane has one closure at a time, so this takes the place of any other.
@@ -131,6 +156,7 @@ pub spec fn changes_only_closure(lane: Lane, before: Desk, after: Desk) -> Bool 
 
 pub spec fn keeps_arrangements(before: Desk, after: Desk) -> Bool {
   after.draft == before.draft
+    and identical(after.plan.night.list, before.plan.night.list)
     and identical(after.plan.lanes, before.plan.lanes)
     and identical(after.other_lanes, before.other_lanes)
 }
@@ -150,7 +176,7 @@ pub fn Desk.copy_other(edit self) {
 }
 
 pub fn Desk.clear(edit self) {
-  claim every unit: Unit { not @plan.lanes.has(unit) }
+  claim every number: Number { not @plan.lanes.has(number) }
   claim changes_only_open_draft(old self, self)
 
   @plan.lanes.clear()

@@ -3,7 +3,7 @@ import fields
 import ./plan { Plan }
 import ./shed { Lane }
 import ./shift { Minute }
-import ./timetable { Unit, units_where }
+import ./load_list { Unit }
 
 part proofs/digs
 
@@ -22,7 +22,8 @@ pub fn Dig.extra_moves(self) -> Int {
 
 // When the unit's turn comes, the other is still in its lane, and went in after it.
 pub spec fn is_in_the_way(plan: Plan, other: Unit, unit: Unit) -> Bool {
-  plan.lanes.get(unit) is some(lane)
+  plan.lanes.get(unit.number) is some(lane)
+    and plan.units().has(other)
     and plan.place_of(other, plan.night.leaves_at(unit)) == :lane(lane)
     and other.built_at > unit.built_at
     and other.built_at != plan.night.leaves_at(unit)
@@ -30,7 +31,7 @@ pub spec fn is_in_the_way(plan: Plan, other: Unit, unit: Unit) -> Bool {
 
 pub spec fn count_in_the_way(plan: Plan, unit: Unit) -> Int {
   opaque
-  Unit.all.count(other => is_in_the_way(plan, other, unit))
+  plan.units().count(other => is_in_the_way(plan, other, unit))
 }
 
 // The last one in comes first, and none is listed twice.
@@ -45,16 +46,16 @@ pub fn blockers(plan: Plan, unit: Unit) -> List<Unit> {
   claim is_from_the_mouth(result)
   claim result.size == count_in_the_way(plan, unit)
 
-  proof count_range(Unit.all, other => is_in_the_way(plan, other, unit))
+  proof count_range(plan.units(), other => is_in_the_way(plan, other, unit))
   proof { unfold count_in_the_way(plan, unit) }
-  lane = plan.lanes.get(unit) else return []
+  lane = plan.lanes.get(unit.number) else return []
   due = plan.night.leaves_at(unit)
   proof count_same(
-    Unit.all,
+    plan.units(),
     other => is_in_the_way(plan, other, unit),
     other => unit.built_at < other.built_at < due and plan.is_in_lane(other, lane, due),
   )
-  found = units_where(other => {
+  found = plan.night.list.units_where(other => {
     unit.built_at < other.built_at < due and plan.is_in_lane(other, lane, due)
   })
 
@@ -71,7 +72,7 @@ pub spec fn leaves_before(plan: Plan, first: Unit, second: Unit) -> Bool {
 
 pub fn ledger(plan: Plan) -> List<Dig> {
   // No buried unit is left out, and no other is named.
-  claim every unit: Unit {
+  claim every unit in plan.units() {
     blockers(plan, unit).is_empty() or any dig in result { dig.unit == unit }
   }
 
@@ -80,7 +81,9 @@ pub fn ledger(plan: Plan) -> List<Dig> {
   }
 
   claim every dig in result {
-    plan.lanes.get(dig.unit) == dig.lane and dig.minute == plan.night.leaves_at(dig.unit)
+    plan.units().has(dig.unit)
+      and plan.lanes.get(dig.unit.number) == dig.lane
+      and dig.minute == plan.night.leaves_at(dig.unit)
   }
 
   // The digs are in the order that they happen, so none is listed twice.
@@ -91,7 +94,7 @@ pub fn ledger(plan: Plan) -> List<Dig> {
   // The rows add up to the total.
   claim result.sum(dig => dig.extra_moves()) == extra_moves(plan)
 
-  var buried = units_where(unit => not blockers(plan, unit).is_empty())
+  var buried = plan.night.list.units_where(unit => not blockers(plan, unit).is_empty())
   spec unsorted = buried
   buried.sort_by(unit => (plan.night.leaves_at(unit), -unit.built_at))
 
@@ -112,7 +115,7 @@ pub fn ledger(plan: Plan) -> List<Dig> {
 
   found = buried.map(unit => dig_for(plan, unit))
   prove every i in 0..found.size { found[i].unit == buried[i] }
-  proof rows_add_up(plan, Unit.all, buried, found)
+  proof rows_add_up(plan, plan.units(), buried, found)
   prove every unit in buried {
     any dig in found { dig.unit == unit }
   }
@@ -121,13 +124,17 @@ pub fn ledger(plan: Plan) -> List<Dig> {
 }
 
 fn dig_for(plan: Plan, unit: Unit) -> Dig {
-  lane = plan.lanes.get(unit) else panic("only a unit in a lane can be buried")
+  lane = plan.lanes.get(unit.number) else panic("only a unit in a lane can be buried")
   Dig { unit, lane, minute: plan.night.leaves_at(unit), blockers: blockers(plan, unit) }
 }
 
 pub fn extra_moves(plan: Plan) -> Int {
-  claim result == 2 * Unit.all.sum(unit => count_in_the_way(plan, unit))
+  claim result == 2 * plan.units().sum(unit => count_in_the_way(plan, unit))
 
-  proof sum_same(Unit.all, unit => blockers(plan, unit).size, unit => count_in_the_way(plan, unit))
-  Unit.all.sum(unit => blockers(plan, unit).size) * moves_a_blocker
+  proof sum_same(
+    plan.units(),
+    unit => blockers(plan, unit).size,
+    unit => count_in_the_way(plan, unit),
+  )
+  plan.units().sum(unit => blockers(plan, unit).size) * moves_a_blocker
 }

@@ -1,10 +1,16 @@
-import ./samples { plan_of }
+import ./samples { all_listed, listed, plan_of }
 import ./shift { at }
 
 test "a unit is buried by those that come later and fly later" {
   plan = plan_of([(:osl_2, :c), (:znz_5, :c), (:del_2, :c), (:cai_2, :d)])
-  expect ledger(plan)
-    == [Dig { unit: :osl_2, lane: :c, minute: at(21, 35), blockers: [:del_2, :znz_5] }]
+  expect ledger(plan) == [
+    Dig {
+      unit: listed(:osl_2),
+      lane: :c,
+      minute: at(21, 35),
+      blockers: all_listed([:del_2, :znz_5]),
+    },
+  ]
   expect extra_moves(plan) == 4
 }
 
@@ -16,14 +22,14 @@ test "a flight's own units block each other if they're out of loading order" {
 test "a unit that arrives in the minute another leaves doesn't block it" {
   var plan = plan_of([(:cai_4, :e), (:han_4, :e)])
   expect ledger(plan).is_empty()
-  plan.night.delays[:cai] = 1
-  expect blockers(plan, :cai_4) == [Unit.han_4]
+  plan.night.delays["CAI"] = 1
+  expect blockers(plan, listed(:cai_4)) == all_listed([:han_4])
 }
 
 test "two that leave in the same minute need no dig" {
   var plan = plan_of([(:cai_4, :c), (:osl_4, :c)])
-  plan.night.delays[:osl] = 60
+  plan.night.delays["OSL"] = 60
   expect ledger(plan).is_empty()
-  plan.night.delays[:osl] = 61
-  expect blockers(plan, :cai_4) == [Unit.osl_4]
+  plan.night.delays["OSL"] = 61
+  expect blockers(plan, listed(:cai_4)) == all_listed([:osl_4])
 }

@@ -6,7 +6,7 @@ import ./fit
 import ./moves { Move, carries_out, comes_before, is_called_for }
 import ./plan { Place, Plan }
 import ./shed { Lane }
-import ./timetable { Unit }
+import ./load_list { Unit }
 
 part proofs/drivers
 
@@ -44,7 +44,7 @@ pub proof fn lanes_are_only_worked_from_the_mouth(
 }
 
 pub proof fn each_unit_is_loaded_once(plan: Plan, all: [Move], unit: Unit) {
-  require carries_out(plan, all)
+  require carries_out(plan, all) and plan.units().has(unit)
   claim all.count(move => move.unit == unit and move.to is :aboard(_)) == 1
   claim place_after(all, unit) == :aboard(unit.flight)
 
@@ -57,6 +57,7 @@ pub proof fn each_unit_is_loaded_once(plan: Plan, all: [Move], unit: Unit) {
 
 pub proof fn each_unit_is_loaded_in_its_turn(plan: Plan, all: [Move], at: Int, other: Unit) {
   require carries_out(plan, all) and 0 <= at < all.size and all[at].to == :aboard(other.flight)
+  require plan.units().has(other)
   claim all[at].minute == plan.night.leaves_at(all[at].unit)
   claim (place_after(all[..at], other) is :aboard(_)) == (other.turn < all[at].unit.turn)
 
@@ -70,10 +71,10 @@ pub proof fn each_unit_finds_room(plan: Plan, all: [Move], at: Int, lane: Lane) 
   require carries_out(plan, all) and 0 <= at < all.size
   require all[at].purpose == :park and all[at].to == :lane(lane)
   require fit.conflict(plan, all[at].unit) is none
-  claim Unit.all.sum(unit => feet_after(all[..at + 1], unit, lane)) <= lane.feet
+  claim plan.units().sum(unit => feet_after(all[..at + 1], unit, lane)) <= lane.feet
 
   minute = all[at].minute
-  prove every unit: Unit {
+  prove every unit in plan.units() {
     feet_after(all[..at + 1], unit, lane) <= plan.feet_taken_by(unit, lane, minute)
   } by {
     place_before_a_move(plan, all, at, unit)
@@ -81,7 +82,7 @@ pub proof fn each_unit_finds_room(plan: Plan, all: [Move], at: Int, lane: Lane) 
   }
 
   sum_le(
-    Unit.all,
+    plan.units(),
     unit => feet_after(all[..at + 1], unit, lane),
     unit => plan.feet_taken_by(unit, lane, minute),
   )

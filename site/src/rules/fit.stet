@@ -2,7 +2,7 @@
 import ./plan { Plan, feet_in, feet_there }
 import ./shed { Lane }
 import ./shift { Minute, Span }
-import ./timetable { Unit, is_in_order_built, units_where }
+import ./load_list { Unit, is_in_order_built }
 
 pub type Misfit = needs_cold | too_wide | closed(Span) | no_room(minute: Int)
 
@@ -45,7 +45,7 @@ pub fn refusal(plan: Plan, unit: Unit, lane: Lane) -> Misfit? {
   claim if result is some(reason) { is_true(reason, plan, unit, lane) }
 
   if mismatch(plan, unit, lane) is some(misfit) { return misfit }
-  limit = if plan.lanes.get(unit) == lane { lane.feet } else { lane.feet - unit.kind.feet }
+  limit = if plan.lanes.get(unit.number) == lane { lane.feet } else { lane.feet - unit.kind.feet }
   :no_room(try first_minute_over(plan, lane, plan.night.stay(unit), limit))
 }
 
@@ -67,11 +67,10 @@ fn first_minute_over(plan: Plan, lane: Lane, span: Span, limit: Int) -> Int? {
 
   if plan.feet_used(lane, span.from) > limit { return span.from }
   found =
-    Unit.all.first_where(unit => span.has(unit.built_at) and tips_over(plan, unit, lane, limit))
+    plan.units().first_where(unit => span.has(unit.built_at) and tips_over(plan, unit, lane, limit))
 
   spec end = found?.built_at else span.until
-  prove every i, unit in Unit.all { Int(unit) == i }
-  prove every unit: Unit {
+  prove every unit in plan.units() {
     not (span.from < unit.built_at < end and tips_over(plan, unit, lane, limit))
   }
 
@@ -83,18 +82,21 @@ fn first_minute_over(plan: Plan, lane: Lane, span: Span, limit: Int) -> Int? {
 }
 
 fn tips_over(plan: Plan, unit: Unit, lane: Lane, limit: Int) -> Bool {
-  plan.lanes.get(unit) == lane and plan.feet_used(lane, unit.built_at) > limit
+  plan.lanes.get(unit.number) == lane and plan.feet_used(lane, unit.built_at) > limit
 }
 
 proof fn only_arrivals_fill(plan: Plan, lane: Lane, limit: Int, from: Minute, minute: Minute) {
   require from <= minute and plan.feet_used(lane, from) <= limit
-  require every unit: Unit {
+  require every unit in plan.units() {
     not (from < unit.built_at <= minute and tips_over(plan, unit, lane, limit))
   }
 
   claim plan.feet_used(lane, minute) <= limit
 
-  has_arrival = any unit: Unit { unit.built_at == minute and plan.lanes.get(unit) == lane }
+  has_arrival = any unit in plan.units() {
+    unit.built_at == minute and plan.lanes.get(unit.number) == lane
+  }
+
   if minute > from and not has_arrival {
     only_arrivals_fill(plan, lane, limit, from, minute - 1)
     fewer_units_take_less(plan, plan, lane, minute, minute - 1)
@@ -108,14 +110,15 @@ pub proof fn fewer_units_take_less(
   fewer_at: Int,
   more_at: Int,
 ) {
-  require every unit: Unit {
+  require identical(fewer.night, more.night)
+  require every unit in fewer.units() {
     if fewer.is_in_lane(unit, lane, fewer_at) { more.is_in_lane(unit, lane, more_at) }
   }
 
   claim fewer.feet_used(lane, fewer_at) <= more.feet_used(lane, more_at)
 
   sum_le(
-    Unit.all,
+    fewer.units(),
     unit => fewer.feet_taken_by(unit, lane, fewer_at),
     unit => more.feet_taken_by(unit, lane, more_at),
   )
@@ -126,13 +129,13 @@ pub proof fn fewer_units_take_less(
 pub fn conflict(plan: Plan, unit: Unit) -> Misfit? {
   // There are no false alarms.
   claim if result is some(reason) {
-    plan.lanes.get(unit) is some(lane)
+    plan.lanes.get(unit.number) is some(lane)
       and not fits(plan, unit, lane)
       and is_true(reason, plan, unit, lane)
   }
 
   // A unit that isn't in conflict suits its lane, misses any closure, and has room when it arrives.
-  claim if result is none and plan.lanes.get(unit) is some(lane) {
+  claim if result is none and plan.lanes.get(unit.number) is some(lane) {
     (lane.is_cool or not unit.is_chilled)
       and not (lane.is_narrow and unit.kind.is_pallet)
       and has_room(plan, unit, lane, unit.built_at)
@@ -141,28 +144,31 @@ pub fn conflict(plan: Plan, unit: Unit) -> Misfit? {
 
   claim if result is some(:no_room(minute)) { minute == unit.built_at }
 
-  lane = try plan.lanes.get(unit)
+  lane = try plan.lanes.get(unit.number)
   if mismatch(plan, unit, lane) is some(misfit) { return misfit }
   if tips_over(plan, unit, lane, lane.feet) { :no_room(unit.built_at) } else { none }
 }
 
 pub fn in_conflict(plan: Plan) -> List<Unit> {
-  claim every unit: Unit { result.has(unit) == (conflict(plan, unit) is not none) }
-  claim is_in_order_built(result)
-  claim result.size == Unit.all.count(unit => conflict(plan, unit) is not none)
+  claim every unit: Unit {
+    result.has(unit) == (plan.units().has(unit) and conflict(plan, unit) is not none)
+  }
 
-  units_where(unit => conflict(plan, unit) is not none)
+  claim is_in_order_built(result)
+  claim result.size == plan.units().count(unit => conflict(plan, unit) is not none)
+
+  plan.night.list.units_where(unit => conflict(plan, unit) is not none)
 }
 
 // If no conflict is listed in a lane, then every unit in it fits for its whole stay, whatever is
 // listed in other lanes.
 pub proof fn no_conflict_is_hidden(plan: Plan, unit: Unit, lane: Lane) {
-  require every listed in in_conflict(plan) { plan.lanes.get(listed) != lane }
-  require plan.lanes.get(unit) == lane
+  require every listed in in_conflict(plan) { plan.lanes.get(listed.number) != lane }
+  require plan.units().has(unit) and plan.lanes.get(unit.number) == lane
   claim fits(plan, unit, lane)
 
-  prove every other: Unit {
-    plan.lanes.get(other) != lane or conflict(plan, other) is none
+  prove every other in plan.units() {
+    plan.lanes.get(other.number) != lane or conflict(plan, other) is none
   }
 
   prove every minute in unit.built_at..plan.night.leaves_at(unit) {
@@ -175,16 +181,18 @@ pub proof fn no_conflict_is_hidden(plan: Plan, unit: Unit, lane: Lane) {
 // Nor does one conflict hide another in the same lane. If she takes out just the units that are
 // listed, then all the rest fit.
 pub proof fn the_rest_fit(plan: Plan, rest: Plan, unit: Unit, lane: Lane) {
-  require identical(rest.night, plan.night) and rest.lanes.get(unit) == lane
-  require every other: Unit {
-    rest.lanes.get(other)
-      == (if in_conflict(plan).has(other) { none } else { plan.lanes.get(other) })
+  require identical(rest.night, plan.night)
+    and plan.units().has(unit)
+    and rest.lanes.get(unit.number) == lane
+  require every other in plan.units() {
+    rest.lanes.get(other.number)
+      == (if in_conflict(plan).has(other) { none } else { plan.lanes.get(other.number) })
   }
 
   claim fits(rest, unit, lane)
 
-  prove every other: Unit { conflict(rest, other) is none } by {
-    if rest.lanes.get(other) is some(given) {
+  prove every other in plan.units() { conflict(rest, other) is none } by {
+    if rest.lanes.get(other.number) is some(given) {
       fewer_units_take_less(rest, plan, given, other.built_at, other.built_at)
     }
   }
@@ -194,25 +202,25 @@ pub proof fn the_rest_fit(plan: Plan, rest: Plan, unit: Unit, lane: Lane) {
 
 // Moving a unit to a lane that it fits ends any conflict of its own, and starts none for another.
 pub proof fn fitting_starts_no_conflict(before: Plan, after: Plan, unit: Unit, lane: Lane) {
-  require fits(before, unit, lane)
-  require identical(after.night, before.night) and after.lanes.get(unit) == lane
-  require every other: Unit {
-    other == unit or after.lanes.get(other) == before.lanes.get(other)
+  require before.units().has(unit) and fits(before, unit, lane)
+  require identical(after.night, before.night) and after.lanes.get(unit.number) == lane
+  require every other in before.units() {
+    other == unit or after.lanes.get(other.number) == before.lanes.get(other.number)
   }
 
-  claim every other: Unit {
+  claim every other in before.units() {
     if conflict(after, other) is not none { other != unit and conflict(before, other) is not none }
   } by {
-    if after.lanes.get(other) is some(given) {
+    if after.lanes.get(other.number) is some(given) {
       one_unit_differs(before, after, unit, given, other.built_at)
     }
   }
 }
 
 pub proof fn one_unit_differs(before: Plan, after: Plan, unit: Unit, lane: Lane, minute: Int) {
-  require identical(after.night, before.night)
-  require every other: Unit {
-    other == unit or after.lanes.get(other) == before.lanes.get(other)
+  require identical(after.night, before.night) and before.units().has(unit)
+  require every other in before.units() {
+    other == unit or after.lanes.get(other.number) == before.lanes.get(other.number)
   }
 
   claim after.feet_used(lane, minute) - after.feet_taken_by(unit, lane, minute)
@@ -222,8 +230,8 @@ pub proof fn one_unit_differs(before: Plan, after: Plan, unit: Unit, lane: Lane,
   unfold feet_in(after, lane, minute)
 
   sum_differs_at(
-    Unit.all,
-    Int(unit),
+    before.units(),
+    before.units().find(unit) else 0,
     each => feet_there(before, each, lane, minute),
     each => feet_there(after, each, lane, minute),
   )

@@ -2,9 +2,9 @@
 // there's something to see and something to do.
 import ./desk { Desk }
 import ./shed { Lane }
-import ./timetable { Unit }
+import ./sample { SampleUnit, sample_list }
 
-const parked: List<(Lane, List<Unit>)> = [
+const parked: List<(Lane, List<SampleUnit>)> = [
   (:a, [:lim_4, :cai_3, :lim_3]),
   (:b, [:osl_5, :osl_1, :del_4, :han_2]),
   (:c, [:osl_2, :znz_5, :del_2, :znz_2]),
@@ -18,10 +18,10 @@ const parked: List<(Lane, List<Unit>)> = [
 // Both drafts start out the same, so that the second shows what her changes to the first have
 // saved.
 pub fn first_desk() -> Desk {
-  var work = Desk()
+  var work = Desk(sample_list)
   for (lane, units) in parked {
     for unit in units {
-      work.park(unit, lane) catch _ { panic("a unit of the opening plan doesn't fit") }
+      work.park(unit.listed(), lane) catch _ { panic("a unit of the opening plan doesn't fit") }
     }
   }
 

@@ -1,4 +1,5 @@
 // Tonight's flights, and the units that are being built for them.
+import ./list_text
 import ./shed { Kind }
 import ./shift { at }
 
@@ -25,17 +26,31 @@ pub data Unit {
   built_at: Int,
   is_chilled: Bool,
   goods: Text,
-}
-  where number.starts_with(kind.code) and 1 <= turn <= max_turns and 0 < built_at < flight.loads_at
+} where number.starts_with(kind.code) and 1 <= turn <= max_turns and 0 < built_at < flight.loads_at
 
 // The units are in the order that they're built, with no ties. That's also their order in a lane,
 // from its closed end to its mouth.
 pub data LoadList { flights: List<Flight>, units: List<Unit> }
   where not flights.is_empty()
-    and (every j in 0..flights.size { every i in 0..j { flights[i].code != flights[j].code } })
+    and (every j in 0..flights.size {
+      every i in 0..j { flights[i].code != flights[j].code }
+    })
     and (every unit in units { flights.has(unit.flight) })
-    and (every j in 0..units.size { every i in 0..j { units[i].built_at < units[j].built_at } })
-    and every first in units { every second in units { first == second or are_distinct(first, second) } }
+    and (every j in 0..units.size {
+      every i in 0..j { units[i].built_at < units[j].built_at }
+    })
+    and every first in units {
+      every second in units { first == second or are_distinct(first, second) }
+    }
+
+// A list is saved as its text, so a saved one is held to the same rules as one that she writes.
+pub LoadList is Shown, FromText {
+  fn text(self) -> Text { list_text.write(self) }
+
+  fn read(text: Str) -> LoadList? {
+    list_text.read(text) catch _ { none }
+  }
+}
 
 // A number names just one unit, and so does a label.
 fn are_distinct(first: Unit, second: Unit) -> Bool {
@@ -43,13 +58,40 @@ fn are_distinct(first: Unit, second: Unit) -> Bool {
     and (first.flight.code != second.flight.code or first.turn != second.turn)
 }
 
+// No unit is in such a list twice.
+pub spec fn is_in_order_built(units: [Unit]) -> Bool {
+  every j in 0..units.size {
+    every i in 0..j { units[i].built_at < units[j].built_at }
+  }
+}
+
+pub fn LoadList.units_where(self, is_picked: pure fn(Unit) -> Bool) -> List<Unit> {
+  claim every unit: Unit { result.has(unit) == (@units.has(unit) and is_picked(unit)) }
+  claim is_in_order_built(result)
+  claim identical(result, @units.filter(is_picked)) and result.size == @units.count(is_picked)
+
+  proof filter_keeps_order(@units, is_picked)
+  proof filter_is(@units, is_picked)
+  @units.filter(is_picked)
+}
+
+proof fn filter_keeps_order(units: [Unit], is_picked: fn(Unit) -> Bool) {
+  require is_in_order_built(units)
+  claim is_in_order_built(units.filter(is_picked))
+}
+
+pub fn LoadList.has_flight(self, code: Str) -> Bool { @flights.any(flight => flight.code == code) }
+
 pub fn Unit.label(self) -> Text { "{@flight.code} {@turn}" }
 
 pub fn labels(units: [Unit]) -> Text { units.map(unit => unit.label()).join(", ") }
 
 pub fn LoadList.loading_order(self, flight: Flight) -> List<Unit> {
-  claim every unit: Unit { result.has(unit) == (@units.has(unit) and unit.flight == flight) }
+  claim every unit: Unit {
+    result.has(unit) == (@units.has(unit) and unit.flight == flight)
+  }
+
   claim every i in 1..result.size { result[i - 1].turn < result[i].turn }
 
-  @units.filter(unit => unit.flight == flight).sorted_by(unit => unit.turn)
+  @units_where(unit => unit.flight == flight).sorted_by(unit => unit.turn)
 }

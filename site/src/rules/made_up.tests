@@ -41,14 +41,19 @@ pub fn any_text(seed: u32) -> Text {
   dice.shuffle(edit serials)
   for code in codes[..1 + dice.below(6)] {
     loads_at = [60 + dice.below(last_loading - 59), 240, 245, last_loading][dice.below(4)]
-    lines.push("{code} {time_text(loads_at)} {["Oslo", "New York", "Chilled", "São Tomé"][dice.below(4)]}")
+    lines.push(
+      "{code} {time_text(loads_at)} {["Oslo", "New York", "Chilled", "São Tomé"][dice.below(4)]}"
+    )
     for _ in 0..1 + dice.below(8) {
       var built_at = loads_at - 1
       while dice.below(6) > 0 or minutes.has(built_at) { built_at = 1 + dice.below(loads_at - 1) }
       minutes.add(built_at)
       serial = serials.pop() else panic("there are more numbers than units")
-      rest = ["", "Mail", "chilled", "chilled chilled peas", "Peas, chilled", "20:00 OSL"][dice.below(6)]
-      lines.push("{Kind.all[serial % 4].code}{serial.zero_pad(4)} {time_text(built_at)} {rest}".trim_end())
+      rest =
+        ["", "Mail", "chilled", "chilled chilled peas", "Peas, chilled", "20:00 OSL"][dice.below(6)]
+      lines.push(
+        "{Kind.all[serial % 4].code}{serial.zero_pad(4)} {time_text(built_at)} {rest}".trim_end()
+      )
     }
   }
 

@@ -3,7 +3,7 @@ import ./digs
 import ./plan { Place, Plan }
 import ./shed { Lane }
 import ./shift { Minute }
-import ./timetable { Unit, is_in_order_built }
+import ./load_list { Unit, is_in_order_built }
 
 part proofs/moves
 
@@ -18,7 +18,8 @@ pub fn Move.is_extra(self) -> Bool { @purpose is :pull_out(_) | :put_back(_) }
 pub spec fn is_called_for(plan: Plan, move: Move) -> Bool {
   unit = move.unit
   (route, leaves_at) = ((move.from, move.to), plan.night.leaves_at(move.serves()))
-  lane = plan.lanes.get(unit)
+  if not (plan.units().has(unit) and plan.units().has(move.serves())) { return false }
+  lane = plan.lanes.get(unit.number)
     else return move.purpose == :load
       and move.minute == leaves_at
       and route == (:floor, :aboard(unit.flight))
@@ -83,12 +84,12 @@ pub fn in_order(plan: Plan) -> List<Move> {
   claim carries_out(plan, result)
   claim result.count(move => move.is_extra()) == digs.extra_moves(plan)
 
-  by_unit = moves_by_unit(plan, Unit.all)
+  by_unit = moves_by_unit(plan, plan.units())
   sorted_by_time(by_unit)
 }
 
 fn moves_by_unit(plan: Plan, units: [Unit]) -> List<Move> {
-  proved require is_in_order_built(units)
+  proved require identical(units, plan.units())
   claim are_for(plan, units, result)
   claim result.count(move => move.is_extra())
     == 2 * units.sum(unit => digs.count_in_the_way(plan, unit))
@@ -117,6 +118,7 @@ fn sorted_by_time(moves: [Move]) -> List<Move> {
 }
 
 fn moves_for(plan: Plan, unit: Unit) -> List<Move> {
+  proved require plan.units().has(unit)
   claim every move in result { is_called_for(plan, move) and move.serves() == unit }
   claim every move: Move {
     if is_called_for(plan, move) and move.serves() == unit { result.has(move) }
@@ -127,7 +129,7 @@ fn moves_for(plan: Plan, unit: Unit) -> List<Move> {
 
   minute = plan.night.leaves_at(unit)
   aboard = Place.aboard(unit.flight)
-  lane = plan.lanes.get(unit)
+  lane = plan.lanes.get(unit.number)
     else return [Move { minute, unit, from: :floor, to: aboard, purpose: :load }]
 
   (inside, outside) = (Place.lane(lane), Place.aisle(lane))

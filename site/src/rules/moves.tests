@@ -1,14 +1,15 @@
+import ./sample { SampleFlight }
 import ./fit
-import ./samples { any_plan, plan_of }
+import ./samples { all_listed, any_plan, plan_of }
 import ./shed { Lane }
 import ./shift { at }
 
 test "a dig pulls out the blockers, loads the unit, and puts them back as they were" {
   moves = in_order(plan_of([(:osl_2, :c), (:znz_5, :c), (:del_2, :c)]))
   dig = moves.filter(move => move.minute == at(21, 35))
-  expect dig.map(move => move.unit) == [Unit.del_2, :znz_5, :osl_2, :znz_5, :del_2]
+  expect dig.map(move => move.unit) == all_listed([:del_2, :znz_5, :osl_2, :znz_5, :del_2])
   expect dig.map(move => move.to)
-    == [Place.aisle(:c), :aisle(:c), :aboard(:osl), :lane(:c), :lane(:c)]
+    == [Place.aisle(:c), :aisle(:c), :aboard(SampleFlight.osl.listed()), :lane(:c), :lane(:c)]
 }
 
 // A shed that knows nothing of timetables. Its lanes are stacks, and it does as it's told.
@@ -31,7 +32,7 @@ test "drivers who follow the moves only take from a lane's mouth, and match the 
     for lane, stack in shed.stacks { expect stack == plan.units_in(lane, move.minute) }
   }
 
-  for unit in Unit.all { expect shed.places.get(unit) == :aboard(unit.flight) }
+  for unit in plan.units() { expect shed.places.get(unit) == :aboard(unit.flight) }
 }
 
 test "a unit that the drivers would find no room for is listed as a conflict" (seed: u32) {

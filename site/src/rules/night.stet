@@ -1,8 +1,8 @@
-// The timetable as it stands tonight, once flights are delayed and lanes are closed.
+// The load list as it stands tonight, once flights are delayed and lanes are closed.
 import json { Json }
 import ./shed { Lane }
 import ./shift { Minute, Span }
-import ./timetable { Flight, Unit }
+import ./load_list { Code, Flight, LoadList, Unit }
 
 // The longest delay after which the last flight still leaves within the shift.
 pub const max_delay = 180
@@ -11,10 +11,15 @@ const minutes_to_take_off = 45
 
 pub type Delay = Int where 0 <= it <= max_delay
 
-pub data Night { delays: Map<Flight, Delay> = Map(), closures: Map<Lane, Span> = Map() }
+pub data Night {
+  list: LoadList,
+  delays: Map<Code, Delay> = Map(),
+  closures: Map<Lane, Span> = Map(),
+}
+
 pub Night is Json
 
-pub fn Night.delay(self, flight: Flight) -> Delay { @delays.get(flight) else 0 }
+pub fn Night.delay(self, flight: Flight) -> Delay { @delays.get(flight.code) else 0 }
 
 pub fn Night.loads_at(self, flight: Flight) -> Minute { flight.loads_at + @delay(flight) }
 
@@ -23,7 +28,7 @@ pub fn Night.takes_off_at(self, flight: Flight) -> Minute {
 }
 
 pub fn Night.last_take_off(self) -> Minute {
-  Flight.all.map(flight => @takes_off_at(flight)).max() else panic("there are no flights")
+  @list.flights.map(flight => @takes_off_at(flight)).max() else panic("there are no flights")
 }
 
 pub fn Night.leaves_at(self, unit: Unit) -> Minute {
@@ -39,7 +44,8 @@ pub fn Night.stay(self, unit: Unit) -> Span {
 
 // A unit leaves later by just its own flight's delay, whatever else is delayed or closed.
 pub proof fn only_its_own_delay_counts(night: Night, unit: Unit) {
-  claim night.leaves_at(unit) == Night {}.leaves_at(unit) + (night.delays.get(unit.flight) else 0)
+  claim night.leaves_at(unit)
+    == Night { list: night.list }.leaves_at(unit) + (night.delays.get(unit.flight.code) else 0)
 }
 
 pub proof fn flights_load_in_order(night: Night, first: Unit, second: Unit) {

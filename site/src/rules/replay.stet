@@ -4,7 +4,7 @@ import ./drivers
 import ./moves { Move, carries_out }
 import ./plan { Place, Plan }
 import ./shift { Minute }
-import ./timetable { Unit }
+import ./load_list { Unit }
 
 // `held_back` is how many of this minute's moves are still to be made.
 pub data Cue { minute: Minute, held_back: Size = 0 }
@@ -61,7 +61,7 @@ pub fn cue_after(all: [Move], count: Int) -> Cue {
 
 pub fn Cue.place_of(self, unit: Unit, plan: Plan, all: [Move]) -> Place {
   // The page shows a unit just where the drivers have left it, even in the middle of a dig.
-  claim if carries_out(plan, all) {
+  claim if carries_out(plan, all) and plan.units().has(unit) {
     result
       == (if @minute < unit.built_at {
         :unbuilt
@@ -71,9 +71,11 @@ pub fn Cue.place_of(self, unit: Unit, plan: Plan, all: [Move]) -> Place {
   }
 
   // Once the minute's moves are over, that's its place in the plan, so it's not in the aisle.
-  claim if carries_out(plan, all) and @held_back == 0 { result == plan.place_of(unit, @minute) }
+  claim if carries_out(plan, all) and plan.units().has(unit) and @held_back == 0 {
+    result == plan.place_of(unit, @minute)
+  }
 
-  proof if carries_out(plan, all) {
+  proof if carries_out(plan, all) and plan.units().has(unit) {
     made = @moves_made(all)
     if all[made..].find_where(move => move.minute == @minute and move.unit == unit) is some(ahead) {
       drivers.each_unit_is_found_where_the_list_says(plan, all, made + ahead)

@@ -1,24 +1,36 @@
 // Ways for tests to write a plan by hand, or to have one generated.
 import random
 import ./handover { first_desk }
+import ./load_list { Unit }
 import ./night { Night }
 import ./plan { Plan }
+import ./sample { SampleUnit, sample_list }
 import ./shed { Lane }
 import ./shift { Span, shift_minutes }
-import ./timetable { Flight, Unit }
 
-pub fn plan_of(lanes: [(Unit, Lane)]) -> Plan { Plan { lanes: Map.of(lanes, pair => pair) } }
+pub fn listed(unit: SampleUnit) -> Unit { unit.listed() }
+
+pub fn all_listed(units: [SampleUnit]) -> List<Unit> { units.map(listed) }
+
+pub fn plan_of(lanes: [(SampleUnit, Lane)]) -> Plan {
+  Plan {
+    night: Night { list: sample_list },
+    lanes: Map.of(lanes, ((unit, lane)) => (unit.number(), lane)),
+  }
+}
 
 // A busy plan that pays no heed to the rules, on a night with delays and closed lanes. Its times
-// are multiples of five minutes, as the timetable's are, so that ties are common.
+// are multiples of five minutes, as the sample's are, so that ties are common.
 pub fn any_plan(seed: u32) -> Plan {
-  var dice = random.new(seed), plan = Plan { night: Night {} }
-  for unit in Unit.all {
-    if dice.below(4) > 0 { plan.lanes[unit] = Lane.all[dice.below(Lane.all.size)] }
+  var dice = random.new(seed), plan = plan_of([])
+  for unit in sample_list.units {
+    if dice.below(4) > 0 {
+      plan.lanes[unit.number] = Lane.all[dice.below(Lane.all.size)]
+    }
   }
 
-  for flight in Flight.all {
-    if dice.below(2) == 0 { plan.night.delays[flight] = dice.below(37) * 5 }
+  for flight in sample_list.flights {
+    if dice.below(2) == 0 { plan.night.delays[flight.code] = dice.below(37) * 5 }
   }
 
   for lane in Lane.all {
@@ -33,12 +45,12 @@ pub fn any_plan(seed: u32) -> Plan {
 // freight competes for the cool room.
 pub fn any_crowded_plan(seed: u32) -> Plan {
   var dice = random.new(seed), plan = first_desk().plan
-  for unit in Unit.all {
-    if unit.is_chilled and dice.below(4) == 0 { _ = plan.lanes.swap_remove(unit) }
+  for unit in sample_list.units {
+    if unit.is_chilled and dice.below(4) == 0 { _ = plan.lanes.swap_remove(unit.number) }
   }
 
-  for flight in Flight.all {
-    if dice.below(4) == 0 { plan.night.delays[flight] = dice.below(5) * 15 }
+  for flight in sample_list.flights {
+    if dice.below(4) == 0 { plan.night.delays[flight.code] = dice.below(5) * 15 }
   }
 
   for lane in Lane.all {
@@ -54,12 +66,13 @@ pub fn any_crowded_plan(seed: u32) -> Plan {
 // chilled freight is moved to the cool room, and pallets out of the narrow lanes.
 pub fn any_suited_plan(seed: Int) -> Plan {
   var plan = any_plan(u32(seed))
-  for flight, minutes in copy plan.night.delays { plan.night.delays[flight] = minutes / 15 * 15 }
-  for unit, lane in copy plan.lanes {
+  for code, minutes in copy plan.night.delays { plan.night.delays[code] = minutes / 15 * 15 }
+  for unit in sample_list.units {
+    lane = plan.lanes.get(unit.number) else continue
     if unit.is_chilled {
-      plan.lanes[unit] = [Lane.a, :b][Int(lane) % 2]
+      plan.lanes[unit.number] = [Lane.a, :b][Int(lane) % 2]
     } else if unit.kind.is_pallet and lane.is_narrow {
-      plan.lanes[unit] = :c
+      plan.lanes[unit.number] = :c
     }
   }
 

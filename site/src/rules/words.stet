@@ -8,7 +8,7 @@ import ./night { Night }
 import ./plan { Place, Plan }
 import ./shed { Lane }
 import ./shift { Span, duration_text, time_text }
-import ./timetable { Flight, Unit, labels }
+import ./load_list { Unit, labels }
 
 pub fn place_name(place: Place) -> Text {
   match place {
@@ -67,19 +67,19 @@ pub fn particulars(plan: Plan, unit: Unit) -> Text {
   shape = if unit.kind.is_pallet { "pallet" } else { "container" }
   var text = "This {cold}{unit.kind.code} {shape} takes {unit.kind.feet} ft, from {plan.night.stay(unit).text()}."
   blockers = digs.blockers(plan, unit)
-  blocked = Unit.all.filter(other => digs.blockers(plan, other).has(unit))
+  blocked = plan.units().filter(other => digs.blockers(plan, other).has(unit))
   if not blockers.is_empty() { text.add(" It's buried by {labels(blockers)}.") }
   if not blocked.is_empty() { text.add(" It blocks {labels(blocked)}.") }
   text
 }
 
 pub fn conflict(plan: Plan, unit: Unit) -> Text? {
-  (lane, reason) = (try plan.lanes.get(unit), try fit.conflict(plan, unit))
+  (lane, reason) = (try plan.lanes.get(unit.number), try fit.conflict(plan, unit))
   "{unit.label()} is in conflict. It {misfit(plan, unit, lane, reason)}"
 }
 
 pub fn suggestion(plan: Plan, unit: Unit, best: Suggestion?) -> Text {
-  is_settled = plan.lanes.has(unit) and fit.conflict(plan, unit) is none
+  is_settled = plan.lanes.has(unit.number) and fit.conflict(plan, unit) is none
   found = best else {
     if advice.withheld_spot(plan, unit) is some(kept) {
       return "Lane {kept.lane.letter} is needed for chilled freight. Park {labels(kept.needed_by)} first."
@@ -96,7 +96,7 @@ pub fn suggestion(plan: Plan, unit: Unit, best: Suggestion?) -> Text {
     return "No lane can take it for its whole stay. Make room by moving another unit."
   }
 
-  relief = if plan.lanes.has(unit) and found.change.unsettled < 0 {
+  relief = if plan.lanes.has(unit.number) and found.change.unsettled < 0 {
     "clears a conflict, and "
   } else {
     ""
@@ -106,8 +106,8 @@ pub fn suggestion(plan: Plan, unit: Unit, best: Suggestion?) -> Text {
 }
 
 pub fn closure_effect(plan: Plan, lane: Lane, span: Span) -> Text {
-  caught =
-    Unit.all.filter(unit => plan.lanes.get(unit) == lane and span.overlaps(plan.night.stay(unit)))
+  caught = plan.units()
+    .filter(unit => plan.lanes.get(unit.number) == lane and span.overlaps(plan.night.stay(unit)))
   var text = if caught.is_empty() {
     "No unit is due to wait in lane {lane.letter} then."
   } else {
@@ -134,7 +134,7 @@ pub fn order(move: Move) -> Text {
 }
 
 pub fn disruptions(night: Night) -> Text {
-  late = Flight.all.filter(flight => night.delay(flight) > 0)
+  late = night.list.flights.filter(flight => night.delay(flight) > 0)
   var sentences = late.map(flight => "{flight.city} is {duration_text(night.delay(flight))} late.")
   if late.is_empty() { sentences.push("Every flight is on time.") }
   for lane in Lane.all {
@@ -155,7 +155,7 @@ pub fn warming(plan: Plan) -> Text? {
 
 // How a unit fares in a plan.
 pub fn standing(plan: Plan, unit: Unit) -> Text {
-  lane = plan.lanes.get(unit) else return "no lane"
+  lane = plan.lanes.get(unit.number) else return "no lane"
   blockers = digs.blockers(plan, unit)
   var text = "lane {lane.letter}"
   if fit.conflict(plan, unit) is not none { text.add(", in conflict") }

@@ -1,5 +1,6 @@
 import random
-import ./samples { any_plan, plan_of }
+import ./sample { SampleUnit, sample_list }
+import ./samples { any_plan, listed, plan_of }
 import ./shift { at }
 
 fn span_of(from: Int, until: Int) -> Span { Span { from: at(from, 0), until: at(until, 0) } }
@@ -60,30 +61,31 @@ test "the verdict goes to the plan with less chilled freight unsettled" (seed: u
 test "a lack of room gives the feet that the other units leave, and never fewer than none" {
   var plan = plan_of([(:cai_4, :e), (:cai_2, :e)])
   too_long = "needs 16 ft, but at 20:00 lane E has only 8 ft left by CAI 4, CAI 2."
-  expect why_not(plan, :lim_5, :e) == too_long
-  plan.lanes[:lim_5] = :e
-  expect why_not(plan, :lim_5, :e) == too_long
-  expect why_not(plan, :cai_1, :e)
+  expect why_not(plan, listed(:lim_5), :e) == too_long
+  plan.lanes[listed(:lim_5).number] = :e
+  expect why_not(plan, listed(:lim_5), :e) == too_long
+  expect why_not(plan, listed(:cai_1), :e)
     == "needs 5 ft, but at 20:45 lane E has none left by CAI 4, CAI 2, LIM 5."
 }
 
 test "a card tells chilled freight from other freight, and a pallet from a container" {
   plan = plan_of([])
-  expect particulars(plan, :lim_4) == "This chilled PAG pallet takes 8 ft, from 19:00 to 00:45."
-  expect particulars(plan, :cai_5) == "This AKE container takes 5 ft, from 18:50 to 22:50."
+  expect particulars(plan, listed(:lim_4))
+    == "This chilled PAG pallet takes 8 ft, from 19:00 to 00:45."
+  expect particulars(plan, listed(:cai_5)) == "This AKE container takes 5 ft, from 18:50 to 22:50."
 }
 
 test "advice tells a unit that's well placed from one that has nowhere to go" {
   var plan = plan_of([(:lim_4, :a)])
-  expect advice_on(plan, :lim_4) == "No other lane is better, unless other units move too."
-  expect advice_on(plan, :osl_1) == "Lane A is the best spot. It adds no moves."
+  expect advice_on(plan, listed(:lim_4)) == "No other lane is better, unless other units move too."
+  expect advice_on(plan, listed(:osl_1)) == "Lane A is the best spot. It adds no moves."
 
   plan.night.closures[:a] = span_of(20, 21)
-  expect advice_on(plan, :lim_4)
+  expect advice_on(plan, listed(:lim_4))
     == "Lane B is the best spot. It clears a conflict, and adds no moves."
 
-  plan.lanes[:lim_5] = :b
-  expect advice_on(plan, each(Unit.lim_4, Unit.osl_1))
+  plan.lanes[listed(:lim_5).number] = :b
+  expect advice_on(plan, each(listed(:lim_4), listed(:osl_1)))
     == "No lane can take it for its whole stay. Make room by moving another unit."
 }
 
@@ -107,42 +109,46 @@ test "each kind of move is called out with its unit and its places" {
 }
 
 test "the drivers are told of every delay and every closure" {
-  var night = Night {}
+  var night = Night { list: sample_list }
   night.closures[:g] = span_of(23, 1)
   night.closures[:a] = span_of(19, 20)
-  night.delays[:del] = 0
+  night.delays["DEL"] = 0
   closed = "Lane A is closed from 19:00 to 20:00. Lane G is closed from 23:00 to 01:00."
   expect disruptions(night) == "Every flight is on time. {closed}"
-  night.delays[:han] = 135
-  night.delays[:osl] = 60
+  night.delays["HAN"] = 135
+  night.delays["OSL"] = 60
   expect disruptions(night) == "Oslo is 1 h late. Hanoi is 2 h 15 late. {closed}"
 }
 
 test "with the cool room closed, she isn't told to make room in it" {
   var plan = plan_of([])
   for lane in [Lane.a, :b] { plan.night.closures[lane] = span_of(20, 21) }
-  expect advice_on(plan, :lim_4) == "Every lane that suits it is closed during its stay."
+  expect advice_on(plan, listed(:lim_4)) == "Every lane that suits it is closed during its stay."
 }
 
 fn fits_a_lane(plan: Plan, unit: Unit) -> Bool {
   Lane.all.any(lane => fit.refusal(plan, unit, lane) is none)
 }
 
-test "she's told to make room just when that would find a unit a lane" (seed: u32, unit: Unit) {
+test "she's told to make room just when that would find a unit a lane" (
+  seed: u32,
+  row: SampleUnit,
+) {
+  unit = listed(row)
   var plan = any_plan(seed), dice = random.new(seed)
   for lane in Lane.all {
     from = dice.below(9) * 60
     plan.night.closures[lane] = Span { from, until: from + 120 }
   }
 
-  _ = plan.lanes.swap_remove(unit)
+  _ = plan.lanes.swap_remove(unit.number)
   emptied = Plan { night: plan.night }
   expect advice_on(plan, unit).contains("Make room")
     == (not fits_a_lane(plan, unit) and fits_a_lane(emptied, unit))
 }
 
 // With every other lane closed, any advice is for lane B.
-fn only_b_open(lanes: [(Unit, Lane)]) -> Plan {
+fn only_b_open(lanes: [(SampleUnit, Lane)]) -> Plan {
   var plan = plan_of(lanes)
   for lane in Lane.all {
     if lane != :b { plan.night.closures[lane] = span_of(18, 5) }
@@ -153,15 +159,16 @@ fn only_b_open(lanes: [(Unit, Lane)]) -> Plan {
 
 test "a withheld lane names each chilled unit that needs it, in the order built" {
   // The blades would leave 4 ft from 22:45, when OSL 5 and OSL 1 have gone and CAI 3 is loaded.
-  expect advice_on(only_b_open([]), :han_4)
+  expect advice_on(only_b_open([]), listed(:han_4))
     == "Lane B is needed for chilled freight. Park LIM 4, DEL 4, LIM 3, HAN 2, ZNZ 1 first."
 }
 
 test "one chilled unit may be advised into another's last spot" {
-  expect advice_on(only_b_open([(:lim_4, :b)]), :lim_3).starts_with("Lane B is the best spot.")
+  expect advice_on(only_b_open([(:lim_4, :b)]), listed(:lim_3))
+    .starts_with("Lane B is the best spot.")
 }
 
 test "a lane that's full isn't called closed, though chilled freight would need it if it were empty" {
-  expect advice_on(only_b_open([(:han_5, :b)]), :han_4)
+  expect advice_on(only_b_open([(:han_5, :b)]), listed(:han_4))
     == "No lane can take it for its whole stay. Make room by moving another unit."
 }

@@ -1,6 +1,6 @@
 // Where she was when she opened a unit's card, so that the focus can go back there.
 import browser
-import ../rules/timetable { Unit }
+import ../rules/load_list { Unit }
 
 var opener: Element? = none
 
@@ -23,7 +23,7 @@ pub action go_back(unit: Unit) {
   }
 
   _ = take_focus(
-    document.get_element_by_id("ticket-{unit.name}") else panic("every unit has a ticket")
+    document.get_element_by_id("ticket-{unit.number}") else panic("every unit has a ticket")
   )
 }
 

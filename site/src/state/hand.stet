@@ -2,8 +2,10 @@
 import page
 import extra/sortable/dragging { Point }
 import ../rules/advice { Suggestion }
+import ../rules/desk { Unlisted }
+import ../rules/fit { Misfit }
 import ../rules/shed { Lane }
-import ../rules/timetable { Unit }
+import ../rules/load_list { Unit }
 import ../rules/words
 import ./bookmark
 import ./clock
@@ -96,10 +98,15 @@ fn is_inside(point: Point, selector: Str) -> Bool {
 }
 
 pub fn park(unit: Unit, lane: Lane) {
-  if work.plan.lanes.get(unit) == lane { return }
+  if work.plan.lanes.get(unit.number) == lane { return }
   before = work.extra_moves
-  work.park(unit, lane) catch misfit {
-    notice.show(words.refusal(work.plan, unit, lane, misfit), kind: :error)
+  work.park(unit, lane) catch refusal {
+    reason = match refusal {
+      Misfit(misfit) => words.refusal(work.plan, unit, lane, misfit)
+      Unlisted(_) => "The load list has just changed in another tab. Nothing was moved."
+    }
+
+    notice.show(reason, kind: :error)
     return
   }
 
@@ -110,7 +117,7 @@ pub fn park(unit: Unit, lane: Lane) {
 }
 
 pub fn unpark(unit: Unit) {
-  if not work.plan.lanes.has(unit) { return }
+  if not work.plan.lanes.has(unit.number) { return }
   work.unpark(unit)
   notice.show("{unit.label()} now has no lane.")
 }

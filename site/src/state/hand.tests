@@ -1,4 +1,5 @@
 import test_tabs { BrowserTab, css, open_blank_tab, open_tab, wait }
+import ../rules/sample { SampleUnit }
 import ../steps {
   drag_to, hold_over, lane_of, newest_toast, pick, place_of, set_clock, text_of, ticket,
 }
@@ -112,7 +113,7 @@ test "any piece that's put back where it was picked up keeps its lane" {
   wait(1s)
   before = text_of(tab, ".where")
   stops: List<F64> = if each(true, false) { [7.0] } else { [150.0, 300.0, 0.0] }
-  for unit in Unit.all {
+  for unit in SampleUnit.all {
     carry(tab, steps.piece(unit), stops)
     tab.pointer_up()
     expect text_of(tab, ".where") == before

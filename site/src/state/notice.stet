@@ -4,7 +4,7 @@ import widgets/toasts
 import ../rules/plan { Plan }
 import ./work
 
-var subject = Plan {}
+var subject: Plan? = none
 
 pub action show(text: Text, kind: toasts.Kind = :info) {
   restart if running

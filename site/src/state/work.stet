@@ -10,7 +10,7 @@ import ../rules/night { Delay }
 import ../rules/plan { Plan }
 import ../rules/shed { Lane }
 import ../rules/shift { Span }
-import ../rules/timetable { Flight, Unit }
+import ../rules/load_list { Flight, Unit }
 
 var history = History<Desk>.new()
 
@@ -29,6 +29,7 @@ live last_opened = storage.slot("draft", @saved.value.draft)
 pub var draft = @last_opened.value
 
 pub live plan = plan_for(@draft)
+pub live list = @saved.value.plan.night.list
 pub live all_moves = moves.in_order(@plan)
 pub live ledger = digs.ledger(@plan)
 pub live extra_moves = digs.extra_moves(@plan)

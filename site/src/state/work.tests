@@ -1,5 +1,7 @@
 import json
-import test_tabs { BrowserTab, open_blank_tab, open_tab }
+import test_tabs { BrowserTab, css, open_blank_tab, open_tab }
+import ../rules/sample { SampleFlight }
+import ../rules/samples { listed }
 import ../steps { lane_of, text_of }
 
 with test_tabs
@@ -58,7 +60,7 @@ test "she can go on planning when the browser won't save" {
 // Saves as another tab would that has just delayed Hanoi, before this one has had word of it.
 fn delay_hanoi_unheard(tab: BrowserTab) {
   var theirs = json.decode<Desk>(tab.stored(:unsent, "desk") else panic("nothing is saved"))
-  theirs.delay(:han, 30)
+  theirs.delay(SampleFlight.han.listed(), 30)
   tab.store(:unsent, "desk", json.encode(theirs), is_heard: false)
 }
 
@@ -98,7 +100,7 @@ test "Empty Plan I spares Plan II, even if another tab has just been working on 
   tab = open_tab("/")
   var theirs = first_desk()
   theirs.open(:second)
-  theirs.park(:osl_3, :d)
+  theirs.park(listed(:osl_3), :d)
   tab.store(:unsent, "desk", json.encode(theirs), is_heard: false)
   steps.pick(tab, "Empty Plan I")
   tab.click("Plan II")
@@ -119,7 +121,7 @@ test "her work is saved where a crash can't take it" {
   tab = open_tab("/")
   tab.type("Delay Cairo", "+15 min")
   kept = tab.stored(:unsent, "desk").map(text => json.decode<Desk>(text))
-  expect kept.map(it => it.plan.night.delay(:cai)) == 15
+  expect kept.map(it => it.plan.night.delay(SampleFlight.cai.listed())) == 15
 }
 
 fn open_on_earlier_save(text: Str) -> BrowserTab {
@@ -137,7 +139,20 @@ test "she goes on from what an earlier version of the page saved" {
   expect lane_of(tab, :osl_5) == "in A" and tab.value("Delay Cairo") == "15"
 }
 
-test "if such a save can't be read, the page says so until there's a new one" {
+test "work that was saved before there were load lists opens whole, with the sample's list" {
+  night = `{"delays":[["cai",15]],"closures":[["d",{"from":180,"until":240}]]}`
+  first = `{"night":` + night + `,"lanes":[["han_5","d"],["osl_1","a"]]}`
+  tab = open_tab("/")
+  tab.store(:unsent, "desk", `{"draft":"first","plan":` + first + `,"other_lanes":[["han_5","e"]]}`)
+  tab.reload()
+  expect lane_of(tab, :han_5) == "in D !" and lane_of(tab, :osl_1) == "in A"
+  expect tab.texts(css(".where", text: "no lane")).size == 28 and tab.value("Delay Cairo") == "15"
+  expect text_of(tab, ".closure i") == "Lane D is closed from 21:00 to 22:00."
+  tab.click("Plan II")
+  expect lane_of(tab, :han_5) == "in E" and lane_of(tab, :osl_1) == "no lane"
+}
+
+test "if an earlier version's save can't be read, the page says so until there's a new one" {
   tab = open_on_earlier_save(`{"plan":{"lanes":[["osl_5","c"]]}}`)
   expect text_of(tab, "main [role=alert]").starts_with("Your saved work couldn't be read")
   tab.type("Delay Cairo", "+15 min")

@@ -2,7 +2,7 @@
 import icons { Icon }
 import ../rules/night { Night }
 import ../rules/shift { shift_minutes, time_text }
-import ../rules/timetable { Flight }
+import ../rules/load_list { Flight }
 import ../rules/words
 import ../state/clock
 import ../state/work
@@ -92,7 +92,7 @@ view FlightMark(flight: Flight) {
   (from, until) = (work.plan.night.loads_at(flight), work.plan.night.takes_off_at(flight))
 
   <span
-    class="flight tint-{flight.name}"
+    class="flight tint-{flight.place}"
     style.left="{percent(from)}%"
     style.width="{percent(until - from)}%"
   >
@@ -104,7 +104,7 @@ view FlightMark(flight: Flight) {
 // hidden.
 fn flight_rows(night: Night) -> List<List<Flight>> {
   var rows = List<List<Flight>>()
-  for flight in Flight.all.sorted_by(it => night.loads_at(it)) {
+  for flight in night.list.flights.sorted_by(it => night.loads_at(it)) {
     free =
       rows.find_where(row => row.all(other => night.takes_off_at(other) <= night.loads_at(flight)))
     if free is some(i) { rows[i].push(flight) } else { rows.push([flight]) }

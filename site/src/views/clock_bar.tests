@@ -1,4 +1,5 @@
 import test_tabs { css, open_tab, wait }
+import ../rules/sample { SampleFlight }
 import ../steps { place_of, set_clock, text_of }
 
 with test_tabs
@@ -35,7 +36,7 @@ test "a delay in the middle of a dig leaves nothing in the aisle" {
   wait(1s)
   tab.type("Delay Lima", "+2 h 30")
   expect place_of(tab, :lim_2) == "lane H" and place_of(tab, :han_3) == "lane H"
-  expect (tab.attribute(css(".flight.tint-lim"), "style") else "").contains("75%")
+  expect (tab.attribute(css(".flight.tint-4"), "style") else "").contains("75%")
   wait(10s)
   expect text_of(tab, "#time") == "00:35"
 }
@@ -108,7 +109,7 @@ test "a flight that's delayed while the night is playing is still seen off" {
 test "however a delay comes or goes meanwhile, playing ends just as the last flight does" {
   set_time_limit(120s)
   tab = open_tab("/")
-  flight = Flight.all[each(0..6)]
+  flight = SampleFlight.all[each(0..6)]
   (before, after) = each(("On time", "+3 h"), ("+3 h", "On time"))
   tab.type("Delay {flight.city}", before)
   set_clock(tab, 2, 40)

@@ -6,7 +6,7 @@ import ../rules/advice
 import ../rules/desk { Draft }
 import ../rules/digs
 import ../rules/fit
-import ../rules/timetable { Unit }
+import ../rules/load_list { Unit }
 import ../rules/words
 import ../state/work
 import ./unit_name { UnitName }
@@ -17,7 +17,7 @@ pub Difference is fields.Fields
 pub view Comparison() {
   live first = work.plan_for(:first)
   live second = work.plan_for(:second)
-  live differences = Unit.all
+  live differences = work.list.units
     .map(unit => Difference {
       unit,
       first: words.standing(@first, unit),
@@ -70,12 +70,13 @@ view Figure(name: Str, count: Int) {
 
 view Differences(rows: List<Difference>) {
   live columns = [
-    column("unit", "Where they differ", sortable: false),
+    column("unit", "Where they differ", has_data: false),
     column("first", Draft.first.title, sortable: false),
     column("second", Draft.second.title, sortable: false),
   ]
-  live table =
-    data_table.table(rows, row => row.unit.name, @columns, Query { page_size: Unit.all.size })
+  live table = data_table.table(rows, row => row.unit.number, @columns, Query {
+    page_size: work.list.units.size,
+  })
 
   <data_table.Table id="differences" class="ruled" table={@table} label="Differences" cards={false}>
     view cell(row, field) {

@@ -3,7 +3,6 @@ import extra/data_table { Query, column }
 import ../rules/digs { Dig }
 import ../rules/fit
 import ../rules/shift { time_text }
-import ../rules/timetable { Unit }
 import ../rules/words
 import ../state/clock
 import ../state/work
@@ -45,7 +44,7 @@ view Conflicts() {
   <div id="conflicts">
     <h3>{work.in_conflict.size.with_noun("conflict", "conflicts")}</h3>
     for unit in work.in_conflict {
-      lane = work.plan.lanes.get(unit) else panic("a unit that's in conflict has a lane")
+      lane = work.plan.lanes.get(unit.number) else panic("a unit that's in conflict has a lane")
       reason = fit.conflict(work.plan, unit) else panic("a conflict has a reason")
       <p><UnitName unit={unit}/> " {words.misfit(work.plan, unit, lane, reason)}"</p>
     }
@@ -55,12 +54,12 @@ view Conflicts() {
 view Digs() {
   live columns = [
     column("minute", "Due", sortable: false),
-    column("unit", "Dig out", sortable: false),
+    column("unit", "Dig out", has_data: false),
     column("blockers", "Blocked by", cell_class: "wrap", has_data: false),
     column("moves", "Moves", numeric: true, has_data: false),
   ]
-  live table = data_table.table(work.ledger, dig => dig.unit.name, @columns, Query {
-    page_size: Unit.all.size,
+  live table = data_table.table(work.ledger, dig => dig.unit.number, @columns, Query {
+    page_size: work.list.units.size,
   })
 
   <data_table.Table id="digs" class="ruled" table={@table} label="Units to dig out" cards={false}>

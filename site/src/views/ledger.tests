@@ -1,4 +1,5 @@
 import test_tabs { css, open_tab }
+import ../rules/sample { SampleUnit }
 import ../rules/shed { Lane }
 import ../steps { close_lanes, lane_of, park, rows, text_of }
 
@@ -16,13 +17,13 @@ test "the ledger names each buried unit, what blocks it and what that costs" {
   ]
   expect text_of(tab, "#total") == "14 extra moves"
   expect text_of(tab, "#unparked") == "Still without a lane: OSL 3 CAI 1 ZNZ 3 LIM 1 ZNZ 1"
-  expect text_of(tab, "#flight-osl .where") == "in B / in C † / no lane / in G † / in B"
+  expect text_of(tab, "#flight-OSL .where") == "in B / in C † / no lane / in G † / in B"
 }
 
 test "a delay reveals a conflict and moves nothing, and taking it back clears that" {
   tab = open_tab("/")
   tab.type("Delay Cairo", "+15 min")
-  expect text_of(tab, "#flight-cai .when") == "CAI 22:45"
+  expect text_of(tab, "#flight-CAI .when") == "CAI 22:45"
   expect text_of(tab, "#conflicts p")
     == "HAN 4 needs 16 ft, but at 22:45 lane E has only 8 ft left by CAI 4, CAI 2."
   expect lane_of(tab, :han_4) == "in E !"
@@ -52,7 +53,7 @@ test "the warning of chilled freight stays in sight, above any number of conflic
 
 test "the opening plan can be worked down to a clear passage" {
   tab = open_tab("/")
-  changes: List<(Lane, List<Unit>)> = [
+  changes: List<(Lane, List<SampleUnit>)> = [
     (:b, [:znz_1]),
     (:e, [:osl_3, :lim_1]),
     (:d, [:del_2, :han_3]),

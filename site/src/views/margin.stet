@@ -2,7 +2,7 @@
 import icons { Icon }
 import ../rules/night { max_delay }
 import ../rules/shift { duration_text, time_text }
-import ../rules/timetable { Flight, Unit }
+import ../rules/load_list { Flight, Unit }
 import ../state/hand
 import ../state/work
 
@@ -13,7 +13,7 @@ pub view Margin() {
     <header>
       <h2 id="flights-heading">"Flights & loading orders"</h2>
     </header>
-    for flight in Flight.all { <FlightEntry flight={flight}/> }
+    for flight in work.list.flights { <FlightEntry flight={flight}/> }
     <p class="key aside">
       <span><Icon name={icons.snowflake}/>" chilled"</span>
       <span><b class="trouble">"†"</b>" to be dug out"</span>
@@ -26,7 +26,7 @@ pub view Margin() {
 view FlightEntry(flight: Flight) {
   live delay = work.plan.night.delay(flight)
 
-  <article id="flight-{flight.name}" class="tint-{flight.name}" class.late={@delay > 0}>
+  <article id="flight-{flight.code}" class="tint-{flight.place}" class.late={@delay > 0}>
     <div class="heading">
       <h3>{flight.city}</h3>
       <span class="when">"{flight.code} {time_text(work.plan.night.loads_at(flight))}"</span>
@@ -39,29 +39,29 @@ view FlightEntry(flight: Flight) {
       </select>
     </div>
     <ol>
-      for unit in flight.loading_order() { <li><UnitTicket unit={unit}/></li> }
+      for unit in work.list.loading_order(flight) { <li><UnitTicket unit={unit}/></li> }
     </ol>
   </article>
 }
 
 view UnitTicket(unit: Unit) {
-  lane = work.plan.lanes.get(unit)
+  lane = work.plan.lanes.get(unit.number)
   is_in_conflict = work.in_conflict.has(unit)
 
   <button
-    id="ticket-{unit.name}"
+    id="ticket-{unit.number}"
     class="plain ticket"
     class.unparked={lane is none}
     class.conflict={is_in_conflict}
     class.container={not unit.kind.is_pallet}
     aria-label={unit.label()}
-    aria-describedby="lane-of-{unit.name}"
+    aria-describedby="lane-of-{unit.number}"
     aria-pressed={hand.chosen == unit}
     on.pointerdown={hand.press(unit, event)}
     on.click={hand.toggle(unit, event.handle)}
   >
     <span class="turn">"{unit.turn}" <small>"{unit.kind.feet}′"</small></span>
-    <span id="lane-of-{unit.name}" class="where">
+    <span id="lane-of-{unit.number}" class="where">
       if lane is some(given) { "in {given.letter}" } else { "no lane" }
       if is_in_conflict { <b>" !"</b> } else if work.buried.has(unit) { <b>" †"</b> }
     </span>

@@ -6,7 +6,7 @@ import ../rules/fit
 import ../rules/moves { Move }
 import ../rules/plan { Plan }
 import ../rules/shift { time_text }
-import ../rules/timetable { labels }
+import ../rules/load_list { labels }
 import ../rules/words
 import ../state/work
 

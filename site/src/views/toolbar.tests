@@ -6,11 +6,13 @@ import test_tabs { BrowserTab, open_tab }
 import ../rules/desk { Desk }
 import ../rules/fit
 import ../rules/handover { first_desk }
+import ../rules/load_list { Flight, Unit }
+import ../rules/sample { sample_list }
+import ../rules/samples { listed }
 import ../rules/shed { Lane }
 import ../rules/shift { Span, time_text }
-import ../rules/timetable { Flight, Unit }
 import ../rules/words
-import ../steps { choose, newest_toast, pick }
+import ../steps { newest_toast, open_card, pick }
 
 type Change =
   | park(Unit, Lane)
@@ -28,7 +30,7 @@ type Step = change(Change) | open(Draft) | undo | redo | reload
 fn any_steps(seed: Int, count: Int) -> List<Step> {
   var dice = random.new(seed), drawn = List<Step>()
   for _ in 0..count {
-    (unit, from) = (Unit.all[dice.below(Unit.all.size)], dice.below(10) * 60)
+    (unit, from) = (sample_list.units[dice.below(sample_list.units.size)], dice.below(10) * 60)
     drawn.push(match dice.below(24) {
       0..=3 => :change(:park(unit, Lane.all[dice.below(Lane.all.size)]))
       4 | 5 => :change(:unpark(unit))
@@ -107,7 +109,7 @@ fn take_step(tab: BrowserTab, step: Step, shown: Desk) {
 fn use_controls(tab: BrowserTab, change: Change, shown: Desk) {
   match change {
     :park(unit, lane) => use_card(tab, unit, "Park in lane {lane.letter}")
-    :unpark(unit) => if shown.plan.lanes.has(unit) { use_card(tab, unit, "Take it out") }
+    :unpark(unit) => if shown.plan.lanes.has(unit.number) { use_card(tab, unit, "Take it out") }
     :delay(flight, hours) =>
       tab.type("Delay {flight.city}", if hours == 0 { "On time" } else { "+{hours} h" })
     :close(lane, span) => {
@@ -127,7 +129,7 @@ fn use_controls(tab: BrowserTab, change: Change, shown: Desk) {
 }
 
 fn use_card(tab: BrowserTab, unit: Unit, button: Str) {
-  choose(tab, unit)
+  open_card(tab, unit.number)
   tab.click(button)
   tab.click("Put the card away")
 }
@@ -140,8 +142,9 @@ fn desk_of(tab: BrowserTab) -> Desk {
 }
 
 fn is_true_of(toast: Str, shown: Desk) -> Bool {
-  unit = Unit.all.first_where(it => toast.starts_with(it.label())) else return toast.is_empty()
-  standing = if shown.plan.lanes.get(unit) is some(lane) {
+  unit =
+    shown.plan.units().first_where(it => toast.starts_with(it.label())) else return toast.is_empty()
+  standing = if shown.plan.lanes.get(unit.number) is some(lane) {
     "waits in lane {lane.letter},"
   } else {
     "now has no lane."
@@ -196,10 +199,15 @@ test "each change goes to the plan on show, whichever one was last saved as open
   shown.open(each(Draft.first, Draft.second))
   tab.click(shown.draft.title)
   theirs.open(shown.draft.other())
-  theirs.park(:lim_1, :e)
+  theirs.park(listed(:lim_1), :e)
   tab.store(:unsent, "desk", json.encode(theirs), is_heard: false)
 
-  change = each(Change.park(:osl_3, :d), Change.unpark(:osl_2), Change.copy_other, Change.clear)
+  change = each(
+    Change.park(listed(:osl_3), :d),
+    Change.unpark(listed(:osl_2)),
+    Change.copy_other,
+    Change.clear,
+  )
   use_controls(tab, change, shown)
   theirs.open(shown.draft)
   apply(edit theirs, change)

@@ -2,7 +2,7 @@
 import icons { Icon }
 import ../rules/advice
 import ../rules/shed { Lane }
-import ../rules/timetable { Unit }
+import ../rules/load_list { Unit }
 import ../rules/words
 import ../state/hand
 import ../state/work
@@ -37,7 +37,7 @@ view Directions() {
 
 view Particulars(unit: Unit) {
   <header>
-    <h3><b class="tint-{unit.flight.name}">{unit.label()}</b>" " <i>{unit.goods}</i></h3>
+    <h3><b class="tint-{unit.flight.place}">{unit.label()}</b>" " <i>{unit.goods}</i></h3>
     <button class="ghost icon small" aria-label="Put the card away" on.click={hand.let_go()}>
       <Icon name={icons.x}/>
     </button>
@@ -82,7 +82,7 @@ view Advice(unit: Unit) {
     } else if not hand.wants_advice {
       <button class="primary small" on.click={hand.ask_about(unit)}>"Find a better spot"</button>
     }
-    if work.plan.lanes.has(unit) {
+    if work.plan.lanes.has(unit.number) {
       <button class="small" on.click={hand.unpark(unit)}>"Take it out"</button>
     }
   </div>

@@ -1,5 +1,5 @@
 import test_tabs { BrowserTab, open_tab }
-import ../rules/timetable { Unit }
+import ../rules/sample { SampleUnit }
 import ../steps { choose, close_lanes, lane_of, newest_toast, park, text_of, ticket }
 
 with test_tabs
@@ -84,7 +84,7 @@ test "with two lanes closed, the suggestions park the butter and leave the bicyc
   expect text_of(tab, "#conflicts .unit-name") == "DEL 5 / LIM 5 / HAN 5"
 }
 
-fn advice_on(tab: BrowserTab, unit: Unit) -> Text {
+fn advice_on(tab: BrowserTab, unit: SampleUnit) -> Text {
   choose(tab, unit)
   tab.click("Find a better spot")
   text_of(tab, "#advice")

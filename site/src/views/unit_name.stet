@@ -1,11 +1,11 @@
-import ../rules/timetable { Unit }
+import ../rules/load_list { Unit }
 import ../state/hand
 import ../state/work
 
 // A unit's label, on its flight's tint. It can be chosen or dragged, as the unit itself can.
 pub view UnitName(unit: Unit) {
   <button
-    class="plain unit-name tint-{unit.flight.name}"
+    class="plain unit-name tint-{unit.flight.place}"
     on.pointerdown={hand.press(unit, event)}
     on.click={hand.toggle(unit, event.handle)}
   >
@@ -20,7 +20,7 @@ pub view DraggedName() {
 
   <div
     id="dragged"
-    class="unit-name tint-{unit.flight.name}"
+    class="unit-name tint-{unit.flight.place}"
     style.left="{pointer.x}px"
     style.top="{pointer.y}px"
   >

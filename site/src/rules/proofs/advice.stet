@@ -2,12 +2,12 @@ part of advice
 
 proof fn unsettled_add_up(plan: Plan, units: [Unit]) {
   claim units.count(unit => is_unsettled(plan, unit))
-    == units.count(unit => not plan.lanes.has(unit))
+    == units.count(unit => not plan.lanes.has(unit.number))
       + units.count(unit => fit.conflict(plan, unit) is not none)
 }
 
 proof fn fewer_are_unsettled(before: Plan, after: Plan, units: [Unit]) {
-  require every unit: Unit {
+  require every unit in units {
     if is_unsettled(after, unit) { is_unsettled(before, unit) }
   }
 
@@ -20,7 +20,7 @@ proof fn fewer_are_unsettled(before: Plan, after: Plan, units: [Unit]) {
 }
 
 proof fn fewer_are_at_risk(before: Plan, after: Plan, units: [Unit]) {
-  require every unit: Unit {
+  require every unit in units {
     if is_unsettled(after, unit) { is_unsettled(before, unit) }
   }
 
@@ -34,10 +34,10 @@ proof fn fewer_are_at_risk(before: Plan, after: Plan, units: [Unit]) {
 
 // A move to a warm lane leaves the cool room with as much room as it had.
 proof fn warm_lanes_take_no_spot(before: Plan, after: Plan, unit: Unit, lane: Lane) {
-  require not lane.is_cool and not unit.is_chilled
-  require identical(after.night, before.night) and after.lanes.get(unit) == lane
-  require every other: Unit {
-    other == unit or after.lanes.get(other) == before.lanes.get(other)
+  require before.units().has(unit) and not lane.is_cool and not unit.is_chilled
+  require identical(after.night, before.night) and after.lanes.get(unit.number) == lane
+  require every other in before.units() {
+    other == unit or after.lanes.get(other.number) == before.lanes.get(other.number)
   }
 
   claim every chilled: Unit {

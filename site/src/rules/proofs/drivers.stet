@@ -1,7 +1,7 @@
 part of drivers
 
 spec fn loading_of(plan: Plan, unit: Unit) -> Move {
-  from: Place = if plan.lanes.get(unit) is some(lane) { :lane(lane) } else { :floor }
+  from: Place = if plan.lanes.get(unit.number) is some(lane) { :lane(lane) } else { :floor }
   Move { minute: plan.night.leaves_at(unit), unit, from, to: :aboard(unit.flight), purpose: :load }
 }
 
@@ -22,7 +22,7 @@ spec fn putting_back(plan: Plan, unit: Unit, lane: Lane, buried: Unit) -> Move {
 // Where a unit is just before a move, worked out without the list.
 spec fn place_before(plan: Plan, next: Move, unit: Unit) -> Place {
   if comes_before(loading_of(plan, unit), next) { return :aboard(unit.flight) }
-  lane = plan.lanes.get(unit) else return :floor
+  lane = plan.lanes.get(unit.number) else return :floor
   if not comes_before(parking_of(unit, lane), next) { return :floor }
   is_out = digs.is_in_the_way(plan, unit, next.serves())
     and comes_before(pulling_out(plan, unit, lane, next.serves()), next)
@@ -32,24 +32,26 @@ spec fn place_before(plan: Plan, next: Move, unit: Unit) -> Place {
 
 proof fn others_are_deeper(plan: Plan, move: Move, lane: Lane, other: Unit) {
   require is_called_for(plan, move) and (move.from == :lane(lane) or move.to == :lane(lane))
-  require other != move.unit and place_before(plan, move, other) == :lane(lane)
+  require plan.units().has(other)
+    and other != move.unit
+    and place_before(plan, move, other) == :lane(lane)
   claim other.built_at < move.unit.built_at
 }
 
 proof fn loads_in_turn(plan: Plan, move: Move, other: Unit) {
-  require is_called_for(plan, move) and move.to == :aboard(other.flight)
+  require is_called_for(plan, move) and plan.units().has(other) and move.to == :aboard(other.flight)
   claim (place_before(plan, move, other) is :aboard(_)) == (other.turn < move.unit.turn)
 }
 
 proof fn place_before_a_move(plan: Plan, all: [Move], at: Int, unit: Unit) {
-  require carries_out(plan, all) and 0 <= at < all.size
+  require carries_out(plan, all) and 0 <= at < all.size and plan.units().has(unit)
   claim place_after(all[..at], unit) == place_before(plan, all[at], unit)
 
   latest_move_decides(plan, all[at], unit, latest_move(all[..at], unit))
 }
 
 proof fn latest_move_decides(plan: Plan, next: Move, unit: Unit, latest: Move?) {
-  require is_called_for(plan, next)
+  require is_called_for(plan, next) and plan.units().has(unit)
   require if latest is some(made) {
     is_called_for(plan, made) and made.unit == unit and comes_before(made, next)
   }
@@ -68,7 +70,7 @@ proof fn latest_move_decides(plan: Plan, next: Move, unit: Unit, latest: Move?) 
   prove is_called_for(plan, loading_of(plan, unit))
 
   // A unit with no lane has no other moves.
-  if plan.lanes.get(unit) is some(lane) {
+  if plan.lanes.get(unit.number) is some(lane) {
     prove is_called_for(plan, parking_of(unit, lane))
     if digs.is_in_the_way(plan, unit, next.serves()) {
       prove is_called_for(plan, pulling_out(plan, unit, lane, next.serves()))
@@ -89,6 +91,7 @@ pub proof fn place_once_a_minute_is_done(
   minute: Int,
 ) {
   require carries_out(plan, all) and 0 <= count <= all.size and unit.built_at <= minute
+  require plan.units().has(unit)
   require every i, move in all {
     if move.unit == unit { (i < count) == (move.minute <= minute) }
   }
@@ -109,7 +112,7 @@ pub proof fn place_once_a_minute_is_done(
   }
 
   prove is_called_for(plan, loading_of(plan, unit))
-  if plan.lanes.get(unit) is some(lane) {
+  if plan.lanes.get(unit.number) is some(lane) {
     prove is_called_for(plan, parking_of(unit, lane))
     if latest is some(made) and made.purpose is :pull_out(buried) {
       prove is_called_for(plan, putting_back(plan, unit, lane, buried))

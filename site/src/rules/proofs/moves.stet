@@ -25,7 +25,9 @@ proof fn joining_makes_a_stay(
   load: Move,
   put_backs: [Move],
 ) {
-  require plan.lanes.get(unit) == lane and digs.is_from_the_mouth(blockers)
+  require plan.units().has(unit)
+    and plan.lanes.get(unit.number) == lane
+    and digs.is_from_the_mouth(blockers)
   require every other: Unit { blockers.has(other) == digs.is_in_the_way(plan, other, unit) }
   require is_called_for(plan, park) and park.unit == unit and park.purpose == :park
   require is_called_for(plan, load) and load.unit == unit and load.purpose == :load
