@@ -127,7 +127,7 @@ test "the sheet has every move, and those that need care stand out" {
   tab.click("Drivers' moves")
   var lines = List<Text>(), notable = List<Text>()
   for i, move in all {
-    (unit, remark) = ("{move.unit.label()} · {move.unit.kind.code}", remark_on(plan, move))
+    (unit, remark) = ("{move.unit.label()} · {move.unit.number}", remark_on(plan, move))
     route = "{name_of(move.from)} | {name_of(move.to)}"
     lines.push("{i + 1} | {time_text(move.minute)} | {unit} | {route} | {remark} | ")
     if move.is_extra() or remark.contains("Conflict") { notable.push("{i + 1}") }

@@ -28,7 +28,7 @@ fn line_for(plan: Plan, number: Int, move: Move) -> Line {
   Line {
     number,
     time: time_text(move.minute),
-    unit: "{move.unit.label()} · {move.unit.kind.code}",
+    unit: "{move.unit.label()} · {move.unit.number}",
     from: words.place_name(move.from),
     to: words.place_name(move.to),
     remark: if move.unit.is_chilled { with_chilled(note) } else { note },
@@ -82,7 +82,7 @@ view Lines() {
     column("time", "Time", sortable: false),
     column("unit", "Unit", sortable: false),
     column("from", "From", sortable: false),
-    column("to", "To", sortable: false),
+    column("to", "To", sortable: false, cell_class: "wrap"),
     column("remark", "Remark", sortable: false, cell_class: "wrap"),
     column("done", "Done", has_data: false),
   ]

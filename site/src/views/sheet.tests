@@ -10,14 +10,15 @@ test "the sheet has every move, in order" {
   expect text_of(tab, "#sheet-summary")
     == "69 moves, of which 14 are for digging. Every flight is on time."
   expect lines.size == 69
+  expect lines[0] == "1 | 18:10 | OSL 2 · PMC1012 | build-up floor | lane C |  | "
   expect lines[15..22] == [
-    "16 | 21:30 | OSL 1 · PAG | lane B | Oslo flight | Chilled | ",
-    "17 | 21:35 | DEL 2 · PAG | lane C | aisle | To free OSL 2 | ",
-    "18 | 21:35 | ZNZ 5 · PMC | lane C | aisle | To free OSL 2 | ",
-    "19 | 21:35 | OSL 2 · PMC | lane C | Oslo flight |  | ",
-    "20 | 21:35 | ZNZ 5 · PMC | aisle | lane C | Put back | ",
-    "21 | 21:35 | DEL 2 · PAG | aisle | lane C | Put back | ",
-    "22 | 21:40 | OSL 3 · PAG | build-up floor | Oslo flight | No lane | ",
+    "16 | 21:30 | OSL 1 · PAG1011 | lane B | Oslo flight | Chilled | ",
+    "17 | 21:35 | DEL 2 · PAG1032 | lane C | aisle | To free OSL 2 | ",
+    "18 | 21:35 | ZNZ 5 · PMC1055 | lane C | aisle | To free OSL 2 | ",
+    "19 | 21:35 | OSL 2 · PMC1012 | lane C | Oslo flight |  | ",
+    "20 | 21:35 | ZNZ 5 · PMC1055 | aisle | lane C | Put back | ",
+    "21 | 21:35 | DEL 2 · PAG1032 | aisle | lane C | Put back | ",
+    "22 | 21:40 | OSL 3 · PAG1013 | build-up floor | Oslo flight | No lane | ",
   ]
 }
 
@@ -35,7 +36,7 @@ test "the sheet warns the drivers of whatever is unsettled" {
   lines = rows(tab, "moves")
   expect lines.size == 73
   expect lines.any(
-    line => line.contains("22:45 | HAN 4 · PRA | build-up floor | lane E | Conflict")
+    line => line.contains("22:45 | HAN 4 · PRA1064 | build-up floor | lane E | Conflict")
   )
 }
 
@@ -56,7 +57,7 @@ test "a driver who's told to hold the vaccines back is also told that they're ch
   tab.click("Close lane A")
   tab.click("Drivers' moves")
   expect rows(tab, "moves")[5]
-    == "6 | 19:00 | LIM 4 · PAG | build-up floor | lane A | Chilled. Conflict: ask first | "
+    == "6 | 19:00 | LIM 4 · PAG1044 | build-up floor | lane A | Chilled. Conflict: ask first | "
 }
 
 test "the longest remarks leave room for the last column, on the screen and on paper" {

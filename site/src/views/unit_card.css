@@ -9,9 +9,12 @@
   font-size: 0.95rem;
 }
 
-header { display: flex; align-items: center; justify-content: space-between; }
+header { display: flex; align-items: center; gap: 0.4rem; }
 h2 { text-align: center; }
-h3 b { padding: 0 0.3rem; background: var(--tint); }
+h3 { flex: 1; overflow-wrap: anywhere; }
+h3 b { padding: 0 0.3rem; background: var(--tint); white-space: nowrap; }
+header button { flex: none; }
+#number { color: var(--faded-ink); font-size: 0.85rem; }
 
 .lanes { display: grid; grid-template-columns: repeat(4, minmax(0, 1fr)); gap: 4px; }
 

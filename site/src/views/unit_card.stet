@@ -38,6 +38,7 @@ view Directions() {
 view Particulars(unit: Unit) {
   <header>
     <h3><b class="tint-{unit.flight.place}">{unit.label()}</b>" " <i>{unit.goods}</i></h3>
+    <span id="number">{unit.number}</span>
     <button class="ghost icon small" aria-label="Put the card away" on.click={hand.let_go()}>
       <Icon name={icons.x}/>
     </button>

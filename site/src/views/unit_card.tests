@@ -4,9 +4,10 @@ import ../steps { choose, close_lanes, lane_of, newest_toast, park, text_of, tic
 
 with test_tabs
 
-test "a unit's card gives its stay, what buries it and what it blocks" {
+test "a unit's card gives its number, its stay, what buries it and what it blocks" {
   tab = open_tab("/")
   tab.click(ticket(:del_3))
+  expect text_of(tab, "#number") == "AKE1033"
   expect text_of(tab, "#particulars")
     == "This AKE container takes 5 ft, from 19:20 to 23:40. It's buried by ZNZ 4. It blocks CAI 5, OSL 4."
   tab.click("Take it out")
