@@ -2,12 +2,13 @@
 // methods here, so what these claim holds whatever the page does.
 import json { Json }
 import ./fit
+import ./list_text
 import ./night { Delay, Night }
 import ./earlier { EarlierDesk, by_number }
 import ./plan { Plan }
 import ./shed { Lane }
 import ./shift { Span }
-import ./load_list { Flight, LoadList, Number, Unit }
+import ./load_list { Code, Flight, LoadList, Number, Unit }
 
 pub table Draft | title: Str {
   first         | "Plan I"
@@ -180,4 +181,86 @@ pub fn Desk.clear(edit self) {
   claim changes_only_open_draft(old self, self)
 
   @plan.lanes.clear()
+}
+
+pub type Taking = revision | new_night
+
+// Fails with the list's faults, if it has any.
+pub fn Desk.take_list(edit self, text: Str, taking: Taking) {
+  claim if list_text.read(text) returns list { succeeds and identical(@plan.night.list, list) }
+  claim if list_text.read(text) fails { fails and identical(self, old self) }
+
+  list = list_text.read(text)
+  match taking {
+    :revision => @revise(list)
+    :new_night => @start_night(list)
+  }
+}
+
+pub fn Desk.start_night(edit self, list: LoadList) {
+  claim identical(@plan.night.list, list) and @draft == old @draft
+  claim @plan.lanes.is_empty() and @other_lanes.is_empty()
+  claim @plan.night.delays.is_empty() and @plan.night.closures.is_empty()
+
+  self = Desk { draft: @draft, plan: Plan { night: Night { list } } }
+}
+
+pub fn Desk.revise(edit self, list: LoadList) {
+  claim identical(@plan.night.list, list) and @draft == old @draft
+  claim keeps_lanes(old @plan.lanes, @plan.lanes, list)
+  claim keeps_lanes(old @other_lanes, @other_lanes, list)
+  claim identical(@plan.night.closures, old @plan.night.closures)
+  claim every code: Code {
+    @plan.night.delays.get(code)
+      == (if list.has_flight(code) { (old @plan.night.delays).get(code) } else { none })
+  }
+
+  // No number is given a lane that it didn't have, and only one that becomes chilled loses its own.
+  claim does_no_harm(old @plan.lanes, @plan.lanes, old @plan.night.list, list)
+  claim does_no_harm(old @other_lanes, @other_lanes, old @plan.night.list, list)
+  claim if identical(list, old @plan.night.list) { identical(self, old self) }
+
+  delays = @plan.night.delays.filter((code, _) => list.has_flight(code))
+  self = Desk {
+    draft: @draft,
+    plan: Plan { night: Night { ..@plan.night, list, delays }, lanes: carried(@plan.lanes, list) },
+    other_lanes: carried(@other_lanes, list),
+  }
+}
+
+// A listed number keeps its lane, unless it's chilled and that's warm. No other number has one.
+pub spec fn keeps_lanes(
+  before: Map<Number, Lane>,
+  after: Map<Number, Lane>,
+  list: LoadList,
+) -> Bool {
+  (every number, _ in after {
+    any unit in list.units { unit.number == number }
+  })
+    and every unit in list.units {
+      is_in_the_warm =
+        unit.is_chilled and before.get(unit.number) is some(lane) and not lane.is_cool
+      after.get(unit.number) == (if is_in_the_warm { none } else { before.get(unit.number) })
+    }
+}
+
+pub spec fn does_no_harm(
+  before: Map<Number, Lane>,
+  after: Map<Number, Lane>,
+  earlier: LoadList,
+  list: LoadList,
+) -> Bool {
+  (every number, lane in after { before.get(number) == lane }) and every was in earlier.units {
+    every unit in list.units {
+      if unit.number == was.number and (was.is_chilled or not unit.is_chilled) {
+        after.get(unit.number) == before.get(unit.number)
+      }
+    }
+  }
+}
+
+fn carried(lanes: Map<Number, Lane>, list: LoadList) -> Map<Number, Lane> {
+  lanes.filter((number, lane) => {
+    list.units.any(unit => unit.number == number and (lane.is_cool or not unit.is_chilled))
+  })
 }

@@ -82,6 +82,8 @@ proof fn filter_keeps_order(units: [Unit], is_picked: fn(Unit) -> Bool) {
 
 pub fn LoadList.has_flight(self, code: Str) -> Bool { @flights.any(flight => flight.code == code) }
 
+pub fn LoadList.has_unit(self, number: Str) -> Bool { @units.any(unit => unit.number == number) }
+
 pub fn Unit.label(self) -> Text { "{@flight.code} {@turn}" }
 
 pub fn labels(units: [Unit]) -> Text { units.map(unit => unit.label()).join(", ") }
