@@ -93,8 +93,8 @@ p { margin: 0; }
 
 @media screen and (max-width: 600px) {
   h1 { font-size: 1.1rem; }
-  [role=tablist] { gap: 0; justify-content: space-between; }
-  [role=tab] { font-size: 0.95rem; }
+  [role=tablist] { gap: 0.5rem; justify-content: space-between; }
+  [role=tab] { flex: 0 1 min-content; font-size: 0.95rem; line-height: 1.1; white-space: normal; }
 }
 
 @media print {

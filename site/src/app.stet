@@ -10,6 +10,7 @@ import ./views/clock_bar { ClockBar }
 import ./views/comparison { Comparison }
 import ./views/keys
 import ./views/ledger { Ledger }
+import ./views/list_editor { ListEditor }
 import ./views/margin { Margin }
 import ./views/sheet { Sheet }
 import ./views/toolbar { Toolbar }
@@ -75,6 +76,7 @@ view Plates() {
       </figure>
       :comparison => <Comparison/>
       :sheet => <Sheet/>
+      :load_list => <ListEditor/>
     }
   </tabs.Panel>
   if plates.open.has_clock { <ClockBar/> }

@@ -64,6 +64,19 @@ pub fn open_card(tab: BrowserTab, number: Str) { tab.press_in(css("#ticket-{numb
 
 pub fn choose(tab: BrowserTab, unit: SampleUnit) { open_card(tab, unit.number()) }
 
+pub const list_field: Str = "Tonight's load list"
+
+pub fn write_list(tab: BrowserTab, text: Str) {
+  tab.click("Load list")
+  tab.type(list_field, "")
+  tab.paste(list_field, text)
+}
+
+pub fn start_night(tab: BrowserTab, text: Str) {
+  write_list(tab, text)
+  tab.click("Start a new night")
+}
+
 pub fn pick(tab: BrowserTab, item: Str) {
   tab.click("More")
   tab.click(item)

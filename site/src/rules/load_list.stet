@@ -84,6 +84,10 @@ pub fn LoadList.has_flight(self, code: Str) -> Bool { @flights.any(flight => fli
 
 pub fn LoadList.has_unit(self, number: Str) -> Bool { @units.any(unit => unit.number == number) }
 
+pub fn LoadList.first_loading(self) -> Int {
+  @flights.map(flight => flight.loads_at).min() else panic("a list has a flight")
+}
+
 pub fn Unit.label(self) -> Text { "{@flight.code} {@turn}" }
 
 pub fn labels(units: [Unit]) -> Text { units.map(unit => unit.label()).join(", ") }

@@ -1,14 +1,16 @@
 // The sentences in which the page explains the rules' answers.
 import ./advice { Outcome, Score, Suggestion }
-import ./desk { Draft }
+import ./desk { Desk, Draft, Taking }
 import ./digs
 import ./fit { Misfit }
 import ./moves { Move }
 import ./night { Night }
 import ./plan { Place, Plan }
+import ./revision
 import ./shed { Lane }
 import ./shift { Span, duration_text, time_text }
-import ./load_list { Unit, labels }
+import ./list_text { Fault, max_city, max_goods }
+import ./load_list { LoadList, Unit, last_loading, labels }
 
 pub fn place_name(place: Place) -> Text {
   match place {
@@ -181,4 +183,64 @@ pub fn verdict(first: Score, second: Score) -> Text {
   }
 
   "{winner.title} is better: {lead}."
+}
+
+pub fn fault(found: Fault) -> Text {
+  reason: Text = match found.reason {
+    :bad_code => "A flight's code is three letters."
+    :same_code(line) => "It has the same code as line {line}."
+    :extra_flight => "There are already six flights."
+    :bad_time => "Its second word has to be a time, as HH:MM."
+    :loads_out_of_hours => "Loading has to start after 18:00, and by {time_text(last_loading)}."
+    :bad_city => "A city is 1 to {max_city} characters."
+    :no_units => "This flight has no unit."
+    :no_such_kind => "There's no such kind. A number begins with AKE, PAG, PMC or PRA."
+    :bad_number => "A number has four to seven digits or letters after its kind."
+    :same_number(line) => "It has the same number as line {line}."
+    :no_flight => "There's no flight above this unit."
+    :extra_unit => "Its flight already has eight units."
+    :built_out_of_hours => "It has to be built in the night, after 18:00."
+    :built_too_late(loads_at) => "It isn't built before loading starts, at {time_text(loads_at)}."
+    :same_minute(line) => "It's built in the same minute as line {line}."
+    :long_goods => "Goods are at most {max_goods} characters."
+  }
+
+  "Line {found.line}: {reason}"
+}
+
+fn numbers(units: [Unit]) -> Text { units.map(unit => unit.number).join(", ") }
+
+// What revising would do, in a sentence or more.
+pub fn revising(work: Desk, list: LoadList) -> List<Text> {
+  tonight = work.plan.night.list
+  if list == tonight {
+    return ["This is tonight's list, so revising changes nothing."]
+  }
+
+  (added, dropped) = (revision.only_on(list, tonight), revision.only_on(tonight, list))
+  var sentences = List<Text>()
+  if not added.is_empty() { sentences.push("Revising adds {numbers(added)}.") }
+  if not dropped.is_empty() { sentences.push("Revising drops {numbers(dropped)}.") }
+  for draft in Draft.all {
+    for unit in revision.taken_out(work, draft, list) {
+      lane = work.plan_for(draft).lanes.get(unit.number) else panic("it has a lane to lose")
+      sentences.push(
+        "{unit.number} would lose lane {lane.letter} in {draft.title}, since it's now chilled."
+      )
+    }
+  }
+
+  if sentences.is_empty() {
+    return ["Revising adds no number, drops none, and takes none out of a lane."]
+  }
+
+  sentences
+}
+
+pub fn list_taken(list: LoadList, taking: Taking) -> Text {
+  size = "{list.flights.size.with_noun("flight", "flights")} and {list.units.size.with_noun("unit", "units")}"
+  match taking {
+    :revision => "Tonight's list now has {size}."
+    :new_night => "The new night has {size}."
+  }
 }

@@ -12,6 +12,10 @@ pub fn place_at(handle: EventHandle) {
   @opener = source?.closest("button, input, select, [tabindex]")
 }
 
+pub fn is_in_card() -> Bool {
+  document.active_element?.closest("#unit-card.open") is not none
+}
+
 pub action go_back(unit: Unit) {
   restart if running
 
@@ -22,9 +26,8 @@ pub action go_back(unit: Unit) {
     return
   }
 
-  _ = take_focus(
-    document.get_element_by_id("ticket-{unit.number}") else panic("every unit has a ticket")
-  )
+  // A unit that has just left the list has no ticket.
+  _ = take_focus(document.get_element_by_id("ticket-{unit.number}") else return)
 }
 
 // Returns false if the element is gone or disabled.

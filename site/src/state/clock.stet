@@ -1,6 +1,6 @@
 // The moment that the page shows.
 import ../rules/replay { Cue, cue_after }
-import ../rules/shift { Minute, Span, at }
+import ../rules/shift { Minute, Span }
 import ./plates
 import ./work
 
@@ -8,8 +8,10 @@ pub const tick_minutes = 5
 const tick_time = 200ms
 const move_time = 900ms
 
-// The page opens just before the first flight loads, when the shed is at its fullest.
-pub var cue = Cue { minute: at(21, 15) }
+// A night opens just before the first flight is due to load, when the shed is at its fullest.
+live opening: Minute = max(0, work.list.first_loading() - 15)
+
+pub var cue = Cue { minute: @opening }
 
 pub live minute = @cue.minute
 pub live moves_made = @cue.moves_made(work.all_moves)
@@ -22,6 +24,8 @@ fn jump_to(next: Cue) {
 }
 
 pub fn set(time: Minute) { jump_to(Cue { minute: time }) }
+
+pub fn show_opening() { set(@opening) }
 
 pub fn show_part_of(span: Span) {
   set(if span.has(@minute) { @minute } else { span.from })

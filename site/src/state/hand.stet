@@ -46,9 +46,25 @@ pub fn toggle(unit: Unit, cause: EventHandle) {
 
 pub fn let_go() {
   if @chosen is some(unit) { bookmark.go_back(unit) }
+  empty_hand()
+}
+
+// Puts any card away unasked, so the focus only moves if it was in that card.
+pub fn forget() {
+  if bookmark.is_in_card() { let_go() } else { empty_hand() }
+}
+
+fn empty_hand() {
   @chosen = none
   @drag.stop()
   end_drag()
+}
+
+// On another list, the unit may have another label or be gone. Undo and other tabs change it too.
+task forget_with_the_list {
+  restart on work.list
+
+  forget()
 }
 
 pub fn press(unit: Unit, event: PointerEvent, is_on_floor: Bool = false) {

@@ -4,6 +4,7 @@ pub table Plate | title: Str       | has_clock: Bool {
   sections      | "Whole night"    | true
   comparison    | "Compare"        | false
   sheet         | "Drivers' moves" | false
+  load_list     | "Load list"      | false
 }
 
 pub var open = Plate.floor_plan

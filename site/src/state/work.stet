@@ -1,7 +1,7 @@
 // The supervisor's work, which is saved in her browser, and what follows from it.
 import storage
 import extra/undo { History }
-import ../rules/desk { Desk, Draft }
+import ../rules/desk { Desk, Draft, Taking }
 import ../rules/digs
 import ../rules/fit
 import ../rules/handover { first_desk }
@@ -28,6 +28,7 @@ live saved =
 live last_opened = storage.slot("draft", @saved.value.draft)
 pub var draft = @last_opened.value
 
+pub live current = @saved.value
 pub live plan = plan_for(@draft)
 pub live list = @saved.value.plan.night.list
 pub live all_moves = moves.in_order(@plan)
@@ -76,7 +77,10 @@ pub fn copy_other() { change(it => it.copy_other()) }
 
 pub fn clear() { change(it => it.clear()) }
 
-pub fn start_over() {
+// Fails with the list's faults, if it has any.
+pub fn take_list(text: Str, taking: Taking) { change(it => it.take_list(text, taking)) }
+
+pub fn open_sample() {
   change(it => it = first_desk())
   open(:first)
 }

@@ -73,11 +73,11 @@ test "Undo opens the plan whose change it takes back" {
   expect tab.attribute("Plan II", "aria-pressed") == "true" and lane_of(tab, :osl_3) == "in D"
 }
 
-test "starting over drops her changes and delays, and can be undone" {
+test "opening the sample night drops her changes and delays, and can be undone" {
   tab = open_tab("/")
   park(tab, :osl_3, :d)
   tab.type("Delay Oslo", "+3 h")
-  pick(tab, "Start both plans over")
+  pick(tab, "Open the sample night")
   expect lane_of(tab, :osl_3) == "no lane" and tab.value("Delay Oslo") == "0"
   tab.click("Undo")
   expect lane_of(tab, :osl_3) == "in D" and tab.value("Delay Oslo") == "180"

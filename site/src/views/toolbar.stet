@@ -48,7 +48,7 @@ view MoreMenu() {
       "Copy {work.draft.other().title} into {work.draft.title}"
     </menus.MenuItem>
     <menus.MenuItem on.click={work.clear()}>"Empty {work.draft.title}"</menus.MenuItem>
-    <menus.MenuItem on.click={work.start_over()}>"Start both plans over"</menus.MenuItem>
+    <menus.MenuItem on.click={work.open_sample()}>"Open the sample night"</menus.MenuItem>
     <menus.MenuItem on.click={keys.show_help()}>"Keyboard shortcuts"</menus.MenuItem>
   </menus.Menu>
 }

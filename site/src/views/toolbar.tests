@@ -22,7 +22,7 @@ type Change =
   | reopen(Lane)
   | copy_other
   | clear
-  | start_over
+  | open_sample
 
 type Step = change(Change) | open(Draft) | undo | redo | reload
 
@@ -37,7 +37,7 @@ fn any_steps(seed: Int, count: Int) -> List<Step> {
       6 | 7 => :change(:delay(unit.flight, dice.below(4)))
       8 | 9 => :change(:close(Lane.all[dice.below(3)], Span { from, until: from + 75 }))
       10 | 11 => :change(:reopen(Lane.all[dice.below(3)]))
-      12 | 13 => :change([Change.copy_other, :clear, :start_over][dice.below(3)])
+      12 | 13 => :change([Change.copy_other, :clear, :open_sample][dice.below(3)])
       14..=16 => :open(Draft.all[dice.below(2)])
       17..=20 => :undo
       21 | 22 => :redo
@@ -85,7 +85,7 @@ fn apply(edit changed: Desk, change: Change) {
     :reopen(lane) => changed.reopen(lane)
     :copy_other => changed.copy_other()
     :clear => changed.clear()
-    :start_over => changed = first_desk()
+    :open_sample => changed = first_desk()
   }
 }
 
@@ -124,7 +124,7 @@ fn use_controls(tab: BrowserTab, change: Change, shown: Desk) {
     }
     :copy_other => pick(tab, "Copy {shown.draft.other().title} into {shown.draft.title}")
     :clear => pick(tab, "Empty {shown.draft.title}")
-    :start_over => pick(tab, "Start both plans over")
+    :open_sample => pick(tab, "Open the sample night")
   }
 }
 

@@ -1,6 +1,7 @@
 // The card below the ledger. It's about the chosen unit, or else says how to begin.
 import icons { Icon }
 import ../rules/advice
+import ../rules/sample { sample_list }
 import ../rules/shed { Lane }
 import ../rules/load_list { Unit }
 import ../rules/words
@@ -24,8 +25,8 @@ view Directions() {
   <h2>"Directions"</h2>
   <p>
     "A lane opens at one end, so the last unit in is the first out. "
-    "Each one that's in the way costs two extra moves. "
-    "A night that runs to time can be planned with none."
+    "Each one that's in the way costs two extra moves."
+    if work.list == sample_list { " A night that runs to time can be planned with none." }
   </p>
   <p>
     <b>"Drag a unit to a lane,"</b>" from the margin or the map, or click it to see its choices."
