@@ -74,6 +74,7 @@ p { margin: 0; }
 .ruled { border: 0; background: none; --row-background: transparent; }
 .ruled table { font-size: 0.95rem; }
 .ruled th, .ruled td { height: auto; padding: 0.25rem 0.35rem; }
+.ruled td.wrap { min-width: 5rem; }
 .ruled th { background: none; color: var(--faded-ink); font-style: italic; font-weight: normal; }
 
 /* Toasts go above the map, where they cover no unit that she may want to drag next. */

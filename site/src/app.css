@@ -25,7 +25,7 @@ figcaption { margin-top: 0.2rem; font-size: 0.9rem; text-align: center; }
 
   header { grid-area: header; }
   main { grid-area: main; display: flex; flex-direction: column; gap: 0.4rem; min-height: 0; }
-  .west { grid-area: west; }
+  .west { grid-area: west; padding-right: 3px; }
   .east { grid-area: east; display: flex; flex-direction: column; gap: 0.9rem; }
 }
 

@@ -38,7 +38,7 @@ fn name_of(place: Place) -> Text {
     :floor => "build-up floor"
     :lane(lane) => "lane {lane.letter}"
     :aisle(_) => "aisle"
-    :aboard(flight) => "{flight.city} flight"
+    :aboard(flight) => "{flight.title()} flight"
   }
 }
 

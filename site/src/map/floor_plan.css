@@ -19,5 +19,6 @@ svg {
 .wing { fill: var(--tint); }
 .flown .aircraft { opacity: 0.25; }
 .city { font-size: 20px; font-style: italic; letter-spacing: 1px; }
+.city.long { font-size: 18px; letter-spacing: 0; }
 .stage { font-size: 14px; }
 .city, .stage { paint-order: stroke; stroke: #ebe1c3; stroke-width: 5; }

@@ -70,6 +70,7 @@ const half_aircraft = "M0-64C7-62 11-52 11-42V-20L62 12V20L11 6V30L7 46L26 60V65
 view Stand(flight: Flight) {
   night = work.plan.night
   has_flown = clock.minute >= night.takes_off_at(flight)
+  letters = flight.title().char_count()
 
   <g
     class="stand tint-{flight.place}"
@@ -84,7 +85,16 @@ view Stand(flight: Flight) {
         <path class="wing" d="M11-20L62 12V20L11 6Z"/>
       </g>
     }
-    <text class="city" y="88">{flight.city}</text>
+    // A long name is fitted to the stand, so that it can't run into the next.
+    <text
+      class="city"
+      class.long={letters > 9}
+      y="88"
+      textLength={if letters > 9 { min(128, letters * 9) } else { none }}
+      lengthAdjust="spacingAndGlyphs"
+    >
+      {flight.title()}
+    </text>
     <text class="stage" y="106">
       if has_flown {
         "flew at {time_text(night.takes_off_at(flight))}"

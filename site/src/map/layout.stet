@@ -38,21 +38,30 @@ pub fn spot_for(piece: Piece, pieces: [Piece]) -> Spot {
   unit = piece.unit
   together = pieces.filter(other => other.place == piece.place).map(other => other.unit)
   match piece.place {
-    :unbuilt | :floor => on_floor(pieces.count(other => other.unit.built_at < unit.built_at))
+    :unbuilt | :floor =>
+      on_floor(pieces.count(other => other.unit.built_at < unit.built_at), pieces.size)
     :lane(lane) => in_lane(unit, lane, together)
     :aisle(lane) => in_aisle(unit, lane, together)
-    :aboard(flight) => Spot {
-      x: stand_x(flight),
-      y: stand_y - 48 + unit.turn * 14,
-      width: 14,
-      height: 12,
-    }
+    :aboard(flight) => aboard(unit, flight, pieces.count(other => other.unit.flight == flight))
   }
 }
 
-// Each unit has a bay of its own, and those that are built first are nearest the aisle.
-fn on_floor(bay: Int) -> Spot {
-  Spot { x: 70 + bay % 3 * 62, y: 426 - bay / 3 * 36, width: 56, height: 29 }
+// Each unit has a bay of its own, and those that are built first are nearest the aisle. A long list
+// has shallower bays.
+fn on_floor(bay: Int, bays: Int) -> Spot {
+  pitch = min(36, 360 / bays.ceil_div(3))
+  Spot {
+    x: 70 + bay % 3 * 62,
+    y: 444 - pitch / 2 - bay / 3 * pitch,
+    width: 56,
+    height: min(29, pitch - 3),
+  }
+}
+
+// A full load is packed closer, and further into the nose.
+fn aboard(unit: Unit, flight: Flight, load: Int) -> Spot {
+  (nose, pitch) = if load > 6 { (60, 12) } else { (48, 14) }
+  Spot { x: stand_x(flight), y: stand_y - nose + unit.turn * pitch, width: 14, height: 12 }
 }
 
 // An overfull lane spills into the aisle. Its units are only squeezed if they'd go through the

@@ -1,3 +1,4 @@
+import ../rules/made_up { largest, list_of }
 import ../rules/sample { SampleFlight, sample_list }
 import ../rules/samples { all_listed }
 
@@ -9,7 +10,7 @@ test "units are drawn to scale from the closed end of their lane" {
 
 test "however many units share a place, they stay inside the shed" (lane: Lane) {
   place = each(Place.lane(lane), Place.aisle(lane), Place.floor)
-  pieces = sample_list.units.map(unit => Piece { unit, place })
+  pieces = each(sample_list, list_of(largest())).units.map(unit => Piece { unit, place })
   for piece in pieces {
     spot = spot_for(piece, pieces)
     expect spot.height > 0 and spot.y + spot.height / 2 < wall_y
@@ -35,4 +36,12 @@ test "units are drawn on their own aircraft, from its nose in loading order" {
   spots = pieces.map(piece => spot_for(piece, pieces))
   expect spots.map(spot => (spot.x - stand_x(SampleFlight.cai.listed()), spot.y - stand_y))
     == [(0, -34), (0, -20)]
+}
+
+test "a full load stays within its aircraft, short of the tail" {
+  pieces = list_of(largest()).units.map(unit => Piece { unit, place: :aboard(unit.flight) })
+  for piece in pieces {
+    spot = spot_for(piece, pieces)
+    expect spot.y - stand_y == 12 * piece.unit.turn - 60 and spot.height <= 12
+  }
 }

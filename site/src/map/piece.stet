@@ -8,6 +8,9 @@ import ./layout { Piece, Spot }
 // A piece that's any shorter has no room for a second line.
 const two_lines = 40
 
+// On one that's any shorter, a snowflake of full size would hide the turn.
+const room_for_a_flake = 28
+
 pub view UnitPiece(piece: Piece, spot: Spot) {
   unit = piece.unit
   (left, top) = (-spot.width / 2, -spot.height / 2)
@@ -51,13 +54,16 @@ pub view UnitPiece(piece: Piece, spot: Spot) {
           {time_text(work.plan.night.leaves_at(unit))}
         </text>
       }
-      if unit.is_chilled { <Snowflake x={-left - 3} y={top + 3}/> }
+      if unit.is_chilled { <Snowflake x={-left} y={top} is_small={spot.height < room_for_a_flake}/> }
     }
   </g>
 }
 
-view Snowflake(x: Int, y: Int) {
-  <g class="snowflake" transform="translate({x} {y})">
+// `x` and `y` are the piece's upper right corner.
+view Snowflake(x: Int, y: Int, is_small: Bool) {
+  (east, scale) = if is_small { (1, 0.75) } else { (-3, 1.0) }
+
+  <g class="snowflake" transform="translate({x + east} {y + 3}) scale({scale})">
     <circle r="7"/>
     <path d="M0-5V5M-4.3-2.5L4.3 2.5M-4.3 2.5L4.3-2.5"/>
   </g>

@@ -12,9 +12,10 @@ svg { display: block; width: 100%; min-height: 0; fill: var(--ink); user-select:
 
 .bed { cursor: pointer; }
 .bed polygon { fill: var(--tint); stroke: var(--ink); stroke-width: 0.8; }
-.bed text { font-size: 13px; font-weight: bold; }
+.bed text { font-size: 13px; font-weight: bold; paint-order: stroke; stroke: var(--tint); stroke-width: 2; }
+.cramped .code { font-size: 0; }
 .buried polygon { stroke: var(--red-ink); stroke-width: 2; }
 .buried text { fill: #7d1a0a; }
 .conflict polygon { fill: var(--red-ink); }
-.conflict text { fill: var(--plate); }
+.conflict text { fill: var(--plate); stroke: var(--red-ink); }
 .held polygon { stroke-width: 2.5; filter: drop-shadow(0 0 4px var(--ink)); }

@@ -13,6 +13,7 @@ const top = 30.0
 const bottom = 655.0
 const lane_gap = 10.0
 const foot = 2.9
+const label_width = 42.0
 
 // The minutes up to `end` are spread over `width`.
 data Axis { width: F64, end: Int }
@@ -65,21 +66,26 @@ view Section(plan: Plan, lane: Lane, axis: Axis) {
     }
     <path class="closed-end" d="M{left} 0h{axis.width}"/>
     for bed in @beds {
-      <Bed plan={plan} bed={bed} axis={axis} scale={scale}/>
+      <Bed plan={plan} bed={bed} beds={@beds} axis={axis} scale={scale}/>
     }
   </g>
 }
 
-view Bed(plan: Plan, bed: Stratum, axis: Axis, scale: F64) {
+view Bed(plan: Plan, bed: Stratum, beds: [Stratum], axis: Axis, scale: F64) {
   unit = bed.unit
   is_buried = not digs.blockers(plan, unit).is_empty()
-  longest = bed.ledges.max_by(ledge => ledge.until - ledge.from) else panic("a stratum has a ledge")
+  longest = bed.longest()
   middle = F64(longest.depth) + F64(unit.kind.feet) / 2.0
+
+  // A short stay's label runs on past its bed. With no room for that, the tint gives the flight.
+  is_cramped = axis.x(bed.label_ends_at(beds) else axis.end) - axis.x(longest.from) < label_width
 
   <g
     class="bed tint-{unit.flight.place}"
     class.buried={is_buried}
     class.conflict={fit.conflict(plan, unit) is not none}
+    class.cramped={is_cramped}
+    data-tip={if is_cramped { unit.label() } else { none }}
     class.held={hand.held == unit}
     role="button"
     tabindex="-1"
@@ -91,8 +97,8 @@ view Bed(plan: Plan, bed: Stratum, axis: Axis, scale: F64) {
         .map(((minute, feet)) => "{axis.x(minute)},{-scale * F64(feet)}")
         .join(" ")}
     />
-    <text x={axis.x(longest.from) + 3.0} y={4.5 - scale * middle}>
-      {unit.label()}
+    <text x={axis.x(longest.from) + (if is_cramped { 1.0 } else { 3.0 })} y={4.5 - scale * middle}>
+      <tspan class="code">"{unit.flight.code} "</tspan>"{unit.turn}"
       if is_buried { " †" }
     </text>
   </g>

@@ -31,6 +31,25 @@ fn stratum(plan: Plan, unit: Unit, earlier: [Unit]) -> Stratum {
 // The highest that the stratum reaches, in feet, which is where it begins.
 pub fn Stratum.top(self) -> Int { @ledges[0].depth + @unit.kind.feet }
 
+// The ledge that it lies on for longest, which is where its label goes.
+pub fn Stratum.longest(self) -> Ledge {
+  @ledges.max_by(ledge => ledge.until - ledge.from) else panic("a stratum has a ledge")
+}
+
+// The minute at which another stratum first comes level with its label, and would hide the rest.
+pub fn Stratum.label_ends_at(self, lane: [Stratum]) -> Int? {
+  (own, feet) = (@longest(), @unit.kind.feet)
+  lane
+    .filter(other => other.unit != @unit)
+    .flat_map(other => other.ledges.filter(ledge => {
+      ledge.from >= own.until
+        and ledge.depth < own.depth + feet / 2 + 2
+        and own.depth + feet / 2 - 2 < ledge.depth + other.unit.kind.feet
+    }))
+    .map(ledge => ledge.from)
+    .min()
+}
+
 // The corners of its outline, as minutes and feet.
 pub fn Stratum.corners(self) -> List<(Int, Int)> {
   underside = @ledges.flat_map(ledge => [(ledge.from, ledge.depth), (ledge.until, ledge.depth)])

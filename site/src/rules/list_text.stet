@@ -140,6 +140,9 @@ fn list_of(lines: [Line]) -> LoadList {
         city: line.rest,
         place: flights.size + 1,
         loads_at: time,
+        shares_city: lines.count(
+          other => other.is_flight and other.rest.equals_no_case_ascii(line.rest)
+        ) > 1,
       })
 
       continue

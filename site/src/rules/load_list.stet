@@ -12,8 +12,8 @@ pub type Code = Text
 pub type Number = Text
 
 // `place` counts from 1 down the list, and `loads_at` is when a flight that's on time calls for its
-// first unit.
-pub data Flight { key code: Code, city: Text, place: Int, loads_at: Int }
+// first unit. Another flight on the list may go to the same city.
+pub data Flight { key code: Code, city: Text, place: Int, loads_at: Int, shares_city: Bool = false }
   where 1 <= place <= max_flights and 0 < loads_at <= last_loading
 
 // `turn` is a unit's place in its flight's loading order, and `built_at` is when it's ready to
@@ -84,9 +84,16 @@ pub fn LoadList.has_flight(self, code: Str) -> Bool { @flights.any(flight => fli
 
 pub fn LoadList.has_unit(self, number: Str) -> Bool { @units.any(unit => unit.number == number) }
 
+pub fn LoadList.keeps_to(self, minutes: Int) -> Bool {
+  @units.all(unit => unit.built_at % minutes == 0 and unit.flight.loads_at % minutes == 0)
+}
+
 pub fn LoadList.first_loading(self) -> Int {
   @flights.map(flight => flight.loads_at).min() else panic("a list has a flight")
 }
+
+// A driver has to be able to tell one flight from another.
+pub fn Flight.title(self) -> Text { if @shares_city { "{@city} ({@code})" } else { @city } }
 
 pub fn Unit.label(self) -> Text { "{@flight.code} {@turn}" }
 

@@ -31,6 +31,18 @@ pub fn largest() -> Text {
   lines.join("\n")
 }
 
+// As many units, in stays so short that their labels don't fit the chart.
+pub fn hurried() -> Text {
+  var lines = List<Text>()
+  for place, code in ["OSL", "CAI", "DEL", "LIM", "ZNZ", "HAN"] {
+    loads_at = 245 + place * 50
+    lines.push("{code} {time_text(loads_at)} London")
+    for turn in 0..8 { lines.push("AKE10{place}{turn} {time_text(loads_at - 1 - turn)}") }
+  }
+
+  lines.join("\n")
+}
+
 // Codes and numbers are drawn from few, so that two lists often share some. Flights are in no order
 // of time, often load together, and may have a unit built in the minute before.
 pub fn any_text(seed: u32) -> Text {

@@ -18,7 +18,7 @@ pub fn place_name(place: Place) -> Text {
     :floor => "build-up floor"
     :lane(lane) => "lane {lane.letter}"
     :aisle(_) => "aisle"
-    :aboard(flight) => "{flight.city} flight"
+    :aboard(flight) => "{flight.title()} flight"
   }
 }
 
@@ -137,7 +137,7 @@ pub fn order(move: Move) -> Text {
 
 pub fn disruptions(night: Night) -> Text {
   late = night.list.flights.filter(flight => night.delay(flight) > 0)
-  var sentences = late.map(flight => "{flight.city} is {duration_text(night.delay(flight))} late.")
+  var sentences = late.map(flight => "{flight.title()} is {duration_text(night.delay(flight))} late.")
   if late.is_empty() { sentences.push("Every flight is on time.") }
   for lane in Lane.all {
     if night.closures.get(lane) is some(span) { sentences.push(closed_lane(lane, span)) }

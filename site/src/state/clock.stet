@@ -4,7 +4,7 @@ import ../rules/shift { Minute, Span }
 import ./plates
 import ./work
 
-pub const tick_minutes = 5
+const tick_minutes = 5
 const tick_time = 200ms
 const move_time = 900ms
 
@@ -13,6 +13,8 @@ live opening: Minute = max(0, work.list.first_loading() - 15)
 
 pub var cue = Cue { minute: @opening }
 
+// The slider has to be able to stop at every move.
+pub live slider_step = if work.list.keeps_to(tick_minutes) { tick_minutes } else { 1 }
 pub live minute = @cue.minute
 pub live moves_made = @cue.moves_made(work.all_moves)
 pub live is_playing = play_until.running

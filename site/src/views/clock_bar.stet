@@ -48,7 +48,7 @@ pub view ClockBar() {
       aria-valuetext={time_text(clock.minute)}
       min="0"
       max={shift_minutes}
-      step={clock.tick_minutes}
+      step={clock.slider_step}
       value={clock.minute}
       on.input={clock.set(value)}
     />

@@ -119,3 +119,16 @@ test "however a delay comes or goes meanwhile, playing ends just as the last fli
   expect tab.count(css(".flown")) == 6 and tab.is_disabled("Next move")
   expect tab.texts(css(".stage")).has("flew at {text_of(tab, "#time")}")
 }
+
+test "the clock slides by single minutes if the list needs that, and plays such a night to its end" {
+  tab = open_tab("/")
+  expect tab.attribute("Clock", "step") == "5"
+  steps.start_night(tab, "JFK 21:44 New York\nAKE0001 21:41")
+  tab.click("Floor plan")
+  expect tab.attribute("Clock", "step") == "1" and text_of(tab, "#time") == "21:29"
+  set_clock(tab, 21, 42)
+  expect tab.name_of(css(".piece")) == "JFK 1: build-up floor"
+  tab.click("Play the night")
+  wait(1m)
+  expect tab.name_of(css(".piece")) == "JFK 1: New York flight" and text_of(tab, "#time") == "22:29"
+}

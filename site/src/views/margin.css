@@ -6,13 +6,14 @@
 
 header, .key { grid-column: 1 / -1; }
 header { border-bottom: 3px double var(--rule); padding-block: 0.5rem 0.3rem; }
-h3 { font-style: italic; font-size: 1.2rem; }
+h3 { font-style: italic; font-size: 1.2rem; overflow-wrap: anywhere; }
 
-.heading { display: flex; align-items: baseline; gap: 0.4rem; }
+.heading { display: flex; flex-wrap: wrap; align-items: baseline; gap: 0 0.4rem; }
 .when { flex: 1; color: var(--faded-ink); font-size: 0.85rem; white-space: nowrap; }
 .late .when, .late select { color: var(--red-ink); font-weight: bold; }
 
 select {
+  margin-left: auto;
   width: 5.9rem;
   height: 1.6rem;
   min-height: 0;
@@ -25,7 +26,7 @@ select {
 ol {
   display: grid;
   grid-template-columns: repeat(5, minmax(0, 1fr));
-  gap: 4px;
+  gap: 7px 4px;
   margin: 0.35rem 0 0;
   padding: 0;
   list-style: none;

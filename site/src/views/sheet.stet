@@ -60,7 +60,7 @@ pub view Sheet() {
       </button>
     </header>
     <p id="sheet-summary">
-      "{work.all_moves.size} moves, of which {work.extra_moves} are for digging. "
+      "{work.all_moves.size.with_noun("move", "moves")}, of which {work.extra_moves} are for digging. "
       {words.disruptions(work.plan.night)}
     </p>
     if not work.in_conflict.is_empty() {

@@ -75,3 +75,16 @@ test "the longest remarks leave room for the last column, on the screen and on p
     (tab.bounding_box(css("#moves th:last-child")), tab.bounding_box(css(".leaf header")))
   expect last.x + last.width <= head.x + head.width
 }
+
+test "two flights to one city are told apart by their codes" {
+  tab = open_tab("/")
+  steps.start_night(
+    tab,
+    "LHR 22:00 London\nAKE0001 20:00\nLGW 22:00 LONDON\nAKE0002 20:05\nOSL 23:00 Oslo\nAKE0003 20:10",
+  )
+  tab.type("Delay LONDON (LGW)", "+15 min")
+  tab.click("Drivers' moves")
+  expect text_of(tab, "#sheet-summary").ends_with(" LONDON (LGW) is 15 min late.")
+  expect text_of(tab, "#moves td:nth-child(5)")
+    == "London (LHR) flight / LONDON (LGW) flight / Oslo flight"
+}

@@ -111,7 +111,7 @@ fn use_controls(tab: BrowserTab, change: Change, shown: Desk) {
     :park(unit, lane) => use_card(tab, unit, "Park in lane {lane.letter}")
     :unpark(unit) => if shown.plan.lanes.has(unit.number) { use_card(tab, unit, "Take it out") }
     :delay(flight, hours) =>
-      tab.type("Delay {flight.city}", if hours == 0 { "On time" } else { "+{hours} h" })
+      tab.type("Delay {flight.title()}", if hours == 0 { "On time" } else { "+{hours} h" })
     :close(lane, span) => {
       tab.click("Close a lane")
       tab.type("Lane", lane.letter)

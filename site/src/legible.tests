@@ -1,0 +1,87 @@
+// Every view has to stay legible with one unit, and with forty-eight.
+import json
+import test_tabs { BrowserTab, css, open_tab, wait }
+import ./rules/advice
+import ./rules/desk { Desk }
+import ./rules/made_up { hurried, largest, list_of, smallest }
+import ./state/plates { Plate }
+import ./steps { open_card, set_clock, text_of }
+
+with test_tabs
+
+// Opens the page on this list, with every unit parked that can be.
+fn open_on(text: Str) -> BrowserTab {
+  var work = Desk(list_of(text))
+  for unit in list_of(text).units {
+    if advice.better_spot(work.plan, unit) is some(found) { work.park(unit, found.lane) }
+  }
+
+  tab = open_tab("/")
+  tab.store(:unsent, "desk", json.encode(work))
+  tab.reload()
+  tab
+}
+
+fn expect_apart(tab: BrowserTab, selector: Str, count: Int) {
+  boxes = tab.bounding_boxes(css(selector))
+  expect boxes.size == count
+  for i, box in boxes { expect not boxes[..i].any(other => other.overlaps(box)) }
+}
+
+test "every plate fits a phone and a desk's screen, and so do the margin and a card" {
+  set_time_limit(120s)
+  text = each("{smallest}", largest())
+  tab = open_on(text)
+  open_card(tab, list_of(text).units[0].number)
+  for width in [390, 1280] {
+    tab.resize(width, 800)
+    for plate in Plate.all {
+      tab.click(plate.title)
+      for part in ["html", ".west", "#unit-card"] {
+        expect not tab.overflows_horizontally(css(part))
+      }
+    }
+  }
+}
+
+test "the ledger and the sheet keep their last columns, and the sheet does on paper too" {
+  tab = open_on(largest())
+  tab.click("Drivers' moves")
+  (moves, ledger) = (tab.bounding_box(css("#digs th:last-child")), tab.bounding_box(css(".ledger")))
+  expect moves.x + moves.width <= ledger.x + ledger.width
+  if each(false, true) {
+    tab.resize(602, 930)
+    tab.set_printing(true)
+  }
+
+  (last, head) =
+    (tab.bounding_box(css("#moves th:last-child")), tab.bounding_box(css(".leaf header")))
+  expect last.x + last.width <= head.x + head.width
+}
+
+test "forty-eight units have a bay each, and six long names a stand each" {
+  tab = open_on(largest())
+  set_clock(tab, 18, 0)
+  wait(1s)
+  expect_apart(tab, ".piece .body, .note:nth-of-type(2)", 49)
+  expect_apart(tab, ".city", 6)
+}
+
+test "a short stay's label on the chart is cut to its turn, just where it would run into another" {
+  tab = open_on(hurried())
+  tab.click("Whole night")
+  expect tab.count(css(".bed")) == 48 and tab.count(css(".cramped")) == 0
+  expect_apart(tab, ".section-c .bed text", 6)
+  tab.click("Compare")
+  expect tab.count(css(".cramped")) == 48
+  expect_apart(tab, ".section-c .bed text", 6)
+}
+
+test "one unit with no lane makes one move" {
+  tab = open_tab("/")
+  steps.start_night(tab, smallest)
+  tab.click("Drivers' moves")
+  expect text_of(tab, "#sheet-summary").starts_with("1 move, ")
+  expect steps.rows(tab, "moves")
+    == ["1 | 18:02 | JFK 1 · AKE0001 | build-up floor | X flight | No lane | "]
+}
