@@ -6,17 +6,30 @@ import ./rules/advice
 import ./rules/desk { Draft }
 import ./rules/digs
 import ./rules/fit
-import ./rules/load_list { Flight, Unit }
+import ./rules/load_list { Flight, LoadList, Unit }
+import ./rules/made_up { any_text, largest, list_of }
 import ./rules/moves { Move }
 import ./rules/plan { Place, Plan }
-import ./rules/samples { all_listed, any_suited_plan }
+import ./rules/sample { sample_list }
+import ./rules/samples { any_suited_plan }
 import ./rules/shed { Lane }
 import ./rules/shift { time_text }
 import ./steps { open_card, rows, text_of }
 
 with test_tabs
 
-const plans_to_try = 6
+const plans_to_try = 8
+
+// The last two plans are on the largest list, and on one that's made up.
+fn list_to_try(which: Int) -> LoadList {
+  match which {
+    6 => list_of(largest())
+    7 => list_of(any_text(4))
+    else => sample_list
+  }
+}
+
+fn plan_to_try(which: Int) -> Plan { any_suited_plan(which, list: list_to_try(which)) }
 
 // `open` is Plan II, so that a view which always showed Plan I would be caught.
 fn open_on(open: Plan, other: Plan? = none) -> BrowserTab {
@@ -45,7 +58,7 @@ fn name_of(place: Place) -> Text {
 fn is_buried(plan: Plan, unit: Unit) -> Bool { not digs.blockers(plan, unit).is_empty() }
 
 test "the plans that are tried have long lists, and several of each kind of trouble" {
-  plans = List.filled_by(plans_to_try, seed => any_suited_plan(seed))
+  plans = List.filled_by(plans_to_try, seed => plan_to_try(seed))
   expect plans.any(plan => digs.ledger(plan).size > 10 and moves.in_order(plan).size > 100)
   expect plans.any(plan => plan.night.closures.size > 1)
   expect plans.any(plan => plan.unparked().count(unit => unit.is_chilled) > 1)
@@ -55,7 +68,7 @@ test "the plans that are tried have long lists, and several of each kind of trou
 }
 
 test "the ledger has every dig, every conflict, every closure and every unit with no lane" {
-  plan = any_suited_plan(each(0..plans_to_try))
+  plan = plan_to_try(each(0..plans_to_try))
   tab = open_on(plan)
   expect rows(tab, "digs") == digs.ledger(plan).map(dig => {
     buried = "{dig.unit.label()} in {dig.lane.letter}"
@@ -75,7 +88,7 @@ test "the ledger has every dig, every conflict, every closure and every unit wit
 
 test "the cards that tell of a conflict are those of the ledger's units, with the ledger's reasons" {
   set_time_limit(120s)
-  plan = any_suited_plan(each(0..plans_to_try))
+  plan = plan_to_try(each(0..plans_to_try))
   tab = open_on(plan)
   var told = List<Text>()
   for unit in plan.units() {
@@ -93,7 +106,7 @@ fn ticket_lane(plan: Plan, unit: Unit) -> Text {
 }
 
 test "the margin has each flight's time, and its units in loading order" {
-  plan = any_suited_plan(each(0..plans_to_try))
+  plan = plan_to_try(each(0..plans_to_try))
   tab = open_on(plan)
   units = plan.night.list.flights.flat_map(flight => plan.night.list.loading_order(flight))
   expect tab.texts(css(".when")) == plan.night.list.flights.map(
@@ -122,7 +135,7 @@ fn remark_on(plan: Plan, move: Move) -> Text {
 }
 
 test "the sheet has every move, and those that need care stand out" {
-  plan = any_suited_plan(each(0..plans_to_try))
+  plan = plan_to_try(each(0..plans_to_try))
   (tab, all) = (open_on(plan), moves.in_order(plan))
   tab.click("Drivers' moves")
   var lines = List<Text>(), notable = List<Text>()
@@ -149,7 +162,7 @@ test "the sheet has every move, and those that need care stand out" {
 }
 
 test "every line that moves chilled freight says so, and no other does" {
-  plan = any_suited_plan(each(0..plans_to_try))
+  plan = plan_to_try(each(0..plans_to_try))
   tab = open_on(plan)
   tab.click("Drivers' moves")
   for line in rows(tab, "moves") {
@@ -159,7 +172,7 @@ test "every line that moves chilled freight says so, and no other does" {
 }
 
 test "the head of the sheet names whatever chilled freight would wait in the warm" {
-  plan = any_suited_plan(each(0..plans_to_try))
+  plan = plan_to_try(each(0..plans_to_try))
   tab = open_on(plan)
   tab.click("Drivers' moves")
   warning = tab.texts(css(".caution", showing: "Chilled")).join(" ")
@@ -177,7 +190,7 @@ fn stage_of(plan: Plan, flight: Flight, minute: Int) -> Text {
 
 test "stepping through a whole night, the floor plan shows what each move has done" {
   set_time_limit(120s)
-  plan = any_suited_plan(0)
+  plan = plan_to_try(each(0, 7))
   (tab, all) = (open_on(plan), moves.in_order(plan))
   tab.type("Clock", "0")
   var places = Map<Unit, Place>()
@@ -204,7 +217,7 @@ test "stepping through a whole night, the floor plan shows what each move has do
 
 test "wherever the clock is slid, the floor plan has each unit and each flight as the plan does" {
   set_time_limit(120s)
-  plan = any_suited_plan(1)
+  plan = plan_to_try(each(1, 6))
   tab = open_on(plan)
   for minute in plan.night.list.flights.flat_map(it => [
     plan.night.loads_at(it),
@@ -222,9 +235,11 @@ test "wherever the clock is slid, the floor plan has each unit and each flight a
 
 test "a lane has the color of what it would do, on a unit's card and on the map" {
   set_time_limit(120s)
-  plan = any_suited_plan(each(0..plans_to_try))
+  plan = plan_to_try(each(0..plans_to_try))
   tab = open_on(plan)
-  for unit in all_listed([:cai_3, :cai_1, :znz_2]) {
+
+  // On the sample night, these are CAI 3, CAI 1 and ZNZ 2.
+  for unit in [12, 15, 28].map(i => plan.units()[i % plan.units().size]) {
     open_card(tab, unit.number)
     expect tab.texts(css(".berth")) == tab.texts(css(".choice span"))
     for lane in Lane.all {
@@ -273,8 +288,8 @@ fn read_summary(tab: BrowserTab, draft: Draft, plan: Plan) {
 
 test "the comparison has each plan's own figures and chart, and every difference" {
   seed = each(0..plans_to_try)
-  second = any_suited_plan(seed)
-  first = Plan { ..second, lanes: any_suited_plan(seed + 1).lanes }
+  second = plan_to_try(seed)
+  first = Plan { ..second, lanes: any_suited_plan(seed + 1, list: list_to_try(seed)).lanes }
   tab = open_on(second, other: first)
   tab.click("Compare")
   expect text_of(tab, ".pair h2") == "Plan I / Plan II (open)"

@@ -54,7 +54,9 @@ pub view UnitPiece(piece: Piece, spot: Spot) {
           {time_text(work.plan.night.leaves_at(unit))}
         </text>
       }
-      if unit.is_chilled { <Snowflake x={-left} y={top} is_small={spot.height < room_for_a_flake}/> }
+      if unit.is_chilled {
+        <Snowflake x={-left} y={top} is_small={spot.height < room_for_a_flake}/>
+      }
     }
   </g>
 }

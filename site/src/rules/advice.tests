@@ -1,6 +1,6 @@
 import ./sample { SampleUnit, sample_list }
 import ./desk { Desk }
-import ./samples { any_crowded_plan, any_plan, listed, plan_of }
+import ./samples { any_crowded_plan, any_plan, any_plans, listed, plan_of }
 
 test "a better spot stops a dig, and leaves the cool room free" {
   plan = plan_of([(:osl_2, :c), (:znz_5, :c), (:cai_4, :d)])
@@ -46,6 +46,11 @@ fn expect_as_modelled(plan: Plan, unit: Unit) {
 
 test "no lane that spares chilled freight beats the advice" (seed: u32, unit: SampleUnit) {
   expect_as_modelled(any_plan(seed), unit.listed())
+}
+
+test "nor does any on a list that's made up" (seed: u32, turn: u8) {
+  plan = any_plans(seed)[1]
+  expect_as_modelled(plan, plan.units()[Int(turn) % plan.units().size])
 }
 
 const crowded_plans = 12

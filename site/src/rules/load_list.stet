@@ -93,7 +93,9 @@ pub fn LoadList.first_loading(self) -> Int {
 }
 
 // A driver has to be able to tell one flight from another.
-pub fn Flight.title(self) -> Text { if @shares_city { "{@city} ({@code})" } else { @city } }
+pub fn Flight.title(self) -> Text {
+  if @shares_city { "{@city} ({@code})" } else { @city }
+}
 
 pub fn Unit.label(self) -> Text { "{@flight.code} {@turn}" }
 

@@ -37,7 +37,9 @@ pub fn hurried() -> Text {
   for place, code in ["OSL", "CAI", "DEL", "LIM", "ZNZ", "HAN"] {
     loads_at = 245 + place * 50
     lines.push("{code} {time_text(loads_at)} London")
-    for turn in 0..8 { lines.push("AKE10{place}{turn} {time_text(loads_at - 1 - turn)}") }
+    for turn in 0..8 {
+      lines.push("AKE10{place}{turn} {time_text(loads_at - 1 - turn)}")
+    }
   }
 
   lines.join("\n")
@@ -54,7 +56,7 @@ pub fn any_text(seed: u32) -> Text {
   for code in codes[..1 + dice.below(6)] {
     loads_at = [60 + dice.below(last_loading - 59), 240, 245, last_loading][dice.below(4)]
     lines.push(
-      "{code} {time_text(loads_at)} {["Oslo", "New York", "Chilled", "São Tomé"][dice.below(4)]}"
+      "{code} {time_text(loads_at)} {["Oslo", "New York", "Rio de Janeiro", "São Tomé"][dice.below(4)]}"
     )
     for _ in 0..1 + dice.below(8) {
       var built_at = loads_at - 1

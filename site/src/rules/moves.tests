@@ -1,6 +1,6 @@
 import ./sample { SampleFlight }
 import ./fit
-import ./samples { all_listed, any_plan, plan_of }
+import ./samples { all_listed, any_plans, plan_of }
 import ./shed { Lane }
 import ./shift { at }
 
@@ -23,7 +23,7 @@ fn Shed.make(edit self, move: Move) {
 }
 
 test "drivers who follow the moves only take from a lane's mouth, and match the plan" (seed: u32) {
-  plan = any_plan(seed)
+  plan = any_plans(seed)[each(0, 1)]
   moves = in_order(plan)
   var shed = Shed {}
   for i, move in moves {
@@ -36,7 +36,7 @@ test "drivers who follow the moves only take from a lane's mouth, and match the 
 }
 
 test "a unit that the drivers would find no room for is listed as a conflict" (seed: u32) {
-  plan = any_plan(seed)
+  plan = any_plans(seed)[each(0, 1)]
   var shed = Shed {}
   for move in in_order(plan) {
     shed.make(move)
@@ -49,7 +49,7 @@ test "a unit that the drivers would find no room for is listed as a conflict" (s
 }
 
 test "the ledger accounts for every extra move, in order" (seed: u32) {
-  plan = any_plan(seed)
+  plan = any_plans(seed)[each(0, 1)]
   (moves, ledger) = (in_order(plan), digs.ledger(plan))
   expect moves.count(move => move.is_extra()) == digs.extra_moves(plan)
   expect ledger.sum(dig => dig.extra_moves()) == digs.extra_moves(plan)

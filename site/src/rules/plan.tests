@@ -1,5 +1,5 @@
 import ./sample { SampleFlight }
-import ./samples { all_listed, any_plan, listed, plan_of }
+import ./samples { all_listed, any_plans, listed, plan_of }
 import ./shift { Minute, at }
 
 test "a unit is built, waits in its lane, and leaves at its turn" {
@@ -21,7 +21,7 @@ test "a delay keeps only that flight's units waiting" {
 }
 
 test "the places between them hold every unit once" (seed: u32, minute: Minute) {
-  plan = any_plan(seed)
+  plan = any_plans(seed)[each(0, 1)]
   in_lanes = Lane.all.flat_map(lane => plan.units_in(lane, minute))
   elsewhere = plan.units().filter(unit => plan.place_of(unit, minute) is not :lane(_))
   expect (in_lanes + elsewhere).sorted_by(unit => unit.built_at) == plan.units()

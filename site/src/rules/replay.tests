@@ -1,7 +1,7 @@
-import ./samples { any_plan }
+import ./samples { any_plans }
 
 test "each step shows its unit going just where the move says" (seed: u32) {
-  plan = any_plan(seed)
+  plan = any_plans(seed)[each(0, 1)]
   all = moves.in_order(plan)
   var reached = Map<Unit, Place>()
   for i, move in all {

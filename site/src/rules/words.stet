@@ -137,7 +137,8 @@ pub fn order(move: Move) -> Text {
 
 pub fn disruptions(night: Night) -> Text {
   late = night.list.flights.filter(flight => night.delay(flight) > 0)
-  var sentences = late.map(flight => "{flight.title()} is {duration_text(night.delay(flight))} late.")
+  var sentences =
+    late.map(flight => "{flight.title()} is {duration_text(night.delay(flight))} late.")
   if late.is_empty() { sentences.push("Every flight is on time.") }
   for lane in Lane.all {
     if night.closures.get(lane) is some(span) { sentences.push(closed_lane(lane, span)) }

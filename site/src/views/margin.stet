@@ -30,7 +30,11 @@ view FlightEntry(flight: Flight) {
     <div class="heading">
       <h3>{flight.city}</h3>
       <span class="when">"{flight.code} {time_text(work.plan.night.loads_at(flight))}"</span>
-      <select aria-label="Delay {flight.title()}" value={@delay} on.change={work.delay(flight, value)}>
+      <select
+        aria-label="Delay {flight.title()}"
+        value={@delay}
+        on.change={work.delay(flight, value)}
+      >
         for minutes in 0..=max_delay by delay_step {
           <option value={minutes}>
             {if minutes == 0 { "On time" } else { "+{duration_text(minutes)}" }}

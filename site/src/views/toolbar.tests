@@ -3,7 +3,7 @@
 import json
 import random
 import test_tabs { BrowserTab, open_tab }
-import ../rules/desk { Desk }
+import ../rules/desk { Desk, Taking }
 import ../rules/fit
 import ../rules/handover { first_desk }
 import ../rules/load_list { Flight, Unit }
@@ -23,6 +23,7 @@ type Change =
   | copy_other
   | clear
   | open_sample
+  | take_list(Text, Taking)
 
 type Step = change(Change) | open(Draft) | undo | redo | reload
 
@@ -86,6 +87,7 @@ fn apply(edit changed: Desk, change: Change) {
     :copy_other => changed.copy_other()
     :clear => changed.clear()
     :open_sample => changed = first_desk()
+    :take_list(text, taking) => changed.take_list(text, taking) catch _ {}
   }
 }
 
@@ -125,6 +127,10 @@ fn use_controls(tab: BrowserTab, change: Change, shown: Desk) {
     :copy_other => pick(tab, "Copy {shown.draft.other().title} into {shown.draft.title}")
     :clear => pick(tab, "Empty {shown.draft.title}")
     :open_sample => pick(tab, "Open the sample night")
+    :take_list(text, taking) => {
+      steps.write_list(tab, text)
+      tab.click(if taking == :revision { "Revise tonight's list" } else { "Start a new night" })
+    }
   }
 }
 
@@ -142,6 +148,11 @@ fn desk_of(tab: BrowserTab) -> Desk {
 }
 
 fn is_true_of(toast: Str, shown: Desk) -> Bool {
+  if toast.starts_with("The list is refused") { return true }
+  if Taking.all.any(taking => toast == words.list_taken(shown.plan.night.list, taking)) {
+    return true
+  }
+
   unit =
     shown.plan.units().first_where(it => toast.starts_with(it.label())) else return toast.is_empty()
   standing = if shown.plan.lanes.get(unit.number) is some(lane) {
@@ -186,6 +197,50 @@ test "two tabs that take turns share their work, and nothing else" with test_tab
   var models = [Model { desk: first_desk() }, Model { desk: first_desk() }]
   for i, step in any_steps(each(4..6), 60).filter(it => it != :reload) {
     (busy, idle) = if i % 5 < 3 { (0, 1) } else { (1, 0) }
+    take_step(tabs[busy], step, models[busy].desk)
+    models[busy].follow(step)
+    models[idle].hear_of(copy models[busy].desk)
+    for which in 0..2 { expect_in_step(tabs[which], models[which]) }
+  }
+}
+
+// The sample's list with a line or two changed, which may give it a fault.
+fn any_edit(edit dice: random.Rng) -> Text {
+  var lines = "{sample_list}".lines().map(line => "{line}")
+  for _ in 0..2 {
+    (at, other) = (1 + dice.below(lines.size - 1), 1 + dice.below(lines.size - 1))
+    match dice.below(3) {
+      0 => lines.swap(at, other)
+      1 => _ = lines.remove(at)
+      else => if lines[at].size > 13 and lines[at][7] == ' ' {
+        lines[at] = "{lines[at].first_bytes(13)} chilled"
+      }
+    }
+  }
+
+  lines.join("\n")
+}
+
+// A step for a unit or a flight that has been revised away is left out.
+fn can_take(step: Step, shown: Desk) -> Bool {
+  match step {
+    :change(:park(unit, _) | :unpark(unit)) => shown.plan.units().has(unit)
+    :change(:delay(flight, _)) => shown.plan.night.list.flights.has(flight)
+    else => true
+  }
+}
+
+test "two tabs keep in step with the model as lists are taken, refused and undone" with test_tabs {
+  set_time_limit(240s)
+  tabs = [open_tab("/"), open_tab("/")]
+  var models = [Model { desk: first_desk() }, Model { desk: first_desk() }]
+  seed = each(6, 7)
+  var dice = random.new(seed)
+  for i, drawn in any_steps(seed, 60).filter(it => it != :reload) {
+    (busy, idle) = if i % 10 < 7 { (0, 1) } else { (1, 0) }
+    taking: Taking = if dice.below(5) == 0 { :new_night } else { :revision }
+    step: Step = if i % 3 == 1 { :change(:take_list(any_edit(edit dice), taking)) } else { drawn }
+    if not can_take(step, models[busy].desk) { continue }
     take_step(tabs[busy], step, models[busy].desk)
     models[busy].follow(step)
     models[idle].hear_of(copy models[busy].desk)
