@@ -3,7 +3,7 @@ import ./digs
 import ./fit { Misfit }
 import ./plan { Plan }
 import ./shed { Lane }
-import ./load_list { Unit, is_in_order_built }
+import ./load_list { Number, Unit, is_in_order_built }
 
 part proofs/advice
 

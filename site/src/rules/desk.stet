@@ -6,6 +6,7 @@ import ./list_text
 import ./night { Delay, Night }
 import ./earlier { EarlierDesk, by_number }
 import ./plan { Plan }
+import ./sample { sample_list }
 import ./shed { Lane }
 import ./shift { Span }
 import ./load_list { Code, Flight, LoadList, Number, Unit }
@@ -36,11 +37,8 @@ pub Desk is Json {
   version = 2
 
   fn upgrade(take old: EarlierDesk) -> Desk {
-    Desk {
-      draft: old.draft,
-      plan: Plan { night: old.plan.night.on_sample_list(), lanes: by_number(old.plan.lanes) },
-      other_lanes: by_number(old.other_lanes),
-    }
+    plan = Plan { night: old.plan.night.on_sample_list(), lanes: by_number(old.plan.lanes) }
+    carried_over(old.draft, plan, by_number(old.other_lanes), sample_list)
   }
 }
 
@@ -218,14 +216,35 @@ pub fn Desk.revise(edit self, list: LoadList) {
   // No number is given a lane that it didn't have, and only one that becomes chilled loses its own.
   claim does_no_harm(old @plan.lanes, @plan.lanes, old @plan.night.list, list)
   claim does_no_harm(old @other_lanes, @other_lanes, old @plan.night.list, list)
-  claim if identical(list, old @plan.night.list) { identical(self, old self) }
+  claim if identical(list, old @plan.night.list) { self == old self }
 
-  delays = @plan.night.delays.filter((code, _) => list.has_flight(code))
-  self = Desk {
-    draft: @draft,
-    plan: Plan { night: Night { ..@plan.night, list, delays }, lanes: carried(@plan.lanes, list) },
-    other_lanes: carried(@other_lanes, list),
+  self = carried_over(@draft, @plan, @other_lanes, list)
+}
+
+// As much of this work as applies to the list.
+fn carried_over(
+  draft: Draft,
+  take plan: Plan,
+  other_lanes: Map<Number, Lane>,
+  list: LoadList,
+) -> Desk {
+  delays = plan.night.delays.filter((code, _) => list.has_flight(code))
+  Desk {
+    draft,
+    plan: Plan {
+      night: Night { ..plan.night, list, delays },
+      lanes: still_suited(plan.lanes, list),
+    },
+    other_lanes: still_suited(other_lanes, list),
   }
+}
+
+fn still_suited(lanes: Map<Number, Lane>, list: LoadList) -> Map<Number, Lane> {
+  lanes.filter((number, lane) => list.units.any(unit => {
+    unit.number == number
+      and (lane.is_cool or not unit.is_chilled)
+      and not (lane.is_narrow and unit.kind.is_pallet)
+  }))
 }
 
 // A listed number keeps its lane, unless it's chilled and that's warm. No other number has one.
@@ -257,10 +276,4 @@ pub spec fn does_no_harm(
       }
     }
   }
-}
-
-fn carried(lanes: Map<Number, Lane>, list: LoadList) -> Map<Number, Lane> {
-  lanes.filter((number, lane) => {
-    list.units.any(unit => unit.number == number and (lane.is_cool or not unit.is_chilled))
-  })
 }

@@ -31,7 +31,8 @@ pub data Unit {
 // The units are in the order that they're built, with no ties. That's also their order in a lane,
 // from its closed end to its mouth.
 pub data LoadList { flights: List<Flight>, units: List<Unit> }
-  where not flights.is_empty()
+  where 1 <= flights.size <= max_flights
+    and 1 <= units.size <= max_flights * max_turns
     and (every j in 0..flights.size {
       every i in 0..j { flights[i].code != flights[j].code }
     })

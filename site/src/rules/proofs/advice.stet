@@ -34,21 +34,27 @@ proof fn fewer_are_at_risk(before: Plan, after: Plan, units: [Unit]) {
 
 // A move to a warm lane leaves the cool room with as much room as it had.
 proof fn warm_lanes_take_no_spot(before: Plan, after: Plan, unit: Unit, lane: Lane) {
-  require before.units().has(unit) and not lane.is_cool and not unit.is_chilled
+  require not lane.is_cool and not unit.is_chilled
   require identical(after.night, before.night) and after.lanes.get(unit.number) == lane
-  require every other in before.units() {
-    other == unit or after.lanes.get(other.number) == before.lanes.get(other.number)
+  require every other: Number {
+    other == unit.number or after.lanes.get(other) == before.lanes.get(other)
   }
 
-  claim every chilled: Unit {
+  claim every chilled in before.units() {
     every spot: Lane {
       if chilled.is_chilled and fit.fits(before, chilled, spot) { fit.fits(after, chilled, spot) }
     }
   } by {
     prove every minute: Int {
-      after.feet_used(spot, minute) <= before.feet_used(spot, minute)
+      if spot.is_cool and fit.has_room(before, chilled, spot, minute) {
+        fit.has_room(after, chilled, spot, minute)
+      }
     } by {
-      fit.fewer_units_take_less(after, before, spot, minute, minute)
+      if chilled.number == unit.number {
+        fit.one_unit_differs(before, after, chilled, spot, minute)
+      } else {
+        fit.fewer_units_take_less(after, before, spot, minute, minute)
+      }
     }
   }
 }
