@@ -32,7 +32,6 @@ pub fn score(plan: Plan) -> Score {
   claim result.unsettled == plan.units().count(unit => is_unsettled(plan, unit))
   claim result.extra_moves == digs.extra_moves(plan)
 
-  proof unsettled_add_up(plan, plan.units())
   Score {
     chilled_at_risk: plan.units().count(unit => would_spoil(plan, unit)),
     unsettled: plan.unparked().size + fit.in_conflict(plan).size,
@@ -110,7 +109,6 @@ fn shut_out_by(plan: Plan, unit: Unit, lane: Lane) -> List<Unit> {
       and not has_a_spot(moved, other)
   })
 
-  prove found.is_empty() or loses_last_spot(found[0], plan, moved)
   proof if not lane.is_cool { warm_lanes_take_no_spot(plan, moved, unit, lane) }
   found
 }

@@ -47,7 +47,6 @@ pub fn blockers(plan: Plan, unit: Unit) -> List<Unit> {
   claim result.size == count_in_the_way(plan, unit)
 
   proof count_range(plan.units(), other => is_in_the_way(plan, other, unit))
-  proof { unfold count_in_the_way(plan, unit) }
   lane = plan.lanes.get(unit.number) else return []
   due = plan.night.leaves_at(unit)
   proof count_same(
@@ -59,8 +58,6 @@ pub fn blockers(plan: Plan, unit: Unit) -> List<Unit> {
     unit.built_at < other.built_at < due and plan.is_in_lane(other, lane, due)
   })
 
-  prove every other: Unit { found.has(other) == is_in_the_way(plan, other, unit) }
-  proof reversing_keeps_units(found)
   found.reversed()
 }
 
@@ -131,10 +128,5 @@ fn dig_for(plan: Plan, unit: Unit) -> Dig {
 pub fn extra_moves(plan: Plan) -> Int {
   claim result == 2 * plan.units().sum(unit => count_in_the_way(plan, unit))
 
-  proof sum_same(
-    plan.units(),
-    unit => blockers(plan, unit).size,
-    unit => count_in_the_way(plan, unit),
-  )
   plan.units().sum(unit => blockers(plan, unit).size) * moves_a_blocker
 }

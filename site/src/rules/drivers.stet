@@ -40,7 +40,6 @@ pub proof fn lanes_are_only_worked_from_the_mouth(
   claim other.built_at < all[at].unit.built_at
 
   place_before_a_move(plan, all, at, other)
-  others_are_deeper(plan, all[at], lane, other)
 }
 
 pub proof fn each_unit_is_loaded_once(plan: Plan, all: [Move], unit: Unit) {

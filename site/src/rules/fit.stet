@@ -70,10 +70,6 @@ fn first_minute_over(plan: Plan, lane: Lane, span: Span, limit: Int) -> Int? {
     plan.units().first_where(unit => span.has(unit.built_at) and tips_over(plan, unit, lane, limit))
 
   spec end = found?.built_at else span.until
-  prove every unit in plan.units() {
-    not (span.from < unit.built_at < end and tips_over(plan, unit, lane, limit))
-  }
-
   prove every minute in span.from..end { plan.feet_used(lane, minute) <= limit } by {
     only_arrivals_fill(plan, lane, limit, span.from, minute)
   }
@@ -97,6 +93,7 @@ proof fn only_arrivals_fill(plan: Plan, lane: Lane, limit: Int, from: Minute, mi
     unit.built_at == minute and plan.lanes.get(unit.number) == lane
   }
 
+  // If nothing arrives, the lane holds no more than it did a minute before.
   if minute > from and not has_arrival {
     only_arrivals_fill(plan, lane, limit, from, minute - 1)
     fewer_units_take_less(plan, plan, lane, minute, minute - 1)
@@ -116,12 +113,6 @@ pub proof fn fewer_units_take_less(
   }
 
   claim fewer.feet_used(lane, fewer_at) <= more.feet_used(lane, more_at)
-
-  sum_le(
-    fewer.units(),
-    unit => fewer.feet_taken_by(unit, lane, fewer_at),
-    unit => more.feet_taken_by(unit, lane, more_at),
-  )
 }
 
 // Returns why a unit no longer fits the lane that it was given, as can happen after a delay or a
@@ -166,10 +157,6 @@ pub proof fn no_conflict_is_hidden(plan: Plan, unit: Unit, lane: Lane) {
   require every listed in in_conflict(plan) { plan.lanes.get(listed.number) != lane }
   require plan.units().has(unit) and plan.lanes.get(unit.number) == lane
   claim fits(plan, unit, lane)
-
-  prove every other in plan.units() {
-    plan.lanes.get(other.number) != lane or conflict(plan, other) is none
-  }
 
   prove every minute in unit.built_at..plan.night.leaves_at(unit) {
     plan.feet_used(lane, minute) <= lane.feet

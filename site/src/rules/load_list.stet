@@ -72,7 +72,6 @@ pub fn LoadList.units_where(self, is_picked: pure fn(Unit) -> Bool) -> List<Unit
   claim identical(result, @units.filter(is_picked)) and result.size == @units.count(is_picked)
 
   proof filter_keeps_order(@units, is_picked)
-  proof filter_is(@units, is_picked)
   @units.filter(is_picked)
 }
 

@@ -62,12 +62,6 @@ pub fn Plan.feet_taken_by(self, unit: Unit, lane: Lane, minute: Int) -> Int {
 pub fn Plan.feet_used(self, lane: Lane, minute: Int) -> Int {
   claim result == feet_in(self, lane, minute)
 
-  proof unfold feet_in(self, lane, minute)
-  proof sum_same(
-    @units(),
-    unit => @feet_taken_by(unit, lane, minute),
-    unit => feet_there(self, unit, lane, minute),
-  )
   @units().sum(unit => @feet_taken_by(unit, lane, minute))
 }
 

@@ -1,11 +1,5 @@
 part of advice
 
-proof fn unsettled_add_up(plan: Plan, units: [Unit]) {
-  claim units.count(unit => is_unsettled(plan, unit))
-    == units.count(unit => not plan.lanes.has(unit.number))
-      + units.count(unit => fit.conflict(plan, unit) is not none)
-}
-
 proof fn fewer_are_unsettled(before: Plan, after: Plan, units: [Unit]) {
   require every unit in units {
     if is_unsettled(after, unit) { is_unsettled(before, unit) }

@@ -1,9 +1,5 @@
 part of digs
 
-proof fn reversing_keeps_units(units: [Unit]) {
-  claim every unit: Unit { units.reversed().has(unit) == units.has(unit) }
-}
-
 proof fn rows_add_up(plan: Plan, units: [Unit], buried: [Unit], rows: [Dig]) {
   require is_permutation(buried, units.filter(unit => not blockers(plan, unit).is_empty()))
   require every unit in units { blockers(plan, unit) returns _ }

@@ -30,14 +30,6 @@ spec fn place_before(plan: Plan, next: Move, unit: Unit) -> Place {
   if is_out { :aisle(lane) } else { :lane(lane) }
 }
 
-proof fn others_are_deeper(plan: Plan, move: Move, lane: Lane, other: Unit) {
-  require is_called_for(plan, move) and (move.from == :lane(lane) or move.to == :lane(lane))
-  require plan.units().has(other)
-    and other != move.unit
-    and place_before(plan, move, other) == :lane(lane)
-  claim other.built_at < move.unit.built_at
-}
-
 proof fn loads_in_turn(plan: Plan, move: Move, other: Unit) {
   require is_called_for(plan, move) and plan.units().has(other) and move.to == :aboard(other.flight)
   claim (place_before(plan, move, other) is :aboard(_)) == (other.turn < move.unit.turn)
