@@ -2,18 +2,20 @@
 import browser
 import ../rules/load_list { Unit }
 
+const open_card = "#unit-card.open"
+
 var opener: Element? = none
 
 pub fn place_at(handle: EventHandle) {
   source = browser.event_of(handle)?.target?.as<Element>()
 
   // A key that's pressed in one unit's card can open another's, and she hasn't moved.
-  if source?.closest("#unit-card.open") is not none { return }
+  if source?.closest(open_card) is not none { return }
   @opener = source?.closest("button, input, select, [tabindex]")
 }
 
 pub fn is_in_card() -> Bool {
-  document.active_element?.closest("#unit-card.open") is not none
+  document.active_element?.closest(open_card) is not none
 }
 
 pub action go_back(unit: Unit) {

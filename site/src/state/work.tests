@@ -49,6 +49,15 @@ test "saved work that has chilled freight in a warm lane isn't used" {
   expect text_of(tab, "main [role=alert]").starts_with("Your saved work couldn't be read")
 }
 
+test "nor is work whose list has a fault, or doesn't suit its lanes" {
+  sound = json.encode(first_desk())
+  damaged = sound.replace("19:10 Coffee", each("19:10 chilled Coffee", "19:20 Coffee"))
+  tab = open_tab("/")
+  tab.store(:unsent, "desk", each(damaged, sound.replace("AKE1014 19:10", "AKE9999 19:10")))
+  tab.reload()
+  expect text_of(tab, "main [role=alert]").starts_with("Your saved work couldn't be read")
+}
+
 test "she can go on planning when the browser won't save" {
   tab = open_tab("/")
   tab.set_storage_full(true)
