@@ -1,8 +1,8 @@
 # Cargo Shed Staging Plan
 
-A floor planner for an export shed's night shift, drawn like a plate from an old atlas. Thirty pallets and containers wait for six flights in eight roller lanes. A lane opens at one end only, so a unit can be buried by one that flies later. The aim is to park them so that each comes out in loading order, with nothing in its way.
+A floor planner for an export shed's night shift, drawn like a plate from an old atlas. Up to forty-eight pallets and containers wait for up to six flights in eight roller lanes. A lane opens at one end only, so a unit can be buried by one that flies later. The aim is to park them so that each comes out in loading order, with nothing in its way.
 
-The page opens on a half-finished plan that costs 14 extra moves. It can be done in none.
+The page first opens on a sample night of thirty units, with a half-finished plan that costs 14 extra moves. That night can be done in none.
 
     stet run --watch    # serves it at http://127.0.0.1:8080, and needs Node 22.15 or later
     stet test           # runs the tests, some of them in Chromium
@@ -15,12 +15,13 @@ It's written in Stet, and has no server. Stet's pages are experimental, and this
 
 ## Using it
 
+- **Enter tonight's freight** in **Load list**, by editing it or pasting over it. As she types, the view gives each fault, or else the numbers that revising would add, drop or take out of a lane.
 - **Park a unit** by dragging it to a lane, from the margin, the map or the ledger. Each lane says beforehand what that would cost, or why it would refuse. Or click the unit and use its card, which also works by keyboard and on a phone. To take a unit out, drag it to the build-up floor. One that's put back where it was picked up keeps its lane.
 - **Put a card away** by its button, by Escape or by taking its advice. The focus returns to whatever opened it, or to the unit's ticket if that's gone.
 - **Slide or play the clock** to see units arrive, wait and leave. Click a time in the ledger to watch that dig. **Whole night** draws every stay at once.
 - **Delay a flight** in the margin, or **close a lane** for some hours. The ledger lists whatever no longer fits, and each of those units' cards gives the same reason.
 - **Ask for a better spot** on a unit's card, or press **Suggest a move**.
-- **Compare** Plan I and Plan II. They start out the same, and share their delays and closures. "Chilled at risk" counts a plan's chilled units that have no lane or are in conflict.
+- **Compare** Plan I and Plan II. They start out the same, and share their list, delays and closures. "Chilled at risk" counts a plan's chilled units that have no lane or are in conflict.
 - **Print** from **Drivers' moves**.
 
 Work is saved in the browser, and outlasts a crash. Tabs share it, but each has its own plan open. Undo lasts until a reload, or a change in another tab. `?` lists the keys.
@@ -31,6 +32,17 @@ The rules are in site/src/rules, which has no vars or views, and keeps most of i
 
 ### Proved
 
+Each of these holds for any list that's taken, and not just for the sample.
+
+**Taking a list** (desk.stet, revision.stet)
+
+- If reading a list finds a fault, nothing changes. Otherwise both plans have that list. Reading it is only tested.
+- Revising leaves a number that's still listed in its lane, in both plans, unless it becomes chilled and the lane is warm. It never gives a number a lane that it didn't have. A number that isn't listed has none.
+- It keeps every closure, and the delays of just the codes that are listed.
+- Revising with the same list changes nothing. That the page's text reads back as the same list is only tested.
+- A new night has no lane given in either plan, and no delay or closure.
+- The numbers that are named beforehand are just those that revising would add, drop or take out of a lane.
+
 **Places** (plan.stet, replay.stet)
 
 - At any minute a unit has one place. It's not yet built, then in its lane, or on the build-up floor if it has none, and then aboard its own flight.
@@ -39,14 +51,14 @@ The rules are in site/src/rules, which has no vars or views, and keeps most of i
 
 **Parking** (fit.stet, desk.stet)
 
-- A placement is allowed if, and only if, it fits for the whole stay. At every minute the lane is open and has room, chilled freight is in the cool room, and a pallet isn't in a narrow lane.
+- A listed unit's placement is allowed if, and only if, it fits for the whole stay. At every minute the lane is open and has room, chilled freight is in the cool room, and a pallet isn't in a narrow lane.
 - Parking never overfills a lane, starts a conflict or changes another unit's lane.
-- A refusal leaves both plans as they were, and its reason is true. For a lack of room, it names the first minute without enough.
+- A refusal leaves both plans as they were, and its reason for not fitting is true. For a lack of room, it names the first minute without enough.
 - Neither of her plans ever gives chilled freight a warm lane, or a pallet a narrow one.
 
 **Other changes** (desk.stet, night.stet)
 
-- A delay changes only that flight's delay, and closing or reopening a lane only that lane's closure. None of them changes a unit's lane, in either plan.
+- A delay changes only that flight's delay, and closing or reopening a lane only that lane's closure. None of them changes the list, or a unit's lane in either plan.
 - A unit leaves later by just its own flight's delay.
 - Copying gives the open plan the other's lanes, and emptying leaves it with none. Neither changes the other plan, a delay or a closure.
 
@@ -80,14 +92,17 @@ The rules are in site/src/rules, which has no vars or views, and keeps most of i
 ### Where the proofs stop
 
 - They end at the rules' answers. No claim covers the sentences in words.stet, or anything in state/, map/ or views/. So it's only tested that the page passes the rules the open plan and that plan's own moves.
-- The code and the claims share the tables of the shed and the timetable, and the minute at which a unit leaves if it's on time. Tests check some of their rows against figures worked out by hand.
+- The code and the claims share the tables of the shed, the list as it was read, and the minute at which a unit leaves if it's on time. Tests check some of those against figures worked out by hand.
 - The claims keep chilled freight out of warm lanes, but not off the build-up floor or out of the aisle.
 - A claim says nothing about a call that panics.
 - The drivers' list is proved to carry out the plan as it stands, with any conflict that it has.
 
 ### Only tested
 
-- What the page says and prints. Its sentences are compared with ones written by hand. The ledger, margin, sheet, comparison and the cards' conflicts are read back on six generated plans, and the floor plan on two.
+- Reading a list and finding its faults, on cases written by hand and on generated lists, whole and damaged. Those also read back the same from the text that the page shows and saves.
+- That work saved before there were lists opens with all its lanes, delays and closures.
+- That taking a list puts a card away, that her text stays, and that the views fit one unit and forty-eight.
+- What the page says and prints. Its sentences are compared with ones written by hand. The ledger, margin, sheet, comparison and the cards' conflicts are read back on eight generated plans, and the floor plan on four. Two of each are on lists other than the sample.
 - That each control makes the right change, and that saving, Undo and Redo keep in step. Generated steps are taken both on the page and in a model, in one tab and in two. Any toast has to be true after each step.
 - That Undo leaves another tab's work alone.
 - That the sheet says "Chilled" on every line that moves chilled freight.
@@ -98,7 +113,8 @@ The rules are in site/src/rules, which has no vars or views, and keeps most of i
 
 ### Checked as it runs
 
-- Saved work is checked as it's read. If it gives chilled freight a warm lane or a pallet a narrow one, the page says that it couldn't be read, and shows the opening plan.
+- The proofs rely on a list's having no code, number, label or minute of building twice, and on each unit's being built before its flight loads. That's checked each time that a list is built.
+- Saved work is checked as it's read. If its list has a fault, or it gives an unlisted number a lane, chilled freight a warm lane or a pallet a narrow one, the page says that it couldn't be read, and shows the opening plan.
 
 ## The load list
 
@@ -120,6 +136,16 @@ Both plans share the list. Taking one is one step for Undo, and puts any open ca
 - **Revise tonight's list** keeps her work. A number that's still listed keeps its lane in both plans, and is in conflict if it no longer fits. But one that becomes chilled loses any lane outside the cool room. A new number has no lane, and one that's no longer listed is gone. A delay stays with its flight's code while that's listed, and closures stay. Revising with the list as it's shown changes nothing.
 - **Open the sample night** brings back the sample's list and its opening plans. Work that was saved before there were lists opens with the sample's. Only the sample is promised a plan with no extra moves.
 
+Where the ticket was silent:
+
+- A line with several faults gives the first. A faulty line still clashes with later ones. A flight with no unit is at fault on its own line, and a ninth unit or a seventh flight on theirs.
+- A first word of three letters is always a flight's code, even PMC. Any kind of space separates words, and a run of them counts as one.
+- Edits that she hasn't taken outlast Undo, Open the sample night and another tab's list, until she takes or discards them, or reloads. Text that she hasn't edited follows the list.
+- Any change of list puts a card away, even one by Undo or in another tab. If another tab has just changed a unit, parking it is refused.
+- A new night turns the clock to a quarter of an hour before its first flight is due to load, which is also where the page opens. The clock slides by single minutes unless all the list's times are multiples of five.
+- Two flights to the same city are told apart by their codes, as "London (LHR) flight".
+- On the charts, a stay that has no room for its label shows just its turn, in its flight's tint.
+
 ## Where the brief was silent
 
 - She chooses a lane, and not a depth. A unit rolls in as far as it can when it's built.
@@ -129,7 +155,7 @@ Both plans share the list. Taking one is one step for Undo, and puts any open ca
 - A unit with no lane waits on the build-up floor. Chilled freight may too while she plans, and the ledger and the drivers' sheet warn of it.
 - A unit that's in conflict stays in its lane until she moves it. In an overfull lane, the conflict is with the unit that arrives and finds no room.
 - She may print a plan that has conflicts. The sheet warns of them and marks each "ask first", and its later lines suppose that the unit was parked.
-- Empty, Copy and Start over don't ask first. Only Undo brings the work back.
+- Empty, Copy, Start a new night and Open the sample night don't ask first. Only Undo brings the work back.
 - A unit is unsettled if it has no lane or is in conflict. The better plan has fewer unsettled chilled units, then fewer unsettled units in all, then fewer extra moves. Advice and Compare both go by that.
 - Advice never gives other freight a chilled unit's last spot. A move does that if an unsettled chilled unit fits a lane before it, and afterwards is still unsettled and fits none. If that alone leaves a unit without advice, its card names the lane and the chilled units to park first. She may still make the move by hand.
 
@@ -140,13 +166,14 @@ Both plans share the list. Taking one is one step for Undo, and puts any open ca
 - A delay is at most three hours, which keeps every flight within the shift.
 - A lane has one closure at a time. A second replaces the first, after a warning, and the first one's conflicts go with it.
 - A browser has no lock on its storage, so if two tabs save within a few milliseconds, one change can be lost.
-- The shed and the timetable are tables in shed.stet and timetable.stet, and can't be edited on the page.
+- The shed is a table in shed.stet, and can't be edited on the page.
+- A version of the page from before load lists can't read what this one saves.
 
 ## Stet's parts
 
-It uses the starter's look, icons, extra/data_table, extra/undo, extra/sortable's `dragging`, and the dialog, menus, shortcuts, tabs, toasts and tooltips widgets. It leaves these:
+It uses the starter's look, icons, extra/data_table, extra/undo, extra/code_view's `CodeField`, extra/sortable's `dragging`, and the dialog, menus, shortcuts, tabs, toasts and tooltips widgets. It leaves these:
 
-- **extra/sortable's lists and boards** let a person choose an order, but here the timetable sets a lane's order.
+- **extra/sortable's lists and boards** let a person choose an order, but here the times that units are built set a lane's order.
 - **extra/zoomable** pans by dragging, which is how units are moved. The whole map fits a desk's screen. On a phone it scrolls sideways, and says so, as does the Whole night chart.
 - **extra/panes** would let the columns be resized, but the side columns have a natural width, and they have to stack on a phone and go on paper.
-- **extra/diff_view** compares prose or code. Two plans are compared unit by unit, in a table.
+- **extra/diff_view** compares prose or code. Two plans are compared unit by unit, in a table, and a revision is told by the numbers that it touches.
