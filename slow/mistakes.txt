@@ -42,7 +42,7 @@ rules/words.stet: a card calls a small pallet a container
 + if unit.kind.feet > 8 { "pallet" }
 
 rules/words.stet: a unit with no lane and no spot is told that no other is better
-- is_settled = plan.lanes.has(unit) and fit
+- is_settled = plan.lanes.has(unit.number) and fit
 + is_settled = fit
 
 rules/words.stet: advice doesn't say that it clears a conflict
@@ -70,8 +70,8 @@ rules/words.stet: the sheet leaves out closures outside the cool room
 + is some(span) and lane.is_cool { sentences.push
 
 rules/words.stet: the sheet names only the first late flight
-- var sentences = late.map(
-+ var sentences = late[..min(1, late.size)].map(
+- late.map(
++ late[..min(1, late.size)].map(
 
 rules/words.stet: the comparison leaves out a conflict
 - text.add(", in conflict")
@@ -190,8 +190,8 @@ map/piece.stet: pieces in conflict aren't marked
 + class.conflict={work.buried.has(unit)}
 
 map/piece.stet: snowflakes go on pallets
-- if unit.is_chilled { <Snowflake
-+ if unit.kind.is_pallet { <Snowflake
+- if unit.is_chilled {
++ if unit.kind.is_pallet {
 
 map/piece.stet: units on the floor look unbuilt
 - piece.place == :unbuilt
@@ -238,12 +238,12 @@ views/comparison.stet: both plans show the open one's chilled freight
 + advice.score(work.plan)
 
 views/comparison.stet: the differences stop at ten
-- page_size: Unit.all.size
+- page_size: work.list.units.size
 + page_size: 10
 
 views/ledger.stet: the ledger stops at ten digs
-- page_size: Unit.all.size
-+ page_size: Unit.all.size / 3
+- page_size: work.list.units.size
++ page_size: 10
 
 views/ledger.stet: only the first conflict is listed
 - for unit in work.in_conflict {
@@ -296,3 +296,63 @@ views/tone.stet: a lane that refuses looks free
 views/tone.stet: a free lane looks costly
 - change.extra_moves > 0
 + change.extra_moves >= 0
+
+rules/list_text.stet: blank lines aren't counted
+- split(i + 1, written)
++ split(lines.size + 1 + i - i, written)
+
+rules/list_text.stet: a flight may not load at 02:15
+- if not (0 < loads_at <= last_loading)
++ if not (0 < loads_at < last_loading)
+
+rules/list_text.stet: a ninth unit is taken
+- above.size - flight_at > max_turns
++ above.size - flight_at > max_turns + 1
+
+rules/list_text.stet: goods are measured in bytes
+- line.rest.char_count() > max_goods
++ line.rest.size > max_goods
+
+rules/list_text.stet: a unit may not be built in the minute that another flight loads
+- not other.is_flight and other.time == built_at
++ other.time == built_at
+
+rules/list_text.stet: the list is shown without "chilled"
+- { " chilled" }
++ { "" }
+
+rules/desk.stet: a new night only revises
+- :new_night => @start_night(list)
++ :new_night => @revise(list)
+
+rules/earlier.stet: an earlier save loses its closures
+- closures: @closures
++ closures: Map()
+
+rules/words.stet: added numbers are said to be dropped
+- (added, dropped) =
++ (dropped, added) =
+
+state/hand.stet: a card outlasts an Undo of its list
+- restart on work.list
++ restart on work.is_unreadable
+
+state/hand.stet: putting a card away unasked takes the focus
+- if bookmark.is_in_card() {
++ if bookmark.is_in_card() or true {
+
+views/list_editor.stet: another tab's list erases her edits
+- if @text == @unedited {
++ if @text == @unedited or true {
+
+views/list_editor.stet: the text doesn't follow an Undo
+- if @text == @unedited {
++ if @text == @unedited and false {
+
+views/unit_card.stet: any night is promised no extra moves
+- work.list == sample_list
++ work.list.flights == sample_list.flights
+
+map/layout.stet: a long list's bays run off the floor
+- min(36, 360 / bays.ceil_div(3))
++ max(36, 360 / bays.ceil_div(3))
