@@ -57,6 +57,9 @@ test "the ledger and the sheet keep their last columns, and the sheet does on pa
   (last, head) =
     (tab.bounding_box(css("#moves th:last-child")), tab.bounding_box(css(".leaf header")))
   expect last.x + last.width <= head.x + head.width
+
+  // A unit's number doesn't cost a move a second line.
+  expect tab.bounding_box(css("#moves tbody tr:first-child")).height < 35.0
 }
 
 test "forty-eight units have a bay each, and six long names a stand each" {

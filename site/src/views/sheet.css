@@ -6,4 +6,5 @@ header { display: flex; align-items: center; justify-content: space-between; }
 
 @media print {
   button { display: none; }
+  .leaf :global(td:not(.wrap)) { white-space: nowrap; }
 }
