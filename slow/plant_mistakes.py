@@ -14,7 +14,8 @@ from pathlib import Path
 from subprocess import PIPE, STDOUT
 
 AT_ONCE = 2
-LEFT_BEHIND = shutil.ignore_patterns(".git", "tmp", "out", "dist", "node_modules")
+# With saved/ there, the compiler would refuse some mistakes before the tests could try them.
+LEFT_BEHIND = shutil.ignore_patterns(".git", "saved", "tmp", "out", "dist", "node_modules")
 
 
 def read_mistakes():

@@ -251,12 +251,12 @@ test "taking a list puts a card away in every tab, and leaves the focus where sh
   expect text_of(second, ".when") == "JFK 23:00 / NBO 01:00" and list_on(second) == list_on(first)
 }
 
-test "revising with the same list puts a card away too" {
+test "revising with the same list puts a card away too, without a jump to its ticket" {
   tab = open_tab("/")
   choose(tab, :han_5)
   tab.click("Load list")
   revise(tab)
-  expect tab.is_visible("Directions")
+  expect tab.is_visible("Directions") and tab.is_focused("Revise tonight's list")
 }
 
 test "an Undo that changes the list puts a card away, whether or not its unit is still listed" {
