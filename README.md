@@ -146,6 +146,20 @@ Where the ticket was silent:
 - Two flights to the same city are told apart by their codes, as "London (LHR) flight".
 - On the charts, a stay that has no room for its label shows just its turn, in its flight's tint.
 
+## Swapping
+
+- The card of a unit that has a lane has a list, **Swap with**, of the units that have a different lane in the open plan, in the margin's order. Beside each is what the swap would do to the extra moves, as the plan stands. With no unit to list, the card offers no swap.
+- Each unit takes the other's lane, at the depth that its building time gives it. The page says so, the card's unit first, and the card stays open. A swap is one step for Undo.
+- A swap changes those two units' lanes in the open plan, and nothing else.
+- The cost that's shown beforehand is what the swap then costs, and it's the same from either unit's card.
+
+Where the ticket was silent:
+
+- **A swap is two placements, so the brief's rule for those holds.** It's allowed only if each unit fits its new lane for its whole stay, once the other has left. Otherwise it's refused whole, with the reason, even if it would have eased a conflict.
+- A swap that would be refused is still listed. In place of a cost, it says which unit wouldn't fit and why, as "CAI 3 in A · too warm for CAI 3". If neither would, that's the card's unit.
+- If another tab has just changed either unit, its lane or the swap's cost, the swap is refused.
+- Nothing is picked when a card opens. Her pick stays after a swap, so pressing again swaps back. A swap leaves the clock alone.
+
 ## Where the brief was silent
 
 - She chooses a lane, and not a depth. A unit rolls in as far as it can when it's built.
@@ -154,6 +168,8 @@ Where the ticket was silent:
 - Other freight may use the cool room, but advice prefers any other lane that costs the same.
 - A unit with no lane waits on the build-up floor. Chilled freight may too while she plans, and the ledger and the drivers' sheet warn of it.
 - A unit that's in conflict stays in its lane until she moves it. In an overfull lane, the conflict is with the unit that arrives and finds no room.
+- A unit's label, or a length, is never broken across lines.
+- On the charts, stays that are in conflict are red, with a pale line between any that touch.
 - She may print a plan that has conflicts. The sheet warns of them and marks each "ask first", and its later lines suppose that the unit was parked.
 - Empty, Copy, Start a new night and Open the sample night don't ask first. Only Undo brings the work back.
 - A unit is unsettled if it has no lane or is in conflict. The better plan has fewer unsettled chilled units, then fewer unsettled units in all, then fewer extra moves. Advice and Compare both go by that.
