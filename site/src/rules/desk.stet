@@ -9,6 +9,7 @@ import ./plan { Plan }
 import ./sample { sample_list }
 import ./shed { Lane }
 import ./shift { Span }
+import ./swaps { Offer }
 import ./load_list { Code, Flight, LoadList, Number, Unit }
 
 pub table Draft | title: Str {
@@ -44,6 +45,9 @@ pub Desk is Json {
 
 // Another tab has changed the list, since this one drew the unit.
 pub data Unlisted {}
+
+// Another tab has changed what a swap would do, since this one offered it.
+pub data Outdated {}
 
 // Only a listed number has a lane. Chilled freight is never given a warm lane, nor a pallet a
 // narrow one.
@@ -106,6 +110,13 @@ pub fn Desk.unpark(edit self, unit: Unit) {
   claim not @plan.lanes.has(unit.number) and changes_only(unit, old self, self)
 
   _ = @plan.lanes.swap_remove(unit.number)
+}
+
+// It takes the offer that she was shown, so that it never does anything else.
+pub fn Desk.swap(edit self, offer: Offer) {
+  if swaps.offer(@plan, offer.unit, offer.other) != offer { fail Outdated {} }
+  if offer.prospect is :refused(obstacle) { fail obstacle }
+  @plan = swaps.swapped(@plan, offer.unit, offer.other)
 }
 
 pub spec fn changes_only(unit: Unit, before: Desk, after: Desk) -> Bool {
