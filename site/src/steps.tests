@@ -64,6 +64,18 @@ pub fn open_card(tab: BrowserTab, number: Str) { tab.press_in(css("#ticket-{numb
 
 pub fn choose(tab: BrowserTab, unit: SampleUnit) { open_card(tab, unit.number()) }
 
+// The lines of the open card's list of swaps, after the one that asks her to choose.
+pub fn swaps_listed(tab: BrowserTab) -> List<Text> {
+  tab.texts(css("#swap option:not(:first-child)"))
+}
+
+// Picks a line of that list by how it begins, and presses Swap.
+pub fn swap_with(tab: BrowserTab, start: Str) {
+  line = swaps_listed(tab).first_where(it => it.starts_with(start)) else panic("it isn't listed")
+  tab.type("Swap with", line)
+  tab.click("Swap")
+}
+
 pub const list_field: Str = "Tonight's load list"
 
 pub fn write_list(tab: BrowserTab, text: Str) {

@@ -116,7 +116,8 @@ pub fn Desk.unpark(edit self, unit: Unit) {
 pub fn Desk.swap(edit self, offer: Offer) {
   if swaps.offer(@plan, offer.unit, offer.other) != offer { fail Outdated {} }
   if offer.prospect is :refused(obstacle) { fail obstacle }
-  @plan = swaps.swapped(@plan, offer.unit, offer.other)
+  @plan.lanes[offer.unit.number] = offer.other_lane
+  @plan.lanes[offer.other.number] = offer.lane
 }
 
 pub spec fn changes_only(unit: Unit, before: Desk, after: Desk) -> Bool {

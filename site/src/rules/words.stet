@@ -9,6 +9,7 @@ import ./plan { Place, Plan }
 import ./revision
 import ./shed { Lane }
 import ./shift { Span, duration_text, time_text }
+import ./swaps { Obstacle, Offer }
 import ./list_text { Fault, max_city, max_goods }
 import ./load_list { LoadList, Unit, last_loading, labels }
 
@@ -62,6 +63,33 @@ pub fn tag(outcome: Outcome) -> Text {
 pub fn cost(extra_moves: Int) -> Text {
   if extra_moves < 0 { return "saves {-extra_moves} moves" }
   if extra_moves == 0 { "adds no moves" } else { "adds {extra_moves} moves" }
+}
+
+// A line of the list on a unit's card.
+pub fn swap_offer(offer: Offer) -> Text {
+  prospect = match offer.prospect {
+    :allowed(extra_moves) => cost(extra_moves)
+    :refused(Obstacle { lane, reason, .. }) => match reason {
+      :needs_cold => "{lane.letter} is too warm"
+      :too_wide => "{lane.letter} is too narrow"
+      :closed(_) => "{lane.letter} is closed"
+      :no_room(_) => "no room in {lane.letter}"
+    }
+  }
+
+  "{offer.other.label()} in {offer.other_lane.letter} · {prospect}"
+}
+
+// The room that's left is what there would be once both units had moved.
+pub fn swap_refusal(plan: Plan, offer: Offer, obstacle: Obstacle) -> Text {
+  after = swaps.swapped(plan, offer.unit, offer.other)
+  refusal(after, obstacle.unit, obstacle.lane, obstacle.reason)
+}
+
+pub fn swap_made(offer: Offer) -> Text {
+  :allowed(extra_moves) = offer.prospect else panic("a swap that was made was allowed")
+  first = "{offer.unit.label()} waits in lane {offer.other_lane.letter}"
+  "{first} and {offer.other.label()} in lane {offer.lane.letter}, which {cost(extra_moves)}."
 }
 
 pub fn particulars(plan: Plan, unit: Unit) -> Text {

@@ -2,9 +2,10 @@
 import page
 import extra/sortable/dragging { Point }
 import ../rules/advice { Suggestion }
-import ../rules/desk { Unlisted }
+import ../rules/desk { Outdated, Unlisted }
 import ../rules/fit { Misfit }
 import ../rules/shed { Lane }
+import ../rules/swaps { Obstacle, Offer }
 import ../rules/load_list { Unit }
 import ../rules/words
 import ./bookmark
@@ -136,6 +137,20 @@ pub fn unpark(unit: Unit) {
   if not work.plan.lanes.has(unit.number) { return }
   work.unpark(unit)
   notice.show("{unit.label()} now has no lane.")
+}
+
+pub fn swap(offer: Offer) {
+  work.swap(offer) catch refusal {
+    reason = match refusal {
+      Obstacle(obstacle) => words.swap_refusal(work.plan, offer, obstacle)
+      Outdated(_) => "The plan has just changed in another tab. Nothing was moved."
+    }
+
+    notice.show(reason, kind: :error)
+    return
+  }
+
+  notice.show(words.swap_made(offer))
 }
 
 pub fn ask_about(unit: Unit) {

@@ -10,6 +10,7 @@ import ../rules/night { Delay }
 import ../rules/plan { Plan }
 import ../rules/shed { Lane }
 import ../rules/shift { Span }
+import ../rules/swaps { Offer }
 import ../rules/load_list { Flight, Unit }
 
 var history = History<Desk>.new()
@@ -66,6 +67,9 @@ fn change<E>(make_change: pure fn(edit Desk) fails E) fails E {
 pub fn park(unit: Unit, lane: Lane) { change(it => it.park(unit, lane)) }
 
 pub fn unpark(unit: Unit) { change(it => it.unpark(unit)) }
+
+// Fails with the reason if either unit wouldn't fit.
+pub fn swap(offer: Offer) { change(it => it.swap(offer)) }
 
 pub fn delay(flight: Flight, minutes: Delay) { change(it => it.delay(flight, minutes)) }
 

@@ -36,7 +36,19 @@ header button { flex: none; }
 .buttons button { flex: auto; }
 #advice { font-size: 1rem; font-style: italic; }
 
+#swap { display: flex; align-items: end; gap: 0.4rem; }
+#swap label { flex: 1; gap: 0.1rem; min-width: 0; font-size: inherit; font-weight: normal; }
+#swap select { height: 1.75rem; min-height: 0; padding-block: 0; border-color: var(--rule); font-size: 0.9rem; }
+
 /* In one column the card would be far below the map, so it stays on the screen instead. */
 @media screen and (max-width: 1099px) {
-  .open { position: fixed; z-index: 5; inset: auto 0 0 auto; width: min(100%, 26rem); box-shadow: 0 0 14px #43290f66; }
+  .open {
+    position: fixed;
+    z-index: 5;
+    inset: auto 0 0 auto;
+    width: min(100%, 26rem);
+    max-height: 100dvh;
+    overflow-y: auto;
+    box-shadow: 0 0 14px #43290f66;
+  }
 }

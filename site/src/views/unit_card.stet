@@ -3,7 +3,8 @@ import icons { Icon }
 import ../rules/advice
 import ../rules/sample { sample_list }
 import ../rules/shed { Lane }
-import ../rules/load_list { Unit }
+import ../rules/load_list { Number, Unit }
+import ../rules/swaps
 import ../rules/words
 import ../state/hand
 import ../state/work
@@ -52,6 +53,7 @@ view Particulars(unit: Unit) {
     for lane in Lane.all { <LaneChoice unit={unit} lane={lane}/> }
   </div>
   <Advice unit={unit}/>
+  <Swap key={unit.number} unit={unit}/>
 }
 
 // A lane that would refuse the unit can still be pressed, to hear the reason in full.
@@ -88,4 +90,30 @@ view Advice(unit: Unit) {
       <button class="small" on.click={hand.unpark(unit)}>"Take it out"</button>
     }
   </div>
+}
+
+// A swap that would be refused can be picked too, to hear the reason in full.
+view Swap(unit: Unit) {
+  var number: Number = ""
+  live offers = swaps.offers(work.plan, unit)
+  live picked = @offers.first_where(offer => offer.other.number == @number)
+
+  if not @offers.is_empty() {
+    <div id="swap">
+      <label>
+        "Swap with"
+        <select value={@picked?.other.number else ""} on.change={@number = value}>
+          <option value="">"Choose a unit"</option>
+          for offer in @offers key offer.other.number {
+            <option value={offer.other.number} class.barred={offer.prospect is :refused(_)}>
+              {words.swap_offer(offer)}
+            </option>
+          }
+        </select>
+      </label>
+      <button class="small" disabled={@picked is none} on.click={hand.swap(@picked else return)}>
+        "Swap"
+      </button>
+    </div>
+  }
 }
