@@ -14,6 +14,7 @@ import ./rules/sample { sample_list }
 import ./rules/samples { any_suited_plan }
 import ./rules/shed { Lane }
 import ./rules/shift { time_text }
+import ./rules/swaps { Prospect }
 import ./steps { open_card, rows, text_of }
 
 with test_tabs
@@ -253,6 +254,39 @@ test "a lane has the color of what it would do, on a unit's card and on the map"
       expect tab.count(css(".{tone} #outcome-{lane.name}, .{tone} #berth-{lane.name}")) == 2
     }
   }
+}
+
+fn prospect_in_words(prospect: Prospect) -> Text {
+  match prospect {
+    :allowed(0) => "adds no moves"
+    :allowed(cost) => "{if cost < 0 { "saves" } else { "adds" }} {cost.abs()} moves"
+    :refused(obstacle) if obstacle.reason is :no_room(_) => "no room in {obstacle.lane.letter}"
+    :refused(obstacle) if obstacle.reason is :closed(_) => "{obstacle.lane.letter} is closed"
+    :refused(obstacle) =>
+      "{obstacle.lane.letter} is too {if obstacle.reason == :too_wide { "narrow" } else { "warm" }}"
+  }
+}
+
+test "every card lists its unit's swaps, and the ledger's total then changes by the cost shown" {
+  set_time_limit(120s)
+  var plan = plan_to_try(each(0, 1, 6, 7)), made = 0
+  tab = open_on(plan)
+  for unit in copy plan.night.list.units {
+    open_card(tab, unit.number)
+    offers = swaps.offers(plan, unit)
+    expect steps.swaps_listed(tab) == offers.map(offer => {
+      "{offer.other.label()} in {offer.other_lane.letter} · {prospect_in_words(offer.prospect)}"
+    })
+
+    offer = offers.last_where(it => it.prospect is :allowed(_)) else continue
+    :allowed(cost) = offer.prospect else panic("it's allowed")
+    steps.swap_with(tab, offer.other.label())
+    expect text_of(tab, "#total") == "{digs.extra_moves(plan) + cost} extra moves"
+    plan = plan.with_lane(unit, offer.other_lane).with_lane(offer.other, offer.lane)
+    made += 1
+  }
+
+  expect made > 0
 }
 
 fn standing(plan: Plan, unit: Unit) -> Text {

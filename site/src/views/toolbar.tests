@@ -11,12 +11,14 @@ import ../rules/sample { sample_list }
 import ../rules/samples { listed }
 import ../rules/shed { Lane }
 import ../rules/shift { Span, time_text }
+import ../rules/swaps { Offer }
 import ../rules/words
 import ../steps { newest_toast, open_card, pick }
 
 type Change =
   | park(Unit, Lane)
   | unpark(Unit)
+  | swap(Offer)
   | delay(Flight, hours: Int)
   | close(Lane, Span)
   | reopen(Lane)
@@ -78,6 +80,7 @@ fn apply(edit changed: Desk, change: Change) {
   match change {
     :park(unit, lane) => changed.park(unit, lane) catch _ {}
     :unpark(unit) => changed.unpark(unit)
+    :swap(offer) => changed.swap(offer) catch _ {}
     // Choosing the option that's already chosen is no change.
     :delay(flight, hours) => if changed.plan.night.delay(flight) != hours * 60 {
       changed.delay(flight, hours * 60)
@@ -112,6 +115,11 @@ fn use_controls(tab: BrowserTab, change: Change, shown: Desk) {
   match change {
     :park(unit, lane) => use_card(tab, unit, "Park in lane {lane.letter}")
     :unpark(unit) => if shown.plan.lanes.has(unit.number) { use_card(tab, unit, "Take it out") }
+    :swap(offer) => {
+      open_card(tab, offer.unit.number)
+      steps.swap_with(tab, offer.other.label())
+      tab.click("Put the card away")
+    }
     :delay(flight, hours) =>
       tab.type("Delay {flight.title()}", if hours == 0 { "On time" } else { "+{hours} h" })
     :close(lane, span) => {
@@ -155,6 +163,7 @@ fn is_true_of(toast: Str, shown: Desk) -> Bool {
 
   unit =
     shown.plan.units().first_where(it => toast.starts_with(it.label())) else return toast.is_empty()
+  if swaps.offers(shown.plan, unit).any(offer => tells_of(toast, shown, offer)) { return true }
   standing = if shown.plan.lanes.get(unit.number) is some(lane) {
     "waits in lane {lane.letter},"
   } else {
@@ -165,6 +174,19 @@ fn is_true_of(toast: Str, shown: Desk) -> Bool {
     fit.refusal(shown.plan, unit, lane) is some(reason)
       and toast == words.refusal(shown.plan, unit, lane, reason)
   })
+}
+
+// Whether the toast says that this pair has just been swapped, or why it can't be.
+fn tells_of(toast: Str, shown: Desk, offer: Offer) -> Bool {
+  (unit, other) = (offer.unit, offer.other)
+  first = "{unit.label()} waits in lane {offer.lane.letter}"
+  if toast.starts_with("{first} and {other.label()} in lane {offer.other_lane.letter},") {
+    return true
+  }
+
+  after = swaps.swapped(shown.plan, unit, other)
+  fit.refusal(after, unit, offer.other_lane) is some(reason)
+    and toast == words.refusal(after, unit, offer.other_lane, reason)
 }
 
 fn expect_in_step(tab: BrowserTab, model: Model) {
@@ -202,6 +224,34 @@ test "two tabs that take turns share their work, and nothing else" with test_tab
     models[idle].hear_of(copy models[busy].desk)
     for which in 0..2 { expect_in_step(tabs[which], models[which]) }
   }
+}
+
+// Most swaps would be refused, so those that wouldn't are drawn more often.
+fn any_swap(edit dice: random.Rng, shown: Desk) -> Step? {
+  is_allowed = dice.below(4) > 0
+  offers = shown.plan.units()
+    .flat_map(unit => swaps.offers(shown.plan, unit))
+    .filter(offer => (offer.prospect is :allowed(_)) == is_allowed)
+  if offers.is_empty() { none } else { :change(:swap(offers[dice.below(offers.size)])) }
+}
+
+test "two tabs keep in step with the model as units are swapped, or refused that" with test_tabs {
+  set_time_limit(240s)
+  tabs = [open_tab("/"), open_tab("/")]
+  var models = [Model { desk: first_desk() }, Model { desk: first_desk() }]
+  seed = each(8, 9)
+  var dice = random.new(seed), swap_count = 0
+  for i, drawn in any_steps(seed, 60).filter(it => it != :reload) {
+    (busy, idle) = if i % 10 < 7 { (0, 1) } else { (1, 0) }
+    step = if i % 2 == 0 { any_swap(edit dice, models[busy].desk) else drawn } else { drawn }
+    if step is :change(:swap(_)) { swap_count += 1 }
+    take_step(tabs[busy], step, models[busy].desk)
+    models[busy].follow(step)
+    models[idle].hear_of(copy models[busy].desk)
+    for which in 0..2 { expect_in_step(tabs[which], models[which]) }
+  }
+
+  expect swap_count >= 15
 }
 
 // The sample's list with a line or two changed, which may give it a fault.
