@@ -14,9 +14,7 @@ pub fn place_at(handle: EventHandle) {
   @opener = source?.closest("button, input, select, [tabindex]")
 }
 
-pub fn is_in_card() -> Bool {
-  document.active_element?.closest(open_card) is not none
-}
+pub fn is_in_card() -> Bool { document.active_element?.closest(open_card) is not none }
 
 pub action go_back(unit: Unit) {
   restart if running
