@@ -4,6 +4,7 @@ import test_tabs { BrowserTab, css, open_tab, wait }
 import ./rules/advice
 import ./rules/desk { Desk }
 import ./rules/made_up { hurried, largest, list_of, smallest }
+import ./rules/sample { sample_list }
 import ./state/plates { Plate }
 import ./steps { open_card, set_clock, text_of }
 
@@ -87,4 +88,26 @@ test "one unit with no lane makes one move" {
   expect text_of(tab, "#sheet-summary").starts_with("1 move, ")
   expect steps.rows(tab, "moves")
     == ["1 | 18:02 | JFK 1 · AKE0001 | build-up floor | X flight | No lane | "]
+}
+
+// `texts` reads every kind of space as an ordinary one, and `name_of` doesn't.
+test "no label or length has a space at which a line could break, in any running text" {
+  tab = open_tab("/")
+  tab.type("Delay Cairo", "+15 min")
+  steps.choose(tab, :han_4)
+  tab.click("Drivers' moves")
+  for part in ["#warming", "#conflicts p", "#particulars", "#conflict", "#moves tbody"] {
+    // A conflict begins with a button, whose style keeps it on one line.
+    expect_tied(tab.name_of(css(part)).replace("HAN 4 needs", "It needs"))
+  }
+
+  for button in ["Park in lane A", "Take it out", "Park in lane D"] {
+    tab.click(button)
+    expect_tied(tab.name_of(css(".toast")))
+  }
+}
+
+fn expect_tied(text: Str) {
+  expect text.contains("\u{a0}") and not text.contains(" ft")
+  for flight in sample_list.flights { expect not text.contains("{flight.code} ") }
 }

@@ -99,7 +99,11 @@ pub fn Flight.title(self) -> Text {
 
 pub fn Unit.label(self) -> Text { "{@flight.code} {@turn}" }
 
-pub fn labels(units: [Unit]) -> Text { units.map(unit => unit.label()).join(", ") }
+// A label for running text, with a space at which a line can't break. A control's name has the
+// plain one, which is what she would type or say.
+pub fn Unit.tied_label(self) -> Text { "{@flight.code}\u{a0}{@turn}" }
+
+pub fn labels(units: [Unit]) -> Text { units.map(unit => unit.tied_label()).join(", ") }
 
 pub fn LoadList.loading_order(self, flight: Flight) -> List<Unit> {
   claim every unit: Unit {

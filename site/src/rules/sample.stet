@@ -77,6 +77,6 @@ pub fn SampleUnit.listed(self) -> Unit {
 expect SampleUnit.han_5.number() == "PMC1065"
 
 expect load_list.labels(sample_list.loading_order(SampleFlight.osl.listed()))
-  == "OSL 1, OSL 2, OSL 3, OSL 4, OSL 5"
+  == "OSL~1, OSL~2, OSL~3, OSL~4, OSL~5".replace("~", "\u{a0}")
 
 expect SampleUnit.all.all(unit => unit.name == "{unit.flight.name}_{unit.turn}")

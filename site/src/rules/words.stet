@@ -23,6 +23,9 @@ pub fn place_name(place: Place) -> Text {
   }
 }
 
+// Like a label, it's kept on one line.
+fn length(feet: Int) -> Text { "{feet}\u{a0}ft" }
+
 // Why a unit doesn't fit a lane, in words that follow its label. It serves for a refusal and for a
 // conflict.
 pub fn misfit(plan: Plan, unit: Unit, lane: Lane, reason: Misfit) -> Text {
@@ -31,19 +34,19 @@ pub fn misfit(plan: Plan, unit: Unit, lane: Lane, reason: Misfit) -> Text {
     :needs_cold => "is chilled, and lane {letter} is outside the cool room."
     :too_wide => "is a pallet, and lane {letter} is only wide enough for containers."
     :closed(closure) => "waits from {plan.night.stay(unit).text()}, and lane {letter} is closed from {closure.text()}."
-    :no_room(minute) => "needs {unit.kind.feet} ft, but at {time_text(minute)} lane {letter} has {room_left(plan, unit, lane, minute)}."
+    :no_room(minute) => "needs {length(unit.kind.feet)}, but at {time_text(minute)} lane {letter} has {room_left(plan, unit, lane, minute)}."
   }
 }
 
 fn room_left(plan: Plan, unit: Unit, lane: Lane, minute: Int) -> Text {
   others = plan.units_in(lane, minute).filter(other => other != unit)
   feet = lane.feet - others.sum(other => other.kind.feet)
-  room = if feet > 0 { "only {feet} ft" } else { "none" }
+  room = if feet > 0 { "only {length(feet)}" } else { "none" }
   "{room} left by {labels(others)}"
 }
 
 pub fn refusal(plan: Plan, unit: Unit, lane: Lane, reason: Misfit) -> Text {
-  "{unit.label()} {misfit(plan, unit, lane, reason)} Nothing was moved."
+  "{unit.tied_label()} {misfit(plan, unit, lane, reason)} Nothing was moved."
 }
 
 // An outcome in a word or two, to fit across a lane's mouth.
@@ -88,14 +91,14 @@ pub fn swap_refusal(plan: Plan, offer: Offer, obstacle: Obstacle) -> Text {
 
 pub fn swap_made(offer: Offer) -> Text {
   :allowed(extra_moves) = offer.prospect else panic("a swap that was made was allowed")
-  first = "{offer.unit.label()} waits in lane {offer.other_lane.letter}"
-  "{first} and {offer.other.label()} in lane {offer.lane.letter}, which {cost(extra_moves)}."
+  first = "{offer.unit.tied_label()} waits in lane {offer.other_lane.letter}"
+  "{first} and {offer.other.tied_label()} in lane {offer.lane.letter}, which {cost(extra_moves)}."
 }
 
 pub fn particulars(plan: Plan, unit: Unit) -> Text {
   cold = if unit.is_chilled { "chilled " } else { "" }
   shape = if unit.kind.is_pallet { "pallet" } else { "container" }
-  var text = "This {cold}{unit.kind.code} {shape} takes {unit.kind.feet} ft, from {plan.night.stay(unit).text()}."
+  var text = "This {cold}{unit.kind.code} {shape} takes {length(unit.kind.feet)}, from {plan.night.stay(unit).text()}."
   blockers = digs.blockers(plan, unit)
   blocked = plan.units().filter(other => digs.blockers(plan, other).has(unit))
   if not blockers.is_empty() { text.add(" It's buried by {labels(blockers)}.") }
@@ -105,7 +108,7 @@ pub fn particulars(plan: Plan, unit: Unit) -> Text {
 
 pub fn conflict(plan: Plan, unit: Unit) -> Text? {
   (lane, reason) = (try plan.lanes.get(unit.number), try fit.conflict(plan, unit))
-  "{unit.label()} is in conflict. It {misfit(plan, unit, lane, reason)}"
+  "{unit.tied_label()} is in conflict. It {misfit(plan, unit, lane, reason)}"
 }
 
 pub fn suggestion(plan: Plan, unit: Unit, best: Suggestion?) -> Text {
@@ -153,10 +156,10 @@ pub fn closure_effect(plan: Plan, lane: Lane, span: Span) -> Text {
 
 // A move, as it would be called out to a driver.
 pub fn order(move: Move) -> Text {
-  (name, from, to) = (move.unit.label(), place_name(move.from), place_name(move.to))
+  (name, from, to) = (move.unit.tied_label(), place_name(move.from), place_name(move.to))
   match move.purpose {
     :park => "Park {name} in {to}."
-    :pull_out(buried) => "Pull {name} out of {from}, to free {buried.label()}."
+    :pull_out(buried) => "Pull {name} out of {from}, to free {buried.tied_label()}."
     :load if move.from == :floor => "Take {name}, which has no lane, to the {to}."
     :load => "Take {name} from {from} to the {to}."
     :put_back(_) => "Put {name} back in {to}."

@@ -3,6 +3,9 @@ import ./sample { SampleUnit, sample_list }
 import ./samples { any_plan, listed, plan_of }
 import ./shift { at }
 
+// A tilde stands for a space at which a line can't break.
+fn tied(text: Str) -> Text { text.replace("~", "\u{a0}") }
+
 fn span_of(from: Int, until: Int) -> Span { Span { from: at(from, 0), until: at(until, 0) } }
 
 fn score_of(unsettled: Int, extra_moves: Int, chilled: Int = 0) -> Score {
@@ -60,19 +63,20 @@ test "the verdict goes to the plan with less chilled freight unsettled" (seed: u
 
 test "a lack of room gives the feet that the other units leave, and never fewer than none" {
   var plan = plan_of([(:cai_4, :e), (:cai_2, :e)])
-  too_long = "needs 16 ft, but at 20:00 lane E has only 8 ft left by CAI 4, CAI 2."
+  too_long = tied("needs 16~ft, but at 20:00 lane E has only 8~ft left by CAI~4, CAI~2.")
   expect why_not(plan, listed(:lim_5), :e) == too_long
   plan.lanes[listed(:lim_5).number] = :e
   expect why_not(plan, listed(:lim_5), :e) == too_long
   expect why_not(plan, listed(:cai_1), :e)
-    == "needs 5 ft, but at 20:45 lane E has none left by CAI 4, CAI 2, LIM 5."
+    == tied("needs 5~ft, but at 20:45 lane E has none left by CAI~4, CAI~2, LIM~5.")
 }
 
 test "a card tells chilled freight from other freight, and a pallet from a container" {
   plan = plan_of([])
   expect particulars(plan, listed(:lim_4))
-    == "This chilled PAG pallet takes 8 ft, from 19:00 to 00:45."
-  expect particulars(plan, listed(:cai_5)) == "This AKE container takes 5 ft, from 18:50 to 22:50."
+    == tied("This chilled PAG pallet takes 8~ft, from 19:00 to 00:45.")
+  expect particulars(plan, listed(:cai_5))
+    == tied("This AKE container takes 5~ft, from 18:50 to 22:50.")
 }
 
 test "advice tells a unit that's well placed from one that has nowhere to go" {
@@ -92,20 +96,21 @@ test "advice tells a unit that's well placed from one that has nowhere to go" {
 test "a closure's warning names those that leave or arrive during it, in that lane alone" {
   plan = plan_of([(:osl_2, :c), (:cai_2, :c), (:del_1, :c), (:znz_2, :c), (:del_5, :d)])
   expect closure_effect(plan, :c, span_of(22, 23))
-    == "CAI 2, DEL 1 would be in conflict. Nothing will be moved for you."
+    == tied("CAI~2, DEL~1 would be in conflict. Nothing will be moved for you.")
   expect closure_effect(plan, :c, span_of(2, 3)) == "No unit is due to wait in lane C then."
 }
 
 test "each kind of move is called out with its unit and its places" {
   all = moves.in_order(plan_of([(:osl_2, :c), (:znz_5, :c)]))
-  expect all[..6].map(order) == [
-    "Park OSL 2 in lane C.",
-    "Park ZNZ 5 in lane C.",
-    "Take OSL 1, which has no lane, to the Oslo flight.",
-    "Pull ZNZ 5 out of lane C, to free OSL 2.",
-    "Take OSL 2 from lane C to the Oslo flight.",
-    "Put ZNZ 5 back in lane C.",
-  ]
+  expect all[..6].map(order)
+    == [
+      "Park OSL~2 in lane C.",
+      "Park ZNZ~5 in lane C.",
+      "Take OSL~1, which has no lane, to the Oslo flight.",
+      "Pull ZNZ~5 out of lane C, to free OSL~2.",
+      "Take OSL~2 from lane C to the Oslo flight.",
+      "Put ZNZ~5 back in lane C.",
+    ].map(tied)
 }
 
 test "the drivers are told of every delay and every closure" {
@@ -160,7 +165,7 @@ fn only_b_open(lanes: [(SampleUnit, Lane)]) -> Plan {
 test "a withheld lane names each chilled unit that needs it, in the order built" {
   // The blades would leave 4 ft from 22:45, when OSL 5 and OSL 1 have gone and CAI 3 is loaded.
   expect advice_on(only_b_open([]), listed(:han_4))
-    == "Lane B is needed for chilled freight. Park LIM 4, DEL 4, LIM 3, HAN 2, ZNZ 1 first."
+    == tied("Lane B is needed for chilled freight. Park LIM~4, DEL~4, LIM~3, HAN~2, ZNZ~1 first.")
 }
 
 test "one chilled unit may be advised into another's last spot" {
@@ -171,4 +176,21 @@ test "one chilled unit may be advised into another's last spot" {
 test "a lane that's full isn't called closed, though chilled freight would need it if it were empty" {
   expect advice_on(only_b_open([(:han_5, :b)]), listed(:han_4))
     == "No lane can take it for its whole stay. Make room by moving another unit."
+}
+
+test "no label or length can break across lines, in the ledger's warning or in a conflict" {
+  plan = plan_of([(:lim_4, :a), (:osl_5, :a), (:osl_1, :a), (:cai_3, :b), (:del_4, :b)])
+  expect warming(plan) == tied("Chilled, and left in the warm: LIM~3, HAN~2, ZNZ~1.")
+  expect conflict(plan, listed(:osl_1)) == tied(
+    "OSL~1 is in conflict. It needs 8~ft, but at 19:50 lane A has only 7~ft left by OSL~5, LIM~4."
+  )
+}
+
+test "nor can a label break in a refusal, a card, a comparison or the news of a swap" {
+  plan = plan_of([(:del_3, :g), (:znz_4, :g), (:osl_4, :g), (:han_3, :h)])
+  expect refusal(plan, listed(:osl_2), :g, :too_wide).starts_with(tied("OSL~2 is a pallet"))
+  expect particulars(plan, listed(:del_3)).ends_with(tied("buried by ZNZ~4. It blocks OSL~4."))
+  expect standing(plan, listed(:del_3)) == tied("lane G, behind ZNZ~4")
+  expect swaps.offer(plan, listed(:del_3), listed(:han_3)).map(offer => swap_made(offer))
+    == tied("DEL~3 waits in lane H and HAN~3 in lane G, which saves 2 moves.")
 }

@@ -130,13 +130,13 @@ pub fn park(unit: Unit, lane: Lane) {
   // The unit would seem to have vanished if the clock were outside its stay.
   clock.show_part_of(work.plan.night.stay(unit))
   cost = words.cost(work.extra_moves - before)
-  notice.show("{unit.label()} waits in lane {lane.letter}, which {cost}.")
+  notice.show("{unit.tied_label()} waits in lane {lane.letter}, which {cost}.")
 }
 
 pub fn unpark(unit: Unit) {
   if not work.plan.lanes.has(unit.number) { return }
   work.unpark(unit)
-  notice.show("{unit.label()} now has no lane.")
+  notice.show("{unit.tied_label()} now has no lane.")
 }
 
 pub fn swap(offer: Offer) {

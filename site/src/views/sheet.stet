@@ -28,7 +28,7 @@ fn line_for(plan: Plan, number: Int, move: Move) -> Line {
   Line {
     number,
     time: time_text(move.minute),
-    unit: "{move.unit.label()} · {move.unit.number}",
+    unit: "{move.unit.tied_label()} · {move.unit.number}",
     from: words.place_name(move.from),
     to: words.place_name(move.to),
     remark: if move.unit.is_chilled { with_chilled(note) } else { note },
@@ -38,7 +38,7 @@ fn line_for(plan: Plan, number: Int, move: Move) -> Line {
 
 fn note_on(move: Move) -> Text {
   match move.purpose {
-    :pull_out(buried) => "To free {buried.label()}"
+    :pull_out(buried) => "To free {buried.tied_label()}"
     :put_back(_) => "Put back"
     :load if move.from == :floor => "No lane"
     :park | :load => ""

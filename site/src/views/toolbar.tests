@@ -155,6 +155,9 @@ fn desk_of(tab: BrowserTab) -> Desk {
   saved
 }
 
+// A tab reads every kind of space as an ordinary one.
+fn as_read(text: Str) -> Text { text.replace("\u{a0}", " ") }
+
 fn is_true_of(toast: Str, shown: Desk) -> Bool {
   if toast.starts_with("The list is refused") { return true }
   if Taking.all.any(taking => toast == words.list_taken(shown.plan.night.list, taking)) {
@@ -172,7 +175,7 @@ fn is_true_of(toast: Str, shown: Desk) -> Bool {
 
   toast.contains(standing) or Lane.all.any(lane => {
     fit.refusal(shown.plan, unit, lane) is some(reason)
-      and toast == words.refusal(shown.plan, unit, lane, reason)
+      and toast == as_read(words.refusal(shown.plan, unit, lane, reason))
   })
 }
 
@@ -186,7 +189,7 @@ fn tells_of(toast: Str, shown: Desk, offer: Offer) -> Bool {
 
   after = swaps.swapped(shown.plan, unit, other)
   fit.refusal(after, unit, offer.other_lane) is some(reason)
-    and toast == words.refusal(after, unit, offer.other_lane, reason)
+    and toast == as_read(words.refusal(after, unit, offer.other_lane, reason))
 }
 
 fn expect_in_step(tab: BrowserTab, model: Model) {
