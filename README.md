@@ -169,7 +169,7 @@ Where the ticket was silent:
 - A unit with no lane waits on the build-up floor. Chilled freight may too while she plans, and the ledger and the drivers' sheet warn of it.
 - A unit that's in conflict stays in its lane until she moves it. In an overfull lane, the conflict is with the unit that arrives and finds no room.
 - A unit's label, or a length, is never broken across lines.
-- On the charts, stays that are in conflict are red, with a pale line between any that touch.
+- On the charts, a stay that's in conflict is red, and edged with its flight's tint, so that it doesn't run into another.
 - She may print a plan that has conflicts. The sheet warns of them and marks each "ask first", and its later lines suppose that the unit was parked.
 - Empty, Copy, Start a new night and Open the sample night don't ask first. Only Undo brings the work back.
 - A unit is unsettled if it has no lane or is in conflict. The better plan has fewer unsettled chilled units, then fewer unsettled units in all, then fewer extra moves. Advice and Compare both go by that.

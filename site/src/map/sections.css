@@ -16,6 +16,9 @@ svg { display: block; width: 100%; min-height: 0; fill: var(--ink); user-select:
 .cramped .code { font-size: 0; }
 .buried polygon { stroke: var(--red-ink); stroke-width: 2; }
 .buried text { fill: #7d1a0a; }
-.conflict polygon { fill: var(--red-ink); }
-.conflict text { fill: var(--plate); stroke: var(--red-ink); }
 .held polygon { stroke-width: 2.5; filter: drop-shadow(0 0 4px var(--ink)); }
+
+/* An edge of its flight's tint parts a conflict from any that it touches. That goes under the red,
+   or it would hide a short stay's. */
+.conflict polygon { fill: var(--red-ink); stroke: var(--tint); stroke-width: 3; paint-order: stroke; }
+.conflict text { fill: var(--plate); stroke: var(--red-ink); }
