@@ -1,6 +1,7 @@
 // The supervisor's work: two arrangements for the same night. Other files can only change it by the
 // methods here, so what these claim holds whatever the page does.
 import json { Json }
+import ./digs
 import ./fit
 import ./list_text
 import ./night { Delay, Night }
@@ -114,6 +115,36 @@ pub fn Desk.unpark(edit self, unit: Unit) {
 
 // It takes the offer that she was shown, so that it never does anything else.
 pub fn Desk.swap(edit self, offer: Offer) {
+  spec is_current = swaps.offer(old @plan, offer.unit, offer.other) == offer
+  claim succeeds == (is_current and offer.prospect is :allowed(_))
+  claim if fails swaps.Obstacle(obstacle) { is_current and offer.prospect == :refused(obstacle) }
+  claim if fails { identical(self, old self) }
+  claim changes_only_open_draft(old self, self)
+  claim if succeeds { swaps.is_swap(old @plan, @plan, offer.unit, offer.other) }
+  claim if succeeds and offer.prospect is :allowed(cost) {
+    digs.extra_moves(@plan) == digs.extra_moves(old @plan) + cost
+  }
+
+  claim if succeeds {
+    fit.fits(@plan, offer.unit, offer.other_lane) and fit.fits(@plan, offer.other, offer.lane)
+  }
+
+  // A swap never overfills a lane, or adds to one that a delay has overfilled.
+  claim every lane: Lane {
+    every minute: Int {
+      @plan.feet_used(lane, minute) <= max(lane.feet, old @plan.feet_used(lane, minute))
+    }
+  }
+
+  // It leaves both units out of conflict, and puts no other into one.
+  claim if succeeds {
+    every unit in @plan.units() {
+      if fit.conflict(@plan, unit) is not none {
+        unit != offer.unit and unit != offer.other and fit.conflict(old @plan, unit) is not none
+      }
+    }
+  }
+
   if swaps.offer(@plan, offer.unit, offer.other) != offer { fail Outdated {} }
   if offer.prospect is :refused(obstacle) { fail obstacle }
   @plan.lanes[offer.unit.number] = offer.other_lane
