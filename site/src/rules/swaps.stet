@@ -92,9 +92,7 @@ pub fn offers(plan: Plan, unit: Unit) -> List<Offer> {
 
   list = plan.night.list
   others = list.flights.flat_map(flight => list.loading_order(flight))
-  prove every other in plan.units() { others.has(other) } by {
-    prove list.flights.has(other.flight) and list.loading_order(other.flight).has(other)
-  }
+  prove every other in plan.units() { others.has(other) }
 
   others.filter_map(other => offer(plan, unit, other))
 }
@@ -127,10 +125,5 @@ proof fn same_lanes_same_answers(first: Plan, second: Plan) {
   } by {
     unfold digs.count_in_the_way(first, unit)
     unfold digs.count_in_the_way(second, unit)
-    count_same(
-      first.units(),
-      other => digs.is_in_the_way(first, other, unit),
-      other => digs.is_in_the_way(second, other, unit),
-    )
   }
 }
