@@ -356,3 +356,35 @@ views/unit_card.stet: any night is promised no extra moves
 map/layout.stet: a long list's bays run off the floor
 - min(36, 360 / bays.ceil_div(3))
 + max(36, 360 / bays.ceil_div(3))
+
+rules/swaps.stet: swaps are listed in the order built
+- others.filter_map(
++ others.sorted_by(other => other.built_at).filter_map(
+
+rules/words.stet: a swap is listed with the card's own lane
+- in {offer.other_lane.letter} ·
++ in {offer.lane.letter} ·
+
+rules/words.stet: a swap is listed with its cost backwards
+- :allowed(extra_moves) => cost(extra_moves)
++ :allowed(extra_moves) => cost(-extra_moves)
+
+rules/words.stet: a refused swap counts the unit that would leave
+- refusal(after, obstacle.unit,
++ refusal(if after == plan { after } else { plan }, obstacle.unit,
+
+rules/words.stet: a length can break across lines
+- {feet}\u{a0}ft
++ {feet} ft
+
+views/sheet.stet: a remark's label can break across lines
+- To free {buried.tied_label()}
++ To free {buried.label()}
+
+views/unit_card.stet: a pick outlasts its unit's card
+- <Swap key={unit.number} unit
++ <Swap unit
+
+views/unit_card.stet: another unit takes the place of a pick that's gone
+- @offers.first_where(offer => offer.other.number == @number)
++ @offers.first_where(offer => offer.other.number >= @number and @number != "")
