@@ -9,7 +9,7 @@ The page first opens on a sample night of thirty units, with a half-finished pla
     stet prove          # proves the claims
     stet release        # writes the site to site/dist
 
-`slow/plant_mistakes.py` checks the tests themselves. It plants each mistake of slow/mistakes.txt in a copy of the page, and fails if the tests miss one. That takes about 50 minutes.
+`slow/plant_mistakes.py` checks the tests themselves. It plants each mistake of slow/mistakes.txt in a copy of the page, and fails if the tests miss one. That takes about an hour.
 
 It's written in Stet, and has no server. Stet's pages are experimental, and this one has only been tried in Chromium.
 
@@ -17,6 +17,7 @@ It's written in Stet, and has no server. Stet's pages are experimental, and this
 
 - **Enter tonight's freight** in **Load list**, by editing it or pasting over it. As she types, the view gives each fault, or else the numbers that revising would add, drop or take out of a lane.
 - **Park a unit** by dragging it to a lane, from the margin, the map or the ledger. Each lane says beforehand what that would cost, or why it would refuse. Or click the unit and use its card, which also works by keyboard and on a phone. To take a unit out, drag it to the build-up floor. One that's put back where it was picked up keeps its lane.
+- **Swap two units** from either one's card. Pick the other under **Swap with**, which gives each swap's cost, and press **Swap**.
 - **Put a card away** by its button, by Escape or by taking its advice. The focus returns to whatever opened it, or to the unit's ticket if that's gone.
 - **Slide or play the clock** to see units arrive, wait and leave. Click a time in the ledger to watch that dig. **Whole night** draws every stay at once.
 - **Delay a flight** in the margin, or **close a lane** for some hours. The ledger lists whatever no longer fits, and each of those units' cards gives the same reason.
@@ -55,6 +56,15 @@ Each of these holds for any list that's taken, and not just for the sample.
 - Parking never overfills a lane, starts a conflict or changes another unit's lane.
 - A refusal leaves both plans as they were, and its reason for not fitting is true. For a lack of room, it names the first minute without enough.
 - Neither of her plans ever gives chilled freight a warm lane, or a pallet a narrow one.
+
+**Swapping** (swaps.stet, desk.stet)
+
+- A unit that has a lane is offered a swap with every listed unit in a different lane, and no other. One with no lane is offered none. The order of that list is only tested.
+- A swap gives each unit the other's lane in the open plan. It changes no other unit's lane, and nothing in the other plan, the list, a delay or a closure.
+- It's allowed if, and only if, both units would then fit for their whole stays. A refusal leaves both plans as they were, and its reason is true.
+- It changes the extra moves by just the cost that was offered. That the offer is still up to date is checked on every call.
+- From the other unit's card it has the same cost, or is refused too.
+- It never overfills a lane or starts a conflict, and it leaves both units out of conflict.
 
 **Other changes** (desk.stet, night.stet)
 
@@ -102,14 +112,16 @@ Each of these holds for any list that's taken, and not just for the sample.
 - Reading a list and finding its faults, on cases written by hand and on generated lists, whole and damaged. Those also read back the same from the text that the page shows and saves.
 - That work saved before there were lists opens with all its lanes, delays and closures.
 - That taking a list puts a card away, that her text stays, and that the views fit one unit and forty-eight.
-- What the page says and prints. Its sentences are compared with ones written by hand. The ledger, margin, sheet, comparison and the cards' conflicts are read back on eight generated plans, and the floor plan on four. Two of each are on lists other than the sample.
+- What the page says and prints. Its sentences are compared with ones written by hand. The ledger, margin, sheet, comparison and the cards' conflicts are read back on eight generated plans, and the floor plan and the cards' swaps on four. Two of each are on lists other than the sample.
 - That each control makes the right change, and that saving, Undo and Redo keep in step. Generated steps are taken both on the page and in a model, in one tab and in two. Any toast has to be true after each step.
+- That Swap makes the swap that she picked, by the keys and on a phone too, and that her pick follows the plan. A unit's swaps are also compared with a slow model's, on generated plans.
+- That labels and lengths in running text have a space that can't break.
 - That Undo leaves another tab's work alone.
 - That the sheet says "Chilled" on every line that moves chilled freight.
 - That work is saved in the part of the browser's storage that outlasts a crash. Killing the browser was only tried by hand.
 - That Compare's verdict follows the ranking, and which of two equal lanes is advised. A unit's advice is also compared with a slow model's, on generated plans.
 - Where the focus goes when a card is put away, and that the map says when it scrolls.
-- Where things are drawn, and dragging, the keys and playing the clock.
+- Where things are drawn, and dragging, the keys and playing the clock. The edges that part conflicts on the charts were only checked by eye.
 
 ### Checked as it runs
 
@@ -178,6 +190,7 @@ Where the ticket was silent:
 ## Limits
 
 - Advice moves one unit at a time, so it can stop short of the best plan. From the opening plan it stops at 6 extra moves.
+- Advice never proposes a swap.
 - Advice looks at each chilled unit by itself. So it can give other freight room that two of them needed, if each alone would still fit. It can also advise one chilled unit into another's last spot.
 - A delay is at most three hours, which keeps every flight within the shift.
 - A lane has one closure at a time. A second replaces the first, after a warning, and the first one's conflicts go with it.
@@ -190,6 +203,7 @@ Where the ticket was silent:
 It uses the starter's look, icons, extra/data_table, extra/undo, extra/code_view's `CodeField`, extra/sortable's `dragging`, and the dialog, menus, shortcuts, tabs, toasts and tooltips widgets. It leaves these:
 
 - **extra/sortable's lists and boards** let a person choose an order, but here the times that units are built set a lane's order.
+- **The menus widget's `Select`, and combobox,** could list the swaps. Each is a line of plain text, so the browser's own list does, as for delays. It has a phone's own picker, and finds a unit as she types.
 - **extra/zoomable** pans by dragging, which is how units are moved. The whole map fits a desk's screen. On a phone it scrolls sideways, and says so, as does the Whole night chart.
 - **extra/panes** would let the columns be resized, but the side columns have a natural width, and they have to stack on a phone and go on paper.
 - **extra/diff_view** compares prose or code. Two plans are compared unit by unit, in a table, and a revision is told by the numbers that it touches.
