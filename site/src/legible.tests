@@ -109,5 +109,5 @@ test "no label or length has a space at which a line could break, in any running
 
 fn expect_tied(text: Str) {
   expect text.contains("\u{a0}") and not text.contains(" ft")
-  for flight in sample_list.flights { expect not text.contains("{flight.code} ") }
+  expect not sample_list.flights.any(flight => text.contains("{flight.code} "))
 }
