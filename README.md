@@ -33,13 +33,13 @@ The rules are in site/src/rules, which has no vars or views, and keeps most of i
 
 ### Proved
 
-Each of these holds for any list that's taken, and not just for the sample.
+Each of these holds for any load list that's taken, and not just for the sample. Read them with "Where the proofs stop", below.
 
 **Taking a list** (desk.stet, revision.stet)
 
-- If reading a list finds a fault, nothing changes. Otherwise both plans have that list. Reading it is only tested.
+- If reading a list finds a fault, nothing changes. Otherwise both plans have that list. Reading it is only tested, and so is whether it's then taken as a revision or as a new night.
 - Revising leaves a number that's still listed in its lane, in both plans, unless it becomes chilled and the lane is warm. It never gives a number a lane that it didn't have. A number that isn't listed has none.
-- It keeps every closure, and the delays of just the codes that are listed.
+- Revising keeps every closure. It keeps a flight's delay if that flight is still listed, and drops it if not.
 - Revising with the same list changes nothing. That the page's text reads back as the same list is only tested.
 - A new night has no lane given in either plan, and no delay or closure.
 - The numbers that are named beforehand are just those that revising would add, drop or take out of a lane.
@@ -47,12 +47,12 @@ Each of these holds for any list that's taken, and not just for the sample.
 **Places** (plan.stet, replay.stet)
 
 - At any minute a unit has one place. It's not yet built, then in its lane, or on the build-up floor if it has none, and then aboard its own flight.
-- A lane's list has just the units whose place it is, once each, from the closed end. Its feet in use are the sum of their lengths.
+- A lane's room is judged by the lengths of just the units that are in it at that minute, each counted once. The map works out its own order and feet for each lane, and those are only tested.
 - At every step of the clock, even in the middle of a dig, the place given for a built unit is where the drivers' moves have left it. With the clock slid to a minute, that's its place in the plan.
 
 **Parking** (fit.stet, desk.stet)
 
-- A listed unit's placement is allowed if, and only if, it fits for the whole stay. At every minute the lane is open and has room, chilled freight is in the cool room, and a pallet isn't in a narrow lane.
+- A unit on the load list may be parked in a lane if, and only if, it fits for its whole stay. That means that the lane is open and has room at every minute, is in the cool room if the unit is chilled, and isn't narrow if it's a pallet.
 - Parking never overfills a lane, starts a conflict or changes another unit's lane.
 - A refusal leaves both plans as they were, and its reason for not fitting is true. For a lack of room, it names the first minute without enough.
 - Neither of her plans ever gives chilled freight a warm lane, or a pallet a narrow one.
@@ -61,8 +61,8 @@ Each of these holds for any list that's taken, and not just for the sample.
 
 - A unit that has a lane is offered a swap with every listed unit in a different lane, and no other. One with no lane is offered none. The order of that list is only tested.
 - A swap gives each unit the other's lane in the open plan. It changes no other unit's lane, and nothing in the other plan, the list, a delay or a closure.
-- It's allowed if, and only if, both units would then fit for their whole stays. A refusal leaves both plans as they were, and its reason is true.
-- It changes the extra moves by just the cost that was offered. That the offer is still up to date is checked on every call.
+- It's allowed if, and only if, both units would then fit for their whole stays, and what she was shown is still up to date, which is checked on every call. A refusal leaves both plans as they were, and its reason for not fitting is true.
+- It changes the extra moves by just the cost that she was shown.
 - From the other unit's card it has the same cost, or is refused too.
 - It never overfills a lane or starts a conflict, and it leaves both units out of conflict.
 
@@ -74,8 +74,9 @@ Each of these holds for any list that's taken, and not just for the sample.
 
 **Conflicts** (fit.stet)
 
-- A unit that's listed doesn't fit, and the reason given is true.
-- If a lane has no conflict listed, every unit in it fits, whatever is listed elsewhere. If she takes out just the units that are listed, all the rest fit.
+- A unit that's said to be in conflict doesn't fit its lane, and the reason given is true.
+- If no unit in a lane is in conflict, they all fit.
+- If she takes out just the units that are in conflict, all the rest fit.
 
 **The ledger** (digs.stet)
 
@@ -87,24 +88,27 @@ Each of these holds for any list that's taken, and not just for the sample.
 
 - The list has each move that the plan calls for, once, in order of time, and no other.
 - Each move finds its unit where the earlier moves really left it, and a lane is only ever worked from its mouth.
-- If a unit isn't listed as a conflict, the driver who parks it finds room. Nor is it moved into or out of a closed lane, except to be loaded in the minute that the lane closes, which is allowed and is no conflict.
+- If a unit isn't in conflict, the driver who parks it finds room. Nor is it moved into or out of a closed lane, except to be loaded in the minute that the lane closes.
 - Each unit is loaded once, on its own flight, at its time and in loading order.
 
 **Advice** (advice.stet)
 
+A unit is *unsettled* if it has no lane or is in conflict. The better plan has fewer unsettled chilled units, then fewer unsettled units in all, then fewer extra moves.
+
+- Plans are ranked in that way, and "Chilled at risk" is the number of unsettled chilled units.
 - What a lane says beforehand, whether a cost or a refusal, is what parking there would do.
-- A better spot is one that the unit fits, and never gives other freight a chilled unit's last spot. It improves the plan by just what it says, and no other such lane would improve it more. There's no advice only if no such lane would improve it.
-- A suggested move is the best such move of any unit. If an unsettled chilled unit fits any lane, it leaves fewer chilled units unsettled.
-- A spot is withheld just when that rule alone leaves a unit without advice. No lane would improve the plan more than that one, and the units named are just those that would lose their last spot, in the order built.
-- An unsettled unit that fits anywhere gets advice, or has a spot withheld. The cool room is only advised if it beats every lane outside it.
-- The count of chilled units at risk is right, and the plan with fewer always ranks as the better one.
+- Advice for unchilled freight never takes the last spot that an unsettled chilled unit fits. That is all that it protects. Advice may still take room that two chilled units need between them, or give one chilled unit another's last spot.
+- Within that rule, a better spot is the lane that the unit fits and that improves the plan most, by just what it says. There's no advice only if no such lane would improve it.
+- If only that rule leaves a unit without advice, she's told the best lane that it ruled out, and just which chilled units need it. So an unsettled unit that fits anywhere gets either advice or that answer.
+- The cool room is only advised if it beats every lane outside it that the unit could move to.
+- A suggested move is the best of all the units' better spots. If an unsettled chilled unit fits any lane, the move leaves fewer of them unsettled.
 
 ### Where the proofs stop
 
-- They end at the rules' answers. No claim covers the sentences in words.stet, or anything in state/, map/ or views/. So it's only tested that the page passes the rules the open plan and that plan's own moves.
+- They end at the rules' answers. What the page says, draws, prints and saves is only tested (words.stet, state/, map/ and views/). So is its giving the rules the plan that's open, and that plan's own moves.
 - The code and the claims share the tables of the shed, the list as it was read, and the minute at which a unit leaves if it's on time. Tests check some of those against figures worked out by hand.
-- The claims keep chilled freight out of warm lanes, but not off the build-up floor or out of the aisle.
-- A claim says nothing about a call that panics.
+- The claims keep chilled freight out of warm lanes, but not off the build-up floor or out of the aisle. A unit only counts as chilled if the word after its time is just "chilled". So "chilled, salmon" and "Salmon, chilled" are planned as warm freight.
+- A claim says nothing about a call that stops on an internal error (a panic).
 - The drivers' list is proved to carry out the plan as it stands, with any conflict that it has.
 
 ### Only tested
