@@ -40,3 +40,48 @@ README.md allows each of these, but each could hurt her. I saw them all, and the
 7. **Chilled freight goes out to the aisle for each dig, and isn't counted as at risk.** Park four chilled containers of one flight in A, built in loading order. The last goes out three times in ten minutes.
 8. **Saved work that can't be read is overwritten by her next change.** The page says that it couldn't be read, but not that it's about to be lost. I only got there by cutting the saved text short.
 9. **Two tabs that save in the same millisecond lose a change,** in 20 tries of 20. At 5 ms apart or more, none was lost in 30. One person is unlikely to meet it.
+
+## 2027-01-08, a second look at the same code (53d9c74)
+
+I found three bugs, all in how the page is handled. I found no wrong count, wrong move or panic. The code hasn't changed, so the review above still stands.
+
+### What I tried
+
+All of it was on the released page, in Chromium.
+
+- The map, the clock, Whole night, Compare and advice, on 40 made-up nights with delays and closures. At each of 2,725 moves, the map had every unit where the sheet had left it, with each lane's order and feet right. 772 stays on the chart, 241 comparisons and 1,433 pieces of advice matched a model of my own.
+- A sheet of 1,016 moves, which showed them all in 0.6 s, and a pasted list of 10,000 lines, which was read in 1 s.
+- Typing, pasting and Ctrl+Z in the Load list. The shortcuts in lists, menus and dialogs, and during a drag.
+- Dragging from Compare, and from the margin in narrow windows. Short windows, and dark mode.
+- Storage that's full or blocked, which the page warns of. Going Back to the page after another tab had changed the night, with a slow script too.
+
+### Bugs
+
+1. **Ctrl+Z in the Load list, after a pasted list is taken, joins the old list to the new one.**
+   - Input: paste `JFK 23:00 New York` and `PMC40001 20:00 Pipes` over the list, each line ending in a line break, and start a new night. Do the same with `NBO 01:00 Nairobi` and `PMC40003 20:30 Tyres`. Click in the text, and press Ctrl+Z.
+   - Right: the text goes back to the New York list, as it does if the pasted lines lack that last line break, or else it stays as it is. Undo should never give a text that she didn't have.
+   - Seen: the three lines below, with no fault. The view says "Revising adds PMC40001", and after Revise the sheet loads New York's pipes on the Nairobi flight.
+
+         NBO 01:00 Nairobi
+         PMC40003 20:30 TyresJFK 23:00 New York
+         PMC40001 20:00 Pipes
+
+   - With the list of the ticket's case 6 pasted over the sample, Ctrl+Z gives 46 lines, three of them faulty. So does mending a word afterwards and pressing Ctrl+Z once too often. The plans are untouched until she takes the text.
+2. **A unit that's picked up in Compare and put back loses its lane.**
+   - Input: in a window of 1366 by 768, empty Plan II, open Plan I and then Compare, and scroll its table up to the middle of the window. Press near the left end of the label "OSL 2", and let go near its right end, 24 pixels away. Dragging it far off and back to that point does the same.
+   - Right: OSL 2 stays in C. README.md says "One that's put back where it was picked up keeps its lane."
+   - Seen: the floor plan takes Compare's place, with the build-up floor under the pointer, and the page says "OSL 2 now has no lane." Undo brings it back.
+3. **On a phone, or a tablet on its side, a dig that she asks to watch plays off the screen.**
+   - Input: at 390 by 800, scroll down to the opening plan's ledger, and tap 23:40.
+   - Right: she sees DEL 3 dug out of G. README.md says "Click a time in the ledger to watch that dig."
+   - Seen: the page doesn't scroll. The map ends 285 pixels above the screen, the clock is out of sight too, and lane G is past the map's right edge. The dig is over in about three seconds, so the tap seems to do nothing. At 1024 by 768 the clock shows, but no lane does.
+
+### For the owner to decide
+
+README.md allows each of these, and the review above doesn't list them. I saw them all, and the worst are first.
+
+1. **A delay counts twice once the list is revised to the new time.** Delay Oslo by an hour, to 22:30. Then change its line to `OSL 22:30 Oslo`, and revise. The margin now has it loading at 23:30. Beforehand the view says only "Revising adds no number, drops none, and takes none out of a lane." Should it name a delay that stays on a flight whose time has changed?
+2. **A unit whose number is just its kind becomes a flight, and takes the units below it.** List `JFK 23:00 New York`, `AKE1001 20:00 Mail`, `PMC 21:00 Pipes` and `AKE1003 20:30 Tyres`. There's no fault, the pipes aren't planned, and the sheet sends the tyres to the "Pipes flight" at 21:00.
+3. **The sheet sends a driver into a closed lane on a line with no warning.** Close D from 23:00 to 06:00. "Conflict: ask first" is on the lines that park DEL 5 and DEL 1, at 18:30 and 22:15, while D is open. The lines that fetch them from the closed lane, at 23:50 and 23:30, have no remark. If she closes it during the shift, the marked lines may be done already. The sheet's head does give the closure and the conflicts.
+4. **"No single move would improve this plan" leaves out taking a unit out, even to save chilled freight.** List `JFK 23:00 New York`, `PMC1001 20:00 Tyres`, `NBO 01:00 Nairobi`, `PRA1002 23:10 chilled Fish` and `PRA1003 19:00 chilled Roses`. Park the tyres and the fish in A and the roses in B, delay New York by 30 minutes, and close C to F from 20:00. The fish is in conflict, and Suggest a move says that sentence. Yet taking the tyres out ends the conflict, and Compare calls that plan better.
+5. **A revision doesn't say beforehand that it will start a conflict.** On the opening plan, change the salmon's time from 21:55 to 21:25. The view says that revising "takes none out of a lane", and the salmon is then in conflict in B. The ledger shows it afterwards.
