@@ -298,3 +298,52 @@ test "the page's keys are only letters while she writes the list" {
   tab.press_in(list_field, each("s", "ctrl+z"))
   expect tab.is_visible("Directions") and tab.value("Delay Oslo") == "15"
 }
+
+const chilled_in_goods: Str = """
+  JFK 23:00 New York
+  PAG1000 20:00 chilled, salmon
+  AKE1001 20:01 Salmon, CHILLED
+  AKE1002 20:02 Not chilled
+  AKE1003 20:03 Chilled chilled tulips
+  AKE1004 20:04 Frozen peas
+  """
+
+fn unmarked_fault(line: Int) -> Text {
+  "Line {line}: It isn't marked chilled, but its goods have that word. Put “chilled” by itself after the time, or reword the goods."
+}
+
+test "both buttons refuse a unit that isn't marked chilled, if its goods have that word" {
+  button = each("Revise tonight's list", "Start a new night")
+  expect_refused(open_tab("/"), chilled_in_goods, button, [2, 3, 4].map(unmarked_fault))
+}
+
+test "a chilled unit's goods may have that word, and “frozen” doesn't make a unit chilled" {
+  tab = open_tab("/")
+  lines = chilled_in_goods.lines()
+  start_night(tab, "{lines[0]}\n{lines[4]}\n{lines[5]}")
+  expect text_of(tab, "#unparked") == "Still without a lane: JFK 1 JFK 2"
+  expect text_of(tab, "#warming") == "Chilled, and left in the warm: JFK 1."
+}
+
+// This is just what the page saved, back when it took such a line.
+const saved_salmon: Str = `{"stet_version":2,"draft":"first","plan":{"night":{"list":"JFK 23:00 New York\nPAG1000 20:00 chilled, salmon","delays":{},"closures":[]},"lanes":{"PAG1000":"c"}},"other_lanes":{}}`
+
+test "saved work with such a line opens with its lanes, and has that fault until she mends it" {
+  tab = open_tab("/")
+  tab.store(:unsent, "desk", saved_salmon)
+  tab.reload()
+  if each(false, true) {
+    tab.type("Delay New York", "+15 min")
+    tab.reload()
+  }
+
+  tab.click("Load list")
+  expect text_of(tab, "#lane-of-PAG1000") == "in C" and findings(tab) == [unmarked_fault(2)]
+  rewrite(tab, ",", "")
+  expect findings(tab) == ["PAG1000 would lose lane C in Plan I, since it's now chilled."]
+  revise(tab)
+  expect text_of(tab, "#lane-of-PAG1000") == "no lane"
+  expect text_of(tab, "#warming") == "Chilled, and left in the warm: JFK 1."
+  tab.click("Undo")
+  expect text_of(tab, "#lane-of-PAG1000") == "in C" and findings(tab) == [unmarked_fault(2)]
+}
