@@ -231,6 +231,13 @@ pub fn Desk.take_list(edit self, text: Str, taking: Taking) {
   claim if list_text.read(text) returns list { succeeds and identical(@plan.night.list, list) }
   claim if list_text.read(text) fails { fails and identical(self, old self) }
 
+  // Freight whose goods say "chilled" is never planned as warm.
+  claim if succeeds {
+    every unit in @plan.units() {
+      unit.is_chilled or not unit.goods.lower_ascii().contains("chilled")
+    }
+  }
+
   list = list_text.read(text)
   match taking {
     :revision => @revise(list)
