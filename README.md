@@ -37,7 +37,8 @@ Each of these holds for any load list that's taken, and not just for the sample.
 
 **Taking a list** (desk.stet, revision.stet)
 
-- If reading a list finds a fault, nothing changes. Otherwise both plans have that list. Reading it is only tested, and so is whether it's then taken as a revision or as a new night.
+- If reading a list finds a fault, nothing changes. Otherwise both plans have that list.
+- No list is taken in which a unit's goods say "chilled", in capitals or not, but it's planned as warm. The rest of reading a list is only tested, and so is whether it's then taken as a revision or as a new night.
 - Revising leaves a number that's still listed in its lane, in both plans, unless it becomes chilled and the lane is warm. It never gives a number a lane that it didn't have. A number that isn't listed has none.
 - Revising keeps every closure. It keeps a flight's delay if that flight is still listed, and drops it if not.
 - Revising with the same list changes nothing. That the page's text reads back as the same list is only tested.
@@ -107,14 +108,14 @@ A unit is *unsettled* if it has no lane or is in conflict. The better plan has f
 
 - They end at the rules' answers. What the page says, draws, prints and saves is only tested (words.stet, state/, map/ and views/). So is its giving the rules the plan that's open, and that plan's own moves.
 - The code and the claims share the tables of the shed, the list as it was read, and the minute at which a unit leaves if it's on time. Tests check some of those against figures worked out by hand.
-- The claims keep chilled freight out of warm lanes, but not off the build-up floor or out of the aisle. A unit only counts as chilled if the word after its time is just "chilled". So "chilled, salmon" and "Salmon, chilled" are planned as warm freight.
+- The claims keep chilled freight out of warm lanes, but not off the build-up floor or out of the aisle. A unit only counts as chilled if the word after its time is just "chilled". In work that an earlier version saved, "chilled, salmon" is still planned as warm freight until she mends its line.
 - A claim says nothing about a call that stops on an internal error (a panic).
 - The drivers' list is proved to carry out the plan as it stands, with any conflict that it has.
 
 ### Only tested
 
 - Reading a list and finding its faults, on cases written by hand and on generated lists, whole and damaged. Those also read back the same from the text that the page shows and saves.
-- That work saved before there were lists opens with all its lanes, delays and closures.
+- That work saved before there were lists opens with all its lanes, delays and closures, and that work saved with "chilled" in a warm unit's goods opens with its lanes.
 - That taking a list puts a card away, that her text stays, and that the views fit one unit and forty-eight.
 - What the page says and prints. Its sentences are compared with ones written by hand. The ledger, margin, sheet, comparison and the cards' conflicts are read back on eight generated plans, and the floor plan and the cards' swaps on four. Two of each are on lists other than the sample.
 - That each control makes the right change, and that saving, Undo and Redo keep in step. Generated steps are taken both on the page and in a model, in one tab and in two. Any toast has to be true after each step.
@@ -130,7 +131,7 @@ A unit is *unsettled* if it has no lane or is in conflict. The better plan has f
 ### Checked as it runs
 
 - The proofs rely on a list's having no code, number, label or minute of building twice, and on each unit's being built before its flight loads. That's checked each time that a list is built.
-- Saved work is checked as it's read. If its list has a fault, or it gives an unlisted number a lane, chilled freight a warm lane or a pallet a narrow one, the page says that it couldn't be read, and shows the opening plan.
+- Saved work is checked as it's read. If its list has any fault but "chilled" in a warm unit's goods, or it gives an unlisted number a lane, chilled freight a warm lane or a pallet a narrow one, the page says that it couldn't be read, and shows the opening plan.
 
 ## The load list
 
@@ -140,6 +141,7 @@ A unit is *unsettled* if it has no lane or is in conflict. The better plan has f
 
 - A flight's line has its three-letter code, when loading starts, and its city (1 to 14 characters). Its units follow, in loading order. Flights are shown in the order listed.
 - A unit's line has its number, when it's built, "chilled" if it is, and its goods (0 to 30 characters). A number is a kind (AKE, PAG, PMC or PRA), then four to seven digits or letters.
+- A unit's line is at fault if the unit isn't marked chilled but its goods contain "chilled", in capitals or not, even as "Not chilled" or "Unchilled". She's told to put "chilled" by itself after the time, or to reword the goods. Work that's already saved with such a line still opens, with all its lanes, and Load list shows the fault until she mends it.
 - Spaces or tabs separate words, and blank lines are skipped. Codes, numbers and "chilled" are read in either case. Codes and numbers are shown in capitals.
 - There are one to six flights, each with one to eight units. No code or number appears twice.
 - Times are HH:MM, after 18:00. Loading starts by 02:15. A unit is built before its flight is due to start loading, whatever its delay, and no two are built in the same minute.
@@ -196,6 +198,7 @@ Where the ticket was silent:
 - Advice moves one unit at a time, so it can stop short of the best plan. From the opening plan it stops at 6 extra moves.
 - Advice never proposes a swap.
 - Advice looks at each chilled unit by itself. So it can give other freight room that two of them needed, if each alone would still fit. It can also advise one chilled unit into another's last spot.
+- Only the word "chilled" marks freight for the cool room. No other, such as "frozen", is recognised, so "Frozen peas" are planned as warm.
 - A delay is at most three hours, which keeps every flight within the shift.
 - A lane has one closure at a time. A second replaces the first, after a warning, and the first one's conflicts go with it.
 - A browser has no lock on its storage, so if two tabs save within a few milliseconds, one change can be lost.

@@ -24,11 +24,17 @@ pub type Reason =
   | built_too_late(loads_at: Int)
   | same_minute(line: Int)
   | long_goods
+  | unmarked_chilled
 
 pub data Fault { key line: Int, reason: Reason }
 
 // Each faulty line is listed once, in order.
 pub type Refusal = empty | faulty(List<Fault>)
+
+// A unit whose goods say "chilled" is planned as chilled.
+pub spec fn is_as_cold_as_it_says(unit: Unit) -> Bool {
+  unit.is_chilled or not unit.goods.lower_ascii().contains("chilled")
+}
 
 pub fn write(list: LoadList) -> Text {
   var lines = List<Text>()
@@ -46,12 +52,40 @@ pub fn write(list: LoadList) -> Text {
 
 // Fails with a Refusal if the list has any fault.
 pub fn read(text: Str) -> LoadList {
+  claim if succeeds { result.units.all(is_as_cold_as_it_says) }
+
+  lines = lines_of(text)
+  if lines.is_empty() { fail Refusal.empty }
+  faults = faults_of(lines)
+  if not faults.is_empty() { fail Refusal.faulty(faults) }
+  list_of(lines)
+}
+
+// Earlier versions of the page took an unmarked unit as warm, and her work on such a list still has
+// to open. The fault shows in its text.
+pub fn read_saved(text: Str) -> LoadList? {
+  lines = lines_of(text)
+  if lines.is_empty() or faults_of(lines).any(fault => fault.reason != :unmarked_chilled) {
+    return none
+  }
+
+  list_of(lines)
+}
+
+fn lines_of(text: Str) -> List<Line> {
   var lines = List<Line>()
   for i, written in text.lines() {
     if split(i + 1, written) is some(line) { lines.push(line) }
   }
 
-  if lines.is_empty() { fail Refusal.empty }
+  lines
+}
+
+fn faults_of(lines: [Line]) -> List<Fault> {
+  claim if result.is_empty() {
+    every line in lines { line.is_flight or not is_unmarked(line) }
+  }
+
   var faults = List<Fault>()
   for i, line in lines {
     found = if line.is_flight {
@@ -63,8 +97,7 @@ pub fn read(text: Str) -> LoadList {
     if found is some(reason) { faults.push(Fault { line: line.position, reason }) }
   }
 
-  if not faults.is_empty() { fail Refusal.faulty(faults) }
-  list_of(lines)
+  faults
 }
 
 // As much of a line as can be read. A faulty one still clashes with later ones, so that all their
@@ -126,11 +159,22 @@ fn unit_fault(line: Line, above: [Line]) -> Reason? {
     return :same_minute(first.position)
   }
 
-  if line.rest.char_count() > max_goods { :long_goods } else { none }
+  if line.rest.char_count() > max_goods { return :long_goods }
+
+  // This comes last, so that it can't hide another fault from `read_saved`.
+  if is_unmarked(line) { :unmarked_chilled } else { none }
 }
 
-// These lines have no faults.
+fn is_unmarked(line: Line) -> Bool {
+  not line.is_chilled and line.rest.lower_ascii().contains("chilled")
+}
+
+// These lines have no faults, unless it's an unmarked unit.
 fn list_of(lines: [Line]) -> LoadList {
+  claim if every line in lines { line.is_flight or not is_unmarked(line) } {
+    result.units.all(is_as_cold_as_it_says)
+  }
+
   var flights = List<Flight>(), units = List<Unit>()
   for line in lines {
     time = line.time else panic("a sound line has a time")

@@ -114,6 +114,8 @@ test unit_faults {
   "PMC1234 01:00"                                 => [(4, :built_too_late(at(1, 0)))]
   "PMC1234 18:30"                                 => [(4, :same_minute(2))]
   "PMC1234 21:00 Thirty-one characters of crêpes" => [(4, :long_goods)]
+  "PMC1234 21:00 Unchilled"                       => [(4, :unmarked_chilled)]
+  "PMC1234 21:00 Chillies"                        => []
   "PLA1234 20:00"                                 => [(4, :no_such_kind), (5, :same_minute(4))]
 }
 
@@ -125,6 +127,23 @@ test "a unit needs a flight, and a flight a unit" {
 test "a ninth unit is at fault, and so is a seventh flight" {
   expect faults_in("{largest()}\nAKE1111 18:02\nAKE2222 18:03\nOSL 19:00 Oslo\nAKE3333 18:04")
     == [(55, :extra_unit), (56, :extra_unit), (57, :extra_flight)]
+}
+
+test "“chilled” is a fault anywhere in a warm unit's goods, and saved work with it is still read" (
+  capitals: u8,
+) {
+  var word = ""
+  for i, letter in "chilled".bytes { word.push(letter - 32 * ((capitals >> i) & 1)) }
+  goods = "{each("(", "un", "Crêpes, ")}{word}{each("", ", salmon", " x")}"
+  text = "JFK 23:00 Chilled City\nAKE1001 20:00 chilled {goods}\nAKE1002 20:01 {goods}"
+  expect faults_in(text) == [(3, :unmarked_chilled)]
+  saved = read_saved(text) else panic("it isn't read")
+  expect saved.units.map(unit => unit.is_chilled) == [true, false] and write(saved) == text
+}
+
+test "that fault doesn't let saved work through with another, on its line or the next" {
+  rest = each("20:00 Thirty-one characters, chilled!", "20:00 Unchilled\nAKE1002 20:00")
+  expect read_saved("JFK 23:00 New York\nAKE1001 {rest}") is none and read_saved("") is none
 }
 
 // Moves, copies or drops some words and lines, as a slip of her hand might.

@@ -44,13 +44,11 @@ pub data LoadList { flights: List<Flight>, units: List<Unit> }
       every second in units { first == second or are_distinct(first, second) }
     }
 
-// A list is saved as its text, so a saved one is held to the same rules as one that she writes.
+// A list is saved as its text, and is checked again as it's read.
 pub LoadList is Shown, FromText {
   fn text(self) -> Text { list_text.write(self) }
 
-  fn read(text: Str) -> LoadList? {
-    list_text.read(text) catch _ { none }
-  }
+  fn read(text: Str) -> LoadList? { list_text.read_saved(text) }
 }
 
 // A number names just one unit, and so does a label.

@@ -64,7 +64,7 @@ pub fn any_text(seed: u32) -> Text {
       minutes.add(built_at)
       serial = serials.pop() else panic("there are more numbers than units")
       rest =
-        ["", "Mail", "chilled", "chilled chilled peas", "Peas, chilled", "20:00 OSL"][dice.below(6)]
+        ["", "Mail", "chilled", "chilled chilled peas", "Peas, frozen", "20:00 OSL"][dice.below(6)]
       lines.push(
         "{Kind.all[serial % 4].code}{serial.zero_pad(4)} {time_text(built_at)} {rest}".trim_end()
       )

@@ -235,6 +235,7 @@ pub fn fault(found: Fault) -> Text {
     :built_too_late(loads_at) => "It isn't built before loading starts, at {time_text(loads_at)}."
     :same_minute(line) => "It's built in the same minute as line {line}."
     :long_goods => "Goods are at most {max_goods} characters."
+    :unmarked_chilled => "It isn't marked chilled, but its goods have that word. Put “chilled” by itself after the time, or reword the goods."
   }
 
   "Line {found.line}: {reason}"
