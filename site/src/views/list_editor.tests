@@ -347,3 +347,41 @@ test "saved work with such a line opens with its lanes, and has that fault until
   tab.click("Undo")
   expect text_of(tab, "#lane-of-PAG1000") == "in C" and findings(tab) == [unmarked_fault(2)]
 }
+
+fn leaves_at(tab: BrowserTab, number: Str, time: Str) -> Bool {
+  open_card(tab, number)
+  text_of(tab, "#particulars").contains(" to {time}.")
+}
+
+test "a flight that's revised to its delayed time loads then, and one Undo brings its delay back" {
+  tab = open_tab("/")
+  tab.type("Delay Oslo", "+1 h")
+  tab.type("Delay Cairo", "+30 min")
+  expect text_of(tab, "#total") == "24 extra moves"
+  rewrite(tab, "OSL 21:30", "OSL 22:30")
+  expect findings(tab) == ["OSL would lose its delay of 1 h, since it now loads at 22:30."]
+  revise(tab)
+  expect tab.value("Delay Oslo") == "0" and tab.value("Delay Cairo") == "30"
+  expect leaves_at(tab, "PAG1011", "22:30") and leaves_at(tab, "AKE1021", "23:00")
+  expect text_of(tab, "#total") == "24 extra moves"
+  tab.click("Undo")
+  expect tab.value("Delay Oslo") == "60" and list_on(tab).starts_with("OSL 21:30 Oslo")
+}
+
+test "a flight that's revised to any other time loses its delay too" {
+  tab = open_tab("/")
+  tab.type("Delay Oslo", "+1 h")
+  rewrite(tab, "OSL 21:30", "OSL 22:00")
+  revise(tab)
+  expect leaves_at(tab, "PAG1011", "22:00") and text_of(tab, "#total") == "18 extra moves"
+}
+
+test "a flight that's still listed at the same time keeps its delay, whatever else changes" {
+  tab = open_tab("/")
+  tab.type("Delay Oslo", "+1 h")
+  (part, by) = [("Salmon", "Trout"), ("Oslo", "Gardermoen"), ("CAI 22:30", "CAI 22:45")][each(0..3)]
+  rewrite(tab, part, by)
+  expect findings(tab) == ["Revising adds no number, drops none, and takes none out of a lane."]
+  revise(tab)
+  expect leaves_at(tab, "PAG1011", "22:30")
+}
