@@ -263,6 +263,16 @@ pub fn Desk.revise(edit self, list: LoadList) {
       == (if list.has_flight(code) { (old @plan.night.delays).get(code) } else { none })
   }
 
+  // A flight loads at any new time that she gives it, and otherwise when it would have.
+  spec earlier = old @plan.night
+  claim every flight in list.flights {
+    was = earlier.list.flights.first_where(
+      it => it.code == flight.code and it.loads_at == flight.loads_at
+    )
+    @plan.night.loads_at(flight)
+      == (if was is some(same) { earlier.loads_at(same) } else { flight.loads_at })
+  }
+
   // No number is given a lane that it didn't have, and only one that becomes chilled loses its own.
   claim does_no_harm(old @plan.lanes, @plan.lanes, old @plan.night.list, list)
   claim does_no_harm(old @other_lanes, @other_lanes, old @plan.night.list, list)
