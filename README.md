@@ -15,7 +15,7 @@ It's written in Stet, and has no server. Stet's pages are experimental, and this
 
 ## Using it
 
-- **Enter tonight's freight** in **Load list**, by editing it or pasting over it. As she types, the view gives each fault, or else the numbers that revising would add, drop or take out of a lane.
+- **Enter tonight's freight** in **Load list**, by editing it or pasting over it. As she types, the view gives each fault, or else the numbers that revising would add, drop or take out of a lane, and the delays that a new time would drop.
 - **Park a unit** by dragging it to a lane, from the margin, the map or the ledger. Each lane says beforehand what that would cost, or why it would refuse. Or click the unit and use its card, which also works by keyboard and on a phone. To take a unit out, drag it to the build-up floor. One that's put back where it was picked up keeps its lane.
 - **Swap two units** from either one's card. Pick the other under **Swap with**, which gives each swap's cost, and press **Swap**.
 - **Put a card away** by its button, by Escape or by taking its advice. The focus returns to whatever opened it, or to the unit's ticket if that's gone.
@@ -40,10 +40,10 @@ Each of these holds for any load list that's taken, and not just for the sample.
 - If reading a list finds a fault, nothing changes. Otherwise both plans have that list.
 - No list is taken in which a unit's goods say "chilled", in capitals or not, but it's planned as warm. The rest of reading a list is only tested, and so is whether it's then taken as a revision or as a new night.
 - Revising leaves a number that's still listed in its lane, in both plans, unless it becomes chilled and the lane is warm. It never gives a number a lane that it didn't have. A number that isn't listed has none.
-- Revising keeps every closure. It keeps a flight's delay if that flight is still listed, and drops it if not.
+- Revising keeps every closure. It keeps a flight's delay if that flight is still listed at the same time, and drops it if not. So a flight loads at any new time that she gives it, and otherwise when it would have.
 - Revising with the same list changes nothing. That the page's text reads back as the same list is only tested.
 - A new night has no lane given in either plan, and no delay or closure.
-- The numbers that are named beforehand are just those that revising would add, drop or take out of a lane.
+- The numbers that are named beforehand are just those that revising would add, drop or take out of a lane. The flights that are named are just those that would still be listed, but lose a delay.
 
 **Places** (plan.stet, replay.stet)
 
@@ -151,7 +151,8 @@ A unit is *unsettled* if it has no lane or is in conflict. The better plan has f
 Both plans share the list. Taking one is one step for Undo, and puts any open card away.
 
 - **Start a new night** empties both plans, and drops every delay and closure.
-- **Revise tonight's list** keeps her work. A number that's still listed keeps its lane in both plans, and is in conflict if it no longer fits. But one that becomes chilled loses any lane outside the cool room. A new number has no lane, and one that's no longer listed is gone. A delay stays with its flight's code while that's listed, and closures stay. Revising with the list as it's shown changes nothing.
+- **Revise tonight's list** keeps her work. A number that's still listed keeps its lane in both plans, and is in conflict if it no longer fits. But one that becomes chilled loses any lane outside the cool room. A new number has no lane, and one that's no longer listed is gone. Closures stay. Revising with the list as it's shown changes nothing.
+- **A revision that changes a flight's loading time drops that flight's delay,** and so does one that drops the flight. A flight that's still listed at the same time keeps its own. Beforehand the view names each delayed flight whose time would change: "OSL would lose its delay of 1 h, since it now loads at 22:30."
 - **Open the sample night** brings back the sample's list and its opening plans. Work that was saved before there were lists opens with the sample's. Only the sample is promised a plan with no extra moves.
 
 Where the ticket was silent:

@@ -258,13 +258,13 @@ pub fn Desk.revise(edit self, list: LoadList) {
   claim keeps_lanes(old @plan.lanes, @plan.lanes, list)
   claim keeps_lanes(old @other_lanes, @other_lanes, list)
   claim identical(@plan.night.closures, old @plan.night.closures)
+  spec earlier = old @plan.night
   claim every code: Code {
     @plan.night.delays.get(code)
-      == (if list.has_flight(code) { (old @plan.night.delays).get(code) } else { none })
+      == (if keeps_time(code, earlier.list, list) { earlier.delays.get(code) } else { none })
   }
 
   // A flight loads at any new time that she gives it, and otherwise when it would have.
-  spec earlier = old @plan.night
   claim every flight in list.flights {
     was = earlier.list.flights.first_where(
       it => it.code == flight.code and it.loads_at == flight.loads_at
@@ -288,7 +288,10 @@ fn carried_over(
   other_lanes: Map<Number, Lane>,
   list: LoadList,
 ) -> Desk {
-  delays = plan.night.delays.filter((code, _) => list.has_flight(code))
+  delays = plan.night.delays.filter((code, _) => {
+    list.due_at(code) is some(time) and plan.night.list.due_at(code) == time
+  })
+
   Desk {
     draft,
     plan: Plan {
@@ -305,6 +308,15 @@ fn still_suited(lanes: Map<Number, Lane>, list: LoadList) -> Map<Number, Lane> {
       and (lane.is_cool or not unit.is_chilled)
       and not (lane.is_narrow and unit.kind.is_pallet)
   }))
+}
+
+// Both lists have this flight, at the same time.
+pub spec fn keeps_time(code: Code, earlier: LoadList, list: LoadList) -> Bool {
+  any was in earlier.flights {
+    any flight in list.flights {
+      was.code == code and flight.code == code and was.loads_at == flight.loads_at
+    }
+  }
 }
 
 // A listed number keeps its lane, unless it's chilled and that's warm. No other number has one.

@@ -80,6 +80,11 @@ proof fn filter_keeps_order(units: [Unit], is_picked: fn(Unit) -> Bool) {
 
 pub fn LoadList.has_flight(self, code: Str) -> Bool { @flights.any(flight => flight.code == code) }
 
+// When this flight starts loading if it's on time, or none if it isn't listed.
+pub fn LoadList.due_at(self, code: Str) -> Int? {
+  @flights.first_where(flight => flight.code == code)?.loads_at
+}
+
 pub fn LoadList.has_unit(self, number: Str) -> Bool { @units.any(unit => unit.number == number) }
 
 pub fn LoadList.keeps_to(self, minutes: Int) -> Bool {

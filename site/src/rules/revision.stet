@@ -1,6 +1,6 @@
 // What revising would do to her work, so that she can be told beforehand.
 import ./desk { Desk, Draft }
-import ./load_list { LoadList, Unit }
+import ./load_list { Flight, LoadList, Unit }
 
 // The units on one list whose numbers aren't on the other.
 pub fn only_on(list: LoadList, other: LoadList) -> List<Unit> {
@@ -27,4 +27,19 @@ pub fn taken_out(work: Desk, draft: Draft, list: LoadList) -> List<Unit> {
   revised.revise(list)
   (before, after) = (work.plan_for(draft), revised.plan_for(draft))
   list.units_where(unit => before.lanes.has(unit.number) and not after.lanes.has(unit.number))
+}
+
+// The flights that would still be listed, but lose the delay that they have.
+pub fn losing_delays(work: Desk, list: LoadList) -> List<Flight> {
+  spec tonight = work.plan.night
+  claim every flight: Flight {
+    result.has(flight)
+      == (list.flights.has(flight)
+        and tonight.delay(flight) > 0
+        and not desk.keeps_time(flight.code, tonight.list, list))
+  }
+
+  var revised = copy work
+  revised.revise(list)
+  list.flights.filter(flight => revised.plan.night.delay(flight) != work.plan.night.delay(flight))
 }

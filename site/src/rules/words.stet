@@ -263,6 +263,11 @@ pub fn revising(work: Desk, list: LoadList) -> List<Text> {
     }
   }
 
+  for flight in revision.losing_delays(work, list) {
+    (delay, time) = (duration_text(work.plan.night.delay(flight)), time_text(flight.loads_at))
+    sentences.push("{flight.code} would lose its delay of {delay}, since it now loads at {time}.")
+  }
+
   if sentences.is_empty() {
     return ["Revising adds no number, drops none, and takes none out of a lane."]
   }

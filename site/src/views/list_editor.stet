@@ -114,7 +114,8 @@ view Explanation() {
       " are HH:MM, after 18:00. Each unit is built in a minute of its own, before its flight is due to load."
     </p>
     <p>
-      <b>"Revising"</b>" keeps each number's lane, and your delays and closures. "
+      <b>"Revising"</b>
+      " keeps each number's lane, your closures, and the delay of each flight whose time is the same. "
       <b>"A new night"</b>" drops them all, in both plans."
     </p>
     <p class="aside">

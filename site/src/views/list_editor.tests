@@ -385,3 +385,21 @@ test "a flight that's still listed at the same time keeps its delay, whatever el
   revise(tab)
   expect leaves_at(tab, "PAG1011", "22:30")
 }
+
+test "each delay that a new time would drop is named, whichever way the time moves" {
+  tab = open_tab("/")
+  tab.type("Delay Oslo", "+15 min")
+  tab.type("Delay Cairo", "+30 min")
+  tab.type("Delay Cairo", "On time")
+  tab.type("Delay Hanoi", "+1 h 30")
+  rewrite(tab, "OSL 21:30", "OSL 21:31")
+  rewrite(tab, "CAI 22:30", "CAI 23:00")
+  rewrite(tab, "HAN 02:15", "HAN 02:00")
+  expect findings(tab) == [
+    "OSL would lose its delay of 15 min, since it now loads at 21:31.",
+    "HAN would lose its delay of 1 h 30, since it now loads at 02:00.",
+  ]
+  revise(tab)
+  expect text_of(tab, ".when")
+    == "OSL 21:31 / CAI 23:00 / DEL 23:30 / LIM 00:30 / ZNZ 01:30 / HAN 02:00"
+}
