@@ -1,5 +1,6 @@
 // The browser's own undo and redo, in the load list's text.
-import test_tabs { BrowserTab, open_tab }
+import random
+import test_tabs { BrowserTab, css, open_tab }
 import ../steps { list_field }
 
 with test_tabs
@@ -42,4 +43,36 @@ test "she can undo her typing, in a list that has just been taken too" {
   expect tab.value(list_field) == nairobi.trim_end()
   tab.press("ctrl+shift+z")
   expect tab.value(list_field) == "{nairobi.trim_end()}x"
+}
+
+// She edits the text, or the page replaces it in one of the ways that it can.
+fn take_any_step(edit dice: random.Rng, tab: BrowserTab, other: BrowserTab) {
+  pasted = [new_york, nairobi, "osl  22:00 Oslo\n\nake1000\t20:00\n\n"][dice.below(3)]
+  match dice.below(12) {
+    0..=2 => paste_over(tab, pasted)
+    3..=5 => tab.press_in(list_field, ["x", "enter", "tab", "backspace"][dice.below(4)])
+    6 | 7 => tab.click(["Revise tonight's list", "Start a new night"][dice.below(2)])
+    8 => if tab.count(css("#untaken")) > 0 { tab.click("Discard them") }
+    9 => tab.press_in("Plan I", ["ctrl+z", "ctrl+shift+z"][dice.below(2)])
+    10 => steps.pick(tab, "Open the sample night")
+    else => steps.start_night(other, pasted)
+  }
+}
+
+test "undoing and redoing only give texts that she has had, however the last was replaced" {
+  set_time_limit(240s)
+  (tab, other) = (open_tab("/"), open_tab("/"))
+  tab.click("Load list")
+  var dice = random.new(each(0..4)), had = Set.of([tab.value(list_field)])
+  for _ in 0..12 {
+    for _ in 0..3 {
+      take_any_step(edit dice, tab, other)
+      had.add(tab.value(list_field))
+    }
+
+    for key in ["ctrl+z", "ctrl+z", "ctrl+shift+z", "ctrl+shift+z"] {
+      tab.press_in(list_field, key)
+      expect had.has(tab.value(list_field))
+    }
+  }
 }
