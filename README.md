@@ -122,6 +122,7 @@ A unit is *unsettled* if it has no lane or is in conflict. The better plan has f
 - That Swap makes the swap that she picked, by the keys and on a phone too, and that her pick follows the plan. A unit's swaps are also compared with a slow model's, on generated plans.
 - That labels and lengths in running text have a space that can't break.
 - That Undo leaves another tab's work alone.
+- That undoing and redoing in the list's text only give texts that she has had, on generated steps that replace it in every way, and that she can undo her typing.
 - That the sheet says "Chilled" on every line that moves chilled freight.
 - That work is saved in the part of the browser's storage that outlasts a crash. Killing the browser was only tried by hand.
 - That Compare's verdict follows the ranking, and which of two equal lanes is advised. A unit's advice is also compared with a slow model's, on generated plans.
@@ -160,6 +161,7 @@ Where the ticket was silent:
 - A line with several faults gives the first. A faulty line still clashes with later ones. A flight with no unit is at fault on its own line, and a ninth unit or a seventh flight on theirs.
 - A first word of three letters is always a flight's code, even PMC. Any kind of space separates words, and a run of them counts as one.
 - Edits that she hasn't taken outlast Undo, Open the sample night and another tab's list, until she takes or discards them, or reloads. Text that she hasn't edited follows the list.
+- Undoing or redoing in the text only ever gives a text that she has had there. Where the browser would give any other, as it can once the page has replaced the text, nothing changes.
 - Any change of list puts a card away, even one by Undo or in another tab. If another tab has just changed a unit, parking it is refused.
 - A new night turns the clock to a quarter of an hour before its first flight is due to load, which is also where the page opens. The clock slides by single minutes unless all the list's times are multiples of five.
 - Two flights to the same city are told apart by their codes, as "London (LHR) flight".

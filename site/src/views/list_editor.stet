@@ -1,4 +1,5 @@
 // The load list as text, with what taking it would do, or why it would be refused.
+import browser
 import extra/code_view { Mark }
 import ../rules/desk { Taking }
 import ../rules/list_text { Fault, max_city, max_goods }
@@ -15,11 +16,31 @@ live tonight = list_text.write(work.list)
 var text = @tonight
 var unedited = @tonight
 
+// Each text that she has had in the field, with the present one last.
+var had: List<Text> = [@tonight]
+
+fn show(written: Str) {
+  @had.push(written)
+  @text = written
+}
+
+// The browser's undo replays her edits on whatever the field holds now, even if that has been
+// replaced since. So its answer only stands if it's a text that she has had.
+fn follow_input(cause: EventHandle) {
+  is_replay =
+    browser.event_of(cause)?.as<InputEvent>()?.input_type is some("historyUndo" | "historyRedo")
+  if is_replay and not @had.has(@text) {
+    @text = @had.last() else panic("the field begins with a text")
+  } else {
+    @had.push(@text)
+  }
+}
+
 // The text follows an Undo or another tab's list, unless that would erase her edits.
 task follow_the_list {
   restart on @tonight
 
-  if @text == @unedited { @text = @tonight }
+  if @text == @unedited { show(@tonight) }
   @unedited = @tonight
 }
 
@@ -29,7 +50,7 @@ fn take_list(taking: Taking) {
     return
   }
 
-  @text = @tonight
+  show(@tonight)
   hand.forget()
   if taking == :new_night { clock.show_opening() }
   notice.show(words.list_taken(work.list, taking))
@@ -62,6 +83,7 @@ pub view ListEditor() {
         aria-describedby="findings"
         marks={marks_for(@text, @reading)}
         value={edit @text}
+        on.input={follow_input(event.handle)}
       />
     </div>
     <div class="notes">
@@ -74,7 +96,7 @@ pub view ListEditor() {
       if @text != @tonight {
         <p id="untaken" class="aside">
           "Your edits haven't been taken yet. "
-          <button class="link" on.click={@text = @tonight}>"Discard them"</button>
+          <button class="link" on.click={show(@tonight)}>"Discard them"</button>
         </p>
       }
       <Findings reading={@reading}/>

@@ -76,3 +76,26 @@ test "undoing and redoing only give texts that she has had, however the last was
     }
   }
 }
+
+test "she can undo and redo each of her edits, even after an undo that changed nothing" {
+  tab = open_tab("/")
+  tab.click("Load list")
+  paste_over(tab, nairobi)
+  tab.click("Start a new night")
+  tab.press_in(list_field, "ctrl+z")
+  var texts = List<Text>()
+  for key in ["x", "enter", "tab", "backspace"] {
+    texts.push(tab.value(list_field))
+    for pressed in ["ctrl+home", "right", key] { tab.press(pressed) }
+  }
+
+  edited = tab.value(list_field)
+  expect texts[0] == nairobi.trim_end() and edited == "\t\nxBO 01:00 Nairobi\nPMC40003 20:30 Tyres"
+  for text in reverse texts {
+    tab.press("ctrl+z")
+    expect tab.value(list_field) == text
+  }
+
+  for _ in texts { tab.press("ctrl+shift+z") }
+  expect tab.value(list_field) == edited
+}
