@@ -1,4 +1,4 @@
-import test_tabs { css, open_tab }
+import test_tabs { BrowserTab, css, open_tab }
 import ../steps { rows, text_of }
 
 with test_tabs
@@ -87,4 +87,54 @@ test "two flights to one city are told apart by their codes" {
   expect text_of(tab, "#sheet-summary").ends_with(" LONDON (LGW) is 15 min late.")
   expect text_of(tab, "#moves td:nth-child(5)")
     == "London (LHR) flight / LONDON (LGW) flight / Oslo flight"
+}
+
+fn sheet_with_closed(letter: Str, from: Str, until: Str) -> BrowserTab {
+  tab = open_tab("/")
+  tab.click("Close a lane")
+  tab.type("Lane", letter)
+  tab.type("From", from)
+  tab.type("Until", until)
+  tab.click("Close lane {letter}")
+  tab.click("Drivers' moves")
+  tab
+}
+
+fn asking(tab: BrowserTab) -> List<Text> {
+  rows(tab, "moves").filter(line => line.contains("ask first"))
+}
+
+test "a driver who's sent to fetch a unit from a closed lane is told to ask first" {
+  tab = sheet_with_closed("D", "23:00", "06:00")
+  expect asking(tab) == [
+    "3 | 18:30 | DEL 5 · PMC1035 | build-up floor | lane D | Conflict: ask first | ",
+    "29 | 22:15 | DEL 1 · PMC1031 | build-up floor | lane D | Conflict: ask first | ",
+    "40 | 23:30 | DEL 1 · PMC1031 | lane D | Delhi flight | Lane closed: ask first | ",
+    "46 | 23:50 | DEL 5 · PMC1035 | lane D | Delhi flight | Lane closed: ask first | ",
+    "59 | 01:10 | HAN 1 · PAG1061 | build-up floor | lane D | Conflict: ask first | ",
+    "65 | 02:15 | HAN 1 · PAG1061 | lane D | Hanoi flight | Lane closed: ask first | ",
+  ]
+  expect tab.count(css("#moves td .trouble", text: "Lane closed: ask first")) == 3
+}
+
+test "loading in the minute that a lane closes isn't marked, nor is a move as it reopens" {
+  (from, until) = [("23:30", "23:45"), ("23:00", "23:30")][each(0, 1)]
+  tab = sheet_with_closed("D", from, until)
+  expect rows(tab, "moves")[39] == "40 | 23:30 | DEL 1 · PMC1031 | lane D | Delhi flight |  | "
+  expect not asking(tab).any(line => line.contains("Lane closed"))
+}
+
+test "a dig in a closed lane is marked, and keeps its other remarks" {
+  tab = sheet_with_closed("G", "23:30", "23:45")
+  expect asking(tab).filter(line => line.contains("Lane closed")) == [
+    "42 | 23:40 | ZNZ 4 · AKE1054 | lane G | aisle | Lane closed: ask first. To free DEL 3 | ",
+    "43 | 23:40 | DEL 3 · AKE1033 | lane G | Delhi flight | Lane closed: ask first | ",
+    "44 | 23:40 | ZNZ 4 · AKE1054 | aisle | lane G | Lane closed: ask first. Put back | ",
+  ]
+}
+
+test "in the minute that its lane closes, all of a dig is marked but the loading" {
+  tab = sheet_with_closed("G", "21:45", "22:00")
+  dig = rows(tab, "moves").filter(line => line.contains("| 21:45 |") and line.contains("lane G"))
+  expect dig.map(line => line.contains("Lane closed")) == [true, false, true]
 }
