@@ -2,7 +2,7 @@
 import fields
 import icons { Icon }
 import extra/data_table { Query, column }
-import ../rules/fit
+import ../rules/cautions
 import ../rules/moves { Move }
 import ../rules/plan { Plan }
 import ../rules/shift { time_text }
@@ -23,8 +23,8 @@ data Line {
 pub Line is fields.Fields
 
 fn line_for(plan: Plan, number: Int, move: Move) -> Line {
-  is_in_conflict = move.purpose == :park and fit.conflict(plan, move.unit) is not none
-  note = if is_in_conflict { "Conflict: ask first" } else { note_on(move) }
+  caution = cautions.caution(plan, move)
+  note: Text = caution?.remark else note_on(move)
   Line {
     number,
     time: time_text(move.minute),
@@ -32,7 +32,7 @@ fn line_for(plan: Plan, number: Int, move: Move) -> Line {
     from: words.place_name(move.from),
     to: words.place_name(move.to),
     remark: if move.unit.is_chilled { with_chilled(note) } else { note },
-    is_notable: is_in_conflict or move.is_extra(),
+    is_notable: caution is not none or move.is_extra(),
   }
 }
 
