@@ -85,11 +85,12 @@ Each of these holds for any load list that's taken, and not just for the sample.
 - A dig has just the units that are in the way, once each, from the lane's mouth.
 - The count of extra moves is two for each of those. The ledger's rows add up to it, and the drivers' list has just that many.
 
-**The drivers' moves** (moves.stet, drivers.stet)
+**The drivers' moves** (moves.stet, drivers.stet, cautions.stet)
 
 - The list has each move that the plan calls for, once, in order of time, and no other.
 - Each move finds its unit where the earlier moves really left it, and a lane is only ever worked from its mouth.
 - If a unit isn't in conflict, the driver who parks it finds room. Nor is it moved into or out of a closed lane, except to be loaded in the minute that the lane closes.
+- A move into or out of a closed lane always has a warning to ask first, except loading in the minute that the lane closes. The warning is of a conflict just when it parks a unit that's in one, and no other move has a warning. That the sheet prints each one is only tested.
 - Each unit is loaded once, on its own flight, at its time and in loading order.
 
 **Advice** (advice.stet)
@@ -192,6 +193,7 @@ Where the ticket was silent:
 - A unit's label, or a length, is never broken across lines.
 - On the charts, a stay that's in conflict is red, and edged with its flight's tint, so that it doesn't run into another.
 - She may print a plan that has conflicts. The sheet warns of them and marks each "ask first", and its later lines suppose that the unit was parked.
+- Any other line that moves a unit into or out of a lane while it's closed says "Lane closed: ask first". It stands out as a conflict does, and keeps its other remarks. Loading in the minute that the lane closes isn't marked, though a dig's other moves then are. Nor is a move in the minute that it reopens.
 - Empty, Copy, Start a new night and Open the sample night don't ask first. Only Undo brings the work back.
 - A unit is unsettled if it has no lane or is in conflict. The better plan has fewer unsettled chilled units, then fewer unsettled units in all, then fewer extra moves. Advice and Compare both go by that.
 - Advice never gives other freight a chilled unit's last spot. A move does that if an unsettled chilled unit fits a lane before it, and afterwards is still unsettled and fits none. If that alone leaves a unit without advice, its card names the lane and the chilled units to park first. She may still make the move by hand.

@@ -66,6 +66,9 @@ test "the plans that are tried have long lists, and several of each kind of trou
   conflicts = plans.flat_map(plan => plan.units().filter_map(unit => fit.conflict(plan, unit)))
   expect conflicts.count(it => it is :closed(_)) > 1
     and conflicts.count(it => it is :no_room(_)) > 1
+  barred = plans.flat_map(plan => moves.in_order(plan).filter(move => meets_closure(plan, move)))
+  expect barred.any(move => move.purpose == :load)
+    and barred.any(move => move.is_extra())
 }
 
 test "the ledger has every dig, every conflict, every closure and every unit with no lane" {
@@ -120,7 +123,23 @@ test "the margin has each flight's time, and its units in loading order" {
   }
 }
 
+fn meets_closure(plan: Plan, move: Move) -> Bool {
+  closure =
+    plan.night.closures.get(plan.lanes.get(move.unit.number) else return false) else return false
+  first_barred = if move.purpose == :load { closure.from + 1 } else { closure.from }
+  first_barred <= move.minute < closure.until
+}
+
 fn remark_on(plan: Plan, move: Move) -> Text {
+  if meets_closure(plan, move) and move.purpose != :park {
+    warning = "{if move.unit.is_chilled { "Chilled. " } else { "" }}Lane closed: ask first"
+    return match move.purpose {
+      :pull_out(buried) => "{warning}. To free {buried.label()}"
+      :put_back(_) => "{warning}. Put back"
+      else => warning
+    }
+  }
+
   match (move.purpose, move.from, move.unit.is_chilled) {
     (:pull_out(buried), _, true) => "Chilled. To free {buried.label()}"
     (:pull_out(buried), _, false) => "To free {buried.label()}"
@@ -144,7 +163,7 @@ test "the sheet has every move, and those that need care stand out" {
     (unit, remark) = ("{move.unit.label()} · {move.unit.number}", remark_on(plan, move))
     route = "{name_of(move.from)} | {name_of(move.to)}"
     lines.push("{i + 1} | {time_text(move.minute)} | {unit} | {route} | {remark} | ")
-    if move.is_extra() or remark.contains("Conflict") { notable.push("{i + 1}") }
+    if move.is_extra() or remark.contains("ask first") { notable.push("{i + 1}") }
   }
 
   expect text_of(tab, ".leaf h2") == "Drivers' moves, Plan II"

@@ -5,6 +5,7 @@ import ./plan { Plan }
 
 pub table Caution | remark: Str {
   conflict        | "Conflict: ask first"
+  closed_lane     | "Lane closed: ask first"
 }
 
 pub fn caution(plan: Plan, move: Move) -> Caution? {
@@ -19,5 +20,22 @@ pub fn caution(plan: Plan, move: Move) -> Caution? {
     }
   }
 
-  if move.purpose == :park and fit.conflict(plan, move.unit) is not none { :conflict } else { none }
+  // There are no false alarms.
+  claim if result == :closed_lane {
+    any lane, closure in plan.night.closures {
+      (move.from == :lane(lane) or move.to == :lane(lane))
+        and closure.from <= move.minute < closure.until
+        and (move.purpose != :load or move.minute > closure.from)
+    }
+  }
+
+  if move.purpose == :park and fit.conflict(plan, move.unit) is not none { return :conflict }
+  for place in [move.from, move.to] {
+    :lane(lane) = place else continue
+    closure = plan.night.closures.get(lane) else continue
+    is_last_out = move.purpose == :load and move.minute == closure.from
+    if closure.has(move.minute) and not is_last_out { return :closed_lane }
+  }
+
+  none
 }

@@ -24,14 +24,15 @@ pub Line is fields.Fields
 
 fn line_for(plan: Plan, number: Int, move: Move) -> Line {
   caution = cautions.caution(plan, move)
-  note: Text = caution?.remark else note_on(move)
+  cold = if move.unit.is_chilled { "Chilled" } else { "" }
+  remarks: List<Text> = [cold, caution?.remark else "", note_on(move)]
   Line {
     number,
     time: time_text(move.minute),
     unit: "{move.unit.tied_label()} · {move.unit.number}",
     from: words.place_name(move.from),
     to: words.place_name(move.to),
-    remark: if move.unit.is_chilled { with_chilled(note) } else { note },
+    remark: remarks.filter(remark => not remark.is_empty()).join(". "),
     is_notable: caution is not none or move.is_extra(),
   }
 }
@@ -43,10 +44,6 @@ fn note_on(move: Move) -> Text {
     :load if move.from == :floor => "No lane"
     :park | :load => ""
   }
-}
-
-fn with_chilled(note: Str) -> Text {
-  if note.is_empty() { "Chilled" } else { "Chilled. {note}" }
 }
 
 pub view Sheet() {

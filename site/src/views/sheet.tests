@@ -138,3 +138,19 @@ test "in the minute that its lane closes, all of a dig is marked but the loading
   dig = rows(tab, "moves").filter(line => line.contains("| 21:45 |") and line.contains("lane G"))
   expect dig.map(line => line.contains("Lane closed")) == [true, false, true]
 }
+
+test "chilled freight that's dug out of a closed lane has all three remarks, and they fit on paper" {
+  tab = sheet_with_closed("B", "22:00", "23:00")
+  tab.type("Delay Oslo", "+30 min")
+  expect asking(tab).any(
+    line => line.ends_with(
+      "| 22:00 | DEL 4 · PAG1034 | lane B | aisle | Chilled. Lane closed: ask first. To free OSL 1 | "
+    )
+  )
+
+  tab.resize(602, 930)
+  tab.set_printing(true)
+  (last, head) =
+    (tab.bounding_box(css("#moves th:last-child")), tab.bounding_box(css(".leaf header")))
+  expect last.x + last.width <= head.x + head.width
+}
