@@ -175,3 +175,54 @@ test "each move and refusal has its toast, for eight seconds, even straight afte
   wait(3s)
   expect newest_toast(tab) == ""
 }
+
+// Moves the pointer to a point of the window.
+fn point_to(tab: BrowserTab, x: F64, y: F64) {
+  whole = tab.bounding_box(css(".atlas"))
+  tab.point_at(css(".atlas"), x - whole.x, y - whole.y)
+}
+
+// Presses near the left end of OSL 2 in the comparison, and returns that point of the window.
+fn press_in_comparison(tab: BrowserTab) -> (F64, F64) {
+  tab.resize(1366, 768)
+  tab.click("Plan II")
+  pick(tab, "Empty Plan II")
+  tab.click("Plan I")
+  tab.click("Compare")
+  label = css("#differences .unit-name", text: "OSL 2")
+  tab.scroll_by(css("#verdict"), 0.0, tab.bounding_box(label).y - 384.0)
+  box = tab.bounding_box(label)
+  tab.point_at(label, 4.0, 8.0)
+  tab.pointer_down()
+  (box.x + 4.0, box.y + 8.0)
+}
+
+test "a name that's picked up in the comparison and put back keeps its lane" {
+  tab = open_tab("/")
+  (x, y) = press_in_comparison(tab)
+  if each(false, true) { point_to(tab, x + 400.0, y - 100.0) }
+  point_to(tab, x + 24.0, y)
+  expect tab.is_visible(css("#dragged"))
+  tab.pointer_up()
+  expect lane_of(tab, :osl_2) == "in C †" and newest_toast(tab) == ""
+}
+
+test "it can still be carried from there to a lane, or to the rest of the build-up floor" {
+  tab = open_tab("/")
+  (x, y) = press_in_comparison(tab)
+  point_to(tab, x + 24.0, y)
+  is_to_lane = each(true, false)
+  if is_to_lane {
+    tab.point_at(css("#floor-plan"), 536.0, 350.0)
+  } else {
+    point_to(tab, x + 24.0, y - 30.0)
+  }
+
+  tab.pointer_up()
+  expect newest_toast(tab)
+    == (if is_to_lane {
+      "OSL 2 waits in lane D, which saves 2 moves."
+    } else {
+      "OSL 2 now has no lane."
+    })
+}
