@@ -226,3 +226,42 @@ test "it can still be carried from there to a lane, or to the rest of the build-
       "OSL 2 now has no lane."
     })
 }
+
+test "whatever she picks a unit up by, putting it back anywhere on that moves nothing" {
+  set_time_limit(240s)
+  tab = open_tab("/")
+  pick(tab, "Empty Plan I")
+  tab.click("Plan II")
+  before = text_of(tab, ".where")
+  (width, height) = [(1366, 768), (1000, 600), (390, 800)][each(0..3)]
+  tab.resize(width, height)
+  sources: List<(Text, Text)> = [
+    ("Compare", css("#differences .unit-name", text: "OSL 2")),
+    ("Compare", css("#differences .unit-name", text: "LIM 2")),
+    ("Compare", css("#differences .unit-name", text: "HAN 1")),
+    ("Whole night", ticket(:osl_2)),
+    ("Drivers' moves", ticket(:han_5)),
+    ("Load list", css("#digs .unit-name", text: "LIM 5")),
+    ("Floor plan", steps.piece(:osl_2)),
+    ("Floor plan", steps.piece(:del_4)),
+  ]
+  for (plate, source) in sources {
+    for (from, to) in [(0.1, 0.97), (0.9, 0.03)] {
+      tab.click(plate)
+      tab.hover(source)
+      tab.scroll_by(source, 0.0, tab.bounding_box(source).y - F64(height / 2))
+      size = tab.bounding_box(source)
+      tab.point_at(source, from * size.width, 0.5 * size.height)
+      box = tab.bounding_box(source)
+      tab.pointer_down()
+      point_to(tab, box.x + 0.5 * box.width, box.y - 100.0)
+      point_to(tab, box.x + to * box.width, box.y + to * box.height)
+      expect tab.is_visible(css("#dragged"))
+      tab.pointer_up()
+      expect text_of(tab, ".where") == before
+
+      // Letting go on a button that's still there is a click, which opens the unit's card.
+      tab.press("escape")
+    }
+  }
+}
