@@ -16,7 +16,7 @@ It's written in Stet, and has no server. Stet's pages are experimental, and this
 ## Using it
 
 - **Enter tonight's freight** in **Load list**, by editing it or pasting over it. As she types, the view gives each fault, or else the numbers that revising would add, drop or take out of a lane, and the delays that a new time would drop.
-- **Park a unit** by dragging it to a lane, from the margin, the map or the ledger. Each lane says beforehand what that would cost, or why it would refuse. Or click the unit and use its card, which also works by keyboard and on a phone. To take a unit out, drag it to the build-up floor. One that's put back where it was picked up keeps its lane.
+- **Park a unit** by dragging it to a lane, from the margin, the map, the ledger or Compare. Each lane says beforehand what that would cost, or why it would refuse. Or click the unit and use its card, which also works by keyboard and on a phone. To take a unit out, drag it to the build-up floor. One that's put back where it was picked up keeps its lane, even if the map has taken its label's place.
 - **Swap two units** from either one's card. Pick the other under **Swap with**, which gives each swap's cost, and press **Swap**.
 - **Put a card away** by its button, by Escape or by taking its advice. The focus returns to whatever opened it, or to the unit's ticket if that's gone.
 - **Slide or play the clock** to see units arrive, wait and leave. Click a time in the ledger to watch that dig. **Whole night** draws every stay at once.

@@ -1,5 +1,5 @@
 // The unit that the supervisor has in hand, by choosing it or by dragging it.
-import page
+import page { Rect }
 import extra/sortable/dragging { Point }
 import ../rules/advice { Suggestion }
 import ../rules/desk { Outdated, Unlisted }
@@ -24,6 +24,7 @@ pub var wants_advice = false
 pub var dragged: Unit? = none
 pub var target: Target? = none
 var pressed_at = Point { x: 0.0, y: 0.0 }
+var picked_from: Rect? = none
 var is_from_floor = false
 
 pub live held = if @dragged is not none { @dragged } else { @chosen }
@@ -71,6 +72,8 @@ task forget_with_the_list {
 pub fn press(unit: Unit, event: PointerEvent, is_on_floor: Bool = false) {
   if not @drag.begin(unit, event.handle) { return }
   @pressed_at = Point { x: event.client_x, y: event.client_y }
+  (x, y) = (event.client_x - event.x, event.client_y - event.y)
+  @picked_from = Rect { x, y, width: event.width, height: event.height }
   @is_from_floor = is_on_floor
 }
 
@@ -101,16 +104,21 @@ fn end_drag() {
 fn target_at(point: Point) -> Target? {
   has_travelled = max((point.x - @pressed_at.x).abs(), (point.y - @pressed_at.y).abs()) >= slip
 
+  // The map may have taken the place of whatever she picked the unit up by.
+  if not has_travelled or is_within(point, @picked_from) { return none }
+
   // In a narrow window, the card lies over the map.
-  if not has_travelled or is_inside(point, "#unit-card") { return none }
+  if is_inside(point, "#unit-card") { return none }
 
   // A unit that isn't built yet is drawn on the floor, so putting it back there leaves it its lane.
   if is_inside(point, "#build-up-floor") and not @is_from_floor { return :floor }
   :lane(try Lane.all.first_where(lane => is_inside(point, "#berth-{lane.name}")))
 }
 
-fn is_inside(point: Point, selector: Str) -> Bool {
-  box = page.rect(selector) else return false
+fn is_inside(point: Point, selector: Str) -> Bool { is_within(point, page.rect(selector)) }
+
+fn is_within(point: Point, area: Rect?) -> Bool {
+  box = area else return false
   box.x <= point.x < box.x + box.width and box.y <= point.y < box.y + box.height
 }
 
