@@ -90,7 +90,7 @@ Each of these holds for any load list that's taken, and not just for the sample.
 - The list has each move that the plan calls for, once, in order of time, and no other.
 - Each move finds its unit where the earlier moves really left it, and a lane is only ever worked from its mouth.
 - If a unit isn't in conflict, the driver who parks it finds room. Nor is it moved into or out of a closed lane, except to be loaded in the minute that the lane closes.
-- A move into or out of a closed lane always has a warning to ask first, except loading in the minute that the lane closes. The warning is of a conflict just when it parks a unit that's in one, and no other move has a warning. That the sheet prints each one is only tested.
+- A move into or out of a closed lane always has a warning to ask first, except loading in the minute that the lane closes. So does parking a unit that's in conflict, and no other move has one. That the sheet prints each warning is only tested.
 - Each unit is loaded once, on its own flight, at its time and in loading order.
 
 **Advice** (advice.stet)
