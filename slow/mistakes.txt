@@ -277,13 +277,13 @@ views/sheet.stet: the sheet names the other plan
 - {work.draft.title}
 + {work.draft.other().title}
 
-views/sheet.stet: the sheet only marks conflicts over room
-- fit.conflict(plan, move.unit) is not none
-+ fit.conflict(plan, move.unit) is some(:no_room(_))
+views/sheet.stet: the sheet marks no conflict once a lane is closed
+- caution = cautions.caution(plan, move)
++ caution = if plan.night.closures.is_empty() or move.purpose != :park { cautions.caution(plan, move) } else { none }
 
 views/sheet.stet: a conflict doesn't stand out on the sheet
-- is_notable: is_in_conflict or move.is_extra()
-+ is_notable: move.is_extra()
+- is_notable: caution is not none or
++ is_notable: caution == :closed_lane or
 
 views/sheet.stet: the sheet stops at a hundred moves
 - page_size: @lines.size
@@ -388,3 +388,35 @@ views/unit_card.stet: a pick outlasts its unit's card
 views/unit_card.stet: another unit takes the place of a pick that's gone
 - @offers.first_where(offer => offer.other.number == @number)
 + @offers.first_where(offer => offer.other.number >= @number and @number != "")
+
+views/sheet.stet: a move in a closed lane doesn't stand out
+- is_notable: caution is not none or
++ is_notable: caution == :conflict or
+
+views/sheet.stet: a closed lane's warning takes the place of a dig's remark
+- else "", note_on(move)]
++ else "", if caution is none { note_on(move) } else { "" }]
+
+rules/list_text.stet: saved work with an unmarked unit can't be read
+- fault.reason != :unmarked_chilled
++ fault.reason != :long_goods
+
+rules/words.stet: a flight that loses its delay is given its old time
+- time_text(flight.loads_at))
++ time_text(work.plan.night.list.due_at(flight.code) else 0))
+
+views/list_editor.stet: an undo can give a text that she never had
+- some("historyUndo" | "historyRedo")
++ some("historyRedo")
+
+views/list_editor.stet: a redo can give a text that she never had
+- some("historyUndo" | "historyRedo")
++ some("historyUndo")
+
+views/list_editor.stet: her typing can't be undone
+- is_replay and not @had.has(@text)
++ is_replay
+
+state/hand.stet: a name only counts as put back on its left half
+- width: event.width,
++ width: event.width / 2.0,
