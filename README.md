@@ -9,7 +9,7 @@ The page first opens on a sample night of thirty units, with a half-finished pla
     stet prove          # proves the claims
     stet release        # writes the site to site/dist
 
-`slow/plant_mistakes.py` checks the tests themselves. It plants each mistake of slow/mistakes.txt in a copy of the page, and fails if the tests miss one. That takes about an hour.
+`slow/plant_mistakes.py` checks the tests themselves. It plants each mistake of slow/mistakes.txt in a copy of the page, and fails if the tests miss one. That can take several hours, so name the mistakes to try, as in `slow/plant_mistakes.py sheet.stet`.
 
 It's written in Stet, and has no server. Stet's pages are experimental, and this one has only been tried in Chromium.
 
