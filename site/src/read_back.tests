@@ -67,8 +67,7 @@ test "the plans that are tried have long lists, and several of each kind of trou
   expect conflicts.count(it => it is :closed(_)) > 1
     and conflicts.count(it => it is :no_room(_)) > 1
   barred = plans.flat_map(plan => moves.in_order(plan).filter(move => meets_closure(plan, move)))
-  expect barred.any(move => move.purpose == :load)
-    and barred.any(move => move.is_extra())
+  expect barred.any(move => move.purpose == :load) and barred.any(move => move.is_extra())
 }
 
 test "the ledger has every dig, every conflict, every closure and every unit with no lane" {
