@@ -94,11 +94,20 @@ pub fn pick(tab: BrowserTab, item: Str) {
   tab.click(item)
 }
 
-// Closes each lane from the time on the clock, which starts at 21:15, until 06:00.
+// A time that isn't given stays as the dialog offers it. That's from the time on the clock, which
+// starts at 21:15, until 06:00.
+pub fn fill_in_closure(tab: BrowserTab, lane: Lane, from: Str = "", until: Str = "") {
+  tab.click("Close a lane")
+  tab.type("Lane", lane.letter)
+  if from != "" { tab.type("From", from) }
+  if until != "" { tab.type("Until", until) }
+}
+
+pub fn close_lane(tab: BrowserTab, lane: Lane, from: Str = "", until: Str = "") {
+  fill_in_closure(tab, lane, from: from, until: until)
+  tab.click("Close lane {lane.letter}")
+}
+
 pub fn close_lanes(tab: BrowserTab, lanes: [Lane]) {
-  for lane in lanes {
-    tab.click("Close a lane")
-    tab.type("Lane", lane.letter)
-    tab.click("Close lane {lane.letter}")
-  }
+  for lane in lanes { close_lane(tab, lane) }
 }

@@ -31,10 +31,7 @@ test "a section draws each stay against the hours, and an overflow above its lan
 
 test "a closure and the clock are drawn at their hours" with test_tabs {
   tab = open_tab("/")
-  tab.click("Close a lane")
-  tab.type("From", "19:00")
-  tab.type("Until", "21:00")
-  tab.click("Close lane A")
+  steps.close_lane(tab, :a, from: "19:00", until: "21:00")
   tab.click("Whole night")
   steps.set_clock(tab, 0, 0)
 

@@ -1,7 +1,7 @@
 import test_tabs { css, open_tab }
 import ../rules/sample { SampleUnit }
 import ../rules/shed { Lane }
-import ../steps { close_lanes, lane_of, park, rows, text_of }
+import ../steps { close_lane, close_lanes, lane_of, park, rows, text_of }
 
 with test_tabs
 
@@ -71,7 +71,6 @@ test "the opening plan can be worked down to a clear passage" {
   expect text_of(tab, ".clear").starts_with("A clear passage.")
 
   // A conflict spoils it, even with nothing to dig out.
-  tab.click("Close a lane")
-  tab.click("Close lane A")
+  close_lane(tab, :a)
   expect text_of(tab, "#total") == "0 extra moves" and text_of(tab, ".clear") == ""
 }

@@ -1,5 +1,6 @@
 import test_tabs { BrowserTab, css, open_tab }
-import ../steps { rows, text_of }
+import ../rules/shed { Lane }
+import ../steps { close_lane, rows, text_of }
 
 with test_tabs
 
@@ -53,8 +54,7 @@ test "a printout is the whole sheet, without the controls" {
 
 test "a driver who's told to hold the vaccines back is also told that they're chilled" {
   tab = open_tab("/")
-  tab.click("Close a lane")
-  tab.click("Close lane A")
+  close_lane(tab, :a)
   tab.click("Drivers' moves")
   expect rows(tab, "moves")[5]
     == "6 | 19:00 | LIM 4 · PAG1044 | build-up floor | lane A | Chilled. Conflict: ask first | "
@@ -62,8 +62,7 @@ test "a driver who's told to hold the vaccines back is also told that they're ch
 
 test "the longest remarks leave room for the last column, on the screen and on paper" {
   tab = open_tab("/")
-  tab.click("Close a lane")
-  tab.click("Close lane A")
+  close_lane(tab, :a)
   tab.click("Drivers' moves")
   if each(false, true) {
     // This is A4, less an inch on each side.
@@ -89,13 +88,9 @@ test "two flights to one city are told apart by their codes" {
     == "London (LHR) flight / LONDON (LGW) flight / Oslo flight"
 }
 
-fn sheet_with_closed(letter: Str, from: Str, until: Str) -> BrowserTab {
+fn sheet_with_closed(lane: Lane, from: Str, until: Str) -> BrowserTab {
   tab = open_tab("/")
-  tab.click("Close a lane")
-  tab.type("Lane", letter)
-  tab.type("From", from)
-  tab.type("Until", until)
-  tab.click("Close lane {letter}")
+  close_lane(tab, lane, from: from, until: until)
   tab.click("Drivers' moves")
   tab
 }
@@ -105,7 +100,7 @@ fn asking(tab: BrowserTab) -> List<Text> {
 }
 
 test "a driver who's sent to fetch a unit from a closed lane is told to ask first" {
-  tab = sheet_with_closed("D", "23:00", "06:00")
+  tab = sheet_with_closed(:d, "23:00", "06:00")
   expect asking(tab) == [
     "3 | 18:30 | DEL 5 · PMC1035 | build-up floor | lane D | Conflict: ask first | ",
     "29 | 22:15 | DEL 1 · PMC1031 | build-up floor | lane D | Conflict: ask first | ",
@@ -119,13 +114,13 @@ test "a driver who's sent to fetch a unit from a closed lane is told to ask firs
 
 test "loading in the minute that a lane closes isn't marked, nor is a move as it reopens" {
   (from, until) = [("23:30", "23:45"), ("23:00", "23:30")][each(0, 1)]
-  tab = sheet_with_closed("D", from, until)
+  tab = sheet_with_closed(:d, from, until)
   expect rows(tab, "moves")[39] == "40 | 23:30 | DEL 1 · PMC1031 | lane D | Delhi flight |  | "
   expect not asking(tab).any(line => line.contains("Lane closed"))
 }
 
 test "a dig in a closed lane is marked, and keeps its other remarks" {
-  tab = sheet_with_closed("G", "23:30", "23:45")
+  tab = sheet_with_closed(:g, "23:30", "23:45")
   expect asking(tab).filter(line => line.contains("Lane closed")) == [
     "42 | 23:40 | ZNZ 4 · AKE1054 | lane G | aisle | Lane closed: ask first. To free DEL 3 | ",
     "43 | 23:40 | DEL 3 · AKE1033 | lane G | Delhi flight | Lane closed: ask first | ",
@@ -134,13 +129,13 @@ test "a dig in a closed lane is marked, and keeps its other remarks" {
 }
 
 test "in the minute that its lane closes, all of a dig is marked but the loading" {
-  tab = sheet_with_closed("G", "21:45", "22:00")
+  tab = sheet_with_closed(:g, "21:45", "22:00")
   dig = rows(tab, "moves").filter(line => line.contains("| 21:45 |") and line.contains("lane G"))
   expect dig.map(line => line.contains("Lane closed")) == [true, false, true]
 }
 
 test "chilled freight that's dug out of a closed lane has all three remarks, and they fit on paper" {
-  tab = sheet_with_closed("B", "22:00", "23:00")
+  tab = sheet_with_closed(:b, "22:00", "23:00")
   tab.type("Delay Oslo", "+30 min")
   expect asking(tab).any(
     line => line.ends_with(

@@ -122,13 +122,8 @@ fn use_controls(tab: BrowserTab, change: Change, shown: Desk) {
     }
     :delay(flight, hours) =>
       tab.type("Delay {flight.title()}", if hours == 0 { "On time" } else { "+{hours} h" })
-    :close(lane, span) => {
-      tab.click("Close a lane")
-      tab.type("Lane", lane.letter)
-      tab.type("From", time_text(span.from))
-      tab.type("Until", time_text(span.until))
-      tab.click("Close lane {lane.letter}")
-    }
+    :close(lane, span) =>
+      steps.close_lane(tab, lane, from: time_text(span.from), until: time_text(span.until))
     :reopen(lane) => if shown.plan.night.closures.has(lane) {
       tab.click("Reopen lane {lane.letter}")
     }

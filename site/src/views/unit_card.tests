@@ -1,6 +1,6 @@
 import test_tabs { BrowserTab, open_tab }
 import ../rules/sample { SampleUnit }
-import ../steps { choose, close_lanes, lane_of, newest_toast, park, text_of, ticket }
+import ../steps { choose, close_lane, close_lanes, lane_of, newest_toast, park, text_of, ticket }
 
 with test_tabs
 
@@ -123,10 +123,7 @@ test "parking a unit where it already is changes nothing" {
 
 test "a piece that's clicked on the map can be advised out of a closed lane" {
   tab = open_tab("/")
-  tab.click("Close a lane")
-  tab.type("Lane", "H")
-  tab.type("Until", "22:00")
-  tab.click("Close lane H")
+  close_lane(tab, :h, until: "22:00")
   tab.click(steps.piece(:lim_2))
   tab.click("Find a better spot")
 
