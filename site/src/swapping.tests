@@ -153,6 +153,17 @@ test "a swap that wouldn't fit says why, beforehand and in full, and disturbs no
   expect tab.is_disabled("Undo")
 }
 
+test "if neither unit would fit the other's lane, each card gives its own unit's reason" {
+  tab = open_at_card(:del_3)
+  swap_with(tab, "CAI 3 in A · no room in A")
+  expect newest_toast(tab)
+    == "DEL 3 needs 5 ft, but at 23:20 lane A has only 4 ft left by LIM 4, LIM 3. Nothing was moved."
+  choose(tab, :cai_3)
+  swap_with(tab, "DEL 3 in G · G is too warm")
+  expect newest_toast(tab)
+    == "CAI 3 is chilled, and lane G is outside the cool room. Nothing was moved."
+}
+
 test "her pick follows the plan, and no other unit ever takes its place" {
   (tab, other_tab) = (open_at_card(:del_3), open_at_card(:cai_5))
   expect tab.is_disabled("Swap")

@@ -132,3 +132,21 @@ test "the clock slides by single minutes if the list needs that, and plays such 
   wait(1m)
   expect tab.name_of(css(".piece")) == "JFK 1: New York flight" and text_of(tab, "#time") == "22:29"
 }
+
+test "the latest flight that there can be is loaded and gone by the end of the shift" {
+  tab = open_tab("/")
+  units = List.filled_by(8, i => "AKE100{i + 1} 20:0{i + 1}").join("\n")
+  steps.start_night(tab, "HAN 02:15 Hanoi\n{units}")
+  tab.type("Delay Hanoi", "+3 h")
+  tab.click("Drivers' moves")
+  expect steps.rows(tab, "moves").last()
+    == "8 | 05:50 | HAN 8 · AKE1008 | build-up floor | Hanoi flight | No lane | "
+  tab.click("Floor plan")
+  set_clock(tab, 18, 0)
+  expect text_of(tab, "#latest") == "The lanes are empty, and the night is young."
+  set_clock(tab, 5, 40)
+  tab.click("Play the night")
+  wait(1m)
+  expect text_of(tab, "#time") == "06:00" and tab.is_visible("Play the night")
+  expect text_of(tab, ".stage") == "flew at 06:00"
+}

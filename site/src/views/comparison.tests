@@ -21,6 +21,19 @@ test "the comparison says which plan is better, by how much, and where they diff
   ]
 }
 
+test "plans that differ at the same cost are a tie, and their differences are still listed" {
+  tab = open_tab("/")
+  tab.click("Plan II")
+  choose(tab, :osl_2)
+  steps.swap_with(tab, "CAI 2")
+  tab.click("Compare")
+  expect text_of(tab, "#verdict") == "The plans differ, but neither is better."
+  expect rows(tab, "differences") == [
+    "OSL 2 | lane C, behind DEL 2, ZNZ 5 | lane E, behind CAI 4",
+    "CAI 2 | lane E | lane C, behind DEL 2",
+  ]
+}
+
 test "an empty shed doesn't beat a plan that has digs and a conflict" {
   tab = open_tab("/")
   pick(tab, "Empty Plan I")

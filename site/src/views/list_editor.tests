@@ -208,6 +208,38 @@ test "both buttons refuse a faulty list whole, with each line's reason, and her 
   ])
 }
 
+const eight_faults: Str = """
+  AKE1000 19:00 Mail
+  JF 23:00 New York
+  AKE1001 19:01
+  NBO 1:00 Nairobi
+  AKE12 19:02
+  NBO 01:00 Nairobi
+  AKE1003 17:30
+  GRU 23:00 São Paulo Guarulhos
+  AKE1004 19:04 Thirty-one characters of crêpes
+  """
+
+test "a word that's mistyped, too long or out of place has a reason of its own" {
+  expect_refused(open_tab("/"), eight_faults, "Revise tonight's list", [
+    "Line 1: There's no flight above this unit.",
+    "Line 2: A flight's code is three letters.",
+    "Line 4: Its second word has to be a time, as HH:MM.",
+    "Line 5: A number has four to seven digits or letters after its kind.",
+    "Line 6: It has the same code as line 4.",
+    "Line 7: It has to be built in the night, after 18:00.",
+    "Line 8: A city is 1 to 14 characters.",
+    "Line 9: Goods are at most 30 characters.",
+  ])
+}
+
+test "a seventh flight is the only fault, and she's told that her edits haven't been taken" {
+  tab = open_tab("/")
+  write_list(tab, "{list_on(tab)}\nJFK 23:00 New York\nAKE2000 20:01")
+  expect findings(tab) == ["Line 42: There are already six flights."]
+  expect text_of(tab, "#untaken") == "Your edits haven't been taken yet. Discard them"
+}
+
 test "the faulty lines are marked in her text" {
   tab = open_tab("/")
   write_list(tab, "\nJFK 23:00 São Tomé de Príncipe\nPMC40001 20:00\nPLA40005 21:10 Paper")
@@ -402,4 +434,28 @@ test "each delay that a new time would drop is named, whichever way the time mov
   revise(tab)
   expect text_of(tab, ".when")
     == "OSL 21:31 / CAI 23:00 / DEL 23:30 / LIM 00:30 / ZNZ 01:30 / HAN 02:00"
+}
+
+test "a revision of several kinds is told in order, and is one step to undo" {
+  tab = open_tab("/")
+  tab.type("Delay Cairo", "+30 min")
+  tab.type("Delay Hanoi", "+15 min")
+  expect text_of(tab, "#total") == "20 extra moves"
+  rewrite(tab, "AKE1033", "AKE9999")
+  rewrite(tab, "Coffee", "chilled Coffee")
+  rewrite(tab, "CAI 22:30", "CAI 22:45")
+  expect findings(tab) == [
+    "Revising adds AKE9999.",
+    "Revising drops AKE1033.",
+    "AKE1014 would lose lane G in Plan I, since it's now chilled.",
+    "AKE1014 would lose lane G in Plan II, since it's now chilled.",
+    "CAI would lose its delay of 30 min, since it now loads at 22:45.",
+  ]
+  revise(tab)
+  expect text_of(tab, "#total") == "12 extra moves"
+  expect text_of(tab, "#conflicts .unit-name") == "HAN 4"
+  expect text_of(tab, "#flight-CAI .when, #flight-HAN .when") == "CAI 22:45 / HAN 02:30"
+  tab.click("Undo")
+  expect text_of(tab, "#total") == "20 extra moves"
+  expect text_of(tab, "#flight-CAI .when") == "CAI 23:00"
 }

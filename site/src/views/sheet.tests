@@ -149,3 +149,15 @@ test "chilled freight that's dug out of a closed lane has all three remarks, and
     (tab.bounding_box(css("#moves th:last-child")), tab.bounding_box(css(".leaf header")))
   expect last.x + last.width <= head.x + head.width
 }
+
+test "a delay that runs into a closure starts a conflict, and marks just that unit's two lines" {
+  tab = sheet_with_closed(:h, "02:30", "03:00")
+  expect text_of(tab, "#conflicts") == "" and asking(tab).is_empty()
+  tab.type("Delay Hanoi", "+15 min")
+  expect text_of(tab, "#conflicts p")
+    == "HAN 3 waits from 00:20 to 02:40, and lane H is closed from 02:30 to 03:00."
+  expect asking(tab) == [
+    "48 | 00:20 | HAN 3 · AKE1063 | build-up floor | lane H | Conflict: ask first | ",
+    "67 | 02:40 | HAN 3 · AKE1063 | lane H | Hanoi flight | Lane closed: ask first | ",
+  ]
+}
