@@ -1,26 +1,23 @@
 // Every view has to stay legible with one unit, and with forty-eight.
-import json
 import test_tabs { BrowserTab, css, open_tab, wait }
 import ./rules/advice
 import ./rules/desk { Desk }
 import ./rules/made_up { hurried, largest, list_of, smallest }
+import ./rules/plan { Plan }
 import ./rules/sample { sample_list }
 import ./state/plates { Plate }
-import ./steps { open_card, set_clock, text_of }
+import ./steps { expect_sheet_to_fit, open_card, open_on, print_on_a4, set_clock, text_of }
 
 with test_tabs
 
-// Opens the page on this list, with every unit parked that can be.
-fn open_on(text: Str) -> BrowserTab {
+// A plan for this list, with every unit parked that can be.
+fn filled_plan(text: Str) -> Plan {
   var work = Desk(list_of(text))
   for unit in list_of(text).units {
     if advice.better_spot(work.plan, unit) is some(found) { work.park(unit, found.lane) }
   }
 
-  tab = open_tab("/")
-  tab.store(:unsent, "desk", json.encode(work))
-  tab.reload()
-  tab
+  work.plan
 }
 
 fn expect_apart(tab: BrowserTab, selector: Str, count: Int) {
@@ -32,7 +29,7 @@ fn expect_apart(tab: BrowserTab, selector: Str, count: Int) {
 test "every plate fits a phone and a desk's screen, and so do the margin and a card" {
   set_time_limit(120s)
   text = each("{smallest}", largest())
-  tab = open_on(text)
+  tab = open_on(filled_plan(text))
   open_card(tab, list_of(text).units[0].number)
   for width in [390, 1280] {
     tab.resize(width, 800)
@@ -46,25 +43,19 @@ test "every plate fits a phone and a desk's screen, and so do the margin and a c
 }
 
 test "the ledger and the sheet keep their last columns, and the sheet does on paper too" {
-  tab = open_on(largest())
+  tab = open_on(filled_plan(largest()))
   tab.click("Drivers' moves")
   (moves, ledger) = (tab.bounding_box(css("#digs th:last-child")), tab.bounding_box(css(".ledger")))
   expect moves.x + moves.width <= ledger.x + ledger.width
-  if each(false, true) {
-    tab.resize(602, 930)
-    tab.set_printing(true)
-  }
-
-  (last, head) =
-    (tab.bounding_box(css("#moves th:last-child")), tab.bounding_box(css(".leaf header")))
-  expect last.x + last.width <= head.x + head.width
+  if each(false, true) { print_on_a4(tab) }
+  expect_sheet_to_fit(tab)
 
   // A unit's number doesn't cost a move a second line.
   expect tab.bounding_box(css("#moves tbody tr:first-child")).height < 35.0
 }
 
 test "forty-eight units have a bay each, and six long names a stand each" {
-  tab = open_on(largest())
+  tab = open_on(filled_plan(largest()))
   set_clock(tab, 18, 0)
   wait(1s)
   expect_apart(tab, ".piece .body, .note:nth-of-type(2)", 49)
@@ -72,7 +63,7 @@ test "forty-eight units have a bay each, and six long names a stand each" {
 }
 
 test "a short stay's label on the chart is cut to its turn, just where it would run into another" {
-  tab = open_on(hurried())
+  tab = open_on(filled_plan(hurried()))
   tab.click("Whole night")
   expect tab.count(css(".bed")) == 48 and tab.count(css(".cramped")) == 0
   expect_apart(tab, ".section-c .bed text", 6)

@@ -1,7 +1,6 @@
 // Opens the page on busy plans, and reads back all that it says about them. The answers come from
 // the proved rules, and are put into words here, so that nothing is shared with words.stet.
-import json
-import test_tabs { BrowserTab, css, open_tab }
+import test_tabs { BrowserTab, css }
 import ./rules/advice
 import ./rules/desk { Draft }
 import ./rules/digs
@@ -15,7 +14,7 @@ import ./rules/samples { any_suited_plan }
 import ./rules/shed { Lane }
 import ./rules/shift { time_text }
 import ./rules/swaps { Prospect }
-import ./steps { open_card, rows, text_of }
+import ./steps { open_card, open_on, rows, text_of }
 
 with test_tabs
 
@@ -31,18 +30,6 @@ fn list_to_try(which: Int) -> LoadList {
 }
 
 fn plan_to_try(which: Int) -> Plan { any_suited_plan(which, list: list_to_try(which)) }
-
-// `open` is Plan II, so that a view which always showed Plan I would be caught.
-fn open_on(open: Plan, other: Plan? = none) -> BrowserTab {
-  tab = open_tab("/")
-  fields = `"stet_version":2,"draft":"second","plan":`
-    + json.encode(open)
-    + `,"other_lanes":`
-    + json.encode(other?.lanes else Map())
-  tab.store(:unsent, "desk", "\{{fields}}")
-  tab.reload()
-  tab
-}
 
 fn names(units: [Unit], between: Str) -> Text { units.map(unit => unit.label()).join(between) }
 

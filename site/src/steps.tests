@@ -1,10 +1,25 @@
 // Steps and questions that the page's tests share.
-import test_tabs { BrowserTab, css }
+import json
+import test_tabs { BrowserTab, css, open_tab }
 import ./map/layout
 import ./rules/load_list { Unit }
+import ./rules/plan { Plan }
 import ./rules/sample { SampleUnit }
 import ./rules/shed { Lane }
 import ./rules/shift { at }
+
+// Opens the page on saved work. `open` is Plan II, so that a view which always showed Plan I would
+// be caught.
+pub fn open_on(open: Plan, other: Plan? = none) -> BrowserTab {
+  tab = open_tab("/")
+  fields = `"stet_version":2,"draft":"second","plan":`
+    + json.encode(open)
+    + `,"other_lanes":`
+    + json.encode(other?.lanes else Map())
+  tab.store(:unsent, "desk", "\{{fields}}")
+  tab.reload()
+  tab
+}
 
 pub fn set_clock(tab: BrowserTab, hour: Int, minute: Int) {
   tab.type("Clock", "{at(hour, minute)}")
@@ -52,17 +67,21 @@ pub fn newest_toast(tab: BrowserTab) -> Text {
   (tab.texts(css(".toast")).first() else "").cut_text(" Dismiss").0
 }
 
-// Parks a unit by its card, which needs no pointer.
-pub fn park(tab: BrowserTab, unit: SampleUnit, lane: Lane) {
-  tab.click(ticket(unit))
-  tab.click("Park in lane {lane.letter}")
-  tab.click("Put the card away")
-}
-
 // Opens a unit's card by the keyboard, which doesn't need Chromium.
 pub fn open_card(tab: BrowserTab, number: Str) { tab.press_in(css("#ticket-{number}"), "enter") }
 
 pub fn choose(tab: BrowserTab, unit: SampleUnit) { open_card(tab, unit.number()) }
+
+// Opens a unit's card, presses one of its buttons, and puts it away.
+pub fn use_card(tab: BrowserTab, number: Str, button: Str, by_pointer: Bool = false) {
+  if by_pointer { tab.click(css("#ticket-{number}")) } else { open_card(tab, number) }
+  tab.click(button)
+  tab.click("Put the card away")
+}
+
+pub fn park(tab: BrowserTab, unit: SampleUnit, lane: Lane) {
+  use_card(tab, unit.number(), "Park in lane {lane.letter}", by_pointer: true)
+}
 
 // The lines of the open card's list of swaps, after the one that asks her to choose.
 pub fn swaps_listed(tab: BrowserTab) -> List<Text> {
@@ -110,4 +129,16 @@ pub fn close_lane(tab: BrowserTab, lane: Lane, from: Str = "", until: Str = "") 
 
 pub fn close_lanes(tab: BrowserTab, lanes: [Lane]) {
   for lane in lanes { close_lane(tab, lane) }
+}
+
+pub fn print_on_a4(tab: BrowserTab) {
+  // This leaves an inch on each side.
+  tab.resize(602, 930)
+  tab.set_printing(true)
+}
+
+pub fn expect_sheet_to_fit(tab: BrowserTab) {
+  last_column = tab.bounding_box(css("#moves th:last-child"))
+  head = tab.bounding_box(css(".leaf header"))
+  expect last_column.x + last_column.width <= head.x + head.width
 }

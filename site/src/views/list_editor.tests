@@ -1,10 +1,9 @@
 import json
 import test_tabs { BrowserTab, css, open_tab }
 import ../rules/handover { first_desk }
-import ../rules/shed { Lane }
 import ../steps {
   choose, close_lanes, lane_of, list_field, newest_toast, open_card, park, pick, rows, start_night,
-  text_of, write_list,
+  text_of, use_card, write_list,
 }
 
 with test_tabs
@@ -128,12 +127,6 @@ const two_flights: Str = """
   PMC40004 20:30 Tyres
   """
 
-fn park_in(tab: BrowserTab, number: Str, lane: Lane) {
-  open_card(tab, number)
-  tab.click("Park in lane {lane.letter}")
-  tab.click("Put the card away")
-}
-
 test "a new night starts with nothing parked, delayed or closed, and is planned like any other" {
   tab = open_tab("/")
   tab.type("Delay Oslo", "+15 min")
@@ -143,8 +136,8 @@ test "a new night starts with nothing parked, delayed or closed, and is planned 
   expect text_of(tab, ".when") == "JFK 23:00 / NBO 01:00" and text_of(tab, ".closure") == ""
   expect text_of(tab, "#unparked") == "Still without a lane: JFK 1 JFK 2 NBO 1 JFK 3"
 
-  park_in(tab, "PMC40001", :c)
-  park_in(tab, "PMC40004", :c)
+  use_card(tab, "PMC40001", "Park in lane C")
+  use_card(tab, "PMC40004", "Park in lane C")
   expect rows(tab, "digs") == ["23:00 | JFK 1 in C | NBO 1 | +2"]
   expect text_of(tab, "#total") == "2 extra moves"
   open_card(tab, "PRA40003")

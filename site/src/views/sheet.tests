@@ -1,6 +1,6 @@
 import test_tabs { BrowserTab, css, open_tab }
 import ../rules/shed { Lane }
-import ../steps { close_lane, rows, text_of }
+import ../steps { close_lane, expect_sheet_to_fit, print_on_a4, rows, text_of }
 
 with test_tabs
 
@@ -64,15 +64,8 @@ test "the longest remarks leave room for the last column, on the screen and on p
   tab = open_tab("/")
   close_lane(tab, :a)
   tab.click("Drivers' moves")
-  if each(false, true) {
-    // This is A4, less an inch on each side.
-    tab.resize(602, 930)
-    tab.set_printing(true)
-  }
-
-  (last, head) =
-    (tab.bounding_box(css("#moves th:last-child")), tab.bounding_box(css(".leaf header")))
-  expect last.x + last.width <= head.x + head.width
+  if each(false, true) { print_on_a4(tab) }
+  expect_sheet_to_fit(tab)
 }
 
 test "two flights to one city are told apart by their codes" {
@@ -143,11 +136,8 @@ test "chilled freight that's dug out of a closed lane has all three remarks, and
     )
   )
 
-  tab.resize(602, 930)
-  tab.set_printing(true)
-  (last, head) =
-    (tab.bounding_box(css("#moves th:last-child")), tab.bounding_box(css(".leaf header")))
-  expect last.x + last.width <= head.x + head.width
+  print_on_a4(tab)
+  expect_sheet_to_fit(tab)
 }
 
 test "a delay that runs into a closure starts a conflict, and marks just that unit's two lines" {

@@ -13,7 +13,7 @@ import ../rules/shed { Lane }
 import ../rules/shift { Span, time_text }
 import ../rules/swaps { Offer }
 import ../rules/words
-import ../steps { newest_toast, open_card, pick }
+import ../steps { newest_toast, open_card, pick, use_card }
 
 type Change =
   | park(Unit, Lane)
@@ -113,8 +113,10 @@ fn take_step(tab: BrowserTab, step: Step, shown: Desk) {
 
 fn use_controls(tab: BrowserTab, change: Change, shown: Desk) {
   match change {
-    :park(unit, lane) => use_card(tab, unit, "Park in lane {lane.letter}")
-    :unpark(unit) => if shown.plan.lanes.has(unit.number) { use_card(tab, unit, "Take it out") }
+    :park(unit, lane) => use_card(tab, unit.number, "Park in lane {lane.letter}")
+    :unpark(unit) => if shown.plan.lanes.has(unit.number) {
+      use_card(tab, unit.number, "Take it out")
+    }
     :swap(offer) => {
       open_card(tab, offer.unit.number)
       steps.swap_with(tab, offer.other.label())
@@ -135,12 +137,6 @@ fn use_controls(tab: BrowserTab, change: Change, shown: Desk) {
       tab.click(if taking == :revision { "Revise tonight's list" } else { "Start a new night" })
     }
   }
-}
-
-fn use_card(tab: BrowserTab, unit: Unit, button: Str) {
-  open_card(tab, unit.number)
-  tab.click(button)
-  tab.click("Put the card away")
 }
 
 // What's saved, with the plan open that this tab shows as open.
