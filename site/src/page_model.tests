@@ -1,19 +1,22 @@
-// The desk's methods are proved. This checks that each control calls the right one, and that Undo,
-// Redo and a reload keep in step, by taking the same steps on the page and in a model.
+// A model of the whole page. The desk's methods are proved, so this checks that each control calls
+// the right one, and that Undo, Redo, a reload and a second tab keep in step. It takes the same
+// steps on the page and in the model.
 import json
 import random
 import test_tabs { BrowserTab, open_tab }
-import ../rules/desk { Desk, Taking }
-import ../rules/fit
-import ../rules/handover { first_desk }
-import ../rules/load_list { Flight, Unit }
-import ../rules/sample { sample_list }
-import ../rules/samples { listed }
-import ../rules/shed { Lane }
-import ../rules/shift { Span, time_text }
-import ../rules/swaps { Offer }
-import ../rules/words
-import ../steps { newest_toast, open_card, pick, use_card }
+import ./rules/desk { Desk, Draft, Taking }
+import ./rules/fit
+import ./rules/handover { first_desk }
+import ./rules/load_list { Flight, Unit }
+import ./rules/sample { sample_list }
+import ./rules/samples { listed }
+import ./rules/shed { Lane }
+import ./rules/shift { Span, time_text }
+import ./rules/swaps { Offer }
+import ./rules/words
+import ./steps { newest_toast, open_card, pick, use_card }
+
+with test_tabs
 
 type Change =
   | park(Unit, Lane)
@@ -190,7 +193,7 @@ fn expect_in_step(tab: BrowserTab, model: Model) {
   expect tab.is_disabled("Redo") == model.future.is_empty()
 }
 
-test "after any steps, what's saved is what a model of the desk has" with test_tabs {
+test "after any steps, what's saved is what a model of the desk has" {
   set_time_limit(240s)
   tab = open_tab("/")
   var model = Model { desk: first_desk() }
@@ -207,17 +210,25 @@ fn Model.hear_of(edit self, take theirs: Desk) {
   if theirs != @desk { self = Model { desk: theirs } }
 }
 
-test "two tabs that take turns share their work, and nothing else" with test_tabs {
-  set_time_limit(120s)
+// The first tab takes `first_tab_takes` steps of each `round`, and the second takes the rest.
+// `choose` is given each step's position, the step that was drawn and the desk that's on show, and
+// says which step to take, if any.
+fn take_turns(seed: Int, first_tab_takes: Int, round: Int, choose: fn(Int, Step, Desk) -> Step?) {
   tabs = [open_tab("/"), open_tab("/")]
   var models = [Model { desk: first_desk() }, Model { desk: first_desk() }]
-  for i, step in any_steps(each(4..6), 60).filter(it => it != :reload) {
-    (busy, idle) = if i % 5 < 3 { (0, 1) } else { (1, 0) }
+  for i, drawn in any_steps(seed, 60).filter(it => it != :reload) {
+    (busy, idle) = if i % round < first_tab_takes { (0, 1) } else { (1, 0) }
+    step = choose(i, drawn, models[busy].desk) else continue
     take_step(tabs[busy], step, models[busy].desk)
     models[busy].follow(step)
     models[idle].hear_of(copy models[busy].desk)
     for which in 0..2 { expect_in_step(tabs[which], models[which]) }
   }
+}
+
+test "two tabs that take turns share their work, and nothing else" {
+  set_time_limit(120s)
+  take_turns(each(4..6), 3, 5, (_, drawn, _) => drawn)
 }
 
 // Most swaps would be refused, so those that wouldn't are drawn more often.
@@ -229,21 +240,15 @@ fn any_swap(edit dice: random.Rng, shown: Desk) -> Step? {
   if offers.is_empty() { none } else { :change(:swap(offers[dice.below(offers.size)])) }
 }
 
-test "two tabs keep in step with the model as units are swapped, or refused that" with test_tabs {
+test "two tabs keep in step with the model as units are swapped, or refused that" {
   set_time_limit(240s)
-  tabs = [open_tab("/"), open_tab("/")]
-  var models = [Model { desk: first_desk() }, Model { desk: first_desk() }]
   seed = each(8, 9)
   var dice = random.new(seed), swap_count = 0
-  for i, drawn in any_steps(seed, 60).filter(it => it != :reload) {
-    (busy, idle) = if i % 10 < 7 { (0, 1) } else { (1, 0) }
-    step = if i % 2 == 0 { any_swap(edit dice, models[busy].desk) else drawn } else { drawn }
+  take_turns(seed, 7, 10, (i, drawn, shown) => {
+    step = if i % 2 == 0 { any_swap(edit dice, shown) else drawn } else { drawn }
     if step is :change(:swap(_)) { swap_count += 1 }
-    take_step(tabs[busy], step, models[busy].desk)
-    models[busy].follow(step)
-    models[idle].hear_of(copy models[busy].desk)
-    for which in 0..2 { expect_in_step(tabs[which], models[which]) }
-  }
+    step
+  })
 
   expect swap_count >= 15
 }
@@ -274,25 +279,18 @@ fn can_take(step: Step, shown: Desk) -> Bool {
   }
 }
 
-test "two tabs keep in step with the model as lists are taken, refused and undone" with test_tabs {
+test "two tabs keep in step with the model as lists are taken, refused and undone" {
   set_time_limit(240s)
-  tabs = [open_tab("/"), open_tab("/")]
-  var models = [Model { desk: first_desk() }, Model { desk: first_desk() }]
   seed = each(6, 7)
   var dice = random.new(seed)
-  for i, drawn in any_steps(seed, 60).filter(it => it != :reload) {
-    (busy, idle) = if i % 10 < 7 { (0, 1) } else { (1, 0) }
+  take_turns(seed, 7, 10, (i, drawn, shown) => {
     taking: Taking = if dice.below(5) == 0 { :new_night } else { :revision }
     step: Step = if i % 3 == 1 { :change(:take_list(any_edit(edit dice), taking)) } else { drawn }
-    if not can_take(step, models[busy].desk) { continue }
-    take_step(tabs[busy], step, models[busy].desk)
-    models[busy].follow(step)
-    models[idle].hear_of(copy models[busy].desk)
-    for which in 0..2 { expect_in_step(tabs[which], models[which]) }
-  }
+    if can_take(step, shown) { step } else { none }
+  })
 }
 
-test "each change goes to the plan on show, whichever one was last saved as open" with test_tabs {
+test "each change goes to the plan on show, whichever one was last saved as open" {
   tab = open_tab("/")
   var shown = first_desk(), theirs = first_desk()
   shown.open(each(Draft.first, Draft.second))
