@@ -116,28 +116,24 @@ fn meets_closure(plan: Plan, move: Move) -> Bool {
   first_barred <= move.minute < closure.until
 }
 
-fn remark_on(plan: Plan, move: Move) -> Text {
-  if meets_closure(plan, move) and move.purpose != :park {
-    warning = "{if move.unit.is_chilled { "Chilled. " } else { "" }}Lane closed: ask first"
-    return match move.purpose {
-      :pull_out(buried) => "{warning}. To free {buried.label()}"
-      :put_back(_) => "{warning}. Put back"
-      else => warning
-    }
+// The sheet's remark, apart from whether the freight is chilled.
+fn handling_of(plan: Plan, move: Move) -> Text {
+  match (move.purpose, meets_closure(plan, move)) {
+    (:park, _) if fit.in_conflict(plan).has(move.unit) => "Conflict: ask first"
+    (:pull_out(buried), true) => "Lane closed: ask first. To free {buried.label()}"
+    (:pull_out(buried), false) => "To free {buried.label()}"
+    (:put_back(_), true) => "Lane closed: ask first. Put back"
+    (:put_back(_), false) => "Put back"
+    (:load, true) => "Lane closed: ask first"
+    (:load, false) if move.from == :floor => "No lane"
+    (:park | :load, _) => ""
   }
+}
 
-  match (move.purpose, move.from, move.unit.is_chilled) {
-    (:pull_out(buried), _, true) => "Chilled. To free {buried.label()}"
-    (:pull_out(buried), _, false) => "To free {buried.label()}"
-    (:put_back(_), _, true) => "Chilled. Put back"
-    (:put_back(_), _, false) => "Put back"
-    (:park, _, true) if fit.in_conflict(plan).has(move.unit) => "Chilled. Conflict: ask first"
-    (:park, _, false) if fit.in_conflict(plan).has(move.unit) => "Conflict: ask first"
-    (:load, :floor, true) => "Chilled. No lane"
-    (:load, :floor, false) => "No lane"
-    (_, _, true) => "Chilled"
-    (_, _, false) => ""
-  }
+fn remark_on(plan: Plan, move: Move) -> Text {
+  handling = handling_of(plan, move)
+  if not move.unit.is_chilled { return handling }
+  if handling.is_empty() { "Chilled" } else { "Chilled. {handling}" }
 }
 
 test "the sheet has every move, and those that need care stand out" {
