@@ -1,6 +1,6 @@
 // Wherever a card is opened from, and however it's put away, she's left where she was.
 import test_tabs { BrowserTab, css, open_tab }
-import ./rules/sample { SampleUnit }
+import ./rules/sample_night { SampleUnit }
 import ./steps { choose, close_lanes, ticket }
 
 with test_tabs

@@ -2,9 +2,9 @@
 import test_tabs { BrowserTab, css, open_tab, wait }
 import ./rules/advice
 import ./rules/desk { Desk }
-import ./rules/made_up { hurried, largest, list_of, smallest }
+import ./rules/test_lists { hurried, largest, list_of, smallest }
 import ./rules/plan { Plan }
-import ./rules/sample { sample_list }
+import ./rules/sample_night { sample_list }
 import ./state/plates { Plate }
 import ./steps { expect_sheet_to_fit, open_card, open_on, print_on_a4, set_clock, text_of }
 

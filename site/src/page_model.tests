@@ -8,8 +8,8 @@ import ./rules/desk { Desk, Draft, Taking }
 import ./rules/fit
 import ./rules/handover { first_desk }
 import ./rules/load_list { Flight, Unit }
-import ./rules/sample { sample_list }
-import ./rules/samples { listed }
+import ./rules/sample_night { sample_list }
+import ./rules/test_plans { listed }
 import ./rules/shed { Lane }
 import ./rules/shift { Span, time_text }
 import ./rules/swaps { Offer }

@@ -6,11 +6,11 @@ import ./rules/desk { Draft }
 import ./rules/digs
 import ./rules/fit
 import ./rules/load_list { Flight, LoadList, Unit }
-import ./rules/made_up { any_text, largest, list_of }
+import ./rules/test_lists { any_text, largest, list_of }
 import ./rules/moves { Move }
 import ./rules/plan { Place, Plan }
-import ./rules/sample { sample_list }
-import ./rules/samples { any_suited_plan }
+import ./rules/sample_night { sample_list }
+import ./rules/test_plans { any_suited_plan }
 import ./rules/shed { Lane }
 import ./rules/shift { time_text }
 import ./rules/swaps { Prospect }

@@ -4,7 +4,7 @@ import test_tabs { BrowserTab, css, open_tab }
 import ./map/layout
 import ./rules/load_list { Unit }
 import ./rules/plan { Plan }
-import ./rules/sample { SampleUnit }
+import ./rules/sample_night { SampleUnit }
 import ./rules/shed { Lane }
 import ./rules/shift { at }
 

@@ -1,9 +1,9 @@
-// Swapping two units' lanes from a card. The first six tests are the ticket's cases.
+// Swapping two units' lanes from a card.
 import json
 import test_tabs { BrowserTab, css, open_blank_tab, open_tab }
 import ./rules/handover { first_desk }
-import ./rules/sample { SampleUnit }
-import ./rules/samples { listed }
+import ./rules/sample_night { SampleUnit }
+import ./rules/test_plans { listed }
 import ./steps { choose, lane_of, newest_toast, open_card, rows, swap_with, swaps_listed, text_of }
 
 with test_tabs

@@ -1,6 +1,6 @@
-import ../rules/made_up { largest, list_of }
-import ../rules/sample { SampleFlight, sample_list }
-import ../rules/samples { all_listed }
+import ../rules/test_lists { largest, list_of }
+import ../rules/sample_night { SampleFlight, sample_list }
+import ../rules/test_plans { all_listed }
 
 test "units are drawn to scale from the closed end of their lane" {
   pieces = all_listed([:osl_2, :del_2]).map(unit => Piece { unit, place: :lane(:c) })

@@ -1,5 +1,5 @@
 import test_tabs { css, open_tab }
-import ../rules/samples { plan_of }
+import ../rules/test_plans { plan_of }
 import ../rules/shift { at }
 import ../steps { text_of }
 import ./strata { Ledge }

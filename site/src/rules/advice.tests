@@ -1,6 +1,6 @@
-import ./sample { SampleUnit, sample_list }
+import ./sample_night { SampleUnit, sample_list }
 import ./desk { Desk }
-import ./samples { any_crowded_plan, any_plan, any_plans, listed, plan_of }
+import ./test_plans { any_crowded_plan, any_plan, any_plans, listed, plan_of }
 
 test "a better spot stops a dig, and leaves the cool room free" {
   plan = plan_of([(:osl_2, :c), (:znz_5, :c), (:cai_4, :d)])
@@ -10,7 +10,7 @@ test "a better spot stops a dig, and leaves the cool room free" {
   expect better_spot(plan, listed(:cai_4)) is none
 }
 
-// A slow model of the advice, from the owner's words.
+// A slow model of "Advice" in README.md.
 fn unsettled_in(plan: Plan) -> List<Unit> { plan.unparked() + fit.in_conflict(plan) }
 
 fn rank(plan: Plan) -> (Int, Int, Int) {

@@ -7,7 +7,7 @@ import ./list_text
 import ./night { Delay, Night }
 import ./earlier { EarlierDesk, by_number }
 import ./plan { Plan }
-import ./sample { sample_list }
+import ./sample_night { sample_list }
 import ./shed { Lane }
 import ./shift { Span }
 import ./swaps { Offer }

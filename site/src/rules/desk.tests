@@ -1,8 +1,8 @@
-import ./sample { SampleFlight, SampleUnit, sample_list }
-import ./samples { all_listed, listed }
+import ./sample_night { SampleFlight, SampleUnit, sample_list }
+import ./test_plans { all_listed, listed }
 import ./digs
 import ./handover { first_desk }
-import ./made_up { any_text, list_of }
+import ./test_lists { any_text, list_of }
 import ./shift { at }
 
 test "the opening plan has five units to park, and costs 14 extra moves" {

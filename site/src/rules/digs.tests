@@ -1,4 +1,4 @@
-import ./samples { all_listed, listed, plan_of }
+import ./test_plans { all_listed, listed, plan_of }
 import ./shift { at }
 
 test "a unit is buried by those that come later and fly later" {

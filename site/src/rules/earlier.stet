@@ -3,7 +3,7 @@ import json { Json }
 import ./desk { Draft }
 import ./load_list { Code, Number }
 import ./night { Delay, Night }
-import ./sample { SampleFlight, SampleUnit, sample_list }
+import ./sample_night { SampleFlight, SampleUnit, sample_list }
 import ./shed { Lane }
 import ./shift { Span }
 

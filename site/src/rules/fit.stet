@@ -6,7 +6,7 @@ import ./load_list { Unit, is_in_order_built }
 
 pub type Misfit = needs_cold | too_wide | closed(Span) | no_room(minute: Int)
 
-// This is the rule as the brief gives it, minute by minute.
+// This is the rule as SPEC.md gives it, minute by minute.
 pub spec fn fits(plan: Plan, unit: Unit, lane: Lane) -> Bool {
   (lane.is_cool or not unit.is_chilled)
     and not (lane.is_narrow and unit.kind.is_pallet)

@@ -1,4 +1,4 @@
-import ./samples { all_listed, listed, plan_of }
+import ./test_plans { all_listed, listed, plan_of }
 import ./shift { at }
 
 test "chilled freight needs the cool room, where other freight may go too" {

@@ -2,7 +2,7 @@
 // there's something to see and something to do.
 import ./desk { Desk }
 import ./shed { Lane }
-import ./sample { SampleUnit, sample_list }
+import ./sample_night { SampleUnit, sample_list }
 
 const parked: List<(Lane, List<SampleUnit>)> = [
   (:a, [:lim_4, :cai_3, :lim_3]),

@@ -1,5 +1,5 @@
 import random
-import ./made_up { any_text, largest, smallest }
+import ./test_lists { any_text, largest, smallest }
 import ./shift { at }
 
 fn faults_in(text: Str) -> List<(Int, Reason)> {

@@ -1,6 +1,6 @@
-import ./sample { SampleFlight }
+import ./sample_night { SampleFlight }
 import ./fit
-import ./samples { all_listed, any_plans, plan_of }
+import ./test_plans { all_listed, any_plans, plan_of }
 import ./shed { Lane }
 import ./shift { at }
 

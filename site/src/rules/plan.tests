@@ -1,5 +1,5 @@
-import ./sample { SampleFlight }
-import ./samples { all_listed, any_plans, listed, plan_of }
+import ./sample_night { SampleFlight }
+import ./test_plans { all_listed, any_plans, listed, plan_of }
 import ./shift { Minute, at }
 
 test "a unit is built, waits in its lane, and leaves at its turn" {

@@ -1,4 +1,4 @@
-import ./samples { any_plans }
+import ./test_plans { any_plans }
 
 test "each step shows its unit going just where the move says" (seed: u32) {
   plan = any_plans(seed)[each(0, 1)]

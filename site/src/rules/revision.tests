@@ -1,6 +1,6 @@
 import ./handover { first_desk }
-import ./made_up { list_of }
-import ./sample { sample_list }
+import ./test_lists { list_of }
+import ./sample_night { sample_list }
 
 fn numbers(units: [Unit]) -> List<Text> { units.map(unit => unit.number) }
 

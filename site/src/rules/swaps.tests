@@ -1,8 +1,8 @@
 import ./desk { Outdated }
 import ./handover { first_desk }
 import ./moves
-import ./sample { SampleUnit }
-import ./samples { any_plans, listed, plan_of }
+import ./sample_night { SampleUnit }
+import ./test_plans { all_listed, any_plans, listed, plan_of }
 import ./shift { Span, at }
 
 fn offer_of(plan: Plan, unit: SampleUnit, other: SampleUnit) -> Offer {
@@ -16,7 +16,7 @@ fn refused(unit: SampleUnit, lane: Lane, reason: Misfit) -> Prospect {
 test "a unit is offered those in other lanes, in the margin's order" {
   plan = plan_of([(:han_1, :c), (:osl_2, :c), (:osl_4, :g), (:osl_3, :d), (:cai_5, :g)])
   others = offers(plan, listed(:cai_5)).map(found => found.other)
-  expect others == samples.all_listed([:osl_2, :osl_3, :han_1])
+  expect others == all_listed([:osl_2, :osl_3, :han_1])
   expect offers(plan, listed(:del_3)).is_empty()
 }
 
@@ -67,7 +67,7 @@ test "an offer is refused once another tab has changed a unit, its lane or the c
   expect work == before
 }
 
-// A slow model, from the ticket's words and the brief's. It has the cost, or none for a refusal.
+// A slow model of "Swapping" in README.md. It has the cost, or none for a refusal.
 fn modelled_cost(plan: Plan, unit: Unit, other: Unit) -> Int? {
   var after = plan
   for (moved, displaced) in [(unit, other), (other, unit)] {

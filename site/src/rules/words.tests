@@ -1,6 +1,6 @@
 import random
-import ./sample { SampleUnit, sample_list }
-import ./samples { any_plan, listed, plan_of }
+import ./sample_night { SampleUnit, sample_list }
+import ./test_plans { any_plan, listed, plan_of }
 import ./shift { at }
 
 // A tilde stands for a space at which a line can't break.

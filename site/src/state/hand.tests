@@ -1,5 +1,5 @@
 import test_tabs { BrowserTab, css, open_blank_tab, open_tab, wait }
-import ../rules/sample { SampleUnit }
+import ../rules/sample_night { SampleUnit }
 import ../steps {
   drag_to, hold_over, lane_of, newest_toast, pick, place_of, set_clock, text_of, ticket,
 }

@@ -1,7 +1,7 @@
 import json
 import test_tabs { BrowserTab, css, open_blank_tab, open_tab }
-import ../rules/sample { SampleFlight }
-import ../rules/samples { listed }
+import ../rules/sample_night { SampleFlight }
+import ../rules/test_plans { listed }
 import ../steps { lane_of, text_of }
 
 with test_tabs

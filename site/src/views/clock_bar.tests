@@ -1,5 +1,5 @@
 import test_tabs { css, open_tab, wait }
-import ../rules/sample { SampleFlight }
+import ../rules/sample_night { SampleFlight }
 import ../steps { place_of, set_clock, text_of }
 
 with test_tabs

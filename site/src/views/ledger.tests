@@ -1,5 +1,5 @@
 import test_tabs { css, open_tab }
-import ../rules/sample { SampleUnit }
+import ../rules/sample_night { SampleUnit }
 import ../rules/shed { Lane }
 import ../steps { close_lane, close_lanes, lane_of, park, rows, text_of }
 

@@ -1,7 +1,7 @@
 // The card below the ledger. It's about the chosen unit, or else says how to begin.
 import icons { Icon }
 import ../rules/advice
-import ../rules/sample { sample_list }
+import ../rules/sample_night { sample_list }
 import ../rules/shed { Lane }
 import ../rules/load_list { Number, Unit }
 import ../rules/swaps

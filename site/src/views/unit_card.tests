@@ -1,5 +1,5 @@
 import test_tabs { BrowserTab, open_tab }
-import ../rules/sample { SampleUnit }
+import ../rules/sample_night { SampleUnit }
 import ../steps { choose, close_lane, close_lanes, lane_of, newest_toast, park, text_of, ticket }
 
 with test_tabs

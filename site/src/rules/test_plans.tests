@@ -2,10 +2,10 @@
 import random
 import ./handover { first_desk }
 import ./load_list { LoadList, Unit }
-import ./made_up { any_text, list_of }
+import ./test_lists { any_text, list_of }
 import ./night { Night }
 import ./plan { Plan }
-import ./sample { SampleUnit, sample_list }
+import ./sample_night { SampleUnit, sample_list }
 import ./shed { Lane }
 import ./shift { Span, shift_minutes }
 
