@@ -42,8 +42,8 @@ rules/words.stet: a card calls a small pallet a container
 + if unit.kind.feet > 8 { "pallet" }
 
 rules/words.stet: a unit with no lane and no spot is told that no other is better
-- is_settled = plan.lanes.has(unit.number) and fit
-+ is_settled = fit
+- advice.is_settled(plan, unit)
++ fit.conflict(plan, unit) is none
 
 rules/words.stet: advice doesn't say that it clears a conflict
 - found.change.unsettled < 0 {

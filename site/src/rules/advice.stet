@@ -34,13 +34,19 @@ pub fn score(plan: Plan) -> Score {
 
   Score {
     chilled_at_risk: plan.units().count(unit => would_spoil(plan, unit)),
-    unsettled: plan.unparked().size + fit.in_conflict(plan).size,
+    unsettled: plan.units().count(unit => not is_settled(plan, unit)),
     extra_moves: digs.extra_moves(plan),
   }
 }
 
 pub spec fn is_unsettled(plan: Plan, unit: Unit) -> Bool {
   not plan.lanes.has(unit.number) or fit.conflict(plan, unit) is not none
+}
+
+pub fn is_settled(plan: Plan, unit: Unit) -> Bool {
+  claim result == not is_unsettled(plan, unit)
+
+  plan.lanes.has(unit.number) and fit.conflict(plan, unit) is none
 }
 
 // Chilled freight spoils if it's left unsettled.
@@ -53,7 +59,7 @@ pub spec fn count_at_risk(plan: Plan) -> Int { plan.units().count(unit => is_at_
 fn would_spoil(plan: Plan, unit: Unit) -> Bool {
   claim result == is_at_risk(plan, unit)
 
-  unit.is_chilled and (not plan.lanes.has(unit.number) or fit.conflict(plan, unit) is not none)
+  unit.is_chilled and not is_settled(plan, unit)
 }
 
 // Whatever else is wrong with it, the plan with less chilled freight at risk is the better one.

@@ -112,13 +112,12 @@ pub fn conflict(plan: Plan, unit: Unit) -> Text? {
 }
 
 pub fn suggestion(plan: Plan, unit: Unit, best: Suggestion?) -> Text {
-  is_settled = plan.lanes.has(unit.number) and fit.conflict(plan, unit) is none
   found = best else {
     if advice.withheld_spot(plan, unit) is some(kept) {
       return "Lane {kept.lane.letter} is needed for chilled freight. Park {labels(kept.needed_by)} first."
     }
 
-    if is_settled {
+    if advice.is_settled(plan, unit) {
       return "No other lane is better, unless other units move too."
     }
 
