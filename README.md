@@ -168,6 +168,16 @@ Where the ticket was silent:
 - Two flights to the same city are told apart by their codes, as "London (LHR) flight".
 - On the charts, a stay that has no room for its label shows just its turn, in its flight's tint.
 
+## Older saves
+
+Three kinds of save from older versions of the page still open.
+
+| The save | How it opens | The code |
+|-|-|-|
+| From before there were load lists | It gets the sample's list, with all its lanes, delays and closures. | rules/before_lists.stet, through `Desk.upgrade` |
+| In the old area of storage, which a crash could lose | It stands in until her next change, which is saved in the new area. | `in_old_area` in state/work.stet |
+| With an unmarked "chilled" in a unit's goods | It keeps all its lanes. That unit is planned as warm, and its line is at fault, until she mends it. | `read_saved` in rules/list_text.stet |
+
 ## Swapping
 
 - The card of a unit that has a lane has a list, **Swap with**, of the units that have a different lane in the open plan, in the margin's order. Beside each is what the swap would do to the extra moves, as the plan stands. With no unit to list, the card offers no swap.

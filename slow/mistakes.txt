@@ -325,7 +325,7 @@ rules/desk.stet: a new night only revises
 - :new_night => @start_night(list)
 + :new_night => @revise(list)
 
-rules/earlier.stet: an earlier save loses its closures
+rules/before_lists.stet: a save from before load lists loses its closures
 - closures: @closures
 + closures: Map()
 

@@ -5,9 +5,8 @@ import ./digs
 import ./fit
 import ./list_text
 import ./night { Delay, Night }
-import ./earlier { EarlierDesk, by_number }
+import ./before_lists { DeskBeforeLists, by_number }
 import ./plan { Plan }
-import ./sample_night { sample_list }
 import ./shed { Lane }
 import ./shift { Span }
 import ./swaps { Offer }
@@ -38,9 +37,9 @@ pub Desk is Json {
   is_saved = true
   version = 2
 
-  fn upgrade(take old: EarlierDesk) -> Desk {
+  fn upgrade(take old: DeskBeforeLists) -> Desk {
     plan = Plan { night: old.plan.night.on_sample_list(), lanes: by_number(old.plan.lanes) }
-    carried_over(old.draft, plan, by_number(old.other_lanes), sample_list)
+    Desk { draft: old.draft, plan, other_lanes: by_number(old.other_lanes) }
   }
 }
 
@@ -52,7 +51,7 @@ pub data Outdated {}
 
 // Only a listed number has a lane. Chilled freight is never given a warm lane, nor a pallet a
 // narrow one.
-spec fn are_suited(lanes: Map<Number, Lane>, list: LoadList) -> Bool {
+pub spec fn are_suited(lanes: Map<Number, Lane>, list: LoadList) -> Bool {
   every number, lane in lanes {
     any unit in list.units {
       unit.number == number

@@ -1,4 +1,4 @@
-import ./sample_night { SampleFlight, SampleUnit, sample_list }
+import ./sample_night { SampleFlight, sample_list }
 import ./test_plans { all_listed, listed }
 import ./digs
 import ./handover { first_desk }
@@ -24,18 +24,6 @@ test "the drafts share their delays, and not their lanes" {
   work.delay(SampleFlight.cai.listed(), 30)
   expect fit.conflict(work.plan_for(:first), listed(:han_4)) == :no_room(at(22, 45))
   expect fit.in_conflict(work.plan_for(:second)).is_empty()
-}
-
-test "any unit's lane and any flight's delay are read from a save that has no list" (
-  row: SampleUnit,
-) {
-  lanes = json.encode(Map.of([row], it => (it, Lane.b)))
-  night = `{"delays":[["` + row.flight.name + `",45]]}`
-  work = json.decode<Desk>(
-    `{"plan":{"night":` + night + `,"lanes":` + lanes + `},"other_lanes":` + lanes + "}"
-  )
-  expect work.plan.night.list == sample_list and work.plan.night.delay(row.flight.listed()) == 45
-  expect work.plan.lanes.get(row.number()) == :b and work.other_lanes == work.plan.lanes
 }
 
 fn revised(take work: Desk, line: Str, by: Str) -> Desk {

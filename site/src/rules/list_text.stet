@@ -61,8 +61,8 @@ pub fn read(text: Str) -> LoadList {
   list_of(lines)
 }
 
-// Earlier versions of the page took an unmarked unit as warm, and her work on such a list still has
-// to open. The fault shows in its text.
+// The page used to take a unit with an unmarked "chilled" as warm, and her work on such a list
+// still has to open. See "Older saves" in README.md.
 pub fn read_saved(text: Str) -> LoadList? {
   lines = lines_of(text)
   if lines.is_empty() or faults_of(lines).any(fault => fault.reason != :unmarked_chilled) {

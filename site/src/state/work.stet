@@ -15,15 +15,16 @@ import ../rules/load_list { Flight, Unit }
 
 var history = History<Desk>.new()
 
-// Earlier versions of the page saved here. It stands in until her next change.
-live earlier = storage.slot("desk", first_desk())
+// The page used to save in this area of storage. What's there stands in until her next change, and
+// is never written to. See "Older saves" in README.md.
+live in_old_area = storage.slot("desk", first_desk())
 
 // Only `:unsent` outlasts a crash of the browser.
 //
 // Undo would erase another tab's work, so that tab's changes end this one's history. Word of them
 // can come late, so whatever uses the history reads what's saved first.
 live saved =
-  storage.slot("desk", @earlier.value, area: :unsent, on.outside_change: @history.clear())
+  storage.slot("desk", @in_old_area.value, area: :unsent, on.outside_change: @history.clear())
 
 // Each tab has its own draft open, and starts on the one that was opened last.
 live last_opened = storage.slot("draft", @saved.value.draft)
@@ -37,7 +38,10 @@ pub live ledger = digs.ledger(@plan)
 pub live extra_moves = digs.extra_moves(@plan)
 pub live buried = @ledger.map(dig => dig.unit)
 pub live in_conflict = fit.in_conflict(@plan)
-pub live is_unreadable = @saved.is_unreadable or (@saved.found is none and @earlier.is_unreadable)
+
+pub live is_unreadable =
+  @saved.is_unreadable or (@saved.found is none and @in_old_area.is_unreadable)
+
 pub live can_undo = @history.can_undo()
 pub live can_redo = @history.can_redo()
 

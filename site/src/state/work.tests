@@ -133,15 +133,15 @@ test "her work is saved where a crash can't take it" {
   expect kept.map(it => it.plan.night.delay(SampleFlight.cai.listed())) == 15
 }
 
-fn open_on_earlier_save(text: Str) -> BrowserTab {
+fn open_on_old_area(text: Str) -> BrowserTab {
   tab = open_blank_tab()
   tab.store(:local, "desk", text)
   tab.visit("/")
   tab
 }
 
-test "she goes on from what an earlier version of the page saved" {
-  tab = open_on_earlier_save(`{"draft":"second","plan":{"lanes":[["osl_5","a"]]}}`)
+test "she goes on from what was saved in the old area of storage" {
+  tab = open_on_old_area(`{"draft":"second","plan":{"lanes":[["osl_5","a"]]}}`)
   expect lane_of(tab, :osl_5) == "in A" and tab.attribute("Plan II", "aria-pressed") == "true"
   tab.type("Delay Cairo", "+15 min")
   tab.reload()
@@ -161,8 +161,8 @@ test "work that was saved before there were load lists opens whole, with the sam
   expect lane_of(tab, :han_5) == "in E" and lane_of(tab, :osl_1) == "no lane"
 }
 
-test "if an earlier version's save can't be read, the page says so until there's a new one" {
-  tab = open_on_earlier_save(`{"plan":{"lanes":[["osl_5","c"]]}}`)
+test "if what's in the old area can't be read, the page says so until there's a new save" {
+  tab = open_on_old_area(`{"plan":{"lanes":[["osl_5","c"]]}}`)
   expect text_of(tab, "main [role=alert]").starts_with("Your saved work couldn't be read")
   tab.type("Delay Cairo", "+15 min")
   expect text_of(tab, "main [role=alert]") == "" and lane_of(tab, :osl_5) == "in B"
