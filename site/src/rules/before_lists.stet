@@ -2,6 +2,7 @@
 // "Older saves" in README.md has this kind of save and the two others.
 import json { Json }
 import ./desk { Draft }
+import ./fit
 import ./load_list { Code, Number }
 import ./night { Delay, Night }
 import ./sample_night { SampleFlight, SampleUnit, sample_list }
@@ -30,9 +31,7 @@ pub PlanBeforeLists is Json
 pub DeskBeforeLists is Json
 
 spec fn rows_are_suited(lanes: Map<SampleUnit, Lane>) -> Bool {
-  every unit, lane in lanes {
-    (lane.is_cool or not unit.is_chilled) and not (lane.is_narrow and unit.kind.is_pallet)
-  }
+  every unit, lane in lanes { fit.suits(lane, unit.listed()) }
 }
 
 pub fn by_number(lanes: Map<SampleUnit, Lane>) -> Map<Number, Lane> {

@@ -49,15 +49,10 @@ pub data Unlisted {}
 // Another tab has changed what a swap would do, since this one offered it.
 pub data Outdated {}
 
-// Only a listed number has a lane. Chilled freight is never given a warm lane, nor a pallet a
-// narrow one.
+// Only a listed number has a lane, and that lane suits it.
 pub spec fn are_suited(lanes: Map<Number, Lane>, list: LoadList) -> Bool {
   every number, lane in lanes {
-    any unit in list.units {
-      unit.number == number
-        and (lane.is_cool or not unit.is_chilled)
-        and not (lane.is_narrow and unit.kind.is_pallet)
-    }
+    any unit in list.units { unit.number == number and fit.suits(lane, unit) }
   }
 }
 
@@ -302,11 +297,9 @@ fn carried_over(
 }
 
 fn still_suited(lanes: Map<Number, Lane>, list: LoadList) -> Map<Number, Lane> {
-  lanes.filter((number, lane) => list.units.any(unit => {
-    unit.number == number
-      and (lane.is_cool or not unit.is_chilled)
-      and not (lane.is_narrow and unit.kind.is_pallet)
-  }))
+  lanes.filter((number, lane) => {
+    list.units.any(unit => unit.number == number and fit.why_unsuited(lane, unit) is none)
+  })
 }
 
 // Both lists have this flight, at the same time.

@@ -6,13 +6,16 @@ import ./load_list { Unit, is_in_order_built }
 
 pub type Misfit = needs_cold | too_wide | closed(Span) | no_room(minute: Int)
 
+// Chilled freight needs the cool room, and a pallet is too wide for a narrow lane.
+pub spec fn suits(lane: Lane, unit: Unit) -> Bool {
+  (lane.is_cool or not unit.is_chilled) and not (lane.is_narrow and unit.kind.is_pallet)
+}
+
 // This is the rule as SPEC.md gives it, minute by minute.
 pub spec fn fits(plan: Plan, unit: Unit, lane: Lane) -> Bool {
-  (lane.is_cool or not unit.is_chilled)
-    and not (lane.is_narrow and unit.kind.is_pallet)
-    and every minute in unit.built_at..plan.night.leaves_at(unit) {
-      is_open(plan, lane, minute) and has_room(plan, unit, lane, minute)
-    }
+  suits(lane, unit) and every minute in unit.built_at..plan.night.leaves_at(unit) {
+    is_open(plan, lane, minute) and has_room(plan, unit, lane, minute)
+  }
 }
 
 pub spec fn is_open(plan: Plan, lane: Lane, minute: Int) -> Bool {
@@ -51,10 +54,17 @@ pub fn refusal(plan: Plan, unit: Unit, lane: Lane) -> Misfit? {
 
 // The reasons that would hold even if the lane were empty.
 fn mismatch(plan: Plan, unit: Unit, lane: Lane) -> Misfit? {
-  if unit.is_chilled and not lane.is_cool { return :needs_cold }
-  if unit.kind.is_pallet and lane.is_narrow { return :too_wide }
+  if why_unsuited(lane, unit) is some(misfit) { return misfit }
   closure = try plan.night.closures.get(lane)
   if closure.overlaps(plan.night.stay(unit)) { :closed(closure) } else { none }
+}
+
+// The reasons that would hold on any night.
+pub fn why_unsuited(lane: Lane, unit: Unit) -> Misfit? {
+  claim (result is none) == suits(lane, unit)
+
+  if unit.is_chilled and not lane.is_cool { return :needs_cold }
+  if unit.kind.is_pallet and lane.is_narrow { :too_wide } else { none }
 }
 
 // The first minute of a span at which a lane holds more than `limit` feet. A lane only gets fuller
@@ -127,8 +137,7 @@ pub fn conflict(plan: Plan, unit: Unit) -> Misfit? {
 
   // A unit that isn't in conflict suits its lane, misses any closure, and has room when it arrives.
   claim if result is none and plan.lanes.get(unit.number) is some(lane) {
-    (lane.is_cool or not unit.is_chilled)
-      and not (lane.is_narrow and unit.kind.is_pallet)
+    suits(lane, unit)
       and has_room(plan, unit, lane, unit.built_at)
       and every minute in unit.built_at..plan.night.leaves_at(unit) { is_open(plan, lane, minute) }
   }
