@@ -70,35 +70,14 @@ pub fn Desk.park(edit self, unit: Unit, lane: Lane) {
   claim if fails { identical(self, old self) } else { @plan.lanes.get(unit.number) == lane }
   claim if fails fit.Misfit(reason) { fit.is_true(reason, old @plan, unit, lane) }
   claim changes_only(unit, old self, self)
-
-  // Parking never overfills a lane, or adds to one that a delay has overfilled.
-  claim every any_lane: Lane {
-    every minute: Int {
-      @plan.feet_used(any_lane, minute) <= max(any_lane.feet, old @plan.feet_used(any_lane, minute))
-    }
-  }
-
-  // It leaves the unit out of conflict, and puts no other into one.
-  claim if succeeds {
-    every other in @plan.units() {
-      if fit.conflict(@plan, other) is not none {
-        other != unit and fit.conflict(old @plan, other) is not none
-      }
-    }
-  }
+  claim fit.overfills_no_lane(old @plan, @plan)
+  claim if succeeds { fit.starts_no_conflict(old @plan, @plan, [unit]) }
 
   if not @plan.units().has(unit) { fail Unlisted {} }
   if fit.refusal(@plan, unit, lane) is some(misfit) { fail misfit }
   spec before = @plan
   @plan.lanes[unit.number] = lane
   proof fit.fitting_starts_no_conflict(before, @plan, unit, lane)
-  prove every any_lane: Lane {
-    every minute: Int {
-      @plan.feet_used(any_lane, minute) <= max(any_lane.feet, before.feet_used(any_lane, minute))
-    }
-  } by {
-    fit.one_unit_differs(before, @plan, unit, any_lane, minute)
-  }
 }
 
 pub fn Desk.unpark(edit self, unit: Unit) {
@@ -123,20 +102,9 @@ pub fn Desk.swap(edit self, offer: Offer) {
     fit.fits(@plan, offer.unit, offer.other_lane) and fit.fits(@plan, offer.other, offer.lane)
   }
 
-  // A swap never overfills a lane, or adds to one that a delay has overfilled.
-  claim every lane: Lane {
-    every minute: Int {
-      @plan.feet_used(lane, minute) <= max(lane.feet, old @plan.feet_used(lane, minute))
-    }
-  }
-
-  // It leaves both units out of conflict, and puts no other into one.
+  claim fit.overfills_no_lane(old @plan, @plan)
   claim if succeeds {
-    every unit in @plan.units() {
-      if fit.conflict(@plan, unit) is not none {
-        unit != offer.unit and unit != offer.other and fit.conflict(old @plan, unit) is not none
-      }
-    }
+    fit.starts_no_conflict(old @plan, @plan, [offer.unit, offer.other])
   }
 
   if swaps.offer(@plan, offer.unit, offer.other) != offer { fail Outdated {} }
@@ -224,13 +192,7 @@ pub type Taking = revision | new_night
 pub fn Desk.take_list(edit self, text: Str, taking: Taking) {
   claim if list_text.read(text) returns list { succeeds and identical(@plan.night.list, list) }
   claim if list_text.read(text) fails { fails and identical(self, old self) }
-
-  // Freight whose goods say "chilled" is never planned as warm.
-  claim if succeeds {
-    every unit in @plan.units() {
-      unit.is_chilled or not unit.goods.lower_ascii().contains("chilled")
-    }
-  }
+  claim if succeeds { @plan.units().all(list_text.is_as_cold_as_it_says) }
 
   list = list_text.read(text)
   match taking {

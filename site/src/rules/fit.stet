@@ -196,6 +196,24 @@ pub proof fn the_rest_fit(plan: Plan, rest: Plan, unit: Unit, lane: Lane) {
   no_conflict_is_hidden(rest, unit, lane)
 }
 
+// The change overfills no lane, and adds nothing to one that a delay has overfilled.
+pub spec fn overfills_no_lane(before: Plan, after: Plan) -> Bool {
+  every lane: Lane {
+    every minute: Int {
+      after.feet_used(lane, minute) <= max(lane.feet, before.feet_used(lane, minute))
+    }
+  }
+}
+
+// The change leaves the units that it moved out of conflict, and puts no other into one.
+pub spec fn starts_no_conflict(before: Plan, after: Plan, moved: [Unit]) -> Bool {
+  every unit in after.units() {
+    if conflict(after, unit) is not none {
+      not moved.has(unit) and conflict(before, unit) is not none
+    }
+  }
+}
+
 // Moving a unit to a lane that it fits ends any conflict of its own, and starts none for another.
 pub proof fn fitting_starts_no_conflict(before: Plan, after: Plan, unit: Unit, lane: Lane) {
   require before.units().has(unit) and fits(before, unit, lane)
