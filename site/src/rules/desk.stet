@@ -7,10 +7,11 @@ import ./list_text
 import ./night { Delay, Night }
 import ./before_lists { DeskBeforeLists, by_number }
 import ./plan { Plan }
+import ./revision
 import ./shed { Lane }
 import ./shift { Span }
 import ./swaps { Offer }
-import ./load_list { Code, Flight, LoadList, Number, Unit }
+import ./load_list { Flight, LoadList, Number, Unit }
 
 pub table Draft | title: Str {
   first         | "Plan I"
@@ -211,95 +212,16 @@ pub fn Desk.start_night(edit self, list: LoadList) {
 
 pub fn Desk.revise(edit self, list: LoadList) {
   claim identical(@plan.night.list, list) and @draft == old @draft
-  claim keeps_lanes(old @plan.lanes, @plan.lanes, list)
-  claim keeps_lanes(old @other_lanes, @other_lanes, list)
+  claim revision.keeps_lanes(old @plan.lanes, @plan.lanes, list)
+  claim revision.keeps_lanes(old @other_lanes, @other_lanes, list)
   claim identical(@plan.night.closures, old @plan.night.closures)
-  spec earlier = old @plan.night
-  claim every code: Code {
-    @plan.night.delays.get(code)
-      == (if keeps_time(code, earlier.list, list) { earlier.delays.get(code) } else { none })
-  }
-
-  // A flight loads at any new time that she gives it, and otherwise when it would have.
-  claim every flight in list.flights {
-    was = earlier.list.flights.first_where(
-      it => it.code == flight.code and it.loads_at == flight.loads_at
-    )
-    @plan.night.loads_at(flight)
-      == (if was is some(same) { earlier.loads_at(same) } else { flight.loads_at })
-  }
-
-  // No number is given a lane that it didn't have, and only one that becomes chilled loses its own.
-  claim does_no_harm(old @plan.lanes, @plan.lanes, old @plan.night.list, list)
-  claim does_no_harm(old @other_lanes, @other_lanes, old @plan.night.list, list)
+  claim revision.keeps_delays(old @plan.night, @plan.night)
+  claim revision.honours_new_times(old @plan.night, @plan.night)
   claim if identical(list, old @plan.night.list) { self == old self }
 
-  self = carried_over(@draft, @plan, @other_lanes, list)
-}
-
-// As much of this work as applies to the list.
-fn carried_over(
-  draft: Draft,
-  take plan: Plan,
-  other_lanes: Map<Number, Lane>,
-  list: LoadList,
-) -> Desk {
-  delays = plan.night.delays.filter((code, _) => {
-    list.due_at(code) is some(time) and plan.night.list.due_at(code) == time
-  })
-
-  Desk {
-    draft,
-    plan: Plan {
-      night: Night { ..plan.night, list, delays },
-      lanes: still_suited(plan.lanes, list),
-    },
-    other_lanes: still_suited(other_lanes, list),
-  }
-}
-
-fn still_suited(lanes: Map<Number, Lane>, list: LoadList) -> Map<Number, Lane> {
-  lanes.filter((number, lane) => {
-    list.units.any(unit => unit.number == number and fit.why_unsuited(lane, unit) is none)
-  })
-}
-
-// Both lists have this flight, at the same time.
-pub spec fn keeps_time(code: Code, earlier: LoadList, list: LoadList) -> Bool {
-  any was in earlier.flights {
-    any flight in list.flights {
-      was.code == code and flight.code == code and was.loads_at == flight.loads_at
-    }
-  }
-}
-
-// A listed number keeps its lane, unless it's chilled and that's warm. No other number has one.
-pub spec fn keeps_lanes(
-  before: Map<Number, Lane>,
-  after: Map<Number, Lane>,
-  list: LoadList,
-) -> Bool {
-  (every number, _ in after {
-    any unit in list.units { unit.number == number }
-  })
-    and every unit in list.units {
-      is_in_the_warm =
-        unit.is_chilled and before.get(unit.number) is some(lane) and not lane.is_cool
-      after.get(unit.number) == (if is_in_the_warm { none } else { before.get(unit.number) })
-    }
-}
-
-pub spec fn does_no_harm(
-  before: Map<Number, Lane>,
-  after: Map<Number, Lane>,
-  earlier: LoadList,
-  list: LoadList,
-) -> Bool {
-  (every number, lane in after { before.get(number) == lane }) and every was in earlier.units {
-    every unit in list.units {
-      if unit.number == was.number and (was.is_chilled or not unit.is_chilled) {
-        after.get(unit.number) == before.get(unit.number)
-      }
-    }
+  self = Desk {
+    draft: @draft,
+    plan: revision.carried_over(@plan, list),
+    other_lanes: revision.still_suited(@other_lanes, list),
   }
 }
