@@ -4,6 +4,7 @@ import ../rules/shed { Lane }
 import ../rules/load_list { Unit }
 import ../rules/words
 import ../state/hand
+import ../state/placing
 import ../state/work
 import ../views/tone { tone }
 import ./layout { mouth_y, wall_y }
@@ -31,7 +32,7 @@ view Berth(unit: Unit, lane: Lane) {
     class="berth {tone(@outcome)}"
     transform="translate({layout.lane_x(lane)} 0)"
     role="presentation"
-    on.click={hand.park(unit, lane)}
+    on.click={placing.park(unit, lane)}
   >
     <rect
       id="berth-{lane.name}"

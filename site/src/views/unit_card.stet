@@ -7,6 +7,7 @@ import ../rules/load_list { Number, Unit }
 import ../rules/swaps
 import ../rules/words
 import ../state/hand
+import ../state/placing
 import ../state/work
 import ./tone { tone }
 
@@ -64,7 +65,7 @@ view LaneChoice(unit: Unit, lane: Lane) {
     class="plain choice {tone(@outcome)}"
     aria-label="Park in lane {lane.letter}"
     aria-describedby="outcome-{lane.name}"
-    on.click={hand.park(unit, lane)}
+    on.click={placing.park(unit, lane)}
   >
     <b>{lane.letter}</b>
     <span id="outcome-{lane.name}">{words.tag(@outcome)}</span>
@@ -87,7 +88,7 @@ view Advice(unit: Unit) {
       <button class="primary small" on.click={hand.ask_about(unit)}>"Find a better spot"</button>
     }
     if work.plan.lanes.has(unit.number) {
-      <button class="small" on.click={hand.unpark(unit)}>"Take it out"</button>
+      <button class="small" on.click={placing.unpark(unit)}>"Take it out"</button>
     }
   </div>
 }
@@ -111,7 +112,7 @@ view Swap(unit: Unit) {
           }
         </select>
       </label>
-      <button class="small" disabled={@picked is none} on.click={hand.swap(@picked else return)}>
+      <button class="small" disabled={@picked is none} on.click={placing.swap(@picked else return)}>
         "Swap"
       </button>
     </div>
