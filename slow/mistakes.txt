@@ -122,10 +122,10 @@ state/clock.stet: the first move can't be taken back
 + if @moves_made > 1 {
 
 state/hand.stet: a second click doesn't put a card away
-- if @chosen == unit { return let_go() }
-+ if @chosen == unit { return }
+- { put_away() } else
++ { return } else
 
-state/hand.stet: advice stays on for the next unit
+state/card.stet: advice stays on for the next unit
 -   @wants_advice = false
 +   @wants_advice = @wants_advice and true
 
@@ -338,8 +338,8 @@ state/hand.stet: a card outlasts an Undo of its list
 + restart on work.is_unreadable
 
 state/hand.stet: putting a card away unasked takes the focus
-- if bookmark.is_in_card() {
-+ if bookmark.is_in_card() or true {
+- bookmark.is_in_card()
++ bookmark.is_in_card() or true
 
 views/list_editor.stet: another tab's list erases her edits
 - if @text == @unedited {
@@ -417,6 +417,6 @@ views/list_editor.stet: her typing can't be undone
 - is_replay and not @had.has(@text)
 + is_replay
 
-state/hand.stet: a name only counts as put back on its left half
+state/drag.stet: a name only counts as put back on its left half
 - width: event.width,
 + width: event.width / 2.0,

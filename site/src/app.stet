@@ -3,7 +3,7 @@ import widgets/toasts
 import widgets/tooltips
 import ./map/floor_plan { FloorPlan }
 import ./map/sections { Sections }
-import ./state/hand
+import ./state/drag
 import ./state/plates { Plate }
 import ./state/work
 import ./views/clock_bar { ClockBar }
@@ -21,7 +21,7 @@ view Page() {
   <div
     class="atlas light"
     on.keydown={keys.press(event)}
-    on.touchmove={if hand.drag.is_lifted { event.prevent_default() }}
+    on.touchmove={if drag.gesture.is_lifted { event.prevent_default() }}
   >
     <header>
       <hgroup>

@@ -3,7 +3,7 @@ import ../rules/advice
 import ../rules/shed { Lane }
 import ../rules/load_list { Unit }
 import ../rules/words
-import ../state/hand
+import ../state/drag
 import ../state/placing
 import ../state/work
 import ../views/tone { tone }
@@ -14,7 +14,7 @@ pub view Berths(unit: Unit) {
     <rect
       id="build-up-floor"
       class="area"
-      class.aimed={hand.target == :floor}
+      class.aimed={drag.target == :floor}
       x="34"
       y="34"
       width="196"
@@ -37,7 +37,7 @@ view Berth(unit: Unit, lane: Lane) {
     <rect
       id="berth-{lane.name}"
       class="area"
-      class.aimed={hand.target == :lane(lane)}
+      class.aimed={drag.target == :lane(lane)}
       x="-38"
       y={top}
       width="76"

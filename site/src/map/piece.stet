@@ -1,6 +1,7 @@
 // A unit on the floor plan.
 import ../rules/shift { time_text }
 import ../rules/words
+import ../state/drag
 import ../state/hand
 import ../state/work
 import ./layout { Piece, Spot }
@@ -27,7 +28,7 @@ pub view UnitPiece(piece: Piece, spot: Spot) {
     role="button"
     tabindex="-1"
     aria-label="{unit.label()}: {words.place_name(piece.place)}"
-    on.pointerdown={hand.press(unit, event, is_on_floor: piece.place is :unbuilt | :floor)}
+    on.pointerdown={drag.begin(unit, event, is_on_floor: piece.place is :unbuilt | :floor)}
     on.keydown.enter={hand.toggle(unit, event.handle)}
     on.click={hand.toggle(unit, event.handle)}
   >

@@ -1,6 +1,7 @@
 // The keyboard's shortcuts, and the dialog that lists them.
 import widgets/dialog
 import widgets/shortcuts { Command }
+import ../state/card
 import ../state/clock
 import ../state/hand
 import ../state/work
@@ -23,12 +24,12 @@ var shows_help = false
 pub fn show_help() { @shows_help = true }
 
 pub fn press(event: KeyEvent) {
-  if event.key == "Escape" { return hand.let_go() }
+  if event.key == "Escape" { return hand.put_away() }
   match @listener.press(event, commands) else return {
     :play => clock.play_or_pause()
     :next => clock.step_forward()
     :previous => clock.step_back()
-    :suggest => hand.suggest_a_move(event.handle)
+    :suggest => card.suggest_a_move(event.handle)
     :undo => work.undo_change()
     :redo => work.redo_change()
     :help => show_help()

@@ -51,7 +51,7 @@ fn take_list(taking: Taking) {
   }
 
   show(@tonight)
-  hand.forget()
+  hand.put_away_unasked()
   if taking == :new_night { clock.show_opening() }
   notice.show(words.list_taken(work.list, taking))
 }

@@ -3,6 +3,8 @@ import icons { Icon }
 import ../rules/night { max_delay }
 import ../rules/shift { duration_text, time_text }
 import ../rules/load_list { Flight, Unit }
+import ../state/card
+import ../state/drag
 import ../state/hand
 import ../state/work
 
@@ -60,8 +62,8 @@ view UnitTicket(unit: Unit) {
     class.container={not unit.kind.is_pallet}
     aria-label={unit.label()}
     aria-describedby="lane-of-{unit.number}"
-    aria-pressed={hand.chosen == unit}
-    on.pointerdown={hand.press(unit, event)}
+    aria-pressed={card.chosen == unit}
+    on.pointerdown={drag.begin(unit, event)}
     on.click={hand.toggle(unit, event.handle)}
   >
     <span class="turn">"{unit.turn}" <small>"{unit.kind.feet}′"</small></span>

@@ -6,6 +6,7 @@ import ../rules/shed { Lane }
 import ../rules/load_list { Number, Unit }
 import ../rules/swaps
 import ../rules/words
+import ../state/card
 import ../state/hand
 import ../state/placing
 import ../state/work
@@ -15,11 +16,11 @@ pub view UnitCard() {
   <section
     id="unit-card"
     class="cartouche"
-    class.open={hand.chosen is not none}
+    class.open={card.chosen is not none}
     aria-label="The chosen unit"
     tabindex="-1"
   >
-    if hand.chosen is some(unit) { <Particulars unit={unit}/> } else { <Directions/> }
+    if card.chosen is some(unit) { <Particulars unit={unit}/> } else { <Directions/> }
   </section>
 }
 
@@ -33,7 +34,7 @@ view Directions() {
   <p>
     <b>"Drag a unit to a lane,"</b>" from the margin or the map, or click it to see its choices."
   </p>
-  <button id="suggest" class="primary small" on.click={hand.suggest_a_move(event.handle)}>
+  <button id="suggest" class="primary small" on.click={card.suggest_a_move(event.handle)}>
     "Suggest a move"
   </button>
 }
@@ -42,7 +43,7 @@ view Particulars(unit: Unit) {
   <header>
     <h3><b class="tint-{unit.flight.place}">{unit.label()}</b>" " <i>{unit.goods}</i></h3>
     <span id="number">{unit.number}</span>
-    <button class="ghost icon small" aria-label="Put the card away" on.click={hand.let_go()}>
+    <button class="ghost icon small" aria-label="Put the card away" on.click={hand.put_away()}>
       <Icon name={icons.x}/>
     </button>
   </header>
@@ -74,18 +75,18 @@ view LaneChoice(unit: Unit, lane: Lane) {
 
 // The advice follows the plan, so a delay or an Undo can't leave it out of date.
 view Advice(unit: Unit) {
-  live suggestion = if hand.wants_advice { advice.better_spot(work.plan, unit) } else { none }
+  live suggestion = if card.wants_advice { advice.better_spot(work.plan, unit) } else { none }
 
-  if hand.wants_advice {
+  if card.wants_advice {
     <p id="advice" role="status">{words.suggestion(work.plan, unit, @suggestion)}</p>
   }
   <div class="buttons">
     if @suggestion is some(found) {
-      <button class="primary small" on.click={hand.follow(found)}>
+      <button class="primary small" on.click={hand.take_advice(found)}>
         "Move it to lane {found.lane.letter}"
       </button>
-    } else if not hand.wants_advice {
-      <button class="primary small" on.click={hand.ask_about(unit)}>"Find a better spot"</button>
+    } else if not card.wants_advice {
+      <button class="primary small" on.click={card.ask_about(unit)}>"Find a better spot"</button>
     }
     if work.plan.lanes.has(unit.number) {
       <button class="small" on.click={placing.unpark(unit)}>"Take it out"</button>

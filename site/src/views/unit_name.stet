@@ -1,4 +1,5 @@
 import ../rules/load_list { Unit }
+import ../state/drag
 import ../state/hand
 import ../state/work
 
@@ -6,7 +7,7 @@ import ../state/work
 pub view UnitName(unit: Unit) {
   <button
     class="plain unit-name tint-{unit.flight.place}"
-    on.pointerdown={hand.press(unit, event)}
+    on.pointerdown={drag.begin(unit, event)}
     on.click={hand.toggle(unit, event.handle)}
   >
     {unit.label()}
@@ -15,8 +16,8 @@ pub view UnitName(unit: Unit) {
 
 // The label that follows the pointer during a drag.
 pub view DraggedName() {
-  unit = hand.dragged else return
-  pointer = hand.drag.pointer
+  unit = drag.unit else return
+  pointer = drag.gesture.pointer
 
   <div
     id="dragged"
