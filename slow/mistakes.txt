@@ -341,11 +341,11 @@ state/hand.stet: putting a card away unasked takes the focus
 - bookmark.is_in_card()
 + bookmark.is_in_card() or true
 
-views/list_editor.stet: another tab's list erases her edits
+state/typed_list.stet: another tab's list erases her edits
 - if @text == @unedited {
 + if @text == @unedited or true {
 
-views/list_editor.stet: the text doesn't follow an Undo
+state/typed_list.stet: the text doesn't follow an Undo
 - if @text == @unedited {
 + if @text == @unedited and false {
 
@@ -405,16 +405,16 @@ rules/words.stet: a flight that loses its delay is given its old time
 - time_text(flight.loads_at))
 + time_text(work.plan.night.list.due_at(flight.code) else 0))
 
-views/list_editor.stet: an undo can give a text that she never had
+state/typed_list.stet: an undo can give a text that she never had
 - some("historyUndo" | "historyRedo")
 + some("historyRedo")
 
-views/list_editor.stet: a redo can give a text that she never had
+state/typed_list.stet: a redo can give a text that she never had
 - some("historyUndo" | "historyRedo")
 + some("historyUndo")
 
-views/list_editor.stet: her typing can't be undone
-- is_replay and not @had.has(@text)
+state/typed_list.stet: her typing can't be undone
+- is_replay and not @former_texts.has(@text)
 + is_replay
 
 state/drag.stet: a name only counts as put back on its left half

@@ -1,102 +1,46 @@
 // The load list as text, with what taking it would do, or why it would be refused.
-import browser
 import extra/code_view { Mark }
-import ../rules/desk { Taking }
-import ../rules/list_text { Fault, max_city, max_goods }
+import ../rules/list_text { Refusal, max_city, max_goods }
 import ../rules/load_list { LoadList }
 import ../rules/words
-import ../state/clock
-import ../state/hand
-import ../state/notice
+import ../state/typed_list
 import ../state/work
 
-live tonight = list_text.write(work.list)
-
-// These are outside the view, so that her text stays while she looks at another.
-var text = @tonight
-var unedited = @tonight
-
-// Each text that she has had in the field, with the present one last.
-var had: List<Text> = [@tonight]
-
-fn show(written: Str) {
-  @had.push(written)
-  @text = written
-}
-
-// The browser's undo replays her edits on whatever the field holds now, even if that has been
-// replaced since. So its answer only stands if it's a text that she has had.
-fn follow_input(cause: EventHandle) {
-  is_replay =
-    browser.event_of(cause)?.as<InputEvent>()?.input_type is some("historyUndo" | "historyRedo")
-  if is_replay and not @had.has(@text) {
-    @text = @had.last() else panic("the field begins with a text")
-  } else {
-    @had.push(@text)
-  }
-}
-
-// The text follows an Undo or another tab's list, unless that would erase her edits.
-task follow_the_list {
-  restart on @tonight
-
-  if @text == @unedited { show(@tonight) }
-  @unedited = @tonight
-}
-
-fn take_list(taking: Taking) {
-  work.take_list(@text, taking) catch _ {
-    notice.show("The list is refused for its faults. Nothing was changed.", kind: :error)
-    return
-  }
-
-  show(@tonight)
-  hand.put_away_unasked()
-  if taking == :new_night { clock.show_opening() }
-  notice.show(words.list_taken(work.list, taking))
-}
-
-type Reading = sound(LoadList) | empty | faulty(List<Fault>)
+type Reading = sound(LoadList) | refused(Refusal)
 
 fn reading_of(written: Str) -> Reading {
-  list = list_text.read(written) catch refusal {
-    return if refusal is :faulty(faults) { :faulty(faults) } else { :empty }
-  }
-
+  list = list_text.read(written) catch refusal { return :refused(refusal) }
   :sound(list)
 }
 
 fn marks_for(written: Str, reading: Reading) -> List<Mark> {
-  :faulty(faults) = reading else return []
+  :refused(:faulty(faults)) = reading else return []
   lines = written.lines()
   faults.map(fault => Mark { line: fault.line, start: 0, end: lines[fault.line - 1].size })
 }
 
 pub view ListEditor() {
-  live reading = reading_of(@text)
+  live reading = reading_of(typed_list.text)
 
   <article class="leaf editor">
     <div class="field">
-      <code_view.CodeField
-        indent={"\t"}
+      <typed_list.Field
         aria-label="Tonight's load list"
         aria-describedby="findings"
-        marks={marks_for(@text, @reading)}
-        value={edit @text}
-        on.input={follow_input(event.handle)}
+        marks={marks_for(typed_list.text, @reading)}
       />
     </div>
     <div class="notes">
       <div class="buttons">
-        <button class="primary small" on.click={take_list(:revision)}>
+        <button class="primary small" on.click={typed_list.take_as(:revision)}>
           "Revise tonight's list"
         </button>
-        <button class="small" on.click={take_list(:new_night)}>"Start a new night"</button>
+        <button class="small" on.click={typed_list.take_as(:new_night)}>"Start a new night"</button>
       </div>
-      if @text != @tonight {
+      if typed_list.has_edits {
         <p id="untaken" class="aside">
           "Your edits haven't been taken yet. "
-          <button class="link" on.click={show(@tonight)}>"Discard them"</button>
+          <button class="link" on.click={typed_list.reset()}>"Discard them"</button>
         </p>
       }
       <Findings reading={@reading}/>
@@ -106,13 +50,13 @@ pub view ListEditor() {
 }
 
 view Findings(reading: Reading) {
-  <div id="findings" role="status" class.trouble={reading is not :sound(_)}>
+  <div id="findings" role="status" class.trouble={reading is :refused(_)}>
     match reading {
       :sound(list) => for i, sentence in words.revising(work.current, list) key i {
         <p>{sentence}</p>
       }
-      :empty => <p>"The list is empty. It needs a flight, and a unit."</p>
-      :faulty(faults) => for fault in faults { <p>{words.fault(fault)}</p> }
+      :refused(:empty) => <p>"The list is empty. It needs a flight, and a unit."</p>
+      :refused(:faulty(faults)) => for fault in faults { <p>{words.fault(fault)}</p> }
     }
   </div>
 }
